@@ -1,0 +1,210 @@
+// Who is chasing whom, and whose owner is waiting. The brief's rules are kept here. This file knows
+// nothing of positions, so its callers say who can see whom.
+import ./dogs { Dog }
+import ./grounds { Gate }
+
+// The keeper is the player. A dog's `owner` and `tail` are always its own.
+pub type Target = dog(Dog) | ball | keeper | owner | tail
+
+// The pairs of dogs in which the first can't see the second.
+pub data Sight { hidden: List<(Dog, Dog)> = [] }
+
+pub fn Sight.shows(self, looker: Dog, other: Dog) -> Bool { not @hidden.has((looker, other)) }
+
+pub type Pack {
+  // Each list begins with the best friend.
+  favorites: Map<Dog, List<Dog>>,
+  // A dog is loose for as long as it's in this map, so a loose dog has exactly one target.
+  pub readonly targets: Map<Dog, Target>,
+  // The dogs whose owners have come for them, with the gate where each owner waits.
+  pub readonly wanted: Map<Dog, Gate> = Map(),
+}
+  // No dog chases itself, a dog that has gone home, or an owner who isn't there.
+  claim every dog, target in @targets {
+    if target is :dog(other) { other != dog and @targets.has(other) }
+  }
+  claim every dog, target in @targets {
+    if target == :owner { @wanted.has(dog) }
+  }
+  // Nobody waits for a dog that has gone, and no two owners share a gate.
+  claim every dog, _ in @wanted { @targets.has(dog) }
+  claim every a, gate in @wanted {
+    every b, other in @wanted { a == b or gate != other }
+  }
+  // A wanted dog can only be led by another, so unless it's alone, there's one left to lead it.
+  claim @targets.size <= 1 or any dog, _ in @targets { not @wanted.has(dog) }
+
+// Lets the dogs loose, each after the first of its favorites that it can see.
+pub fn Pack.new(take favorites: Map<Dog, List<Dog>>, sight: Sight) -> Pack {
+  var targets = Map<Dog, Target>()
+  for dog, _ in favorites { targets[dog] = :tail }
+
+  var pack = Pack { favorites, targets }
+  pack.withdraw(:tail, sight)
+  pack
+}
+
+pub fn Pack.is_loose(self, dog: Dog) -> Bool { @targets.has(dog) }
+
+pub fn Pack.favorites_of(self, dog: Dog) -> List<Dog> { @favorites.get(dog) else [] }
+
+// The brief's rule for a dog whose target is leaving: `choice` is the highest of its favorites
+// that's staying and in sight. Below the dogs on every list come its owner, and then its tail.
+spec fn Pack.is_best_choice(
+  self,
+  dog: Dog,
+  choice: Target?,
+  leaving: Target,
+  sight: Sight,
+) -> Bool {
+  list = @favorites_of(dog)
+  if choice is some(:dog(chosen)) {
+    any rank in 0..list.size {
+      list[rank] == chosen
+        and @is_visible(dog, chosen, leaving, sight)
+        and every higher in 0..rank { not @is_visible(dog, list[higher], leaving, sight) }
+    }
+  } else {
+    choice == some(if @wanted.has(dog) { Target.owner } else { Target.tail })
+      and every other in list { not @is_visible(dog, other, leaving, sight) }
+  }
+}
+
+spec fn Pack.is_visible(self, dog: Dog, other: Dog, leaving: Target, sight: Sight) -> Bool {
+  other != dog
+    and @targets.has(other)
+    and leaving != :dog(other)
+    and not sight.hidden.has((dog, other))
+}
+
+fn Pack.next_target(self, dog: Dog, leaving: Target, sight: Sight) -> Target {
+  claim @is_best_choice(dog, result, leaving, sight)
+  claim if result is :dog(other) { @is_visible(dog, other, leaving, sight) }
+
+  for other in @favorites_of(dog) {
+    is_staying = @is_loose(other) and leaving != :dog(other)
+    if other != dog and is_staying and sight.shows(dog, other) { return :dog(other) }
+  }
+
+  if @wanted.has(dog) { :owner } else { :tail }
+}
+
+fn Pack.targets_without(self, leaving: Target, sight: Sight) -> Map<Dog, Target> {
+  claim result.size == @targets.size and every dog: Dog { result.has(dog) == @is_loose(dog) }
+  claim every dog, target in @targets {
+    if target == leaving {
+      @is_best_choice(dog, result.get(dog), leaving, sight)
+    } else {
+      result.get(dog) == target
+    }
+  }
+
+  claim every dog, target in result {
+    if target is :dog(other) { other != dog and @is_loose(other) and target != leaving }
+  }
+
+  claim every dog, target in result {
+    if target == :owner { @wanted.has(dog) }
+  }
+
+  var targets = Map<Dog, Target>()
+  for dog, target in @targets {
+    targets[dog] = if target == leaving { @next_target(dog, leaving, sight) } else { target }
+  }
+
+  targets
+}
+
+// Has each dog that was after `lure` pick again, as when the ball is back in the keeper's pocket.
+pub fn Pack.withdraw(edit self, lure: Target, sight: Sight) {
+  require lure is not :dog(_)
+  claim identical(self, Pack { ..old self, targets: @targets })
+  claim every dog: Dog { @is_loose(dog) == (old self).is_loose(dog) }
+  claim every dog, target in old @targets {
+    if target == lure {
+      (old self).is_best_choice(dog, @targets.get(dog), lure, sight)
+    } else {
+      @targets.get(dog) == target
+    }
+  }
+
+  @targets = @targets_without(lure, sight)
+}
+
+pub type Refusal = gone_home | chasing_itself | knows_the_trick | not_a_lure
+
+// Why the player can't give `dog` this target. A dog that has seen its owner knows what the ball
+// and the whistle are for.
+pub fn Pack.refusal(self, dog: Dog, target: Target) -> Refusal? {
+  if not @is_loose(dog) { return :gone_home }
+  match target {
+    :dog(other) if other == dog => :chasing_itself
+    :dog(other) => if @is_loose(other) { none } else { :gone_home }
+    :ball | :keeper => if @wanted.has(dog) { :knows_the_trick } else { none }
+    :owner | :tail => :not_a_lure
+  }
+}
+
+// Changes one dog's target, and nobody else's.
+pub fn Pack.redirect(edit self, dog: Dog, target: Target) {
+  claim succeeds == ((old self).refusal(dog, target) is none)
+  claim if fails { identical(self, old self) } else { @targets.get(dog) == target }
+  claim every other: Dog {
+    other == dog or @targets.get(other) == (old @targets).get(other)
+  }
+
+  claim identical(self, Pack { ..old self, targets: @targets })
+
+  // No move brings a dog back from home.
+  claim @is_loose(dog) == (old self).is_loose(dog)
+
+  if @refusal(dog, target) is some(reason) { fail reason }
+  @targets[dog] = target
+}
+
+// Has a dog's owner come to a gate. Returns false if it's too soon for that.
+pub fn Pack.admit_owner(edit self, dog: Dog, gate: Gate) -> Bool {
+  claim if result { @wanted.get(dog) == gate } else { identical(self, old self) }
+  claim every other, place in old @wanted { @wanted.get(other) == place }
+  claim identical(self, Pack { ..old self, wanted: @wanted })
+
+  if not @is_loose(dog) or @wanted.any((other, place) => other == dog or place == gate) {
+    return false
+  }
+
+  has_leader = @targets.any((other, _) => other != dog and not @wanted.has(other))
+  if @targets.size > 1 and not has_leader { return false }
+  @wanted[dog] = gate
+  true
+}
+
+// Offers a dog to whoever waits at a gate. Returns true if it's theirs, and the two have left.
+pub fn Pack.hand_over(edit self, dog: Dog, gate: Gate, sight: Sight) -> Bool {
+  claim result == ((old @wanted).get(dog) == gate)
+  claim if result { not @is_loose(dog) and not @wanted.has(dog) } else { identical(self, old self) }
+  claim identical(@favorites, old @favorites)
+
+  // Nobody else's dog goes missing, and no other owner leaves.
+  claim every other: Dog {
+    other == dog or @is_loose(other) == (old self).is_loose(other)
+  }
+
+  claim every other: Dog {
+    other == dog or @wanted.get(other) == (old @wanted).get(other)
+  }
+
+  // The dogs that were chasing it pick again, and the rest carry on.
+  claim every other, target in old @targets {
+    if result and target == :dog(dog) {
+      (old self).is_best_choice(other, @targets.get(other), target, sight)
+    } else {
+      other == dog or @targets.get(other) == target
+    }
+  }
+
+  if @wanted.get(dog) != gate { return false }
+  @targets = @targets_without(:dog(dog), sight)
+  _ = @targets.swap_remove(dog)
+  _ = @wanted.swap_remove(dog)
+  true
+}
