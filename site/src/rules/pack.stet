@@ -46,6 +46,10 @@ pub fn Pack.new(take favorites: Map<Dog, List<Dog>>, sight: Sight) -> Pack {
 
 pub fn Pack.is_loose(self, dog: Dog) -> Bool { @targets.has(dog) }
 
+pub fn Pack.target_of(self, dog: Dog) -> Target {
+  @targets.get(dog) else panic("only a loose dog has a target")
+}
+
 pub fn Pack.favorites_of(self, dog: Dog) -> List<Dog> { @favorites.get(dog) else [] }
 
 // The brief's rule for a dog whose target is leaving: `choice` is the highest of its favorites
