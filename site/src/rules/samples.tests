@@ -1,11 +1,22 @@
-// Small packs for the tests to share.
+// Small packs and parks for the tests to share.
 import ./dogs { Dog }
+import ./grounds { point }
+import ./outings { Deal }
 import ./pack { Pack, Sight }
+import ./park { Park }
 
 // In each pair, the second dog tops the first's list. The others follow in the pairs' order.
-pub fn favorites_from(chases: [(Dog, Dog)]) -> Map<Dog, List<Dog>> {
+fn favorites_from(chases: [(Dog, Dog)]) -> Map<Dog, List<Dog>> {
   dogs = chases.map(chase => chase.0)
   Map.of(chases, ((dog, best)) => (dog, [best] + dogs.filter(it => it != dog and it != best)))
 }
 
 pub fn pack_of(chases: [(Dog, Dog)]) -> Pack { Pack(favorites_from(chases), Sight {}) }
+
+// Each row has a dog, its best friend, and where it stands.
+pub fn park_of(rows: [(Dog, Dog, F64, F64)]) -> Park {
+  Park(Deal {
+    favorites: favorites_from(rows.map(row => (row.0, row.1))),
+    spots: Map.of(rows, row => (row.0, point(row.2, row.3))),
+  })
+}

@@ -1,0 +1,32 @@
+// The three sizes of game, and how each one is dealt.
+import math { tau }
+import random { Rng }
+import ./dogs { Dog }
+import ./grounds { Point, direction, point }
+
+// `owners_at_once` is how many may be waiting together.
+pub table Outing | title: Str      | dog_count: Size | owners_at_once: Size {
+  morning        | "Early morning" | 6               | 1
+  noon           | "Lunch hour"    | 10              | 2
+  evening        | "Evening rush"  | 14              | 3
+}
+
+pub data Deal { favorites: Map<Dog, List<Dog>>, spots: Map<Dog, Point> }
+
+// The dogs stand round the lawn, and each one's best friend is the next, so every outing opens with
+// one wide spiral. The rest of each list is shuffled.
+pub fn Outing.deal(self, edit rng: Rng) -> Deal {
+  var ring = Dog.all.filter(dog => Int(dog) < @dog_count)
+  rng.shuffle(edit ring)
+
+  var deal = Deal { favorites: Map(), spots: Map() }
+  for place, dog in ring {
+    best_friend = ring[(place + 1) % ring.size]
+    var others = ring.filter(other => other != dog and other != best_friend)
+    rng.shuffle(edit others)
+    deal.favorites[dog] = [best_friend] + others
+    deal.spots[dog] = direction(tau * F64(place) / F64(ring.size)).times(point(380.0, 245.0))
+  }
+
+  deal
+}

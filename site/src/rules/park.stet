@@ -1,0 +1,85 @@
+// The pack on the lawn: where everything is, and what each dog can see and is running at.
+import ./body { Body }
+import ./dogs { Dog }
+import ./grounds { Point, distance, is_in_sight, on_lawn, on_path }
+import ./outings { Deal }
+import ./pack { Pack, Sight, Target }
+
+// The keeper's pace, in radians of the path a second.
+const keeper_pace = 0.26
+
+// Dogs that are nearer than this shoulder each other aside, so that each can be seen and picked.
+const elbow_room = 34.0
+const shove_rate = 3.0
+
+// A dog that has gone home keeps its body, where it was last seen.
+pub data Park { pack: Pack, bodies: Map<Dog, Body>, seconds: F64 = 0.0 }
+
+pub fn Park.new(deal: Deal) -> Park {
+  var bodies = Map<Dog, Body>()
+  for dog, spot in deal.spots { bodies[dog] = Body { spot } }
+
+  Park { pack: Pack(deal.favorites, sight_among(bodies)), bodies }
+}
+
+pub fn Park.body(self, dog: Dog) -> edit Body {
+  @bodies.get(dog) else panic("every dog of the outing has a body")
+}
+
+pub fn Park.sight(self) -> Sight { sight_among(@bodies) }
+
+fn sight_among(bodies: Map<Dog, Body>) -> Sight {
+  var sight = Sight {}
+  for looker, from in bodies {
+    for other, to in bodies {
+      if not is_in_sight(from.spot, to.spot) { sight.hidden.push((looker, other)) }
+    }
+  }
+
+  sight
+}
+
+pub fn keeper_spot_at(seconds: F64) -> Point { on_path(seconds * keeper_pace) }
+
+pub fn Park.keeper_spot(self) -> Point { keeper_spot_at(@seconds) }
+
+// Where a loose dog's target is. The dog runs at this point, and its arrow is drawn to it.
+pub fn Park.goal_of(self, dog: Dog) -> Point {
+  claim if @pack.target_of(dog) is :dog(other) { identical(result, @body(other).spot) }
+
+  match @pack.target_of(dog) {
+    :dog(other) => @body(other).spot
+    :ball | :keeper => @keeper_spot()
+    :owner => (@pack.wanted.get(dog) else panic("the owner is at a gate")).spot()
+    :tail => @body(dog).spot
+  }
+}
+
+pub fn Park.advance(edit self, seconds: F64) {
+  @seconds += seconds
+
+  // A dog chases its tail only until there's something better to see.
+  if @pack.targets.any((_, target) => target == :tail) { @pack.withdraw(:tail, @sight()) }
+
+  // Every goal is read before anyone moves, so that no dog gains by its place in the map.
+  goals = @pack.targets.keys().map(dog => (dog, @goal_of(dog), @shove_on(dog)))
+  for (dog, goal, shove) in goals {
+    edit body = @body(dog)
+    body.run_at(goal, dog.speed, seconds)
+    body.spot = on_lawn(body.spot + shove * seconds)
+  }
+}
+
+fn Park.shove_on(self, dog: Dog) -> Point {
+  here = @body(dog).spot
+  var shove = grounds.point(0.0, 0.0)
+  for other, _ in @pack.targets {
+    there = @body(other).spot
+    overlap = elbow_room - distance(here, there)
+    if overlap > 0.0 {
+      shove += (here - there).normalize_or_zero() * (overlap * shove_rate)
+    }
+  }
+
+  shove
+}
