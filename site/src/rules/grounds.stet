@@ -22,6 +22,10 @@ pub table Gate | title: Str  | x: F64   | y: F64 {
 
 pub fn Gate.spot(self) -> Point { point(@x, @y) }
 
+pub fn Gate.outward(self) -> Point {
+  if @x.abs() == fence_x { point(@x.sign(), 0.0) } else { point(0.0, @y.sign()) }
+}
+
 // The nearest point to `spot` that's at least `margin` inside the fence.
 pub fn on_lawn(spot: Point, margin: F64 = 24.0) -> Point {
   corner = point(fence_x - margin, fence_y - margin)

@@ -1,0 +1,106 @@
+// A canvas's pen that works in the park's units, with the few shapes that every picture is made of.
+import browser
+import math { tau }
+import ../rules/grounds { Point }
+import ./camera { Camera }
+
+pub const ink = "#33291f"
+pub const paper = "#fdf7e8"
+
+pub data Brush { pen: CanvasRenderingContext2D, camera: Camera }
+
+pub fn Brush.on(canvas: HTMLCanvasElement) -> Brush? {
+  pen = try canvas.get_context("2d")
+  camera = Camera { width: F64(canvas.width), height: F64(canvas.height) }
+  (along, across) = if camera.is_turned() { (0.0, camera.zoom()) } else { (camera.zoom(), 0.0) }
+  pen.set_transform(along, across, across, along, camera.width / 2.0, camera.height / 2.0)
+  pen.line_cap = :round
+  pen.line_join = :round
+  Brush { pen, camera }
+}
+
+// Gives a canvas a pixel for each of the screen's. Returns true if that changed it, and so wiped
+// it.
+pub fn fit_to_screen(canvas: HTMLCanvasElement) -> Bool {
+  density = min(window.device_pixel_ratio, 2.0)
+  width = (F64(canvas.client_width) * density).to_int_clamped(1)
+  height = (F64(canvas.client_height) * density).to_int_clamped(1)
+  if canvas.width == width and canvas.height == height { return false }
+  canvas.width = width
+  canvas.height = height
+  true
+}
+
+// Runs `draw` with the origin at `spot` and y pointing down the screen, for things that stand up.
+// They're drawn larger than life in a park that's on end, since that's usually on a small screen.
+pub fn Brush.upright_at(self, spot: Point, draw: fn()) {
+  pixel = @camera.to_screen(spot)
+  zoom = @camera.zoom() * (if @camera.is_turned() { 1.25 } else { 1.0 })
+  @pen.save()
+  @pen.set_transform(zoom, 0, 0, zoom, pixel.x, pixel.y)
+  draw()
+  @pen.restore()
+}
+
+pub fn Brush.faded(self, opacity: F64, draw: fn()) {
+  @pen.save()
+  @pen.global_alpha = @pen.global_alpha * opacity.clamp(0.0, 1.0)
+  draw()
+  @pen.restore()
+}
+
+// Empties the canvas, or floods it with a color.
+pub fn Brush.clear(self, color: Str? = none) {
+  @pen.save()
+  @pen.reset_transform()
+  @pen.clear_rect(0, 0, @camera.width, @camera.height)
+  if color is some(flood) { @box(0.0, 0.0, @camera.width, @camera.height, 0.0, flood) }
+  @pen.restore()
+}
+
+pub fn Brush.oval(self, x: F64, y: F64, across: F64, down: F64, color: Str, tilt: F64 = 0.0) {
+  @pen.begin_path()
+  @pen.ellipse(x, y, across, down, tilt, 0, tau)
+  @fill(color)
+}
+
+pub fn Brush.dot(self, center: Point, radius: F64, color: Str) {
+  @oval(center.x, center.y, radius, radius, color)
+}
+
+pub fn Brush.box(self, x: F64, y: F64, width: F64, height: F64, corner: F64, color: Str) {
+  @pen.begin_path()
+  @pen.round_rect(x, y, width, height, corner)
+  @fill(color)
+}
+
+pub fn Brush.line(self, points: [Point], width: F64, color: Str) {
+  @trace(points)
+  @stroke(width, color)
+}
+
+pub fn Brush.trace(self, points: [Point]) {
+  @pen.begin_path()
+  for spot in points { @pen.line_to(spot.x, spot.y) }
+}
+
+pub fn Brush.fill(self, color: Str) {
+  @pen.fill_style = color
+  @pen.fill()
+}
+
+pub fn Brush.stroke(self, width: F64, color: Str) {
+  @pen.line_width = width
+  @pen.stroke_style = color
+  @pen.stroke()
+}
+
+// Writes on a rounded tag whose middle is at `center`.
+pub fn Brush.tag(self, text: Str, center: Point, size: F64, color: Str, background: Str) {
+  @pen.font = "700 {size}px ui-rounded, 'Trebuchet MS', system-ui, sans-serif"
+  width = @pen.measure_text(text).width + size
+  @box(center.x - width / 2.0, center.y - size * 0.8, width, size * 1.6, size * 0.6, background)
+  @pen.text_align = :center
+  @pen.fill_style = color
+  @pen.fill_text(text, center.x, center.y + size * 0.35)
+}
