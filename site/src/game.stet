@@ -1,0 +1,38 @@
+// The outing that's being played, and its clock.
+import random
+import router
+import ./rules/outings { Outing }
+import ./rules/park { Park }
+
+// A slow frame is played as several short steps, so that the curves are the same on any screen.
+const longest_step = 0.02
+
+// A hidden tab gets no frames, so a longer gap than this isn't made up.
+const longest_frame = 0.25
+
+pub var park = new_park()
+pub var is_paused = false
+
+// An address such as /?park=7 deals the same dogs each time.
+fn new_park() -> Park {
+  var rng = random.new(router.query("park")?.to_int() else Random.below(100_000))
+  Park(Outing.evening.deal(edit rng))
+}
+
+pub fn toggle_pause() { @is_paused = not @is_paused }
+
+task run_clock {
+  run while not @is_paused
+
+  var last_frame = await Window.next_frame()
+  loop {
+    now = await Window.next_frame()
+    advance(min((now - last_frame) / 1000.0, longest_frame))
+    last_frame = now
+  }
+}
+
+fn advance(seconds: F64) {
+  steps = (seconds / longest_step).ceil().to_int_clamped(1)
+  for _ in 0..steps { @park.advance(seconds / F64(steps)) }
+}
