@@ -7,6 +7,9 @@ import ../rules/park { Park }
 import ./arrow { paint_arrowhead, paint_shaft }
 import ./brush { Brush, ink }
 import ./dog { Pose, paint_dog, paint_shadow }
+import ./mud { paint_puddle, paint_scuffle }
+
+const drying_seconds = 40.0
 
 pub fn paint_scene(brush: Brush, park: Park) {
   arrows = arrows_in(park)
@@ -14,24 +17,42 @@ pub fn paint_scene(brush: Brush, park: Park) {
     park.pack.targets.keys().sorted_by(dog => brush.camera.turn(park.body(dog).spot).y)
 
   brush.clear()
+  paint_mud(brush, park)
   for arrow in arrows { paint_shaft(brush, arrow) }
   for dog in back_to_front { paint_loose_dog(brush, park, dog) }
-  for dog in back_to_front { paint_name(brush, park, dog) }
+  for dog in back_to_front {
+    if not park.is_in_heap(dog) { paint_name(brush, park, dog) }
+  }
+
   for arrow in arrows { paint_arrowhead(brush, arrow) }
+}
+
+fn paint_mud(brush: Brush, park: Park) {
+  for puddle in park.puddles {
+    wetness = 1.0 - (park.seconds - puddle.made_at) / drying_seconds
+    if wetness > 0.0 {
+      brush.faded(0.4 * wetness, () => paint_puddle(brush, puddle))
+    }
+  }
+
+  for heap in park.heaps { paint_scuffle(brush, heap) }
 }
 
 fn paint_loose_dog(brush: Brush, park: Park, dog: Dog) {
   body = park.body(dog)
   heading = brush.camera.turn(body.heading)
   pose = Pose {
-    stride: body.distance_run / 7.0,
+    stride: if park.is_on_feet(dog) { body.distance_run / 7.0 } else { park.seconds * 20.0 },
     wag: park.seconds * 16.0 + F64(Int(dog)),
     effort: body.speed / dog.speed,
+    mud: body.mud,
   }
 
   brush.upright_at(body.spot, () => {
     paint_shadow(brush, dog)
-    if park.pack.target_of(dog) == :tail {
+    if not park.is_on_feet(dog) {
+      brush.pen.rotate(park.seconds * 7.0 + F64(Int(dog)) * 2.4)
+    } else if park.pack.target_of(dog) == :tail {
       brush.pen.scale((park.seconds * 9.0).cos().cbrt(), 1)
     } else {
       brush.pen.scale(if heading.x < 0.0 { -1.0 } else { 1.0 }, 1)

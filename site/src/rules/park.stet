@@ -1,7 +1,9 @@
 // The pack on the lawn: where everything is, and what each dog can see and is running at.
 import ./body { Body }
+import ./chains { chain_from }
 import ./dogs { Dog }
 import ./grounds { Point, distance, is_in_sight, on_lawn, on_path }
+import ./heaps { Heap, Puddle }
 import ./outings { Deal }
 import ./pack { Pack, Sight, Target }
 
@@ -13,7 +15,13 @@ const elbow_room = 34.0
 const shove_rate = 3.0
 
 // A dog that has gone home keeps its body, where it was last seen.
-pub data Park { pack: Pack, bodies: Map<Dog, Body>, seconds: F64 = 0.0 }
+pub data Park {
+  pack: Pack,
+  bodies: Map<Dog, Body>,
+  heaps: List<Heap> = [],
+  puddles: List<Puddle> = [],
+  seconds: F64 = 0.0,
+}
 
 pub fn Park.new(deal: Deal) -> Park {
   var bodies = Map<Dog, Body>()
@@ -24,6 +32,12 @@ pub fn Park.new(deal: Deal) -> Park {
 
 pub fn Park.body(self, dog: Dog) -> edit Body {
   @bodies.get(dog) else panic("every dog of the outing has a body")
+}
+
+pub fn Park.is_in_heap(self, dog: Dog) -> Bool { @heaps.any(heap => heap.dogs.has(dog)) }
+
+pub fn Park.is_on_feet(self, dog: Dog) -> Bool {
+  @body(dog).landing is none and not @is_in_heap(dog)
 }
 
 pub fn Park.sight(self) -> Sight { sight_among(@bodies) }
@@ -61,13 +75,26 @@ pub fn Park.advance(edit self, seconds: F64) {
   // A dog chases its tail only until there's something better to see.
   if @pack.targets.any((_, target) => target == :tail) { @pack.withdraw(:tail, @sight()) }
 
+  @run(seconds)
+  heaps.advance(edit self, seconds)
+}
+
+fn Park.run(edit self, seconds: F64) {
   // Every goal is read before anyone moves, so that no dog gains by its place in the map.
-  goals = @pack.targets.keys().map(dog => (dog, @goal_of(dog), @shove_on(dog)))
-  for (dog, goal, shove) in goals {
+  runners = @pack.targets.keys().filter(dog => @is_on_feet(dog))
+  plans = runners.map(dog => (dog, @goal_of(dog), @shove_on(dog), @is_careful(dog)))
+  for (dog, goal, shove, is_careful) in plans {
     edit body = @body(dog)
-    body.run_at(goal, dog.speed, seconds)
-    body.spot = on_lawn(body.spot + shove * seconds)
+    body.run_at(goal, dog.speed, is_careful, seconds)
+    if is_careful { body.spot = on_lawn(body.spot + shove * seconds) }
   }
+
+  for dog in @pack.targets.keys() { @body(dog).tumble(seconds) }
+}
+
+// A dog keeps its distance, unless it's caught up in a loop or has a heap to dive into.
+fn Park.is_careful(self, dog: Dog) -> Bool {
+  not chain_from(@pack, dog).is_loop() and not @heaps.any(heap => heap.has_target_of(@pack, dog))
 }
 
 fn Park.shove_on(self, dog: Dog) -> Point {

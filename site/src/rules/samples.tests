@@ -20,3 +20,7 @@ pub fn park_of(rows: [(Dog, Dog, F64, F64)]) -> Park {
     spots: Map.of(rows, row => (row.0, point(row.2, row.3))),
   })
 }
+
+pub fn run_for(edit park: Park, seconds: F64) {
+  for _ in 0..(seconds / 0.02).round().to_int_clamped() { park.advance(0.02) }
+}
