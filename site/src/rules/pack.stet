@@ -50,6 +50,10 @@ pub fn Pack.target_of(self, dog: Dog) -> Target {
   @targets.get(dog) else panic("only a loose dog has a target")
 }
 
+pub fn Pack.chaser_of(self, lure: Target) -> Dog? {
+  @targets.keys().first_where(dog => @target_of(dog) == lure)
+}
+
 pub fn Pack.favorites_of(self, dog: Dog) -> List<Dog> { @favorites.get(dog) else [] }
 
 // The brief's rule for a dog whose target is leaving: `choice` is the highest of its favorites

@@ -6,6 +6,7 @@ import ./grounds { Point, distance, is_in_sight, on_lawn, on_path }
 import ./heaps { Heap, Puddle }
 import ./outings { Deal }
 import ./pack { Pack, Sight, Target }
+import ./tools { Kit }
 
 // The keeper's pace, in radians of the path a second.
 const keeper_pace = 0.26
@@ -18,6 +19,7 @@ const shove_rate = 3.0
 pub data Park {
   pack: Pack,
   bodies: Map<Dog, Body>,
+  kit: Kit = Kit {},
   heaps: List<Heap> = [],
   puddles: List<Puddle> = [],
   seconds: F64 = 0.0,
@@ -63,7 +65,8 @@ pub fn Park.goal_of(self, dog: Dog) -> Point {
 
   match @pack.target_of(dog) {
     :dog(other) => @body(other).spot
-    :ball | :keeper => @keeper_spot()
+    :ball => @kit.ball_spot()
+    :keeper => @keeper_spot()
     :owner => (@pack.wanted.get(dog) else panic("the owner is at a gate")).spot()
     :tail => @body(dog).spot
   }
@@ -71,6 +74,7 @@ pub fn Park.goal_of(self, dog: Dog) -> Point {
 
 pub fn Park.advance(edit self, seconds: F64) {
   @seconds += seconds
+  tools.advance(edit self, seconds)
 
   // A dog chases its tail only until there's something better to see.
   if @pack.targets.any((_, target) => target == :tail) { @pack.withdraw(:tail, @sight()) }

@@ -1,0 +1,82 @@
+// The player's three ways to change a dog's target.
+import ./dogs { Dog }
+import ./grounds { Point, distance, on_lawn, point }
+import ./pack { Target }
+import ./park { Park }
+
+const flight_seconds = 0.6
+const catching_distance = 34.0
+pub const chewing_seconds = 4.0
+pub const heeling_seconds = 10.0
+
+// The ball sends a dog to a spot, the toy sets it on the dog that the toy is tossed to, and the
+// whistle brings it to the keeper's heel.
+pub type Lure = ball(Point) | toy(Dog) | whistle
+
+pub fn Lure.target(self) -> Target {
+  match self {
+    :ball(_) => :ball
+    :toy(holder) => :dog(holder)
+    :whistle => :keeper
+  }
+}
+
+pub data Flight { from: Point = point(0.0, 0.0), age: F64 = 0.0 }
+
+pub fn Flight.progress(self) -> F64 { min(@age / flight_seconds, 1.0) }
+
+// The last use of each tool. Only the pack says whether a dog is still after it.
+pub data Kit {
+  ball: Flight = Flight {},
+  ball_landing: Point = point(0.0, 0.0),
+  chewed_for: F64 = 0.0,
+  toy: Flight = Flight {},
+  toy_holder: Dog? = none,
+  heeled_for: F64 = 0.0,
+}
+
+pub fn Kit.ball_spot(self) -> Point { @ball.from.mix(@ball_landing, @ball.progress()) }
+
+pub fn use_lure(edit park: Park, dog: Dog, lure: Lure) {
+  claim succeeds == ((old park.pack).refusal(dog, lure.target()) is none)
+  claim if fails { identical(park, old park) } else { park.pack.targets.get(dog) == lure.target() }
+
+  // No other dog's target changes, unless the ball or the whistle has just been taken from it.
+  claim every other, target in old park.pack.targets {
+    other == dog
+      or park.pack.targets.get(other) == target
+      or (target == lure.target() and target is :ball | :keeper)
+  }
+
+  // No move sends a dog or an owner away.
+  claim identical(park.pack.wanted, old park.pack.wanted)
+  claim every other: Dog { park.pack.is_loose(other) == (old park.pack).is_loose(other) }
+
+  if park.pack.refusal(dog, lure.target()) is some(reason) { fail reason }
+  if lure is not :toy(_) { park.pack.withdraw(lure.target(), park.sight()) }
+  park.pack.redirect(dog, lure.target())
+
+  flight = Flight { from: park.keeper_spot() }
+  park.kit = match lure {
+    :ball(spot) => Kit { ..park.kit, ball: flight, ball_landing: on_lawn(spot), chewed_for: 0.0 }
+    :toy(holder) => Kit { ..park.kit, toy: flight, toy_holder: holder }
+    :whistle => Kit { ..park.kit, heeled_for: 0.0 }
+  }
+}
+
+// The ball leaves once it has had a good chew, and the whistle wears off.
+pub fn advance(edit park: Park, seconds: F64) {
+  park.kit.ball.age += seconds
+  park.kit.toy.age += seconds
+
+  if park.pack.chaser_of(:ball) is some(dog) {
+    is_near = distance(park.body(dog).spot, park.kit.ball_spot()) < catching_distance
+    if is_near and park.kit.ball.progress() == 1.0 { park.kit.chewed_for += seconds }
+    if park.kit.chewed_for >= chewing_seconds { park.pack.withdraw(:ball, park.sight()) }
+  }
+
+  if park.pack.chaser_of(:keeper) is not none {
+    park.kit.heeled_for += seconds
+    if park.kit.heeled_for >= heeling_seconds { park.pack.withdraw(:keeper, park.sight()) }
+  }
+}
