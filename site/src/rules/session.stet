@@ -1,0 +1,97 @@
+// One outing from start to finish: the owners come to the gates, and take their dogs home.
+import random { Rng }
+import ./chains { chain_from }
+import ./dogs { Dog }
+import ./grounds { Gate, distance }
+import ./outings { Outing }
+import ./park { Park }
+import ./tips { Reunion, coat_with }
+
+// An owner can get a leash on a dog that's this near to the gate.
+pub const leash_reach = 95.0
+
+// These are in seconds.
+const first_arrival = 2.0
+const between_arrivals = 6.0
+const after_departure = 1.5
+
+pub data Session {
+  outing: Outing,
+  seed: Int,
+  park: Park,
+  rng: Rng,
+  next_arrival: F64 = first_arrival,
+  last_gate: Gate? = none,
+  arrived_at: Map<Dog, F64> = Map(),
+  reunions: List<Reunion> = [],
+}
+
+pub fn Session.new(outing: Outing, seed: Int) -> Session {
+  var rng = random.new(seed)
+  park = Park(outing.deal(edit rng))
+  Session { outing, seed, park, rng }
+}
+
+pub fn Session.is_over(self) -> Bool { @park.pack.targets.is_empty() }
+
+pub fn Session.total_tips(self) -> Int { @reunions.sum(reunion => reunion.tip()) }
+
+// The seconds since a wanted dog's owner came.
+pub fn Session.wait_for(self, dog: Dog) -> F64 { @park.seconds - @arrived_at[dog] }
+
+pub fn Session.advance(edit self, seconds: F64) {
+  @park.advance(seconds)
+  for dog in @park.pack.wanted.keys() { @leash_if_near(dog) }
+
+  has_room = @park.pack.wanted.size < @outing.owners_at_once
+  if has_room and @park.seconds >= @next_arrival { @bring_owner() }
+}
+
+fn Session.leash_if_near(edit self, dog: Dog) {
+  // The dog goes exactly when it's within reach of the gate where its own owner is waiting.
+  spec is_near = old (@park.pack.wanted.get(dog) is some(own)
+    and distance(@park.body(dog).spot, own.spot()) <= leash_reach)
+  claim if is_near { not @park.pack.is_loose(dog) } else { identical(self, old self) }
+
+  gate = @park.pack.wanted.get(dog) else return
+  if not (distance(@park.body(dog).spot, gate.spot()) <= leash_reach) { return }
+
+  reunion = @reunion_of(dog, gate)
+  if @park.pack.hand_over(dog, gate, @park.sight()) { @reunions.push(reunion) }
+
+  // The player is never left for long with nobody to serve.
+  soon = @park.seconds + after_departure
+  @next_arrival = if @park.pack.wanted.is_empty() { soon } else { max(@next_arrival, soon) }
+}
+
+fn Session.reunion_of(self, dog: Dog, gate: Gate) -> Reunion {
+  chain = chain_from(@park.pack, dog)
+  Reunion {
+    dog,
+    gate,
+    at: @park.seconds,
+    waited: @wait_for(dog).to_int_clamped(),
+    coat: coat_with(@park.body(dog).mud),
+    train: if chain.is_led() { chain.ahead.size } else { 0 },
+  }
+}
+
+// An owner never uses the gate that the last one did, nor one that their dog is already near.
+fn Session.bring_owner(edit self) {
+  var dogs = @park.pack.targets.keys(), gates = Gate.all.filter(gate => gate != @last_gate)
+  @rng.shuffle(edit dogs)
+  @rng.shuffle(edit gates)
+
+  // The dog that's leading a train is left to it, if another will do.
+  dogs.sort_by(dog => @park.pack.target_of(dog) is :ball | :keeper)
+  for dog in dogs {
+    for gate in gates {
+      is_far = distance(@park.body(dog).spot, gate.spot()) > 2.5 * leash_reach
+      if not is_far or not @park.pack.admit_owner(dog, gate) { continue }
+      @arrived_at[dog] = @park.seconds
+      @last_gate = gate
+      @next_arrival = @park.seconds + between_arrivals
+      return
+    }
+  }
+}

@@ -1,0 +1,95 @@
+import ./grounds { on_lawn, point }
+import ./samples { park_of }
+import ./tools { Lure, use_lure }
+
+fn play_for(edit session: Session, seconds: Int) {
+  for _ in 0..seconds * 50 { session.advance(0.02) }
+}
+
+// Plays as the page advises, by throwing the ball for the head of a wanted dog's chain.
+fn make_a_good_move(edit park: Park) {
+  dog = park.pack.wanted.keys().first() else return
+  spot = on_lawn(park.pack.wanted[dog].spot())
+  chain = chain_from(park.pack, dog)
+  if chain.end == :ball and park.kit.ball_landing == spot { return }
+  if chain.ahead.last_where(other => not park.pack.wanted.has(other)) is some(leader) {
+    use_lure(edit park, leader, :ball(spot))
+  } else if park.pack.targets.keys().first_where(other => not park.pack.wanted.has(other))
+      is some(free) {
+    use_lure(edit park, dog, :toy(free))
+  }
+}
+
+fn play_well(edit session: Session) {
+  while not session.is_over() and session.park.seconds < 900.0 {
+    make_a_good_move(edit session.park)
+    play_for(edit session, 3)
+  }
+}
+
+test "an owner lets two strangers run up, and takes the third dog of the train" {
+  var session = Session(:morning, 1)
+  session.park = park_of([
+    (:biscuit, :pepper, -230.0, -100.0),
+    (:noodle, :biscuit, -300.0, -60.0),
+    (:pepper, :noodle, -380.0, 0.0),
+  ])
+  expect session.park.pack.admit_owner(:pepper, :oak)
+  session.arrived_at[:pepper] = -10.0
+  use_lure(edit session.park, :biscuit, :ball(Gate.oak.spot()))
+  play_for(edit session, 4)
+  expect session.park.pack.targets.keys() == [:biscuit, :noodle]
+  expect session.reunions.map(it => (it.dog, it.gate, it.train, it.coat))
+    == [(:pepper, :oak, 2, :spotless)]
+  expect session.total_tips() == 1 + 2 + 5 + 3
+}
+
+test "an owner waits for as long as it takes" {
+  var session = Session(:morning, 1)
+  play_for(edit session, 3)
+  waiting = copy session.park.pack.wanted
+  play_for(edit session, 60)
+  expect waiting.size == 1 and session.park.pack.wanted == waiting
+}
+
+type Blunder = ball(Dog, i8, i8) | toy(Dog, Dog) | whistle(Dog)
+
+fn commit_blunder(edit park: Park, blunder: Blunder) {
+  (dog, lure): (Dog, Lure) = match blunder {
+    :ball(chaser, x, y) => (chaser, :ball(point(F64(x), F64(y)) * 5.0))
+    :toy(chaser, holder) => (chaser, :toy(holder))
+    :whistle(chaser) => (chaser, :whistle)
+  }
+
+  if park.pack.refusal(dog, lure.target()) is none { use_lure(edit park, dog, lure) }
+}
+
+fn expect_in_order(session: Session) {
+  park = session.park
+  expect park.pack.wanted.size <= session.outing.owners_at_once
+  expect park.pack.targets.count((_, target) => target == :ball) <= 1
+  expect park.pack.targets.count((_, target) => target == :keeper) <= 1
+  for dog, body in park.bodies {
+    expect distance(body.spot, on_lawn(body.spot)) < 0.001 and 0.0 <= body.mud <= 1.0
+    expect park.heaps.count(heap => heap.dogs.has(dog)) <= 1
+    expect session.reunions.count(it => it.dog == dog)
+      == (if park.pack.is_loose(dog) { 0 } else { 1 })
+  }
+}
+
+test "whatever mess is made, every dog can still be brought home" (
+  outing: Outing,
+  seed: u16,
+  blunders: [Blunder; 8],
+) {
+  var session = Session(outing, seed)
+  for blunder in blunders {
+    commit_blunder(edit session.park, blunder)
+    play_for(edit session, 2)
+    expect_in_order(session)
+  }
+
+  play_well(edit session)
+  expect_in_order(session)
+  expect session.is_over() and session.reunions.size == outing.dog_count
+}
