@@ -2,6 +2,7 @@ import random
 import test_tabs { TestColor, css, open_tab, wait }
 import ./player { color_in_park }
 import ./rules/outings { Outing }
+import ./rules/session { Session }
 
 with test_tabs
 
@@ -26,4 +27,14 @@ test "an arrow of each dog's color runs from it to its best friend" {
     friend = deal.spots[deal.favorites[dog][0]]
     expect color_in_park(tab, spot.mix(friend, 0.5)) == dog.color
   }
+}
+
+test "the first owner stands at a gate, in a coat of their dog's color" {
+  var session = Session(:evening, 7)
+  while session.park.pack.wanted.is_empty() { session.advance(0.02) }
+
+  tab = open_tab("/?park=7")
+  tab.set_frame_rate(5)
+  wait(4s)
+  for dog, gate in session.park.pack.wanted { expect color_in_park(tab, gate.spot()) == dog.color }
 }

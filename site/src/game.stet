@@ -1,8 +1,6 @@
 // The outing that's being played, and its clock.
-import random
 import router
-import ./rules/outings { Outing }
-import ./rules/park { Park }
+import ./rules/session { Session }
 
 // A slow frame is played as several short steps, so that the curves are the same on any screen.
 const longest_step = 0.02
@@ -10,13 +8,12 @@ const longest_step = 0.02
 // A hidden tab gets no frames, so a longer gap than this isn't made up.
 const longest_frame = 0.25
 
-pub var park = new_park()
+pub var session = new_session()
 pub var is_paused = false
 
 // An address such as /?park=7 deals the same dogs each time.
-fn new_park() -> Park {
-  var rng = random.new(router.query("park")?.to_int() else Random.below(100_000))
-  Park(Outing.evening.deal(edit rng))
+fn new_session() -> Session {
+  Session(:evening, router.query("park")?.to_int() else Random.below(100_000))
 }
 
 pub fn toggle_pause() { @is_paused = not @is_paused }
@@ -34,5 +31,5 @@ task run_clock {
 
 fn advance(seconds: F64) {
   steps = (seconds / longest_step).ceil().to_int_clamped(1)
-  for _ in 0..steps { @park.advance(seconds / F64(steps)) }
+  for _ in 0..steps { @session.advance(seconds / F64(steps)) }
 }

@@ -20,7 +20,7 @@ fn keep_scenery(canvas: HTMLCanvasElement) {
 fn keep_scene(canvas: HTMLCanvasElement) {
   loop {
     _ = fit_to_screen(canvas)
-    if Brush.on(canvas) is some(brush) { paint_scene(brush, game.park) }
+    if Brush.on(canvas) is some(brush) { paint_scene(brush, game.session) }
     _ = await Window.next_frame()
   }
 }

@@ -13,7 +13,15 @@ pub fn paint_shaft(brush: Brush, arrow: Arrow) { brush.line(shaft_of(arrow), 2.6
 pub fn paint_arrowhead(brush: Brush, arrow: Arrow) {
   shaft = shaft_of(arrow)
   end = shaft[shaft.size - 1]
-  way = (end - shaft[shaft.size - 2]).normalize_or_zero()
+
+  // In a huddle the heads are smaller, so that they don't bury the dogs.
+  size = if arrow.target == :tail {
+    1.0
+  } else {
+    (distance(arrow.from, arrow.to) / 60.0).clamp(0.6, 1.0)
+  }
+
+  way = (end - shaft[shaft.size - 2]).normalize_or_zero() * size
   barb = way.perpendicular() * 6.5
   brush.trace([end + way * 6.0, end - way * 8.0 + barb, end - way * 5.0, end - way * 8.0 - barb])
   brush.pen.close_path()

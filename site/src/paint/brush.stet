@@ -49,6 +49,13 @@ pub fn Brush.faded(self, opacity: F64, draw: fn()) {
   @pen.restore()
 }
 
+pub fn Brush.dotted(self, draw: fn()) {
+  @pen.save()
+  @pen.set_line_dash([0.5, 8.0])
+  draw()
+  @pen.restore()
+}
+
 // Empties the canvas, or floods it with a color.
 pub fn Brush.clear(self, color: Str? = none) {
   @pen.save()

@@ -4,26 +4,33 @@ import ../rules/arrows { arrows_in }
 import ../rules/dogs { Dog }
 import ../rules/grounds { point }
 import ../rules/park { Park }
+import ../rules/session { Session }
 import ./arrow { paint_arrowhead, paint_shaft }
-import ./brush { Brush, ink }
+import ./brush { Brush, ink, paper }
 import ./dog { Pose, paint_dog, paint_shadow }
 import ./mud { paint_puddle, paint_scuffle }
+import ./people { paint_goodbye, paint_keeper, paint_owner, paint_reach }
 
 const drying_seconds = 40.0
 
-pub fn paint_scene(brush: Brush, park: Park) {
+pub fn paint_scene(brush: Brush, session: Session) {
+  park = session.park
   arrows = arrows_in(park)
   back_to_front =
     park.pack.targets.keys().sorted_by(dog => brush.camera.turn(park.body(dog).spot).y)
 
   brush.clear()
   paint_mud(brush, park)
+  for dog, gate in park.pack.wanted { paint_reach(brush, dog, gate) }
   for arrow in arrows { paint_shaft(brush, arrow) }
+  paint_keeper(brush, park)
   for dog in back_to_front { paint_loose_dog(brush, park, dog) }
-  for dog in back_to_front {
-    if not park.is_in_heap(dog) { paint_name(brush, park, dog) }
+  for dog in back_to_front.sorted_by(it => park.pack.wanted.has(it)) {
+    paint_name(brush, park, dog)
   }
 
+  for dog, gate in park.pack.wanted { paint_owner(brush, dog, gate, session.wait_for(dog)) }
+  for reunion in session.reunions { paint_goodbye(brush, reunion, park.seconds) }
   for arrow in arrows { paint_arrowhead(brush, arrow) }
 }
 
@@ -64,8 +71,13 @@ fn paint_loose_dog(brush: Brush, park: Park, dog: Dog) {
   })
 }
 
+// A wanted dog's name stands out, and is the only kind that shows in a heap.
 fn paint_name(brush: Brush, park: Park, dog: Dog) {
   brush.upright_at(park.body(dog).spot, () => {
-    brush.tag(dog.title, point(0.0, -29.0), 10.5, ink, "rgb(253 247 232 / 0.75)")
+    if park.pack.wanted.has(dog) {
+      brush.tag("{dog.title}!", point(0.0, -32.0), 13.0, paper, ink)
+    } else if not park.is_in_heap(dog) {
+      brush.tag(dog.title, point(0.0, -29.0), 10.5, ink, "rgb(253 247 232 / 0.75)")
+    }
   })
 }
