@@ -39,6 +39,11 @@ pub fn Session.total_tips(self) -> Int { @reunions.sum(reunion => reunion.tip())
 // The seconds since a wanted dog's owner came.
 pub fn Session.wait_for(self, dog: Dog) -> F64 { @park.seconds - @arrived_at[dog] }
 
+// The wanted dogs, beginning with the one whose owner has waited longest.
+pub fn Session.queue(self) -> List<Dog> {
+  @park.pack.wanted.keys().sorted_by(dog => @arrived_at[dog])
+}
+
 pub fn Session.advance(edit self, seconds: F64) {
   @park.advance(seconds)
   for dog in @park.pack.wanted.keys() { @leash_if_near(dog) }

@@ -1,3 +1,4 @@
+import ./advice { advice_for }
 import ./grounds { on_lawn, point }
 import ./samples { park_of }
 import ./tools { Lure, use_lure }
@@ -6,23 +7,17 @@ fn play_for(edit session: Session, seconds: Int) {
   for _ in 0..seconds * 50 { session.advance(0.02) }
 }
 
-// Plays as the page advises, by throwing the ball for the head of a wanted dog's chain.
-fn make_a_good_move(edit park: Park) {
-  dog = park.pack.wanted.keys().first() else return
-  spot = on_lawn(park.pack.wanted[dog].spot())
-  chain = chain_from(park.pack, dog)
-  if chain.end == :ball and park.kit.ball_landing == spot { return }
-  if chain.ahead.last_where(other => not park.pack.wanted.has(other)) is some(leader) {
-    use_lure(edit park, leader, :ball(spot))
-  } else if park.pack.targets.keys().first_where(other => not park.pack.wanted.has(other))
-      is some(free) {
-    use_lure(edit park, dog, :toy(free))
+fn take_advice(edit session: Session) {
+  match advice_for(session) {
+    :throw_ball(_, gate, leader) => use_lure(edit session.park, leader, :ball(gate.spot()))
+    :toss_toy(dog, leader) => use_lure(edit session.park, dog, :toy(leader))
+    :wait | :open_loop | :on_the_way(_, _) => {}
   }
 }
 
 fn play_well(edit session: Session) {
   while not session.is_over() and session.park.seconds < 900.0 {
-    make_a_good_move(edit session.park)
+    take_advice(edit session)
     play_for(edit session, 3)
   }
 }
@@ -77,7 +72,7 @@ fn expect_in_order(session: Session) {
   }
 }
 
-test "whatever mess is made, every dog can still be brought home" (
+test "whatever mess is made, the advice brings every dog home" (
   outing: Outing,
   seed: u16,
   blunders: [Blunder; 8],

@@ -1,0 +1,52 @@
+// What the page suggests doing next.
+import ./chains { chain_from }
+import ./dogs { Dog }
+import ./grounds { Gate, distance }
+import ./park { Park }
+import ./session { Session, leash_reach }
+
+pub type Advice =
+  | wait
+  | open_loop
+  | on_the_way(dog: Dog, gate: Gate)
+  | throw_ball(dog: Dog, gate: Gate, leader: Dog)
+  | toss_toy(dog: Dog, leader: Dog)
+
+pub fn advice_for(session: Session) -> Advice {
+  pack = session.park.pack
+  options = session.queue().map(dog => advice_about(session.park, dog))
+  if options.first_where(option => option is :on_the_way(_, _)) is some(under_way) {
+    return under_way
+  }
+
+  if options.first() is some(most_urgent) { return most_urgent }
+  if pack.targets.any((dog, _) => chain_from(pack, dog).is_loop()) { :open_loop } else { :wait }
+}
+
+fn advice_about(park: Park, dog: Dog) -> Advice {
+  (pack, gate) = (park.pack, park.pack.wanted[dog])
+  chain = chain_from(pack, dog)
+  is_ball_there = distance(park.kit.ball_landing, gate.spot()) < leash_reach
+  if pack.target_of(dog) == :owner or (chain.end == :ball and is_ball_there) {
+    return :on_the_way(dog, gate)
+  }
+
+  // The furthest dog up the chain makes the longest train.
+  if chain.ahead.last_where(other => not pack.wanted.has(other)) is some(leader) {
+    return :throw_ball(dog, gate, leader)
+  }
+
+  leader = pack.targets.keys().first_where(other => not pack.wanted.has(other)) else return :wait
+  :toss_toy(dog, leader)
+}
+
+pub fn Advice.sentence(self) -> Text {
+  match self {
+    :wait => "Nothing needs you just now. Enjoy the walk."
+    :open_loop =>
+      "Nobody is waiting, but a loop will end in the mud. Whistle for one of its dogs to open it."
+    :on_the_way(dog, gate) => "{dog.title} is on the way to {dog.owner} at {gate.title}."
+    :throw_ball(dog, gate, leader) => "{dog.owner} wants {dog.title}, whose arrows lead to {leader.title}. With the ball, drag from {leader.title} to {gate.title}."
+    :toss_toy(dog, leader) => "{dog.owner} wants {dog.title}, who follows no dog that will fetch. With the toy, drag from {dog.title} to {leader.title}."
+  }
+}

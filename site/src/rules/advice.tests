@@ -1,0 +1,38 @@
+import ./samples { park_of }
+import ./tools { use_lure }
+
+fn loop_of_three(wanted: [(Dog, Gate)]) -> Session {
+  var session = Session(:noon, 1)
+  session.park = park_of([
+    (:biscuit, :noodle, 0.0, -80.0),
+    (:noodle, :pepper, 70.0, 40.0),
+    (:pepper, :biscuit, -70.0, 40.0),
+  ])
+  for order, (dog, gate) in wanted {
+    expect session.park.pack.admit_owner(dog, gate)
+    session.arrived_at[dog] = F64(order)
+  }
+
+  session
+}
+
+test "with nobody waiting, the advice is to open a loop if there is one" {
+  var session = loop_of_three([])
+  expect advice_for(session) == :open_loop
+  use_lure(edit session.park, :noodle, :whistle)
+  expect advice_for(session) == :wait
+}
+
+test "the advice names the head of the chain, until the ball is at the right gate" {
+  var session = loop_of_three([(:biscuit, :oak)])
+  use_lure(edit session.park, :pepper, :ball(Gate.ivy.spot()))
+  expect advice_for(session) == :throw_ball(:biscuit, :oak, :pepper)
+  use_lure(edit session.park, :pepper, :ball(Gate.oak.spot()))
+  expect advice_for(session) == :on_the_way(:biscuit, :oak)
+}
+
+test "two wanted dogs that chase each other need the toy, and the longer wait comes first" {
+  var session = loop_of_three([(:noodle, :ivy), (:biscuit, :oak)])
+  use_lure(edit session.park, :noodle, :toy(:biscuit))
+  expect advice_for(session) == :toss_toy(:noodle, :pepper)
+}
