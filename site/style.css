@@ -5,6 +5,7 @@
 :root {
   --paper: #fdf7e8;
   --ink: #33291f;
+  --faint-ink: #6e6250;
   --rule: #e6dbc0;
   --radius: 12px;
   --font-sans: ui-rounded, "Trebuchet MS", system-ui, sans-serif;
@@ -15,7 +16,7 @@ body { background: var(--paper); color: var(--ink); }
 
 .game {
   display: grid;
-  grid-template: "bar" auto "stage" minmax(0, 1fr) / minmax(0, 1fr);
+  grid-template: "bar" auto "stage" minmax(0, 1fr) "coach" auto "tools" auto / minmax(0, 1fr);
   height: 100dvh;
   background: var(--paper);
 }
@@ -25,3 +26,5 @@ body { background: var(--paper); color: var(--ink); }
 
 .stage { grid-area: stage; position: relative; background: #8fbd72; }
 .stage > canvas { position: absolute; inset: 0; width: 100%; height: 100%; }
+#park { touch-action: none; user-select: none; }
+#park.aiming { cursor: pointer; }

@@ -1,5 +1,6 @@
 import ./game
 import ./stage { Stage }
+import ./toolbar { Coach, Toolbar }
 
 view Page() {
   <main class="game light">
@@ -10,5 +11,7 @@ view Page() {
       </button>
     </header>
     <div class="stage"><Stage/></div>
+    <Coach/>
+    <Toolbar/>
   </main>
 }

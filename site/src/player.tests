@@ -1,16 +1,60 @@
 // Helpers with which a page test plays the game.
-import test_tabs { BrowserTab, css }
+import test_tabs { BrowserTab, css, open_tab, wait }
 import ./paint/camera { Camera }
+import ./rules/dogs { Dog }
 import ./rules/grounds { Point }
+import ./rules/session { Session }
 
-fn pixel_of(tab: BrowserTab, spot: Point) -> Point {
+// The tests play the early morning of park 7. Each of these dogs begins by chasing the next, and
+// after two seconds Cleo comes to Bell Gate for Pepper.
+pub const ring: List<Dog> = [:biscuit, :waffles, :pepper, :mochi, :noodle, :ziggy]
+
+pub fn start_of(dog: Dog) -> Point { Session(:morning, 7).park.body(dog).spot }
+
+// Opens that game, paused before any dog has moved.
+pub fn open_paused() -> BrowserTab {
+  tab = open_tab("/?park=7")
+  tab.set_frame_rate(5)
+  tab.click("Pause")
+  tab
+}
+
+pub fn run_for(tab: BrowserTab, time: Duration) {
+  tab.click("Resume")
+  wait(time)
+  tab.click("Pause")
+}
+
+pub fn advice(tab: BrowserTab) -> Text { tab.texts(css(".coach")).join("") }
+
+pub fn pixel_of(tab: BrowserTab, spot: Point) -> Point {
   box = tab.bounding_box(css("#park"))
   Camera { width: box.width, height: box.height }.to_screen(spot)
 }
 
-// The color that the dogs' canvas has at a spot of the park, as in "#e03131".
+pub fn point_at(tab: BrowserTab, spot: Point) {
+  pixel = pixel_of(tab, spot)
+  tab.point_at(css("#park"), pixel.x, pixel.y)
+}
+
+pub fn drag(tab: BrowserTab, from: Point, to: Point) {
+  point_at(tab, from)
+  tab.pointer_down()
+  point_at(tab, to)
+  tab.pointer_up()
+}
+
+pub fn click_at(tab: BrowserTab, spot: Point) { drag(tab, spot, spot) }
+
+// The color that the dogs' canvas has at a spot of the park in its next frame, as in "#e03131".
 pub fn color_in_park(tab: BrowserTab, spot: Point) -> Text {
+  wait(200ms)
   pixel = pixel_of(tab, spot)
   color = tab.color_at(css("#park"), pixel.x, pixel.y)
   "#{color.r.hex(2)}{color.g.hex(2)}{color.b.hex(2)}"
+}
+
+// Whether an arrow of the dog's color is drawn from where it starts toward `goal`.
+pub fn has_arrow(tab: BrowserTab, dog: Dog, goal: Point) -> Bool {
+  color_in_park(tab, start_of(dog).mix(goal, 0.7)) == dog.color
 }

@@ -1,13 +1,33 @@
 // The canvases that show the park.
 import browser
+import ./aim
 import ./game
 import ./paint/brush { Brush, fit_to_screen }
+import ./paint/camera { Camera }
+import ./paint/guides { paint_spotlight, paint_throw }
 import ./paint/scene { paint_scene }
 import ./paint/scenery { paint_scenery }
+import ./rules/grounds { Point, point }
 
 pub view Stage() {
   <canvas id="scenery" aria-hidden="true" on.mount={await keep_scenery(element)}></canvas>
-  <canvas id="park" role="img" aria-label="The park" on.mount={await keep_scene(element)}></canvas>
+  <canvas
+    id="park"
+    role="img"
+    aria-label="The park"
+    class.aiming={aim.spotlit is not none}
+    on.mount={await keep_scene(element)}
+    on.pointerdown={if event.button == 0 { aim.press_at(event.id, spot_of(event)) }}
+    on.pointermove={aim.move_to(event.id, spot_of(event))}
+    on.pointerup={aim.release_at(event.id, spot_of(event))}
+    on.pointerleave={aim.move_to(event.id, none)}
+    on.pointercancel={aim.cancel()}
+    on.contextmenu.prevent={if not event.touch { aim.cancel() }}
+  ></canvas>
+}
+
+fn spot_of(event: PointerEvent) -> Point {
+  Camera { width: event.width, height: event.height }.to_park(point(event.x, event.y))
 }
 
 fn keep_scenery(canvas: HTMLCanvasElement) {
@@ -20,7 +40,19 @@ fn keep_scenery(canvas: HTMLCanvasElement) {
 fn keep_scene(canvas: HTMLCanvasElement) {
   loop {
     _ = fit_to_screen(canvas)
-    if Brush.on(canvas) is some(brush) { paint_scene(brush, game.session) }
+    if Brush.on(canvas) is some(brush) {
+      paint_scene(brush, game.session)
+      paint_aim(brush)
+    }
+
     _ = await Window.next_frame()
+  }
+}
+
+fn paint_aim(brush: Brush) {
+  park = game.session.park
+  if aim.spotlit is some(dog) { paint_spotlight(brush, park, dog) }
+  if aim.leader is some(dog) and aim.landing() is some(spot) {
+    paint_throw(brush, aim.tool, park.body(dog).spot, spot)
   }
 }

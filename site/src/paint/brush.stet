@@ -19,6 +19,14 @@ pub fn Brush.on(canvas: HTMLCanvasElement) -> Brush? {
   Brush { pen, camera }
 }
 
+// A brush for one small picture, which is `span` units wide and has the origin in its middle.
+pub fn Brush.close_up(canvas: HTMLCanvasElement, span: F64) -> Brush? {
+  brush = try Brush.on(canvas)
+  (width, height) = (brush.camera.width, brush.camera.height)
+  brush.pen.set_transform(width / span, 0, 0, width / span, width / 2.0, height / 2.0)
+  brush
+}
+
 // Gives a canvas a pixel for each of the screen's. Returns true if that changed it, and so wiped
 // it.
 pub fn fit_to_screen(canvas: HTMLCanvasElement) -> Bool {

@@ -10,6 +10,7 @@ import ./brush { Brush, ink, paper }
 import ./dog { Pose, paint_dog, paint_shadow }
 import ./mud { paint_puddle, paint_scuffle }
 import ./people { paint_goodbye, paint_keeper, paint_owner, paint_reach }
+import ./props { paint_tools_in_use }
 
 const drying_seconds = 40.0
 
@@ -30,6 +31,7 @@ pub fn paint_scene(brush: Brush, session: Session) {
   }
 
   for dog, gate in park.pack.wanted { paint_owner(brush, dog, gate, session.wait_for(dog)) }
+  paint_tools_in_use(brush, park)
   for reunion in session.reunions { paint_goodbye(brush, reunion, park.seconds) }
   for arrow in arrows { paint_arrowhead(brush, arrow) }
 }

@@ -15,6 +15,9 @@ const keeper_pace = 0.26
 const elbow_room = 34.0
 const shove_rate = 3.0
 
+// It's generous, since the dogs don't hold still.
+const picking_distance = 60.0
+
 // A dog that has gone home keeps its body, where it was last seen.
 pub data Park {
   pack: Pack,
@@ -40,6 +43,13 @@ pub fn Park.is_in_heap(self, dog: Dog) -> Bool { @heaps.any(heap => heap.dogs.ha
 
 pub fn Park.is_on_feet(self, dog: Dog) -> Bool {
   @body(dog).landing is none and not @is_in_heap(dog)
+}
+
+// The loose dog that a click at `spot` is meant for.
+pub fn Park.dog_near(self, spot: Point, except: Dog? = none) -> Dog? {
+  candidates = @pack.targets.keys().filter(dog => dog != except)
+  nearest = try candidates.min_by(dog => distance(@body(dog).spot, spot))
+  if distance(@body(nearest).spot, spot) <= picking_distance { nearest } else { none }
 }
 
 pub fn Park.sight(self) -> Sight { sight_among(@bodies) }

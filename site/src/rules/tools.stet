@@ -9,6 +9,12 @@ const catching_distance = 34.0
 pub const chewing_seconds = 4.0
 pub const heeling_seconds = 10.0
 
+pub table Tool | title: Str    | hint: Str {
+  ball         | "Ball"        | "Drag from a dog to any spot"
+  toy          | "Squeaky toy" | "Drag from a dog to another"
+  whistle      | "Whistle"     | "Pick a dog to follow you"
+}
+
 // The ball sends a dog to a spot, the toy sets it on the dog that the toy is tossed to, and the
 // whistle brings it to the keeper's heel.
 pub type Lure = ball(Point) | toy(Dog) | whistle

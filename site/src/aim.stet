@@ -1,0 +1,118 @@
+// The move that the player is making. They pick a dog, and then say where the ball or the toy goes,
+// either by one drag or by two clicks.
+import ./game
+import ./rules/dogs { Dog }
+import ./rules/grounds { Point, distance, on_lawn }
+import ./rules/tools { Lure, Tool }
+import ./words
+
+// A press that ends within this distance of where it began is a click, and not a drag.
+const click_slack = 18.0
+
+data Press { pointer_id: Int, start: Point, made_the_pick: Bool }
+
+pub var tool = Tool.ball
+pub var notice: Text? = none
+var picked: Dog? = none
+var pointer: Point? = none
+var press: Press? = none
+
+// The dog that was picked may be taken home while the player is still aiming.
+pub live leader: Dog? = if @picked is some(dog) and game.session.park.pack.is_loose(dog) {
+  dog
+} else {
+  none
+}
+
+pub live spotlit: Dog? = if @leader is none and @pointer is some(spot) {
+  game.session.park.dog_near(spot)
+} else {
+  @leader
+}
+
+// Where the ball or the toy would go if the player let go now.
+pub fn landing() -> Point? {
+  spot = try @pointer
+  park = game.session.park
+  if @tool == :toy and park.dog_near(spot, except: @leader) is some(holder) {
+    return park.body(holder).spot
+  }
+
+  on_lawn(spot)
+}
+
+pub fn take_up(new_tool: Tool) {
+  cancel()
+  @tool = new_tool
+}
+
+pub fn cancel() {
+  @picked = none
+  @press = none
+  @notice = none
+}
+
+pub fn choose_dog(dog: Dog) {
+  if @leader == dog { return cancel() }
+  @notice = none
+  match @tool {
+    :whistle => make_move(dog, :whistle)
+    :toy => if @leader is some(leader) { make_move(leader, :toy(dog)) } else { @picked = dog }
+    :ball => {
+      if game.session.park.pack.refusal(dog, :ball) is some(reason) {
+        cancel()
+        explain(words.refusal(dog, reason))
+      } else {
+        @picked = dog
+      }
+    }
+  }
+}
+
+fn choose_spot(spot: Point) {
+  dog = @leader else return
+  if distance(spot, game.session.park.body(dog).spot) < click_slack {
+    cancel()
+  } else if @tool == :ball {
+    make_move(dog, :ball(spot))
+  } else if game.session.park.dog_near(spot, except: dog) is some(holder) {
+    make_move(dog, :toy(holder))
+  } else {
+    cancel()
+    explain("The toy has to go to another dog: the one that {dog.title} should chase.")
+  }
+}
+
+fn make_move(dog: Dog, lure: Lure) {
+  cancel()
+  game.use_lure(dog, lure) catch reason { explain(words.refusal(dog, reason)) }
+}
+
+action explain(sentence: Text) {
+  restart if running
+
+  @notice = sentence
+  await sleep(5s)
+  @notice = none
+}
+
+// Only the first finger that's down counts.
+fn is_stray(pointer_id: Int) -> Bool { @press is some(held) and held.pointer_id != pointer_id }
+
+pub fn press_at(pointer_id: Int, spot: Point) {
+  if is_stray(pointer_id) { return }
+  made_the_pick = @leader is none
+  if made_the_pick and game.session.park.dog_near(spot) is some(dog) { choose_dog(dog) }
+  @pointer = spot
+  @press = Press { pointer_id, start: spot, made_the_pick }
+}
+
+pub fn move_to(pointer_id: Int, spot: Point?) {
+  if not is_stray(pointer_id) { @pointer = spot }
+}
+
+pub fn release_at(pointer_id: Int, spot: Point) {
+  if is_stray(pointer_id) { return }
+  held = @press.take() else return
+  if not held.made_the_pick or distance(held.start, spot) > click_slack { choose_spot(spot) }
+}

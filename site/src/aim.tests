@@ -1,0 +1,91 @@
+import test_tabs { css, wait }
+import ./player { advice, click_at, drag, has_arrow, open_paused, pixel_of, run_for, start_of }
+import ./rules/grounds { Gate, point }
+
+with test_tabs
+
+const aiming_biscuit = "Where should Biscuit run? 5 dogs will follow."
+
+test "dragging the toy from one dog to another moves the first one's arrow, and no other" {
+  tab = open_paused()
+  tab.click("Squeaky toy")
+  drag(tab, start_of(:biscuit), start_of(:pepper))
+  expect has_arrow(tab, :biscuit, start_of(:pepper))
+  expect not has_arrow(tab, :biscuit, start_of(:waffles))
+  expect has_arrow(tab, :pepper, start_of(:mochi)) and has_arrow(tab, :ziggy, start_of(:biscuit))
+  click_at(tab, start_of(:waffles))
+  expect advice(tab) == "Which dog should Waffles chase? No dog will follow."
+}
+
+test "a toy that's dropped on the grass changes nothing, and the page says why for a while" {
+  tab = open_paused()
+  tab.click("Squeaky toy")
+  drag(tab, start_of(:biscuit), point(0.0, 80.0))
+  expect advice(tab) == "The toy has to go to another dog: the one that Biscuit should chase."
+  expect has_arrow(tab, :biscuit, start_of(:waffles))
+  wait(5s)
+  expect advice(tab).starts_with("Nobody is waiting")
+}
+
+test "one click of the whistle turns a dog's arrow to the keeper, and lets the last dog go" {
+  tab = open_paused()
+  tab.click("Whistle")
+  click_at(tab, start_of(:noodle))
+  expect has_arrow(tab, :noodle, point(0.0, 0.0))
+  click_at(tab, start_of(:biscuit))
+  expect has_arrow(tab, :biscuit, point(0.0, 0.0)) and has_arrow(tab, :noodle, start_of(:ziggy))
+}
+
+test "two clicks throw the ball as a drag does" {
+  tab = open_paused()
+  click_at(tab, start_of(:biscuit))
+  expect advice(tab) == aiming_biscuit
+  click_at(tab, Gate.ivy.spot())
+
+  // The game is paused, so the ball is still in the keeper's hand.
+  expect has_arrow(tab, :biscuit, point(0.0, 0.0)) and advice(tab) != aiming_biscuit
+}
+
+test "a second click on the dog, a right click or a change of tool calls a throw off" {
+  tab = open_paused()
+  for way in 0..3 {
+    click_at(tab, start_of(:biscuit))
+    expect advice(tab) == aiming_biscuit
+    match way {
+      0 => click_at(tab, start_of(:biscuit))
+      1 => tab.right_click(css("#park"))
+      else => tab.click("Whistle")
+    }
+
+    expect advice(tab).starts_with("Nobody") and has_arrow(tab, :biscuit, start_of(:waffles))
+  }
+}
+
+test "time slows while a throw is being aimed" {
+  tab = open_paused()
+  click_at(tab, start_of(:biscuit))
+  run_for(tab, 10s)
+  expect advice(tab) == aiming_biscuit
+  run_for(tab, 10s)
+  expect advice(tab) == "Where should Biscuit run? 5 dogs will follow, including Pepper."
+}
+
+test "on a phone, a second finger or an interruption doesn't finish a drag" {
+  tab = open_paused()
+  tab.resize(390, 800, pixel_ratio: 2.0)
+  tab.click("Squeaky toy")
+  [biscuit, pepper, mochi] = [Dog.biscuit, Dog.pepper, Dog.mochi].map(
+    dog => pixel_of(tab, start_of(dog))
+  ) else panic("three dogs")
+  tab.finger_down(css("#park"), biscuit.x, biscuit.y)
+  tab.finger_move(css("#park"), pepper.x, pepper.y)
+  tab.cancel_touch()
+  expect has_arrow(tab, :biscuit, start_of(:waffles))
+
+  tab.finger_down(css("#park"), biscuit.x, biscuit.y)
+  tab.finger_down(css("#park"), mochi.x, mochi.y, finger: 2)
+  tab.finger_up(finger: 2)
+  tab.finger_move(css("#park"), pepper.x, pepper.y)
+  tab.finger_up()
+  expect has_arrow(tab, :biscuit, start_of(:pepper))
+}

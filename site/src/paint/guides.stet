@@ -1,0 +1,35 @@
+// What's drawn while the player aims. None of it has an arrowhead, since those are for true
+// targets.
+import browser
+import math { tau }
+import ../rules/chains { followers }
+import ../rules/dogs { Dog }
+import ../rules/grounds { Point }
+import ../rules/park { Park }
+import ../rules/tools { Tool }
+import ./brush { Brush, ink }
+import ./props { paint_tool }
+
+// Rings a dog, and more lightly each one that would follow it.
+pub fn paint_spotlight(brush: Brush, park: Park, dog: Dog) {
+  for follower in followers(park.pack, dog) {
+    paint_ring(brush, park.body(follower).spot, 2.0, "white")
+  }
+
+  paint_ring(brush, park.body(dog).spot, 7.0, "white")
+  paint_ring(brush, park.body(dog).spot, 3.5, dog.color)
+}
+
+pub fn paint_throw(brush: Brush, tool: Tool, from: Point, to: Point) {
+  brush.dotted(() => brush.line([from, to], 3.5, ink))
+  brush.dotted(() => paint_ring(brush, to, 3.5, ink))
+  brush.upright_at(to, () => paint_tool(brush, tool))
+}
+
+fn paint_ring(brush: Brush, center: Point, width: F64, color: Str) {
+  brush.upright_at(center, () => {
+    brush.pen.begin_path()
+    brush.pen.arc(0, 0, 25, 0, tau)
+    brush.stroke(width, color)
+  })
+}

@@ -1,0 +1,36 @@
+import test_tabs { TestColor, css, wait }
+import ./player { color_in_park, has_arrow, open_paused, ring, run_for, start_of }
+import ./rules/dogs { Dog }
+import ./rules/grounds { Gate }
+
+with test_tabs
+
+test "the park is painted with its path in the middle, and again when the window changes" {
+  tab = open_paused()
+  for (width, height) in [(1280, 800), (390, 800)] {
+    tab.resize(width, height)
+    wait(400ms)
+    box = tab.bounding_box(css("#scenery"))
+    middle = tab.color_at(css("#scenery"), box.width / 2.0, box.height / 2.0)
+    expect middle == TestColor { r: 0xe0, g: 0xe1, b: 0xae, a: 255 }
+  }
+}
+
+test "an arrow of each dog's color runs to its best friend, with its head at that end" {
+  tab = open_paused()
+  for place, dog in ring {
+    (from, to) = (start_of(dog), start_of(ring[(place + 1) % 6]))
+    way = (to - from).normalize_or_zero()
+    beside = way.perpendicular() * 3.2
+    expect has_arrow(tab, dog, to)
+    expect color_in_park(tab, to - way * 29.0 + beside) == dog.color
+    expect color_in_park(tab, from + way * 29.0 + beside) != dog.color
+  }
+}
+
+test "the first owner stands at a gate, in a coat of their dog's color" {
+  tab = open_paused()
+  expect color_in_park(tab, Gate.bell.spot()) != Dog.pepper.color
+  run_for(tab, 4s)
+  expect color_in_park(tab, Gate.bell.spot()) == Dog.pepper.color
+}

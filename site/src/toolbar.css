@@ -1,0 +1,50 @@
+/* The height is fixed, so that the park never moves under the pointer when the sentence changes. */
+.coach {
+  grid-area: coach;
+  display: grid;
+  place-content: center;
+  height: 2.9rem;
+  margin: 0;
+  padding: 0 1rem;
+  background: #27533a;
+  color: var(--paper);
+  font-size: 0.95rem;
+  line-height: 1.25;
+  text-align: center;
+  text-wrap: balance;
+  transition: background 0.2s;
+}
+
+.coach.refused { background: #9a3b1e; }
+
+.tools {
+  grid-area: tools;
+  display: grid;
+  grid-template-columns: repeat(3, minmax(0, 19rem));
+  justify-content: center;
+  gap: 0.5rem;
+  padding: 0.5rem;
+}
+
+button {
+  display: grid;
+  grid-template-columns: auto 1fr;
+  align-items: center;
+  gap: 0 0.6rem;
+  padding: 0.35rem 0.7rem;
+  border: 2px solid var(--rule);
+  border-radius: var(--radius);
+  line-height: 1.25;
+  text-align: start;
+}
+
+button[aria-pressed="true"] { border-color: #27533a; background: #e6f1cf; }
+canvas { grid-row: span 2; width: 2.5rem; height: 2.5rem; }
+small { color: var(--faint-ink); }
+
+@media (max-width: 860px), (max-height: 520px) {
+  .coach { height: 3.4rem; padding: 0 0.6rem; font-size: 0.82rem; }
+  button { gap: 0.3rem; padding: 0.3rem; font-size: 0.85rem; }
+  canvas { grid-row: auto; width: 2rem; height: 2rem; }
+  small { display: none; }
+}
