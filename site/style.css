@@ -16,7 +16,12 @@ body { background: var(--paper); color: var(--ink); }
 
 .game {
   display: grid;
-  grid-template: "bar" auto "stage" minmax(0, 1fr) "coach" auto "tools" auto / minmax(0, 1fr);
+  grid-template:
+    "bar bar" auto
+    "stage roster" minmax(0, 1fr)
+    "coach roster" auto
+    "tools roster" auto
+    / minmax(0, 1fr) 20.5rem;
   height: 100dvh;
   background: var(--paper);
 }
@@ -28,3 +33,16 @@ body { background: var(--paper); color: var(--ink); }
 .stage > canvas { position: absolute; inset: 0; width: 100%; height: 100%; }
 #park { touch-action: none; user-select: none; }
 #park.aiming { cursor: pointer; }
+
+.score { display: flex; align-items: center; gap: 0.6rem; margin: 0 0.5rem 0 0; white-space: nowrap; }
+.score b { padding: 0.1rem 0.6rem; border-radius: 1rem; background: #ffd95e; }
+
+/* On a small screen the park and its tools fill the window, and the lists are below them. */
+@media (max-width: 860px), (max-height: 520px) {
+  .game {
+    grid-template: "bar" 3rem "stage" calc(100svh - 10.4rem) "coach" "tools" "roster" / minmax(0, 1fr);
+    height: auto;
+  }
+
+  .bar { padding: 0 0.5rem; }
+}

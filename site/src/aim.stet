@@ -2,7 +2,7 @@
 // either by one drag or by two clicks.
 import ./game
 import ./rules/dogs { Dog }
-import ./rules/grounds { Point, distance, on_lawn }
+import ./rules/grounds { Gate, Point, distance, on_lawn }
 import ./rules/tools { Lure, Tool }
 import ./words
 
@@ -60,13 +60,17 @@ pub fn choose_dog(dog: Dog) {
     :toy => if @leader is some(leader) { make_move(leader, :toy(dog)) } else { @picked = dog }
     :ball => {
       if game.session.park.pack.refusal(dog, :ball) is some(reason) {
-        cancel()
-        explain(words.refusal(dog, reason))
+        refuse(words.refusal(dog, reason))
       } else {
         @picked = dog
       }
     }
   }
+}
+
+pub fn choose_gate(gate: Gate) {
+  if @tool == :ball and @leader is some(dog) { return make_move(dog, :ball(gate.spot())) }
+  refuse("To throw to a gate, take the ball and pick a dog first.")
 }
 
 fn choose_spot(spot: Point) {
@@ -78,19 +82,19 @@ fn choose_spot(spot: Point) {
   } else if game.session.park.dog_near(spot, except: dog) is some(holder) {
     make_move(dog, :toy(holder))
   } else {
-    cancel()
-    explain("The toy has to go to another dog: the one that {dog.title} should chase.")
+    refuse("The toy has to go to another dog: the one that {dog.title} should chase.")
   }
 }
 
 fn make_move(dog: Dog, lure: Lure) {
   cancel()
-  game.use_lure(dog, lure) catch reason { explain(words.refusal(dog, reason)) }
+  game.use_lure(dog, lure) catch reason { refuse(words.refusal(dog, reason)) }
 }
 
-action explain(sentence: Text) {
+action refuse(sentence: Text) {
   restart if running
 
+  cancel()
   @notice = sentence
   await sleep(5s)
   @notice = none

@@ -1,4 +1,5 @@
 import ./game
+import ./roster { Roster }
 import ./stage { Stage }
 import ./toolbar { Coach, Toolbar }
 
@@ -6,6 +7,10 @@ view Page() {
   <main class="game light">
     <header class="bar">
       <h1>"Who Is Chasing Whom"</h1>
+      <p class="score">
+        <span>"{game.session.reunions.size} of {game.session.outing.dog_count} home"</span>
+        <b>"${game.session.total_tips()}"</b>
+      </p>
       <button class="ghost" on.click={game.toggle_pause()}>
         if game.is_paused { "Resume" } else { "Pause" }
       </button>
@@ -13,5 +18,6 @@ view Page() {
     <div class="stage"><Stage/></div>
     <Coach/>
     <Toolbar/>
+    <Roster/>
   </main>
 }

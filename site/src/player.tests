@@ -27,6 +27,8 @@ pub fn run_for(tab: BrowserTab, time: Duration) {
 
 pub fn advice(tab: BrowserTab) -> Text { tab.texts(css(".coach")).join("") }
 
+pub fn chases(tab: BrowserTab) -> List<Text> { tab.texts(css(".chase")) }
+
 pub fn pixel_of(tab: BrowserTab, spot: Point) -> Point {
   box = tab.bounding_box(css("#park"))
   Camera { width: box.width, height: box.height }.to_screen(spot)

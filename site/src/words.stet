@@ -1,8 +1,28 @@
 // How the page puts the state of the park into words.
 import ./rules/chains { followers }
 import ./rules/dogs { Dog }
-import ./rules/pack { Pack, Refusal }
+import ./rules/pack { Pack, Refusal, Target }
 import ./rules/tools { Tool }
+
+const likes_shown = 3
+
+pub fn target(dog: Dog, chased: Target) -> Str {
+  match chased {
+    :dog(other) => other.title
+    :ball => "the ball"
+    :keeper => "you"
+    :owner => dog.owner
+    :tail => "own tail"
+  }
+}
+
+// The top of a dog's list, without those that have gone home.
+pub fn likes(pack: Pack, dog: Dog) -> Text {
+  names = pack.favorites_of(dog).filter(other => pack.is_loose(other)).map(other => other.title)
+  if names.is_empty() { return "likes {dog.owner}" }
+  if names.size <= likes_shown { return "likes {names.join(", ")}" }
+  "likes {names[..likes_shown].join(", ")}…"
+}
 
 pub fn refusal(dog: Dog, reason: Refusal) -> Text {
   match reason {

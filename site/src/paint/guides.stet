@@ -4,20 +4,29 @@ import browser
 import math { tau }
 import ../rules/chains { followers }
 import ../rules/dogs { Dog }
-import ../rules/grounds { Point }
+import ../rules/grounds { Point, point }
 import ../rules/park { Park }
 import ../rules/tools { Tool }
 import ./brush { Brush, ink }
 import ./props { paint_tool }
 
-// Rings a dog, and more lightly each one that would follow it.
+// Rings a dog, and lights the grass under each one that would follow it.
 pub fn paint_spotlight(brush: Brush, park: Park, dog: Dog) {
-  for follower in followers(park.pack, dog) {
-    paint_ring(brush, park.body(follower).spot, 2.0, "white")
+  brush.pen.global_composite_operation = :destination_over
+  for lit in followers(park.pack, dog) + [dog] {
+    brush.dot(park.body(lit).spot, 28.0, "rgb(255 255 255 / 0.55)")
   }
+
+  brush.pen.global_composite_operation = :source_over
 
   paint_ring(brush, park.body(dog).spot, 7.0, "white")
   paint_ring(brush, park.body(dog).spot, 3.5, dog.color)
+  if not park.pack.wanted.has(dog) {
+    brush.upright_at(
+      park.body(dog).spot,
+      () => brush.tag(dog.title, point(0.0, -31.0), 13.0, ink, "white"),
+    )
+  }
 }
 
 pub fn paint_throw(brush: Brush, tool: Tool, from: Point, to: Point) {

@@ -65,13 +65,16 @@ pub fn paint_owner(brush: Brush, dog: Dog, gate: Gate, waited: F64) {
         to_go * (waited * 20.0).sin(),
         -0.9 + 0.45 * (waited * 7.0).sin(),
       )
-      paint_shout(brush, "{dog.title}!", -55.0 + 2.0 * (waited * 4.0).sin())
+      brush.pen.translate(0, 2.0 * (waited * 4.0).sin())
+      paint_shout(brush, "{dog.title}!", brush.camera.turn(gate.outward()).y > 0.0)
     })
   })
 }
 
-fn paint_shout(brush: Brush, words: Str, y: F64) {
-  brush.trace([point(-6.0, y + 10.0), point(6.0, y + 10.0), point(0.0, y + 20.0)])
+// At the foot of the park the bubble goes below its speaker, where it won't cover the dogs.
+fn paint_shout(brush: Brush, words: Str, is_below: Bool) {
+  (y, tip) = if is_below { (42.0, 21.0) } else { (-55.0, -34.0) }
+  brush.trace([point(-12.0, y), point(12.0, y), point(0.0, tip)])
   brush.fill("white")
   brush.tag(words, point(0.0, y), 16.0, ink, "white")
 }

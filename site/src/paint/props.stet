@@ -3,7 +3,7 @@ import browser
 import math { pi, tau }
 import ../rules/grounds { Point, point }
 import ../rules/park { Park }
-import ../rules/tools { Flight, Tool, chewing_seconds, heeling_seconds }
+import ../rules/tools { Flight, Tool }
 import ./brush { Brush, ink }
 
 const toy_seconds = 3.0
@@ -51,9 +51,7 @@ fn paint_whistle(brush: Brush) {
 pub fn paint_tools_in_use(brush: Brush, park: Park) {
   kit = park.kit
   if park.pack.chaser_of(:ball) is not none {
-    if kit.chewed_for > 0.0 {
-      paint_timer(brush, kit.ball_landing, 17.0, kit.chewed_for / chewing_seconds)
-    }
+    if kit.ball_spent > 0.0 { paint_timer(brush, kit.ball_landing, 17.0, kit.ball_spent) }
 
     paint_flight(brush, :ball, kit.ball, kit.ball_landing)
   }
@@ -67,7 +65,7 @@ pub fn paint_tools_in_use(brush: Brush, park: Park) {
   }
 
   if park.pack.chaser_of(:keeper) is not none {
-    paint_timer(brush, park.keeper_spot(), 30.0, kit.heeled_for / heeling_seconds)
+    paint_timer(brush, park.keeper_spot(), 30.0, kit.whistle_spent)
   }
 }
 

@@ -2,7 +2,7 @@
 import browser
 import ../rules/arrows { arrows_in }
 import ../rules/dogs { Dog }
-import ../rules/grounds { point }
+import ../rules/grounds { distance, point }
 import ../rules/park { Park }
 import ../rules/session { Session }
 import ./arrow { paint_arrowhead, paint_shaft }
@@ -73,13 +73,18 @@ fn paint_loose_dog(brush: Brush, park: Park, dog: Dog) {
   })
 }
 
-// A wanted dog's name stands out, and is the only kind that shows in a heap.
+// A wanted dog's name stands out. The others fade in a crowd, where they'd only get in the way.
 fn paint_name(brush: Brush, park: Park, dog: Dog) {
-  brush.upright_at(park.body(dog).spot, () => {
+  spot = park.body(dog).spot
+  room = park.dog_near(spot, except: dog).map(other => distance(spot, park.body(other).spot))
+    else F64.infinity()
+  brush.upright_at(spot, () => {
     if park.pack.wanted.has(dog) {
       brush.tag("{dog.title}!", point(0.0, -32.0), 13.0, paper, ink)
-    } else if not park.is_in_heap(dog) {
-      brush.tag(dog.title, point(0.0, -29.0), 10.5, ink, "rgb(253 247 232 / 0.75)")
+    } else {
+      brush.faded((room - 36.0) / 14.0, () => {
+        brush.tag(dog.title, point(0.0, -29.0), 10.5, ink, "rgb(253 247 232 / 0.75)")
+      })
     }
   })
 }

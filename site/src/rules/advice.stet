@@ -5,6 +5,9 @@ import ./grounds { Gate, distance }
 import ./park { Park }
 import ./session { Session, leash_reach }
 
+// The end of a longer train than this may be left out of reach when it bunches up at a gate.
+const longest_sure_train = 8
+
 pub type Advice =
   | wait
   | open_loop
@@ -27,12 +30,12 @@ fn advice_about(park: Park, dog: Dog) -> Advice {
   (pack, gate) = (park.pack, park.pack.wanted[dog])
   chain = chain_from(pack, dog)
   is_ball_there = distance(park.kit.ball_landing, gate.spot()) < leash_reach
-  if pack.target_of(dog) == :owner or (chain.end == :ball and is_ball_there) {
-    return :on_the_way(dog, gate)
-  }
+  nearest = chain.ahead[..min(chain.ahead.size, longest_sure_train)]
+  is_in_tow = chain.end == :ball and is_ball_there and nearest.size == chain.ahead.size
+  if is_in_tow or pack.target_of(dog) == :owner { return :on_the_way(dog, gate) }
 
   // The furthest dog up the chain makes the longest train.
-  if chain.ahead.last_where(other => not pack.wanted.has(other)) is some(leader) {
+  if nearest.last_where(other => not pack.wanted.has(other)) is some(leader) {
     return :throw_ball(dog, gate, leader)
   }
 

@@ -1,5 +1,6 @@
 import ./samples { park_of }
 import ./tools { use_lure }
+import ./outings
 
 fn loop_of_three(wanted: [(Dog, Gate)]) -> Session {
   var session = Session(:noon, 1)
@@ -35,4 +36,14 @@ test "two wanted dogs that chase each other need the toy, and the longer wait co
   var session = loop_of_three([(:noodle, :ivy), (:biscuit, :oak)])
   use_lure(edit session.park, :noodle, :toy(:biscuit))
   expect advice_for(session) == :toss_toy(:noodle, :pepper)
+}
+
+test "one throw as advised is enough for the first owner of a crowded park" {
+  var session = Session(each(outings.Outing.noon, outings.Outing.evening), each(0..10))
+  for _ in 0..150 { session.advance(0.02) }
+
+  :throw_ball(dog, gate, leader) = advice_for(session) else panic("the first advice is a throw")
+  use_lure(edit session.park, leader, :ball(gate.spot()))
+  while session.park.pack.chaser_of(:ball) is not none { session.advance(0.02) }
+  expect not session.park.pack.is_loose(dog)
 }

@@ -3,10 +3,11 @@ import ./grounds { Point, distance, on_lawn, point }
 
 // A dog stops this far short of its target, and eases off over the stretch before that. So a train
 // strings out while it runs, and bunches up when its leader stops.
-const nose_length = 10.0
-const braking_distance = 60.0
+const nose_length = 4.0
+const braking_distance = 72.0
 
 const tumble_rate = 4.5
+const landing_slack = 10.0
 
 // Running shakes the mud off, at this much for each unit of distance.
 const mud_shed = 0.00005
@@ -34,5 +35,5 @@ pub fn Body.run_at(edit self, goal: Point, top_speed: F64, brakes: Bool, seconds
 pub fn Body.tumble(edit self, seconds: F64) {
   end = @landing else return
   @spot = @spot.mix(end, min(tumble_rate * seconds, 1.0))
-  if distance(@spot, end) < nose_length { @landing = none }
+  if distance(@spot, end) < landing_slack { @landing = none }
 }

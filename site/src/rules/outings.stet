@@ -11,12 +11,14 @@ pub table Outing | title: Str      | dog_count: Size | owners_at_once: Size {
   evening        | "Evening rush"  | 14              | 3
 }
 
+pub fn Outing.dogs(self) -> List<Dog> { Dog.all.filter(dog => Int(dog) < @dog_count) }
+
 pub data Deal { favorites: Map<Dog, List<Dog>>, spots: Map<Dog, Point> }
 
 // The dogs stand round the lawn, and each one's best friend is the next, so every outing opens with
 // one wide spiral. The rest of each list is shuffled.
 pub fn Outing.deal(self, edit rng: Rng) -> Deal {
-  var ring = Dog.all.filter(dog => Int(dog) < @dog_count)
+  var ring = @dogs()
   rng.shuffle(edit ring)
 
   var deal = Deal { favorites: Map(), spots: Map() }

@@ -12,7 +12,9 @@ import ./tools { Kit }
 const keeper_pace = 0.26
 
 // Dogs that are nearer than this shoulder each other aside, so that each can be seen and picked.
-const elbow_room = 34.0
+// They press in closer round a ball that has been caught, which brings a train's tail to the gate.
+const elbow_room = 46.0
+const huddling_room = 28.0
 const shove_rate = 3.0
 
 // It's generous, since the dogs don't hold still.
@@ -111,12 +113,17 @@ fn Park.is_careful(self, dog: Dog) -> Bool {
   not chain_from(@pack, dog).is_loop() and not @heaps.any(heap => heap.has_target_of(@pack, dog))
 }
 
+// The head of a train stands its ground, or its own followers could keep it from the ball for ever.
 fn Park.shove_on(self, dog: Dog) -> Point {
-  here = @body(dog).spot
   var shove = grounds.point(0.0, 0.0)
+  if @pack.target_of(dog) is not :dog(_) { return shove }
+
+  is_huddling = @kit.ball_spent > 0.0 and chain_from(@pack, dog).end == :ball
+  room = if is_huddling { huddling_room } else { elbow_room }
+  here = @body(dog).spot
   for other, _ in @pack.targets {
     there = @body(other).spot
-    overlap = elbow_room - distance(here, there)
+    overlap = room - distance(here, there)
     if overlap > 0.0 {
       shove += (here - there).normalize_or_zero() * (overlap * shove_rate)
     }

@@ -8,7 +8,7 @@ import ./park { Park }
 import ./tips { Reunion, coat_with }
 
 // An owner can get a leash on a dog that's this near to the gate.
-pub const leash_reach = 95.0
+pub const leash_reach = 110.0
 
 // These are in seconds.
 const first_arrival = 2.0
@@ -91,7 +91,7 @@ fn Session.bring_owner(edit self) {
   dogs.sort_by(dog => @park.pack.target_of(dog) is :ball | :keeper)
   for dog in dogs {
     for gate in gates {
-      is_far = distance(@park.body(dog).spot, gate.spot()) > 2.5 * leash_reach
+      is_far = distance(@park.body(dog).spot, gate.spot()) > 2.0 * leash_reach
       if not is_far or not @park.pack.admit_owner(dog, gate) { continue }
       @arrived_at[dog] = @park.seconds
       @last_gate = gate

@@ -72,11 +72,7 @@ fn expect_in_order(session: Session) {
   }
 }
 
-test "whatever mess is made, the advice brings every dog home" (
-  outing: Outing,
-  seed: u16,
-  blunders: [Blunder; 8],
-) {
+fn expect_recovery(outing: Outing, seed: u16, blunders: [Blunder; 8]) {
   var session = Session(outing, seed)
   for blunder in blunders {
     commit_blunder(edit session.park, blunder)
@@ -87,4 +83,26 @@ test "whatever mess is made, the advice brings every dog home" (
   play_well(edit session)
   expect_in_order(session)
   expect session.is_over() and session.reunions.size == outing.dog_count
+}
+
+test "whatever mess is made, the advice brings every dog home" (
+  outing: Outing,
+  seed: u16,
+  blunders: [Blunder; 8],
+) {
+  expect_recovery(outing, seed, blunders)
+}
+
+test "a crowd of followers can't keep its leader from the ball" {
+  throw = Blunder.ball(:biscuit, 0, 0)
+  expect_recovery(:evening, 56784, [
+    :toy(:olive, :ziggy),
+    :whistle(:noodle),
+    throw,
+    throw,
+    throw,
+    throw,
+    :ball(:pepper, 0, 0),
+    :toy(:tank, :pepper),
+  ])
 }

@@ -1,4 +1,5 @@
 // The player's three ways to change a dog's target.
+import ./chains { followers }
 import ./dogs { Dog }
 import ./grounds { Point, distance, on_lawn, point }
 import ./pack { Target }
@@ -6,8 +7,10 @@ import ./park { Park }
 
 const flight_seconds = 0.6
 const catching_distance = 34.0
-pub const chewing_seconds = 4.0
-pub const heeling_seconds = 10.0
+const heeling_seconds = 10.0
+
+// A dog shows the ball off for longer to a larger audience, so a long train has time to arrive.
+fn chewing_seconds(audience: Int) -> F64 { 3.0 + 0.5 * F64(audience) }
 
 pub table Tool | title: Str    | hint: Str {
   ball         | "Ball"        | "Drag from a dog to any spot"
@@ -31,14 +34,15 @@ pub data Flight { from: Point = point(0.0, 0.0), age: F64 = 0.0 }
 
 pub fn Flight.progress(self) -> F64 { min(@age / flight_seconds, 1.0) }
 
-// The last use of each tool. Only the pack says whether a dog is still after it.
+// The last use of each tool. Only the pack says whether a dog is still after it. The ball and
+// the whistle are used up as `ball_spent` and `whistle_spent` go from 0 to 1.
 pub data Kit {
   ball: Flight = Flight {},
   ball_landing: Point = point(0.0, 0.0),
-  chewed_for: F64 = 0.0,
+  ball_spent: F64 = 0.0,
   toy: Flight = Flight {},
   toy_holder: Dog? = none,
-  heeled_for: F64 = 0.0,
+  whistle_spent: F64 = 0.0,
 }
 
 pub fn Kit.ball_spot(self) -> Point { @ball.from.mix(@ball_landing, @ball.progress()) }
@@ -64,9 +68,9 @@ pub fn use_lure(edit park: Park, dog: Dog, lure: Lure) {
 
   flight = Flight { from: park.keeper_spot() }
   park.kit = match lure {
-    :ball(spot) => Kit { ..park.kit, ball: flight, ball_landing: on_lawn(spot), chewed_for: 0.0 }
+    :ball(spot) => Kit { ..park.kit, ball: flight, ball_landing: on_lawn(spot), ball_spent: 0.0 }
     :toy(holder) => Kit { ..park.kit, toy: flight, toy_holder: holder }
-    :whistle => Kit { ..park.kit, heeled_for: 0.0 }
+    :whistle => Kit { ..park.kit, whistle_spent: 0.0 }
   }
 }
 
@@ -77,12 +81,15 @@ pub fn advance(edit park: Park, seconds: F64) {
 
   if park.pack.chaser_of(:ball) is some(dog) {
     is_near = distance(park.body(dog).spot, park.kit.ball_spot()) < catching_distance
-    if is_near and park.kit.ball.progress() == 1.0 { park.kit.chewed_for += seconds }
-    if park.kit.chewed_for >= chewing_seconds { park.pack.withdraw(:ball, park.sight()) }
+    if is_near and park.kit.ball.progress() == 1.0 {
+      park.kit.ball_spent += seconds / chewing_seconds(followers(park.pack, dog).size)
+    }
+
+    if park.kit.ball_spent >= 1.0 { park.pack.withdraw(:ball, park.sight()) }
   }
 
   if park.pack.chaser_of(:keeper) is not none {
-    park.kit.heeled_for += seconds
-    if park.kit.heeled_for >= heeling_seconds { park.pack.withdraw(:keeper, park.sight()) }
+    park.kit.whistle_spent += seconds / heeling_seconds
+    if park.kit.whistle_spent >= 1.0 { park.pack.withdraw(:keeper, park.sight()) }
   }
 }

@@ -1,0 +1,82 @@
+// The lists beside the park. Their rows are buttons, so the game can be played without aiming at a
+// moving dog, and by the keyboard alone.
+import browser
+import ./aim
+import ./game
+import ./paint/brush { Brush }
+import ./paint/dog { Pose, paint_dog }
+import ./rules/dogs { Dog }
+import ./words
+
+pub view Roster() {
+  live dogs = game.session.outing.dogs()
+
+  <aside>
+    <Gates/>
+    <h2>"Who is chasing whom"</h2>
+    <ul class="dogs">
+      for dog in @dogs { <DogRow dog={dog}/> }
+    </ul>
+  </aside>
+}
+
+// There's a row for each owner who could be waiting, so that the list below never moves.
+view Gates() {
+  live queue = game.session.queue()
+
+  <h2>"At the gates"</h2>
+  <ul class="gates" tabindex="-1">
+    for dog in @queue {
+      gate = game.session.park.pack.wanted.get(dog) else continue
+      <li style.border-color={dog.color}>
+        <button
+          class="plain"
+          aria-label="Throw to {dog.owner} at {gate.title}"
+          on.click={aim.choose_gate(gate)}
+        >
+          <span><b>"{dog.owner} wants {dog.title}"</b><small>{gate.title}</small></span>
+          <span class="note">"{game.session.wait_for(dog).to_int_clamped()} s"</span>
+        </button>
+      </li>
+    }
+    for _ in @queue.size..game.session.outing.owners_at_once {
+      <li class="vacant">"Nobody yet"</li>
+    }
+  </ul>
+}
+
+view DogRow(dog: Dog) {
+  live target = game.session.park.pack.targets.get(dog)
+  live likes = words.likes(game.session.park.pack, dog)
+
+  <li style.border-color={dog.color}>
+    <button
+      class="plain"
+      aria-label={dog.title}
+      aria-describedby="about-{dog.name}"
+      aria-pressed={aim.leader == dog}
+      disabled={@target is none}
+      on.click={aim.choose_dog(dog)}
+    >
+      <Portrait dog={dog}/>
+      <span id="about-{dog.name}">
+        if @target is some(target) {
+          <span class="chase"><b>{dog.title}</b>" → {words.target(dog, target)}"</span>
+          <small>{@likes}</small>
+        } else {
+          <span class="chase"><b>{dog.title}</b>" is home"</span>
+        }
+      </span>
+      if game.session.park.pack.wanted.has(dog) { <span class="note wanted">"wanted"</span> }
+    </button>
+  </li>
+}
+
+pub view Portrait(dog: Dog) {
+  <canvas
+    width="180"
+    height="138"
+    aria-hidden="true"
+    on.mount={if Brush.close_up(element, 62.0) is some(brush) { paint_dog(brush, dog, Pose {}) }}
+  ></canvas>
+}

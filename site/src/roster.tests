@@ -1,0 +1,69 @@
+import test_tabs { css }
+import ./player { advice, chases, drag, open_paused, run_for, start_of }
+import ./rules/grounds { Gate }
+
+with test_tabs
+
+test "the list gives each dog's target and favorites" {
+  tab = open_paused()
+  expect chases(tab) == [
+    "Biscuit → Waffles", "Noodle → Ziggy", "Pepper → Mochi", "Mochi → Noodle", "Ziggy → Biscuit",
+    "Waffles → Pepper",
+  ]
+  expect tab.texts(css("#about-waffles small")) == ["likes Pepper, Noodle, Ziggy…"]
+  expect tab.texts(css(".gates li")) == ["Nobody yet"]
+}
+
+test "the rows work all three tools" {
+  tab = open_paused()
+  for label in ["Squeaky toy", "Biscuit", "Mochi", "Whistle", "Ziggy", "Ball"] { tab.click(label) }
+  run_for(tab, 3s)
+  tab.click("Throw to Cleo at Bell Gate")
+  expect advice(tab) == "To throw to a gate, take the ball and pick a dog first."
+  tab.press_in("Noodle", "enter")
+  tab.press_in("Throw to Cleo at Bell Gate", "enter")
+  expect chases(tab) == [
+    "Biscuit → Mochi", "Noodle → the ball", "Pepper → Mochi", "Mochi → Noodle", "Ziggy → you",
+    "Waffles → Pepper",
+  ]
+}
+
+test "a wanted dog is marked, and won't come for the ball or the whistle" {
+  tab = open_paused()
+  run_for(tab, 5.7s)
+  expect tab.texts(css(".gates li")) == ["Cleo wants Pepper Bell Gate 3 s"]
+  expect tab.texts(css("button:has(.wanted) b")) == ["Pepper"]
+  for tool in ["Ball", "Whistle"] {
+    tab.click(tool)
+    tab.click("Pepper")
+    expect advice(tab).starts_with("Pepper has seen Cleo") and chases(tab)[2] == "Pepper → Mochi"
+  }
+}
+
+test "a train brings Pepper home, and Waffles, who was chasing her, picks the next favorite" {
+  tab = open_paused()
+  drag(tab, start_of(:ziggy), Gate.bell.spot())
+  run_for(tab, 3s)
+  expect advice(tab) == "Pepper is on the way to Cleo at Bell Gate."
+  expect tab.texts(css(".score")) == ["0 of 6 home $0"]
+  run_for(tab, 4.5s)
+  expect chases(tab) == [
+    "Biscuit → Waffles", "Noodle → Ziggy", "Pepper is home", "Mochi → Noodle", "Ziggy → the ball",
+    "Waffles → Noodle",
+  ]
+  expect tab.texts(css("#about-waffles small")) == ["likes Noodle, Ziggy, Biscuit…"]
+
+  // That's $1, with $5 for speed, $5 for a spotless coat, and $3 for the dogs ahead.
+  expect tab.texts(css(".score")) == ["1 of 6 home $14"] and tab.is_disabled("Pepper")
+}
+
+test "the aim is dropped if the dog goes home in the meantime" {
+  tab = open_paused()
+  drag(tab, start_of(:ziggy), Gate.bell.spot())
+  run_for(tab, 5.4s)
+  tab.click("Squeaky toy")
+  tab.click("Pepper")
+  expect advice(tab).starts_with("Which dog should Pepper chase?")
+  run_for(tab, 20s)
+  expect chases(tab)[2] == "Pepper is home" and not advice(tab).contains("Pepper")
+}
