@@ -37,6 +37,11 @@ body { background: var(--paper); color: var(--ink); }
 .score { display: flex; align-items: center; gap: 0.6rem; margin: 0 0.5rem 0 0; white-space: nowrap; }
 .score b { padding: 0.1rem 0.6rem; border-radius: 1rem; background: #ffd95e; }
 
+dialog { background: var(--paper); color: var(--ink); }
+dialog footer { display: flex; flex-wrap: wrap; justify-content: end; gap: 0.5rem; }
+dialog.gallery { width: min(94vw, max(20rem, (100dvh - 10rem) * 1.44)); max-width: none; }
+#drawing { display: block; width: 100%; height: auto; }
+
 /* On a small screen the park and its tools fill the window, and the lists are below them. */
 @media (max-width: 860px), (max-height: 520px) {
   .game {

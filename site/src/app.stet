@@ -1,5 +1,8 @@
+import icons { Icon }
+import widgets/toasts
 import ./game
 import ./roster { Roster }
+import ./sheets { Sheets }
 import ./stage { Stage }
 import ./toolbar { Coach, Toolbar }
 
@@ -14,10 +17,15 @@ view Page() {
       <button class="ghost" on.click={game.toggle_pause()}>
         if game.is_paused { "Resume" } else { "Pause" }
       </button>
+      <button class="ghost" on.click={game.open_sheet(:drawing)}>
+        <Icon name={icons.spline}/>"Drawing"
+      </button>
     </header>
     <div class="stage"><Stage/></div>
     <Coach/>
     <Toolbar/>
     <Roster/>
+    <Sheets/>
+    <toasts.ToastList/>
   </main>
 }

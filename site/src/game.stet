@@ -14,8 +14,13 @@ const longest_frame = 0.25
 // Time runs at this rate while the player aims.
 const slow_motion = 0.12
 
+pub type Sheet = | drawing
+
 pub var session = new_session()
 pub var is_paused = false
+
+// The game waits while a sheet is open over it.
+pub var sheet: Sheet? = none
 
 // An address such as /?park=7 deals the same dogs each time.
 fn new_session() -> Session {
@@ -24,10 +29,17 @@ fn new_session() -> Session {
 
 pub fn toggle_pause() { @is_paused = not @is_paused }
 
+pub fn open_sheet(wanted: Sheet) {
+  aim.cancel()
+  @sheet = wanted
+}
+
+pub fn close_sheet() { @sheet = none }
+
 pub fn use_lure(dog: Dog, lure: Lure) { tools.use_lure(edit @session.park, dog, lure) }
 
 task run_clock {
-  run while not @is_paused
+  run while not @is_paused and @sheet is none
 
   var last_frame = await Window.next_frame()
   loop {

@@ -2,6 +2,7 @@
 import ./rules/chains { followers }
 import ./rules/dogs { Dog }
 import ./rules/pack { Pack, Refusal, Target }
+import ./rules/session { Session }
 import ./rules/tools { Tool }
 
 const likes_shown = 3
@@ -45,4 +46,10 @@ pub fn aiming(pack: Pack, dog: Dog, tool: Tool) -> Text {
   wanted = train.filter(other => pack.wanted.has(other)).map(other => other.title)
   including = if wanted.is_empty() { "" } else { ", including {wanted.join(" and ")}" }
   "{question} {train.size.with_noun("dog", "dogs")} will follow{including}."
+}
+
+pub fn caption(session: Session) -> Text {
+  meters = session.sketch.meters_run().with_noun("meter", "meters")
+  heaps = session.park.puddles.size.with_noun("heap", "heaps")
+  "{session.outing.title} in park {session.seed}: {session.outing.dog_count} dogs, {meters} and {heaps}."
 }

@@ -5,6 +5,7 @@ import ../rules/dogs { Dog }
 import ../rules/grounds { distance, point }
 import ../rules/park { Park }
 import ../rules/session { Session }
+import ../rules/sketch { Sketch }
 import ./arrow { paint_arrowhead, paint_shaft }
 import ./brush { Brush, ink, paper }
 import ./dog { Pose, paint_dog, paint_shadow }
@@ -21,6 +22,7 @@ pub fn paint_scene(brush: Brush, session: Session) {
     park.pack.targets.keys().sorted_by(dog => brush.camera.turn(park.body(dog).spot).y)
 
   brush.clear()
+  for dog in back_to_front { paint_trail(brush, session.sketch, dog) }
   paint_mud(brush, park)
   for dog, gate in park.pack.wanted { paint_reach(brush, dog, gate) }
   for arrow in arrows { paint_shaft(brush, arrow) }
@@ -34,6 +36,15 @@ pub fn paint_scene(brush: Brush, session: Session) {
   paint_tools_in_use(brush, park)
   for reunion in session.reunions { paint_goodbye(brush, reunion, park.seconds) }
   for arrow in arrows { paint_arrowhead(brush, arrow) }
+}
+
+// Shorter strokes are laid over longer ones, so a trail fades toward its far end.
+fn paint_trail(brush: Brush, sketch: Sketch, dog: Dog) {
+  brush.faded(0.06, () => {
+    for layer in 1..=5 {
+      brush.line(sketch.latest(dog, 16 * layer), 9.0 - F64(layer), dog.color)
+    }
+  })
 }
 
 fn paint_mud(brush: Brush, park: Park) {

@@ -1,6 +1,6 @@
 import ./samples { park_of }
 import ./tools { use_lure }
-import ./outings
+import ./outings { Outing }
 
 fn loop_of_three(wanted: [(Dog, Gate)]) -> Session {
   var session = Session(:noon, 1)
@@ -39,7 +39,7 @@ test "two wanted dogs that chase each other need the toy, and the longer wait co
 }
 
 test "one throw as advised is enough for the first owner of a crowded park" {
-  var session = Session(each(outings.Outing.noon, outings.Outing.evening), each(0..10))
+  var session = Session(each(Outing.noon, Outing.evening), each(0..10))
   for _ in 0..150 { session.advance(0.02) }
 
   :throw_ball(dog, gate, leader) = advice_for(session) else panic("the first advice is a throw")

@@ -11,7 +11,8 @@ const heap_seconds = 3.5
 const mud_per_second = 0.05
 const spin_per_second = 2.2
 
-pub data Heap { center: Point, dogs: List<Dog>, age: F64 = 0.0 }
+// `angle` starts from the time, so that no two heaps in one place throw their dogs the same way.
+pub data Heap { center: Point, dogs: List<Dog>, angle: F64, age: F64 = 0.0 }
 
 // The mark that a heap leaves on the lawn.
 pub data Puddle { center: Point, radius: F64, made_at: F64 }
@@ -20,7 +21,7 @@ pub fn Heap.radius(self) -> F64 { 14.0 + 2.8 * F64(@dogs.size) }
 
 // Where one of its dogs is, as a direction from its center.
 fn Heap.bearing(self, place: Int) -> Point {
-  direction(@age * spin_per_second + tau * F64(place) / F64(@dogs.size))
+  direction(@angle + tau * F64(place) / F64(@dogs.size))
 }
 
 pub fn Heap.has_target_of(self, pack: Pack, dog: Dog) -> Bool {
@@ -41,7 +42,8 @@ pub fn advance(edit park: Park, seconds: F64) {
 fn churn(edit park: Park, before: Heap, seconds: F64) -> Heap? {
   // A dog stays only while its target does, so luring one away unwinds those behind it.
   dogs = before.dogs.filter(dog => before.has_target_of(park.pack, dog))
-  heap = Heap { center: before.center, dogs, age: before.age + seconds }
+  angle = before.angle + spin_per_second * seconds
+  heap = Heap { center: before.center, dogs, angle, age: before.age + seconds }
   if heap.dogs.is_empty() or heap.age >= heap_seconds {
     burst(edit park, heap)
     return none
@@ -79,7 +81,7 @@ fn collapse_loop(edit park: Park, dog: Dog) {
   chain = chain_from(park.pack, dog)
   if not chain.is_loop() { return }
 
-  var heap = Heap { center: point(0.0, 0.0), dogs: [dog] + chain.ahead }
+  var heap = Heap { center: point(0.0, 0.0), dogs: [dog] + chain.ahead, angle: park.seconds * 2.4 }
   for member in heap.dogs { heap.center += park.body(member).spot / F64(heap.dogs.size) }
 
   is_tight = heap.dogs.all(

@@ -5,6 +5,7 @@ import ./dogs { Dog }
 import ./grounds { Gate, distance }
 import ./outings { Outing }
 import ./park { Park }
+import ./sketch { Sketch }
 import ./tips { Reunion, coat_with }
 
 // An owner can get a leash on a dog that's this near to the gate.
@@ -24,6 +25,7 @@ pub data Session {
   last_gate: Gate? = none,
   arrived_at: Map<Dog, F64> = Map(),
   reunions: List<Reunion> = [],
+  sketch: Sketch = Sketch(),
 }
 
 pub fn Session.new(outing: Outing, seed: Int) -> Session {
@@ -46,6 +48,7 @@ pub fn Session.queue(self) -> List<Dog> {
 
 pub fn Session.advance(edit self, seconds: F64) {
   @park.advance(seconds)
+  @sketch.record(@park)
   for dog in @park.pack.wanted.keys() { @leash_if_near(dog) }
 
   has_room = @park.pack.wanted.size < @outing.owners_at_once
