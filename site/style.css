@@ -14,6 +14,8 @@
 
 body { background: var(--paper); color: var(--ink); }
 
+h1, h2 { font-family: var(--font-heading); font-style: italic; }
+
 .game {
   display: grid;
   grid-template:
@@ -27,7 +29,7 @@ body { background: var(--paper); color: var(--ink); }
 }
 
 .bar { grid-area: bar; display: flex; align-items: center; gap: 0.25rem; padding: 0.4rem 1rem; }
-.bar h1 { margin: 0 auto 0 0; font-size: 1.5rem; font-style: italic; white-space: nowrap; }
+.bar h1 { margin: 0 auto 0 0; font-size: 1.5rem; white-space: nowrap; }
 
 .stage { grid-area: stage; position: relative; background: #8fbd72; }
 .stage > canvas { position: absolute; inset: 0; width: 100%; height: 100%; }

@@ -1,4 +1,5 @@
 aside {
+  --row-height: 2.3rem;
   grid-area: roster;
   overflow-y: auto;
   padding: 0 0.75rem 0.5rem;
@@ -7,7 +8,9 @@ aside {
   line-height: 1.2;
 }
 
-h2 { margin: 0.6rem 0 0.3rem; font-size: 1.05rem; font-style: italic; }
+aside.roomy { --row-height: 3.1rem; font-size: 0.95rem; }
+
+h2 { margin: 0.6rem 0 0.3rem; font-size: 1.15rem; }
 
 ul {
   display: grid;
@@ -18,12 +21,13 @@ ul {
   list-style: none;
 }
 
-li { height: 2.3rem; margin: 0; border-left: 5px solid var(--rule); border-radius: 5px; }
-.vacant { padding-left: 0.5rem; color: var(--faint-ink); line-height: 2.3rem; }
+li { height: var(--row-height); margin: 0; border-left: 5px solid var(--rule); border-radius: 5px; }
+.vacant { padding-left: 0.5rem; color: var(--faint-ink); line-height: var(--row-height); }
 
 button {
   display: flex;
   align-items: center;
+  justify-content: start;
   gap: 0.4rem;
   width: 100%;
   height: 100%;
@@ -40,7 +44,9 @@ button[aria-pressed="true"]:enabled { background: #dcebbd; }
 button:disabled { opacity: 0.45; }
 
 small { display: block; overflow: hidden; color: var(--faint-ink); font-size: 0.72rem; text-overflow: ellipsis; }
-canvas { flex: none; width: var(--portrait-width, 2.9rem); height: auto; }
+
+/* The shadow outlines the white dogs, which would be lost on the paper. */
+canvas { flex: none; width: auto; height: var(--row-height); filter: drop-shadow(0 0 0.6px var(--ink)); }
 
 .note { flex: none; margin-left: auto; font-variant-numeric: tabular-nums; }
 .wanted { padding: 0.15rem 0.35rem; border-radius: 6px; background: var(--ink); color: var(--paper); font-size: 0.68rem; }

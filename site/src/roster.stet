@@ -11,7 +11,7 @@ import ./words
 pub view Roster() {
   live dogs = game.session.outing.dogs()
 
-  <aside>
+  <aside class.roomy={@dogs.size <= 10}>
     <Gates/>
     <h2>"Who is chasing whom"</h2>
     <ul class="dogs">

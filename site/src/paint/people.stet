@@ -50,8 +50,7 @@ pub fn paint_reach(brush: Brush, dog: Dog, gate: Gate) {
   brush.pen.begin_path()
   brush.pen.arc(gate.x, gate.y, leash_reach, outward + pi / 2.0, outward + pi * 1.5)
   brush.fill("rgb(255 255 255 / 0.4)")
-  brush.faded(0.16, () => brush.fill(dog.color))
-  brush.dotted(() => brush.stroke(3.0, dog.color))
+  brush.dotted(() => brush.stroke(4.5, dog.color))
 }
 
 pub fn paint_owner(brush: Brush, dog: Dog, gate: Gate, waited: F64) {
