@@ -42,6 +42,10 @@ h1, h2 { font-family: var(--font-heading); font-style: italic; }
 dialog { background: var(--paper); color: var(--ink); }
 dialog footer { display: flex; flex-wrap: wrap; justify-content: end; gap: 0.5rem; }
 dialog.gallery { width: min(94vw, max(20rem, (100dvh - 10rem) * 1.44)); max-width: none; }
+dialog.menu { width: min(25rem, 100vw); max-width: none; }
+.demo dialog::backdrop { background: none; backdrop-filter: none; }
+.game.demo { grid-template-columns: minmax(0, 1fr) 25rem; }
+.demo .bar > :not(h1) { display: none; }
 #drawing { display: block; width: 100%; height: auto; }
 
 /* On a small screen the park and its tools fill the window, and the lists are below them. */
@@ -52,4 +56,7 @@ dialog.gallery { width: min(94vw, max(20rem, (100dvh - 10rem) * 1.44)); max-widt
   }
 
   .bar { padding: 0 0.5rem; }
+
+  .game.demo { grid-template: "bar" 3rem "stage" 30svh / minmax(0, 1fr); }
+  .demo dialog.menu { width: 100vw; height: calc(70svh - 3rem); margin: auto 0 0; }
 }

@@ -7,7 +7,7 @@ import ./stage { Stage }
 import ./toolbar { Coach, Toolbar }
 
 view Page() {
-  <main class="game light">
+  <main class="game light" class.demo={game.is_demo}>
     <header class="bar">
       <h1>"Who Is Chasing Whom"</h1>
       <p class="score">
@@ -20,11 +20,16 @@ view Page() {
       <button class="ghost" on.click={game.open_sheet(:drawing)}>
         <Icon name={icons.spline}/>"Drawing"
       </button>
+      <button class="ghost" on.click={game.open_sheet(:menu)}>
+        <Icon name={icons.paw_print}/>"Outings"
+      </button>
     </header>
     <div class="stage"><Stage/></div>
-    <Coach/>
-    <Toolbar/>
-    <Roster/>
+    if not game.is_demo {
+      <Coach/>
+      <Toolbar/>
+      <Roster/>
+    }
     <Sheets/>
     <toasts.ToastList/>
   </main>

@@ -1,11 +1,13 @@
-// The outing that's being played, and its clock.
+// The outing that's being played, its clock, and the sheet that's open over it.
 import router
 import ./aim
+import ./records
 import ./rules/dogs { Dog }
+import ./rules/outings { Outing }
 import ./rules/session { Session }
 import ./rules/tools { Lure }
 
-// A slow frame is played as several short steps, so that the curves are the same on any screen.
+// A slow frame is played as several short steps, so that the curves are smooth on any screen.
 const longest_step = 0.02
 
 // A hidden tab gets no frames, so a longer gap than this isn't made up.
@@ -14,38 +16,78 @@ const longest_frame = 0.25
 // Time runs at this rate while the player aims.
 const slow_motion = 0.12
 
-pub type Sheet = | drawing
+// The sketch grows for as long as the dogs run. So the demo starts over after this many seconds,
+// and a game that has been left alone for as long pauses itself.
+const idle_seconds = 90.0
 
-pub var session = new_session()
+pub type Sheet = menu | drawing | results
+
+// The demo is a pack that runs by itself behind the menu.
+pub var session = new_demo()
+pub var is_demo = true
 pub var is_paused = false
 
-// The game waits while a sheet is open over it.
-pub var sheet: Sheet? = none
+// A real game waits while a sheet is open over it.
+pub var sheet: Sheet? = :menu
+
+var last_active_at = 0.0
+
+fn random_park() -> Int { 1 + Random.below(9999) }
+
+fn new_demo() -> Session { Session(:evening, random_park()) }
 
 // An address such as /?park=7 deals the same dogs each time.
-fn new_session() -> Session {
-  Session(:morning, router.query("park")?.to_int() else Random.below(100_000))
+pub fn start(outing: Outing) {
+  play(Session(outing, router.query("park")?.to_int() else random_park()))
 }
 
-pub fn toggle_pause() { @is_paused = not @is_paused }
+pub fn replay() { play(Session(@session.outing, @session.seed)) }
+
+fn play(take fresh: Session) {
+  @session = fresh
+  @is_demo = false
+  @is_paused = false
+  @sheet = none
+  @last_active_at = 0.0
+  aim.take_up(:ball)
+}
+
+pub fn toggle_pause() {
+  @is_paused = not @is_paused
+  @last_active_at = @session.park.seconds
+}
 
 pub fn open_sheet(wanted: Sheet) {
   aim.cancel()
   @sheet = wanted
 }
 
-pub fn close_sheet() { @sheet = none }
+pub fn close_sheet() {
+  if @is_demo {
+    start(:morning)
+  } else if @sheet == Sheet.results {
+    @session = new_demo()
+    @is_demo = true
+    @sheet = :menu
+  } else {
+    @sheet = none
+  }
+}
 
-pub fn use_lure(dog: Dog, lure: Lure) { tools.use_lure(edit @session.park, dog, lure) }
+pub fn use_lure(dog: Dog, lure: Lure) {
+  @last_active_at = @session.park.seconds
+  tools.use_lure(edit @session.park, dog, lure)
+}
 
 task run_clock {
-  run while not @is_paused and @sheet is none
+  run while @is_demo or (not @is_paused and @sheet is none)
 
   var last_frame = await Window.next_frame()
   loop {
     now = await Window.next_frame()
     rate = if aim.leader is none { 1.0 } else { slow_motion }
     advance(rate * min((now - last_frame) / 1000.0, longest_frame))
+    rest_if_idle()
     last_frame = now
   }
 }
@@ -53,4 +95,22 @@ task run_clock {
 fn advance(seconds: F64) {
   steps = (seconds / longest_step).ceil().to_int_clamped(1)
   for _ in 0..steps { @session.advance(seconds / F64(steps)) }
+}
+
+fn rest_if_idle() {
+  if @is_demo {
+    if @session.park.seconds > idle_seconds { @session = new_demo() }
+  } else if @session.park.seconds > @last_active_at + idle_seconds {
+    @is_paused = true
+  }
+}
+
+task finish {
+  run while @session.is_over()
+
+  records.submit(@session.outing, @session.total_tips())
+
+  // The last owner gets a moment to walk off.
+  await sleep(2s)
+  open_sheet(:results)
 }

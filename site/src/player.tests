@@ -15,6 +15,7 @@ pub fn start_of(dog: Dog) -> Point { Session(:morning, 7).park.body(dog).spot }
 pub fn open_paused() -> BrowserTab {
   tab = open_tab("/?park=7")
   tab.set_frame_rate(5)
+  tab.click("Play Early morning")
   tab.click("Pause")
   tab
 }

@@ -2,11 +2,15 @@
 import widgets/dialog { Dialog }
 import ./drawing { Drawing, SaveButton }
 import ./game
+import ./menu { Menu }
+import ./results { Results }
 
 pub view Sheets() {
   match game.sheet {
     none => {}
     some(:drawing) => <DrawingSoFar/>
+    some(:menu) => <Menu/>
+    some(:results) => <Results/>
   }
 }
 

@@ -27,15 +27,19 @@ pub view Toolbar() {
         aria-pressed={aim.tool == tool}
         on.click={aim.take_up(tool)}
       >
-        <canvas
-          width="96"
-          height="96"
-          aria-hidden="true"
-          on.mount={if Brush.close_up(element, 28.0) is some(brush) { paint_tool(brush, tool) }}
-        ></canvas>
+        <ToolPicture tool={tool}/>
         <b>{tool.title}</b>
         <small>{tool.hint}</small>
       </button>
     }
   </div>
+}
+
+pub view ToolPicture(tool: Tool) {
+  <canvas
+    width="96"
+    height="96"
+    aria-hidden="true"
+    on.mount={if Brush.close_up(element, 28.0) is some(brush) { paint_tool(brush, tool) }}
+  ></canvas>
 }

@@ -1,0 +1,104 @@
+import test_tabs { BrowserTab, css, open_tab, wait }
+import ./player { advice, chases, open_paused, run_for }
+
+with test_tabs
+
+// Plays the game out by reading the line of advice, and doing just what it says.
+fn follow_advice(tab: BrowserTab) {
+  for _ in 0..150 {
+    if tab.is_visible("Another outing") { return }
+    sentence = advice(tab)
+    if sentence.cut_text("drag from ").1 is some(order)
+        and order.cut_text(" to ") is (dog, some(rest)) {
+      goal = rest.replace(".", "")
+      is_ball = sentence.contains("With the ball")
+      tab.click(if is_ball { "Ball" } else { "Squeaky toy" })
+      tab.click(dog)
+      tab.click(if is_ball { "Throw to {sentence.cut(' ').0} at {goal}" } else { goal })
+    }
+
+    wait(2s)
+  }
+}
+
+// Works out a tip from the rest of its row, which reads as "Pepper 5 7 s spotless $16".
+fn checked_tip(row: Str) -> Int {
+  [_, ahead, waited, _, coat, tip] = row.split(' ').list() else panic("a row has six words")
+  seconds = waited.to_int() else panic("a wait is a number")
+  for_speed = if seconds < 12 { 5 } else if seconds < 24 { 3 } else if seconds < 36 { 1 } else { 0 }
+  for_coat = match coat {
+    "spotless" => 5
+    "splashed" => 3
+    "muddy" => 1
+    else => 0
+  }
+
+  dollars = 1 + (ahead.to_int() else panic("a train is a number")) + for_speed + for_coat
+  expect tip == "${dollars}"
+  dollars
+}
+
+test "following the advice gets every dog home, the tips add up, and the best is kept" {
+  set_time_limit(120s)
+  tab = open_paused()
+  tab.click("Resume")
+  follow_advice(tab)
+
+  rows = tab.texts(css("tbody tr"))
+  expect rows.map(row => Text(row.cut(' ').0)).sorted()
+    == ["Biscuit", "Mochi", "Noodle", "Pepper", "Waffles", "Ziggy"]
+  expect rows[0].starts_with("Pepper 5 ")
+  total = rows.sum(row => checked_tip(row))
+  expect tab.texts(css(".verdict")) == ["You made ${total} in tips."]
+  expect total >= 64 and tab.name_of(css(".stars")) == "3 of 3 stars"
+
+  tab.click("Same park again")
+  expect chases(tab)[0] == "Biscuit → Waffles" and tab.texts(css(".score")) == ["0 of 6 home $0"]
+  tab.reload()
+  expect tab.texts(css(".best")) == ["★★★ Best ${total}", "Play", "Play"]
+}
+
+test "a slow game is told what the next star needs, and doesn't replace a better one" {
+  set_time_limit(120s)
+  tab = open_paused()
+  tab.store(:local, "best-tips", `{"morning":80}`)
+  run_for(tab, 45s)
+  tab.click("Resume")
+  follow_advice(tab)
+  total = tab.texts(css("tbody tr")).sum(row => checked_tip(row))
+  expect tab.texts(css(".verdict")) == ["You made ${total} in tips. The next star is at $44."]
+  expect total < 44 and tab.name_of(css(".stars")) == "1 of 3 stars"
+  tab.click("Another outing")
+  expect tab.texts(css(".best")) == ["★★★ Best $80", "Play", "Play"]
+}
+
+test "the menu can be left without losing the game, and a new outing starts clean" {
+  tab = open_paused()
+  for label in ["Whistle", "Biscuit", "Squeaky toy", "Mochi", "Outings", "Back to the park"] {
+    tab.click(label)
+  }
+
+  expect chases(tab)[0] == "Biscuit → you"
+  tab.click("Outings")
+  tab.click("Play Evening rush")
+  expect chases(tab).size == 14 and tab.count(css(".vacant")) == 3
+  expect tab.texts(css("[aria-pressed=true] b")) == ["Ball"] and tab.is_visible("Pause")
+}
+
+test "closing the first screen starts the smallest outing" {
+  tab = open_tab("/?park=nonsense")
+  tab.press("escape")
+  expect tab.texts(css(".score")) == ["0 of 6 home $0"]
+}
+
+test "a game that's left alone pauses itself, and can be resumed" {
+  set_time_limit(120s)
+  tab = open_paused()
+  tab.click("Resume")
+  wait(89s)
+  expect tab.is_visible("Pause")
+  wait(3s)
+  tab.click("Resume")
+  wait(3s)
+  expect tab.is_visible("Pause")
+}

@@ -1,0 +1,60 @@
+// The first screen, which says how to play and offers the three outings.
+import widgets/dialog
+import ./game
+import ./records
+import ./results { Stars }
+import ./roster { Portrait }
+import ./rules/dogs { Dog }
+import ./rules/outings { Outing }
+import ./toolbar { ToolPicture }
+
+pub view Menu() {
+  <dialog.Sheet
+    side={:right}
+    class="menu"
+    aria-label="Choose an outing"
+    on.close={game.close_sheet()}
+  >
+    <div class="welcome">
+      <div class="parade" aria-hidden="true">
+        for dog in [Dog.noodle, Dog.waffles, Dog.biscuit] {
+          <Portrait dog={dog}/>
+          <b style.color={dog.color}>"→"</b>
+        }
+        <ToolPicture tool={:ball}/>
+      </div>
+      <h2>"Every dog is chasing another"</h2>
+      <p>
+        "Their owners are coming to the gates, and no dog wants to go home. So lure "
+        <b>"a dog that it's following"</b>
+        ", and the whole train swings in behind."
+      </p>
+      <p>"Owners tip for long trains, short waits and clean coats. Loops end in the mud."</p>
+      for outing in Outing.all { <OutingButton outing={outing}/> }
+      if not game.is_demo {
+        <button class="ghost" on.click={game.close_sheet()}>"Back to the park"</button>
+      }
+    </div>
+  </dialog.Sheet>
+}
+
+view OutingButton(outing: Outing) {
+  <button
+    class="outing"
+    class.primary={outing == :morning}
+    aria-label="Play {outing.title}"
+    on.click={game.start(outing)}
+  >
+    <span>
+      <b>{outing.title}</b>
+      <small>
+        "{outing.dog_count} dogs, {outing.owners_at_once.with_noun("owner", "owners")} at a time"
+      </small>
+    </span>
+    if records.best_for(outing) is some(total) {
+      <span class="best"><Stars outing={outing} total={total}/><small>"Best ${total}"</small></span>
+    } else {
+      <span class="best">"Play"</span>
+    }
+  </button>
+}

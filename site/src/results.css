@@ -1,0 +1,17 @@
+.results { width: min(96vw, 80rem); max-width: none; }
+.spread { display: grid; grid-template-columns: minmax(0, 1fr) 24rem; align-items: center; gap: 0.5rem; }
+
+h2 { margin: 0; outline: none; font-size: 1.7rem; }
+.verdict { margin: 0.2rem 0 0.5rem; font-size: 0.9rem; }
+.stars { color: #e0a100; font-style: normal; white-space: nowrap; }
+
+.receipts :global(:is(th, td)) {
+  height: auto;
+  padding: 0.25rem 0.3rem;
+  background: var(--paper);
+  font-size: 0.8rem;
+}
+
+@media (max-width: 860px) {
+  .spread { grid-template-columns: minmax(0, 1fr); }
+}

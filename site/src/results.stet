@@ -1,0 +1,83 @@
+// The end of an outing: its drawing, its stars, and what each owner paid.
+import fields
+import extra/data_table
+import widgets/dialog { AlertDialog }
+import ./drawing { Drawing, SaveButton }
+import ./game
+import ./rules/outings { Outing }
+import ./rules/tips { Reunion, star_totals, stars_for }
+
+data Receipt { dog: Text, train: Int, waited: Int, coat: Text, tip: Int }
+Receipt is fields.Fields
+
+fn receipt_for(reunion: Reunion) -> Receipt {
+  Receipt {
+    dog: reunion.dog.title,
+    train: reunion.train,
+    waited: reunion.waited,
+    coat: reunion.coat.name,
+    tip: reunion.tip(),
+  }
+}
+
+pub view Results() {
+  live outing = game.session.outing
+  live total = game.session.total_tips()
+
+  <AlertDialog class="results" aria-label="Everyone is home" on.close={game.close_sheet()}>
+    <div class="spread">
+      <Drawing/>
+      <div>
+        <h2 tabindex="-1" autofocus>
+          "Everyone is home " <Stars outing={@outing} total={@total}/>
+        </h2>
+        <p class="verdict">
+          "You made ${@total} in tips."
+          if star_totals(@outing.dog_count).first_where(needed => needed > @total) is some(next) {
+            " The next star is at ${next}."
+          }
+        </p>
+        <Receipts/>
+      </div>
+    </div>
+    <footer>
+      <SaveButton/>
+      <button on.click={game.replay()}>"Same park again"</button>
+      <button class="primary" on.click={game.close_sheet()}>"Another outing"</button>
+    </footer>
+  </AlertDialog>
+}
+
+view Receipts() {
+  live columns = [
+    data_table.column("dog", "Dog"),
+    data_table.column("train", "Ahead", numeric: true),
+    data_table.column("waited", "Wait", numeric: true),
+    data_table.column("coat", "Coat"),
+    data_table.column("tip", "Tip", numeric: true),
+  ]
+  live table = data_table.table(
+    game.session.reunions.map(receipt_for),
+    row => row.dog,
+    @columns,
+    is_paged: false,
+  )
+
+  <data_table.Table table={@table} label="Tips" cards={false} class="receipts">
+    view cell(row, field) {
+      match field {
+        "waited" => "{row.waited} s"
+        "tip" => "${row.tip}"
+        else => "{@table.cell_text(row, field)}"
+      }
+    }
+  </data_table.Table>
+}
+
+pub view Stars(outing: Outing, total: Int) {
+  live count = stars_for(total, outing.dog_count)
+
+  <span class="stars" role="img" aria-label="{@count} of 3 stars">
+    "{"★".repeat(@count)}{"☆".repeat(3 - @count)}"
+  </span>
+}
