@@ -28,16 +28,23 @@ h1, h2 { font-family: var(--font-heading); font-style: italic; }
   background: var(--paper);
 }
 
-.bar { grid-area: bar; display: flex; align-items: center; gap: 0.25rem; padding: 0.4rem 1rem; }
-.bar h1 { margin: 0 auto 0 0; font-size: 1.5rem; white-space: nowrap; }
-
 .stage { grid-area: stage; position: relative; background: #8fbd72; }
 .stage > canvas { position: absolute; inset: 0; width: 100%; height: 100%; }
 #park { touch-action: none; user-select: none; }
 #park.aiming { cursor: pointer; }
 
-.score { display: flex; align-items: center; gap: 0.6rem; margin: 0 0.5rem 0 0; white-space: nowrap; }
-.score b { padding: 0.1rem 0.6rem; border-radius: 1rem; background: #ffd95e; }
+.paused {
+  position: absolute;
+  top: 0.6rem;
+  left: 50%;
+  margin: 0;
+  padding: 0.2rem 1rem;
+  border-radius: 1rem;
+  background: var(--ink);
+  color: var(--paper);
+  translate: -50%;
+  pointer-events: none;
+}
 
 dialog { background: var(--paper); color: var(--ink); }
 dialog footer { display: flex; flex-wrap: wrap; justify-content: end; gap: 0.5rem; }
@@ -45,7 +52,6 @@ dialog.gallery { width: min(94vw, max(20rem, (100dvh - 10rem) * 1.44)); max-widt
 dialog.menu { width: min(25rem, 100vw); max-width: none; }
 .demo dialog::backdrop { background: none; backdrop-filter: none; }
 .game.demo { grid-template-columns: minmax(0, 1fr) 25rem; }
-.demo .bar > :not(h1) { display: none; }
 #drawing { display: block; width: 100%; height: auto; }
 
 /* On a small screen the park and its tools fill the window, and the lists are below them. */
@@ -54,8 +60,6 @@ dialog.menu { width: min(25rem, 100vw); max-width: none; }
     grid-template: "bar" 3rem "stage" calc(100svh - 10.4rem) "coach" "tools" "roster" / minmax(0, 1fr);
     height: auto;
   }
-
-  .bar { padding: 0 0.5rem; }
 
   .game.demo { grid-template: "bar" 3rem "stage" 30svh / minmax(0, 1fr); }
   .demo dialog.menu { width: 100vw; height: calc(70svh - 3rem); margin: auto 0 0; }

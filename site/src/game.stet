@@ -20,7 +20,7 @@ const slow_motion = 0.12
 // and a game that has been left alone for as long pauses itself.
 const idle_seconds = 90.0
 
-pub type Sheet = menu | drawing | results
+pub type Sheet = menu | help | drawing | results
 
 // The demo is a pack that runs by itself behind the menu.
 pub var session = new_demo()

@@ -2,6 +2,7 @@
 import widgets/dialog { Dialog }
 import ./drawing { Drawing, SaveButton }
 import ./game
+import ./help { Help }
 import ./menu { Menu }
 import ./results { Results }
 
@@ -10,6 +11,7 @@ pub view Sheets() {
     none => {}
     some(:drawing) => <DrawingSoFar/>
     some(:menu) => <Menu/>
+    some(:help) => <Help/>
     some(:results) => <Results/>
   }
 }

@@ -1,0 +1,41 @@
+import test_tabs { css }
+import ./player { advice, chases, open_paused }
+
+with test_tabs
+
+test "each key does what the help says" {
+  tab = open_paused()
+  for (key, tool) in [("3", "Whistle"), ("2", "Squeaky toy"), ("1", "Ball")] {
+    tab.press(key)
+    expect tab.texts(css("[aria-pressed=true] b")) == [tool]
+  }
+
+  tab.click("Mochi")
+  expect advice(tab).starts_with("Where should Mochi run?")
+  tab.press("escape")
+  expect advice(tab).starts_with("Nobody") and chases(tab)[3] == "Mochi → Noodle"
+
+  expect tab.is_visible("Paused")
+  tab.press("p")
+  expect not tab.is_visible("Paused")
+
+  for (key, shown) in [("d", "Save the drawing"), ("?", "Your tools")] {
+    tab.press(key)
+    expect tab.is_visible(shown)
+    tab.press("escape")
+    expect not tab.is_visible(shown)
+  }
+}
+
+test "on a phone, the park and its tools fit the screen" {
+  tab = open_paused()
+  tab.resize(360, 700)
+  box = tab.bounding_box("Whistle")
+  expect box.y + box.height <= 700.0 and tab.bounding_box(css("#park")).height > 500.0
+  expect not tab.overflows_horizontally(css("html"))
+}
+
+test "nothing that's clicked or pressed at random breaks the page" {
+  set_time_limit(120s)
+  open_paused().run_random_steps(40)
+}

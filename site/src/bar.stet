@@ -1,0 +1,27 @@
+// The title, the score and the buttons along the top.
+import icons { Icon }
+import ./game
+
+pub view Bar() {
+  <header class="bar">
+    <h1 class.spare={not game.is_demo}>"Who Is Chasing Whom"</h1>
+    if not game.is_demo {
+      <p class="score">
+        <span>"{game.session.reunions.size} of {game.session.outing.dog_count} home"</span>
+        <b>"${game.session.total_tips()}"</b>
+      </p>
+      <BarButton
+        label={if game.is_paused { "Resume" } else { "Pause" }}
+        icon={if game.is_paused { icons.play } else { icons.pause }}
+        on.press={game.toggle_pause()}
+      />
+      <BarButton label="Drawing" icon={icons.spline} on.press={game.open_sheet(:drawing)}/>
+      <BarButton label="Help" icon={icons.circle_question_mark} on.press={game.open_sheet(:help)}/>
+      <BarButton label="Outings" icon={icons.paw_print} on.press={game.open_sheet(:menu)}/>
+    }
+  </header>
+}
+
+view BarButton(label: Str, icon: icons.Drawing, on.press) {
+  <button class="ghost" aria-label={label} on.click={on.press()}><Icon name={icon}/><span>{label}</span></button>
+}
