@@ -29,7 +29,9 @@ h1, h2 { font-family: var(--font-heading); font-style: italic; }
 }
 
 .stage { grid-area: stage; position: relative; background: #8fbd72; }
-.stage > canvas { position: absolute; inset: 0; width: 100%; height: 100%; }
+.stage > canvas, .daylight { position: absolute; inset: 0; width: 100%; height: 100%; }
+.daylight-morning { background: linear-gradient(120deg, rgb(255 244 214 / 0.35), rgb(170 215 235 / 0.15)); }
+.daylight-evening { background: linear-gradient(300deg, rgb(255 160 60 / 0.28), rgb(255 205 110 / 0.14)); }
 #park { touch-action: none; user-select: none; }
 #park.aiming { cursor: pointer; }
 
@@ -47,6 +49,7 @@ h1, h2 { font-family: var(--font-heading); font-style: italic; }
 }
 
 dialog { background: var(--paper); color: var(--ink); }
+dialog :is(footer button, .outing):not(.primary, :hover) { background: #f0e6cb; }
 dialog footer { display: flex; flex-wrap: wrap; justify-content: end; gap: 0.5rem; }
 dialog.gallery { width: min(94vw, max(20rem, (100dvh - 10rem) * 1.44)); max-width: none; }
 dialog.menu { width: min(25rem, 100vw); max-width: none; }
@@ -62,5 +65,5 @@ dialog.menu { width: min(25rem, 100vw); max-width: none; }
   }
 
   .game.demo { grid-template: "bar" 3rem "stage" 30svh / minmax(0, 1fr); }
-  .demo dialog.menu { width: 100vw; height: calc(70svh - 3rem); margin: auto 0 0; }
+  .demo dialog.menu { width: 100vw; top: calc(30svh + 3rem); min-height: 0; max-height: calc(70svh - 3rem); }
 }

@@ -23,5 +23,7 @@ pub view Bar() {
 }
 
 view BarButton(label: Str, icon: icons.Drawing, on.press) {
-  <button class="ghost" aria-label={label} on.click={on.press()}><Icon name={icon}/><span>{label}</span></button>
+  <button class="ghost" aria-label={label} on.click={on.press()}>
+    <Icon name={icon}/><span>{label}</span>
+  </button>
 }

@@ -61,7 +61,7 @@ test "following the advice gets every dog home, the tips add up, and the best is
 test "a slow game is told what the next star needs, and doesn't replace a better one" {
   set_time_limit(120s)
   tab = open_paused()
-  tab.store(:local, "best-tips", `{"morning":80}`)
+  tab.store(:local, "bests", `{"tips":{"morning":80}}`)
   run_for(tab, 45s)
   tab.click("Resume")
   follow_advice(tab)

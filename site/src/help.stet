@@ -10,26 +10,43 @@ pub view Help() {
     <div class="topics">
       <div>
         <h3>"The chase"</h3>
-        <p>"Each dog runs at one target, and its arrow shows which. When that target leaves, the dog picks the highest favorite that it can see, and bushes block the view. If it sees none, it runs to its owner, or else chases its tail."</p>
+        <p>
+          "Each dog runs at one target, and its arrow shows which. When that target leaves, the dog picks the highest favorite that it can see, and bushes block the view. If it sees none, it runs to its owner, or else chases its tail."
+        </p>
         <p>"A loop winds in until it's a muddy heap. Running shakes the mud off, slowly."</p>
       </div>
       <div>
         <h3>"Your tools"</h3>
-        <p class="tool"><ToolPicture tool={:ball}/>"Drag from a dog to any spot. It runs there, and stays for a chew."</p>
-        <p class="tool"><ToolPicture tool={:toy}/>"Drag from a dog to another, and it chases that one instead."</p>
-        <p class="tool"><ToolPicture tool={:whistle}/>"Pick a dog, and it follows you for ten seconds."</p>
-        <p>"Time slows while you aim. Two clicks do as well as a drag, in the park or in the lists."</p>
+        <p class="tool">
+          <ToolPicture tool={:ball}/>
+          "Drag from a dog to any spot. It runs there, and stays for a chew."
+        </p>
+        <p class="tool">
+          <ToolPicture tool={:toy}/>"Drag from a dog to another, and it chases that one instead."
+        </p>
+        <p class="tool">
+          <ToolPicture tool={:whistle}/>"Pick a dog, and it follows you for ten seconds."
+        </p>
+        <p>
+          "Time slows while you aim. Two clicks do as well as a drag, in the park or in the lists."
+        </p>
       </div>
       <div>
         <h3>"Going home"</h3>
-        <p>"An owner takes their own dog once it's in their half circle. A wanted dog ignores the ball and the whistle, so lure a dog that it's following."</p>
-        <p>"They tip $1, and $1 more for each dog ahead of theirs in your train. A clean coat adds up to $5. A wait of under 12 seconds adds $5, under 24 adds $3, and under 36 adds $1."</p>
+        <p>
+          "An owner takes their own dog once it's in their half circle. A wanted dog ignores the ball and the whistle, so lure a dog that it's following."
+        </p>
+        <p>
+          "They tip $1, and $1 more for each dog ahead of theirs in your train. A clean coat adds up to $5. A wait of under 12 seconds adds $5, under 24 adds $3, and under 36 adds $1."
+        </p>
       </div>
       <div>
         <h3>"Keys"</h3>
         <shortcuts.Sheet commands={keys.commands}/>
       </div>
     </div>
-    <footer><button class="primary" on.click={game.close_sheet()}>"Back to the park"</button></footer>
+    <footer>
+      <button class="primary" on.click={game.close_sheet()}>"Back to the park"</button>
+    </footer>
   </Dialog>
 }

@@ -25,7 +25,7 @@ pub view Menu() {
       </div>
       <h2>"Every dog is chasing another"</h2>
       <p>
-        "Their owners are coming to the gates, and no dog wants to go home. So lure "
+        "An owner comes to a gate and calls, but their dog doesn't want to go home. So throw the ball there for "
         <b>"a dog that it's following"</b>
         ", and the whole train swings in behind."
       </p>

@@ -77,6 +77,6 @@ pub view Portrait(dog: Dog) {
     width="180"
     height="138"
     aria-hidden="true"
-    on.mount={if Brush.close_up(element, 62.0) is some(brush) { paint_dog(brush, dog, Pose {}) }}
+    on.mount={if Brush.close_up(element, 66.0) is some(brush) { paint_dog(brush, dog, Pose {}) }}
   ></canvas>
 }

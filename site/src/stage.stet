@@ -4,13 +4,14 @@ import ./aim
 import ./game
 import ./paint/brush { Brush, fit_to_screen }
 import ./paint/camera { Camera }
-import ./paint/guides { paint_spotlight, paint_throw }
+import ./paint/guides { paint_throw }
 import ./paint/scene { paint_scene }
 import ./paint/scenery { paint_scenery }
 import ./rules/grounds { Point, point }
 
 pub view Stage() {
   <canvas id="scenery" aria-hidden="true" on.mount={await keep_scenery(element)}></canvas>
+  <div class="daylight daylight-{game.session.outing.name}"></div>
   <canvas
     id="park"
     role="img"
@@ -41,7 +42,7 @@ fn keep_scene(canvas: HTMLCanvasElement) {
   loop {
     _ = fit_to_screen(canvas)
     if Brush.on(canvas) is some(brush) {
-      paint_scene(brush, game.session)
+      paint_scene(brush, game.session, aim.spotlit)
       paint_aim(brush)
     }
 
@@ -51,7 +52,6 @@ fn keep_scene(canvas: HTMLCanvasElement) {
 
 fn paint_aim(brush: Brush) {
   park = game.session.park
-  if aim.spotlit is some(dog) { paint_spotlight(brush, park, dog) }
   if aim.leader is some(dog) and aim.landing() is some(spot) {
     paint_throw(brush, aim.tool, park.body(dog).spot, spot)
   }

@@ -4,7 +4,7 @@ import browser
 import math { tau }
 import ../rules/chains { followers }
 import ../rules/dogs { Dog }
-import ../rules/grounds { Point, point }
+import ../rules/grounds { Point }
 import ../rules/park { Park }
 import ../rules/tools { Tool }
 import ./brush { Brush, ink }
@@ -21,12 +21,6 @@ pub fn paint_spotlight(brush: Brush, park: Park, dog: Dog) {
 
   paint_ring(brush, park.body(dog).spot, 7.0, "white")
   paint_ring(brush, park.body(dog).spot, 3.5, dog.color)
-  if not park.pack.wanted.has(dog) {
-    brush.upright_at(
-      park.body(dog).spot,
-      () => brush.tag(dog.title, point(0.0, -31.0), 13.0, ink, "white"),
-    )
-  }
 }
 
 pub fn paint_throw(brush: Brush, tool: Tool, from: Point, to: Point) {

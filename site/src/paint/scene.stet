@@ -9,13 +9,14 @@ import ../rules/sketch { Sketch }
 import ./arrow { paint_arrowhead, paint_shaft }
 import ./brush { Brush, ink, paper }
 import ./dog { Pose, paint_dog, paint_shadow }
+import ./guides { paint_spotlight }
 import ./mud { paint_puddle, paint_scuffle }
 import ./people { paint_goodbye, paint_keeper, paint_owner, paint_reach }
 import ./props { paint_tools_in_use }
 
 const drying_seconds = 40.0
 
-pub fn paint_scene(brush: Brush, session: Session) {
+pub fn paint_scene(brush: Brush, session: Session, spotlit: Dog?) {
   park = session.park
   arrows = arrows_in(park)
   back_to_front =
@@ -28,8 +29,9 @@ pub fn paint_scene(brush: Brush, session: Session) {
   for arrow in arrows { paint_shaft(brush, arrow) }
   paint_keeper(brush, park)
   for dog in back_to_front { paint_loose_dog(brush, park, dog) }
-  for dog in back_to_front.sorted_by(it => park.pack.wanted.has(it)) {
-    paint_name(brush, park, dog)
+  if spotlit is some(dog) { paint_spotlight(brush, park, dog) }
+  for dog in back_to_front.sorted_by(it => (it == spotlit, park.pack.wanted.has(it))) {
+    paint_name(brush, park, dog, dog == spotlit)
   }
 
   for dog, gate in park.pack.wanted { paint_owner(brush, dog, gate, session.wait_for(dog)) }
@@ -85,16 +87,23 @@ fn paint_loose_dog(brush: Brush, park: Park, dog: Dog) {
 }
 
 // A wanted dog's name stands out. The others fade in a crowd, where they'd only get in the way.
-fn paint_name(brush: Brush, park: Park, dog: Dog) {
+fn paint_name(brush: Brush, park: Park, dog: Dog, is_spotlit: Bool) {
   spot = park.body(dog).spot
   room = park.dog_near(spot, except: dog).map(other => distance(spot, park.body(other).spot))
     else F64.infinity()
+
+  // The name goes to one side of the dog's course, clear of the arrows ahead of it and behind it.
+  across = brush.camera.turn(park.body(dog).heading).perpendicular()
+  side = if across.dot(point(0.4, -1.0)) > 0.0 { 1.0 } else { -1.0 }
+  beside = across.times(point(42.0, 29.0)) * side
   brush.upright_at(spot, () => {
     if park.pack.wanted.has(dog) {
-      brush.tag("{dog.title}!", point(0.0, -32.0), 13.0, paper, ink)
+      brush.tag("{dog.title}!", beside * 1.12, 13.0, paper, ink)
+    } else if is_spotlit {
+      brush.tag(dog.title, beside * 1.25, 13.0, ink, "white")
     } else {
       brush.faded((room - 36.0) / 14.0, () => {
-        brush.tag(dog.title, point(0.0, -29.0), 10.5, ink, "rgb(253 247 232 / 0.75)")
+        brush.tag(dog.title, beside, 10.5, ink, "rgb(253 247 232 / 0.75)")
       })
     }
   })

@@ -86,11 +86,11 @@ fn is_on_lane(spot: Point) -> Bool {
   })
 }
 
-fn paint_foliage(brush: Brush, center: Point, radius: F64, hue: F64) {
+fn paint_foliage(brush: Brush, center: Point, radius: F64, hue: F64, lightness: Int = 36) {
   brush.dot(center + point(5.0, 5.0), radius, shade)
-  for (size, lightness) in [(1.0, 36), (0.78, 42), (0.46, 48)] {
+  for (size, light) in [(1.0, 0), (0.78, 6), (0.46, 12)] {
     middle = center - point(0.25, 0.25) * (radius * (1.0 - size))
-    color = "hsl({hue} 34% {lightness}%)"
+    color = "hsl({hue} 34% {lightness + light}%)"
     brush.dot(middle, radius * size * 0.7, color)
     for lobe in 0..8 {
       out = direction(hue * size + tau * F64(lobe) / 8.0) * (radius * size)
@@ -100,7 +100,7 @@ fn paint_foliage(brush: Brush, center: Point, radius: F64, hue: F64) {
 }
 
 fn paint_bush(brush: Brush, bush: Bush, edit rng: Rng) {
-  paint_foliage(brush, bush.center, bush.radius, 128.0)
+  paint_foliage(brush, bush.center, bush.radius, 112.0, lightness: 52)
   for i in 1..=14 {
     out = direction(F64(i) * 2.4) * (bush.radius * (F64(i) / 19.0).sqrt())
     brush.dot(bush.center + out, between(edit rng, 1.8, 3.2), "#fbd9e2")
@@ -138,6 +138,9 @@ fn paint_gate(brush: Brush, gate: Gate) {
     })
   }
 
-  sign = gate.spot() + along * 96.0 + gate.outward() * 38.0
-  brush.upright_at(sign, () => brush.tag(gate.title, point(0.0, 0.0), 12.0, paper, "#6d4a2e"))
+  sign = gate.spot() + along * 80.0 + gate.outward() * 36.0
+  brush.upright_at(
+    sign,
+    () => brush.tag(gate.name.upper_ascii(), point(0.0, 0.0), 12.0, paper, "#6d4a2e"),
+  )
 }
