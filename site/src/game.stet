@@ -31,6 +31,10 @@ pub var is_paused = false
 pub var sheet: Sheet? = :menu
 
 var last_active_at = 0.0
+var has_thrown = false
+
+// A newcomer is shown how to throw the ball, until they have done it.
+pub live needs_showing = not @is_demo and not @has_thrown
 
 fn random_park() -> Int { 1 + Random.below(9999) }
 
@@ -77,6 +81,7 @@ pub fn close_sheet() {
 pub fn use_lure(dog: Dog, lure: Lure) {
   @last_active_at = @session.park.seconds
   tools.use_lure(edit @session.park, dog, lure)
+  if lure is :ball(_) { @has_thrown = true }
 }
 
 task run_clock {

@@ -4,10 +4,11 @@ import ./aim
 import ./game
 import ./paint/brush { Brush, fit_to_screen }
 import ./paint/camera { Camera }
-import ./paint/guides { paint_throw }
+import ./paint/guides { paint_example, paint_throw }
 import ./paint/scene { paint_scene }
 import ./paint/scenery { paint_scenery }
-import ./rules/grounds { Point, point }
+import ./rules/advice { advice_for }
+import ./rules/grounds { Point, on_lawn, point }
 
 pub view Stage() {
   <canvas id="scenery" aria-hidden="true" on.mount={await keep_scenery(element)}></canvas>
@@ -54,5 +55,7 @@ fn paint_aim(brush: Brush) {
   park = game.session.park
   if aim.leader is some(dog) and aim.landing() is some(spot) {
     paint_throw(brush, aim.tool, park.body(dog).spot, spot)
+  } else if game.needs_showing and advice_for(game.session) is :throw_ball(_, gate, leader) {
+    paint_example(brush, park.body(leader).spot, on_lawn(gate.spot()), park.seconds)
   }
 }

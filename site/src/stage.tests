@@ -1,7 +1,8 @@
 import test_tabs { TestColor, css, wait }
-import ./player { color_in_park, has_arrow, open_paused, ring, run_for, start_of }
+import ./player { click_at, color_in_park, has_arrow, open_paused, ring, run_for, start_of }
 import ./rules/dogs { Dog }
-import ./rules/grounds { Gate }
+import ./rules/grounds { Gate, point }
+import ./rules/session { Session }
 
 with test_tabs
 
@@ -33,4 +34,18 @@ test "the first owner stands at a gate, in a coat of their dog's color" {
   expect color_in_park(tab, Gate.bell.spot()) != Dog.pepper.color
   run_for(tab, 4s)
   expect color_in_park(tab, Gate.bell.spot()) == Dog.pepper.color
+}
+
+test "a newcomer is shown the first throw, until they have made one" {
+  var session = Session(:morning, 7)
+  for _ in 0..150 { session.advance(0.02) }
+
+  // The example's yellow label is halfway from Waffles to the gate.
+  label = session.park.body(:waffles).spot.mix(point(-230.0, 256.0), 0.5) - point(0.0, 9.0)
+  tab = open_paused()
+  run_for(tab, 3s)
+  expect color_in_park(tab, label) == "#ffd95e"
+  tab.click("Mochi")
+  click_at(tab, Gate.mill.spot())
+  expect color_in_park(tab, label) != "#ffd95e"
 }
