@@ -39,3 +39,12 @@ test "nothing that's clicked or pressed at random breaks the page" {
   set_time_limit(120s)
   open_paused().run_random_steps(40)
 }
+
+test "the choice to mute outlasts a reload" {
+  tab = open_paused()
+  tab.click("Mute")
+  tab.reload()
+  tab.click("Play Lunch hour")
+  tab.click("Unmute")
+  expect tab.is_visible("Mute")
+}

@@ -1,6 +1,7 @@
 // The title, the score and the buttons along the top.
 import icons { Icon }
 import ./game
+import ./sound
 
 pub view Bar() {
   <header class="bar">
@@ -14,6 +15,11 @@ pub view Bar() {
         label={if game.is_paused { "Resume" } else { "Pause" }}
         icon={if game.is_paused { icons.play } else { icons.pause }}
         on.press={game.toggle_pause()}
+      />
+      <BarButton
+        label={if sound.is_muted { "Unmute" } else { "Mute" }}
+        icon={if sound.is_muted { icons.volume_x } else { icons.volume_2 }}
+        on.press={sound.toggle_mute()}
       />
       <BarButton label="Drawing" icon={icons.spline} on.press={game.open_sheet(:drawing)}/>
       <BarButton label="Help" icon={icons.circle_question_mark} on.press={game.open_sheet(:help)}/>

@@ -6,6 +6,7 @@ import ./rules/dogs { Dog }
 import ./rules/outings { Outing }
 import ./rules/session { Session }
 import ./rules/tools { Lure }
+import ./sound { Sound }
 
 // A slow frame is played as several short steps, so that the curves are smooth on any screen.
 const longest_step = 0.02
@@ -82,6 +83,13 @@ pub fn use_lure(dog: Dog, lure: Lure) {
   @last_active_at = @session.park.seconds
   tools.use_lure(edit @session.park, dog, lure)
   if lure is :ball(_) { @has_thrown = true }
+  sound.play(sound_of(lure))
+}
+
+table sound_of(lure: Lure) -> Sound {
+  :ball(_) => :throw
+  :toy(_)  => :squeak
+  :whistle => :whistle
 }
 
 task run_clock {
@@ -98,8 +106,15 @@ task run_clock {
 }
 
 fn advance(seconds: F64) {
+  (arrivals, reunions, heaps) =
+    (@session.arrived_at.size, @session.reunions.size, @session.park.puddles.size)
   steps = (seconds / longest_step).ceil().to_int_clamped(1)
   for _ in 0..steps { @session.advance(seconds / F64(steps)) }
+
+  if @is_demo { return }
+  if @session.arrived_at.size > arrivals { sound.play(:call) }
+  if @session.reunions.size > reunions { sound.play(:chime) }
+  if @session.park.puddles.size > heaps { sound.play(:splat) }
 }
 
 fn rest_if_idle() {

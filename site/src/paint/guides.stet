@@ -34,7 +34,10 @@ pub fn paint_example(brush: Brush, from: Point, to: Point, seconds: F64) {
   hand = from.mix(to, (seconds.floor_mod(2.4) - 0.5).clamp(0.0, 1.0))
   paint_ring(brush, from, 3.5, ink)
   brush.faded(0.6, () => paint_throw(brush, :ball, from, hand))
-  brush.upright_at(from.mix(to, 0.5), () => brush.tag("Drag like this", point(0.0, 0.0), 14.0, ink, "#ffd95e"))
+  brush.upright_at(
+    from.mix(to, 0.5),
+    () => brush.tag("Drag like this", point(0.0, 0.0), 14.0, ink, "#ffd95e"),
+  )
 }
 
 fn paint_ring(brush: Brush, center: Point, width: F64, color: Str) {
