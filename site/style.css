@@ -30,8 +30,8 @@ h1, h2 { font-family: var(--font-heading); font-style: italic; }
 
 .stage { grid-area: stage; position: relative; background: #8fbd72; }
 .stage > canvas, .daylight { position: absolute; inset: 0; width: 100%; height: 100%; }
-.daylight-morning { background: linear-gradient(120deg, rgb(255 244 214 / 0.35), rgb(170 215 235 / 0.15)); }
-.daylight-evening { background: linear-gradient(300deg, rgb(255 160 60 / 0.28), rgb(255 205 110 / 0.14)); }
+.daylight-morning { background: linear-gradient(120deg, rgb(255 244 214 / 0.25), transparent 80%); }
+.daylight-evening { background: linear-gradient(300deg, rgb(255 190 70 / 0.22), transparent 80%); }
 #park { touch-action: none; user-select: none; }
 #park.aiming { cursor: pointer; }
 
@@ -64,6 +64,11 @@ dialog.menu { width: min(25rem, 100vw); max-width: none; }
     height: auto;
   }
 
-  .game.demo { grid-template: "bar" 3rem "stage" 30svh / minmax(0, 1fr); }
-  .demo dialog.menu { width: 100vw; top: calc(30svh + 3rem); min-height: 0; max-height: calc(70svh - 3rem); }
+  .game.demo { grid-template: "bar bar" 3rem "stage ." calc(100svh - 3rem) / minmax(0, 1fr) 25rem; }
+}
+
+/* Here the menu rises from the bottom, and the demo plays above it. */
+@media (max-width: 600px) {
+  .game.demo { grid-template: "bar" 3rem "stage" 32svh / minmax(0, 1fr); }
+  dialog.menu { width: 100vw; }
 }

@@ -1,4 +1,4 @@
-import test_tabs { css }
+import test_tabs { css, open_blank_tab }
 import ./player { advice, chases, open_paused }
 
 with test_tabs
@@ -47,4 +47,12 @@ test "the choice to mute outlasts a reload" {
   tab.click("Play Lunch hour")
   tab.click("Unmute")
   expect tab.is_visible("Mute")
+}
+
+test "on a phone, the first screen shows all three outings" {
+  tab = open_blank_tab()
+  tab.resize(390, 780)
+  tab.visit("/")
+  box = tab.bounding_box("Play Evening rush")
+  expect box.y + box.height <= 780.0
 }

@@ -52,6 +52,9 @@ test "following the advice gets every dog home, the tips add up, and the best is
   expect tab.texts(css(".verdict")) == ["You made ${total} in tips."]
   expect total >= 64 and tab.name_of(css(".stars")) == "3 of 3 stars"
 
+  tab.resize(360, 700)
+  expect tab.bounding_boxes(css("td")).all(cell => cell.x + cell.width < 345.0)
+
   tab.click("Same park again")
   expect chases(tab)[0] == "Biscuit → Waffles" and tab.texts(css(".score")) == ["0 of 6 home $0"]
   tab.reload()

@@ -15,3 +15,7 @@ p { margin: 0 0 0.3rem; font-size: 0.95rem; }
 .outing b { font-size: 1.05rem; }
 .outing small { display: block; color: inherit; font-weight: normal; }
 .best { text-align: end; white-space: nowrap; }
+
+@media (max-width: 600px) {
+  .parade { display: none; }
+}

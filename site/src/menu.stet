@@ -9,8 +9,10 @@ import ./rules/outings { Outing }
 import ./toolbar { ToolPicture }
 
 pub view Menu() {
+  var side: dialog.Side = if Window.matches_media("(max-width: 600px)") { :bottom } else { :right }
+
   <dialog.Sheet
-    side={:right}
+    side={@side}
     class="menu"
     aria-label="Choose an outing"
     on.close={game.close_sheet()}

@@ -14,4 +14,6 @@ h2 { margin: 0; outline: none; font-size: 1.7rem; }
 
 @media (max-width: 860px) {
   .spread { grid-template-columns: minmax(0, 1fr); }
+  h2 { font-size: 1.4rem; }
+  footer { position: sticky; bottom: -1.5rem; padding-block: 0.6rem; background: var(--paper); }
 }

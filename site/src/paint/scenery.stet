@@ -100,7 +100,7 @@ fn paint_foliage(brush: Brush, center: Point, radius: F64, hue: F64, lightness: 
 }
 
 fn paint_bush(brush: Brush, bush: Bush, edit rng: Rng) {
-  paint_foliage(brush, bush.center, bush.radius, 112.0, lightness: 52)
+  paint_foliage(brush, bush.center, bush.radius, 112.0, lightness: 46)
   for i in 1..=14 {
     out = direction(F64(i) * 2.4) * (bush.radius * (F64(i) / 19.0).sqrt())
     brush.dot(bush.center + out, between(edit rng, 1.8, 3.2), "#fbd9e2")

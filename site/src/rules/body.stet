@@ -10,7 +10,7 @@ const tumble_rate = 4.5
 const landing_slack = 10.0
 
 // Running shakes the mud off, at this much for each unit of distance.
-const mud_shed = 0.00005
+const mud_shed = 0.00003
 
 // `heading` has a length of 1, `distance_run` times the legs, and `mud` is from 0 to 1. A dog has a
 // `landing` while it's flying out of a heap.

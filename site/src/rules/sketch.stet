@@ -47,9 +47,9 @@ fn Sketch.extend(edit self, dog: Dog, spot: Point) {
   }
 }
 
-// Up to `count` points from the end of the curve that a dog is running now.
+// Up to `count` points from the end of a dog's newest curve.
 pub fn Sketch.latest(self, dog: Dog, count: Size) -> [Point] {
-  index = @open_curves.get(dog) else return []
+  index = @curves.find_last_where(curve => curve.dog == dog) else return []
   points = @curves[index].points
   points[max(points.size - count, 0)..]
 }

@@ -25,7 +25,7 @@ test "each dog's curve follows where it ran" {
 }
 
 test "the pen lifts for a heap, and the earlier curves are kept" {
-  expect sketch_after(5).latest(:biscuit, 9).is_empty()
+  expect sketch_after(6).curves == sketch_after(4).curves
   expect sketch_after(8).curves.count(curve => curve.dog == :biscuit) == 2
   expect sketch_after(8).curves.size == 4
   expect sketch_after(8).curves[..2] == sketch_after(5).curves
