@@ -29,6 +29,8 @@ pub fn Heap.has_target_of(self, pack: Pack, dog: Dog) -> Bool {
 }
 
 pub fn advance(edit park: Park, seconds: F64) {
+  claim identical(park.pack, old park.pack)
+
   for heap in replace(edit park.heaps, []) {
     if churn(edit park, heap, seconds) is some(lasting) { park.heaps.push(lasting) }
   }

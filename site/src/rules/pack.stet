@@ -36,15 +36,23 @@ pub type Pack {
 
 // Lets the dogs loose, each after the first of its favorites that it can see.
 pub fn Pack.new(take favorites: Map<Dog, List<Dog>>, sight: Sight) -> Pack {
+  claim result.wanted.is_empty() and every dog: Dog { result.is_loose(dog) == favorites.has(dog) }
+
   var targets = Map<Dog, Target>()
   for dog, _ in favorites { targets[dog] = :tail }
 
   var pack = Pack { favorites, targets }
   pack.withdraw(:tail, sight)
+
   pack
 }
 
 pub fn Pack.is_loose(self, dog: Dog) -> Bool { @targets.has(dog) }
+
+// Whether the same dogs are loose, and the same owners are waiting at the same gates.
+pub spec fn Pack.has_same_company(self, other: Pack) -> Bool {
+  identical(@wanted, other.wanted) and every dog: Dog { @is_loose(dog) == other.is_loose(dog) }
+}
 
 pub fn Pack.target_of(self, dog: Dog) -> Target {
   @targets.get(dog) else panic("only a loose dog has a target")
@@ -144,6 +152,14 @@ pub type Refusal = gone_home | chasing_itself | knows_the_trick | not_a_lure
 // Why the player can't give `dog` this target. A dog that has seen its owner knows what the ball
 // and the whistle are for.
 pub fn Pack.refusal(self, dog: Dog, target: Target) -> Refusal? {
+  // The player is never left without a move: any loose dog can be set on any other, and one that
+  // isn't wanted will always fetch.
+  claim if @is_loose(dog) and target is :dog(other) and other != dog and @is_loose(other) {
+    result is none
+  }
+
+  claim if @is_loose(dog) and target is :ball | :keeper { (result is none) == not @wanted.has(dog) }
+
   if not @is_loose(dog) { return :gone_home }
   match target {
     :dog(other) if other == dog => :chasing_itself

@@ -85,6 +85,13 @@ pub fn Park.goal_of(self, dog: Dog) -> Point {
 }
 
 pub fn Park.advance(edit self, seconds: F64) {
+  claim @pack.has_same_company(old @pack)
+
+  // A dog never gives up on another by itself, whether for a heap, a bush or a better friend.
+  claim every dog, target in old @pack.targets {
+    if target is :dog(_) { @pack.targets.get(dog) == target }
+  }
+
   @seconds += seconds
   tools.advance(edit self, seconds)
 

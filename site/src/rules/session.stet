@@ -4,6 +4,7 @@ import ./chains { chain_from }
 import ./dogs { Dog }
 import ./grounds { Gate, distance }
 import ./outings { Outing }
+import ./pack { Pack }
 import ./park { Park }
 import ./sketch { Sketch }
 import ./tips { Reunion, coat_with }
@@ -46,10 +47,32 @@ pub fn Session.queue(self) -> List<Dog> {
   @park.pack.wanted.keys().sorted_by(dog => @arrived_at[dog])
 }
 
+spec fn Session.is_within_reach(self, dog: Dog, gate: Gate) -> Bool {
+  @park.bodies.get(dog) is some(body) and distance(body.spot, gate.spot()) <= leash_reach
+}
+
+// Whether, since `before`, a dog and its owner have either both stayed, or left together from
+// within reach of the owner's gate.
+spec fn Session.is_accounted_for(self, dog: Dog, before: Pack) -> Bool {
+  if before.wanted.get(dog) is some(gate) {
+    @park.pack.wanted.get(dog) == gate
+      or (not @park.pack.is_loose(dog) and @is_within_reach(dog, gate))
+  } else {
+    @park.pack.is_loose(dog) == before.is_loose(dog)
+  }
+}
+
 pub fn Session.advance(edit self, seconds: F64) {
+  // No owner leaves without their dog, and no dog leaves without its owner.
+  claim every dog: Dog { @is_accounted_for(dog, old @park.pack) }
+
   @park.advance(seconds)
   @sketch.record(@park)
-  for dog in @park.pack.wanted.keys() { @leash_if_near(dog) }
+  for dog in @park.pack.wanted.keys() {
+    invariant every other: Dog { @is_accounted_for(other, old @park.pack) }
+
+    @leash_if_near(dog)
+  }
 
   has_room = @park.pack.wanted.size < @outing.owners_at_once
   if has_room and @park.seconds >= @next_arrival { @bring_owner() }
@@ -57,9 +80,14 @@ pub fn Session.advance(edit self, seconds: F64) {
 
 fn Session.leash_if_near(edit self, dog: Dog) {
   // The dog goes exactly when it's within reach of the gate where its own owner is waiting.
-  spec is_near = old (@park.pack.wanted.get(dog) is some(own)
-    and distance(@park.body(dog).spot, own.spot()) <= leash_reach)
+  spec is_near = old (@park.pack.wanted.get(dog) is some(own) and @is_within_reach(dog, own))
   claim if is_near { not @park.pack.is_loose(dog) } else { identical(self, old self) }
+  claim identical(@park.bodies, old @park.bodies)
+  claim every other: Dog {
+    other == dog
+      or (@park.pack.is_loose(other) == (old @park.pack).is_loose(other)
+        and @park.pack.wanted.get(other) == (old @park.pack).wanted.get(other))
+  }
 
   gate = @park.pack.wanted.get(dog) else return
   if not (distance(@park.body(dog).spot, gate.spot()) <= leash_reach) { return }
@@ -86,6 +114,10 @@ fn Session.reunion_of(self, dog: Dog, gate: Gate) -> Reunion {
 
 // An owner never uses the gate that the last one did, nor one that their dog is already near.
 fn Session.bring_owner(edit self) {
+  claim identical(@park.bodies, old @park.bodies)
+  claim identical(@park.pack.targets, old @park.pack.targets)
+  claim every dog, gate in old @park.pack.wanted { @park.pack.wanted.get(dog) == gate }
+
   var dogs = @park.pack.targets.keys(), gates = Gate.all.filter(gate => gate != @last_gate)
   @rng.shuffle(edit dogs)
   @rng.shuffle(edit gates)

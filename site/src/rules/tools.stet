@@ -59,8 +59,7 @@ pub fn use_lure(edit park: Park, dog: Dog, lure: Lure) {
   }
 
   // No move sends a dog or an owner away.
-  claim identical(park.pack.wanted, old park.pack.wanted)
-  claim every other: Dog { park.pack.is_loose(other) == (old park.pack).is_loose(other) }
+  claim park.pack.has_same_company(old park.pack)
 
   if park.pack.refusal(dog, lure.target()) is some(reason) { fail reason }
   if lure is not :toy(_) { park.pack.withdraw(lure.target(), park.sight()) }
@@ -76,6 +75,11 @@ pub fn use_lure(edit park: Park, dog: Dog, lure: Lure) {
 
 // The ball leaves once it has had a good chew, and the whistle wears off.
 pub fn advance(edit park: Park, seconds: F64) {
+  claim park.pack.has_same_company(old park.pack)
+  claim every dog, target in old park.pack.targets {
+    target is :ball | :keeper or park.pack.targets.get(dog) == target
+  }
+
   park.kit.ball.age += seconds
   park.kit.toy.age += seconds
 
