@@ -126,7 +126,7 @@ fn rest_if_idle() {
 }
 
 task finish {
-  run while @session.is_over()
+  run while @session.is_over() and not @is_demo
 
   records.submit(@session.outing, @session.total_tips())
 

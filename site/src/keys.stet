@@ -19,6 +19,7 @@ pub const commands: List<Command<Shortcut>> = [
 var listener = shortcuts.Listener()
 
 pub fn press(event: KeyEvent) {
+  if game.sheet is not none { return }
   shortcut = @listener.press(event, commands) else return
   if event.repeat { return }
   match shortcut {

@@ -1,8 +1,9 @@
 import test_tabs { TestColor, css, wait }
-import ./player { click_at, color_in_park, has_arrow, open_paused, ring, run_for, start_of }
+import ./player { click_at, color_in_park, drag, has_arrow, open_paused, ring, run_for, start_of }
 import ./rules/dogs { Dog }
 import ./rules/grounds { Gate, point }
 import ./rules/session { Session }
+import ./rules/tools { use_lure }
 
 with test_tabs
 
@@ -48,4 +49,22 @@ test "a newcomer is shown the first throw, until they have made one" {
   tab.click("Mochi")
   click_at(tab, Gate.mill.spot())
   expect color_in_park(tab, label) != "#ffd95e"
+}
+
+test "an arrow follows the ball to where it lands, and goes back to a friend when the ball has gone" {
+  tab = open_paused()
+  drag(tab, start_of(:biscuit), point(-300.0, 0.0))
+  run_for(tab, 1s)
+  expect color_in_park(tab, point(-120.0, 0.0)) == Dog.biscuit.color
+  expect color_in_park(tab, point(-300.0, 0.0)) == "#dcee2a"
+
+  tab.click("Noodle")
+  click_at(tab, Gate.mill.spot())
+  expect color_in_park(tab, point(-120.0, 0.0)) != Dog.biscuit.color
+
+  var session = Session(:morning, 7)
+  use_lure(edit session.park, :biscuit, :ball(point(-300.0, 0.0)))
+  for _ in 0..50 { session.advance(0.02) }
+  between = session.park.body(:biscuit).spot.mix(session.park.body(:waffles).spot, 0.3)
+  expect color_in_park(tab, between) == Dog.biscuit.color
 }

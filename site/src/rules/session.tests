@@ -106,3 +106,28 @@ test "a crowd of followers can't keep its leader from the ball" {
     :toy(:tank, :pepper),
   ])
 }
+
+test "each owner comes to a different gate from the last, away from their dog" {
+  var session = Session(:evening, each(0..5))
+  var gates = List<Gate>()
+  for step in 0..9000 {
+    if step % 100 == 0 { take_advice(edit session) }
+    session.advance(0.02)
+    if session.arrived_at.size == gates.size { continue }
+    dog = session.queue().last() else panic("an owner has just come")
+    gate = session.park.pack.wanted[dog]
+    expect gates.last() != gate and distance(session.park.body(dog).spot, gate.spot()) > 200.0
+    gates.push(gate)
+  }
+
+  expect gates.size == 14
+}
+
+test "a dog that a loop carries past its owner earns nothing for a train" {
+  var session = Session(:morning, 1)
+  session.park = park_of([(:biscuit, :noodle, -400.0, -240.0), (:noodle, :biscuit, 400.0, -240.0)])
+  expect session.park.pack.admit_owner(:biscuit, :oak)
+  session.arrived_at[:biscuit] = 0.0
+  play_for(edit session, 1)
+  expect session.reunions.map(it => (it.dog, it.train)) == [(:biscuit, 0)]
+}
