@@ -131,3 +131,17 @@ test "a dog that a loop carries past its owner earns nothing for a train" {
   play_for(edit session, 1)
   expect session.reunions.map(it => (it.dog, it.train)) == [(:biscuit, 0)]
 }
+
+test "when a dog goes home, its chaser passes over a favorite who is behind a bush" {
+  var session = Session(:morning, 1)
+  session.park = park_of([
+    (:biscuit, :mochi, -300.0, 0.0),
+    (:noodle, :pepper, -50.0, 0.0),
+    (:pepper, :noodle, -300.0, 200.0),
+    (:mochi, :biscuit, -400.0, 0.0),
+  ])
+  expect session.park.pack.admit_owner(:mochi, :ivy)
+  session.arrived_at[:mochi] = 0.0
+  session.advance(0.02)
+  expect session.park.pack.target_of(:biscuit) == :dog(:pepper)
+}

@@ -57,3 +57,22 @@ test "a whistled dog walks at heel for ten seconds" {
   run_for(edit park, 0.2)
   expect park.pack.target_of(:noodle) == :dog(:pepper)
 }
+
+test "however a lure leaves, its dog passes over a best friend who is behind a bush" {
+  lure = each(Lure.whistle, Lure.ball(point(-300.0, 0.0)))
+  var park = trio()
+  use_lure(edit park, :biscuit, lure)
+  park.body(:biscuit).spot = point(-300.0, 0.0)
+  park.body(:noodle).spot = point(-50.0, 0.0)
+  park.body(:pepper).spot = point(-300.0, 200.0)
+
+  is_taken_away = each(true, false)
+  if is_taken_away {
+    use_lure(edit park, :pepper, lure)
+  } else {
+    park.kit = Kit { ..park.kit, ball_spent: 1.0, whistle_spent: 1.0 }
+    park.advance(0.02)
+  }
+
+  expect park.pack.target_of(:biscuit) == :dog(:pepper)
+}
