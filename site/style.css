@@ -49,7 +49,12 @@ h1, h2 { font-family: var(--font-heading); font-style: italic; }
 }
 
 dialog { background: var(--paper); color: var(--ink); }
-dialog :is(footer button, .outing):not(.primary, :hover) { background: #f0e6cb; }
+dialog :is(footer button, .outing):not(.primary) {
+  background: #f0e6cb;
+
+  &:hover { background: var(--rule); }
+}
+
 dialog footer { display: flex; flex-wrap: wrap; justify-content: end; gap: 0.5rem; }
 dialog.gallery { width: min(94vw, max(20rem, (100dvh - 10rem) * 1.44)); max-width: none; }
 dialog.menu { width: min(25rem, 100vw); max-width: none; }

@@ -52,6 +52,8 @@ test "following the advice gets every dog home, the tips add up, and the best is
   expect tab.texts(css(".verdict")) == ["You made ${total} in tips."]
   expect total >= 64 and tab.name_of(css(".stars")) == "3 of 3 stars"
 
+  tab.resize(1366, 660)
+  expect tab.bounding_box("Another outing").y < 600.0
   tab.resize(360, 700)
   expect tab.bounding_boxes(css("td")).all(cell => cell.x + cell.width < 345.0)
 

@@ -50,11 +50,11 @@ pub view Results() {
 
 view Receipts() {
   live columns = [
-    data_table.column("dog", "Dog", width: 64),
-    data_table.column("train", "Ahead", width: 66, numeric: true),
-    data_table.column("waited", "Wait", width: 54, numeric: true),
-    data_table.column("coat", "Coat", width: 72),
-    data_table.column("tip", "Tip", width: 48, numeric: true),
+    data_table.column("dog", "Dog", sortable: false, width: 64),
+    data_table.column("train", "Ahead", sortable: false, width: 66, numeric: true),
+    data_table.column("waited", "Wait", sortable: false, width: 54, numeric: true),
+    data_table.column("coat", "Coat", sortable: false, width: 72),
+    data_table.column("tip", "Tip", sortable: false, width: 48, numeric: true),
   ]
   live table = data_table.table(
     game.session.reunions.map(receipt_for),

@@ -8,7 +8,9 @@ aside {
   line-height: 1.2;
 }
 
-aside.roomy { --row-height: 3.1rem; font-size: 0.95rem; }
+@media (min-height: 760px) {
+  aside.roomy { --row-height: 3.1rem; font-size: 0.95rem; }
+}
 
 h2 { margin: 0.6rem 0 0.3rem; font-size: 1.15rem; }
 
