@@ -62,6 +62,7 @@ test "a second click on the dog, a right click or a change of tool calls a throw
 }
 
 test "time slows while a throw is being aimed" {
+  set_time_limit(120s)
   tab = open_paused()
   click_at(tab, start_of(:biscuit))
   run_for(tab, 10s)

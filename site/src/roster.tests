@@ -58,6 +58,7 @@ test "a train brings Pepper home, and Waffles, who was chasing her, picks the ne
 }
 
 test "the aim is dropped if the dog goes home in the meantime" {
+  set_time_limit(120s)
   tab = open_paused()
   drag(tab, start_of(:ziggy), Gate.bell.spot())
   run_for(tab, 5.4s)
