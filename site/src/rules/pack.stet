@@ -26,6 +26,10 @@ pub type Pack {
   claim every dog, target in @targets {
     if target == :owner { @wanted.has(dog) }
   }
+  // Only one dog at a time is after the ball, and only one is at heel.
+  claim every a, target in @targets {
+    every b, other in @targets { a == b or target != other or target is not :ball | :keeper }
+  }
   // Nobody waits for a dog that has gone, and no two owners share a gate.
   claim every dog, _ in @wanted { @targets.has(dog) }
   claim every a, gate in @wanted {
@@ -123,6 +127,11 @@ fn Pack.targets_without(self, leaving: Target, sight: Sight) -> Map<Dog, Target>
     if target == :owner { @wanted.has(dog) }
   }
 
+  // Only the player gives out the ball and the whistle.
+  claim every dog, target in result {
+    if target is :ball | :keeper { @targets.get(dog) == target and target != leaving }
+  }
+
   var targets = Map<Dog, Target>()
   for dog, target in @targets {
     targets[dog] = if target == leaving { @next_target(dog, leaving, sight) } else { target }
@@ -142,6 +151,10 @@ pub fn Pack.withdraw(edit self, lure: Target, sight: Sight) {
     } else {
       @targets.get(dog) == target
     }
+  }
+
+  claim if lure is :ball | :keeper {
+    every _, target in @targets { target != lure }
   }
 
   @targets = @targets_without(lure, sight)
@@ -171,6 +184,11 @@ pub fn Pack.refusal(self, dog: Dog, target: Target) -> Refusal? {
 
 // Changes one dog's target, and nobody else's.
 pub fn Pack.redirect(edit self, dog: Dog, target: Target) {
+  // The ball or the whistle has to be withdrawn from one dog before it's given to the next.
+  proved require if target is :ball | :keeper {
+    every _, held in @targets { held != target }
+  }
+
   claim succeeds == ((old self).refusal(dog, target) is none)
   claim if fails { identical(self, old self) } else { @targets.get(dog) == target }
   claim every other: Dog {
