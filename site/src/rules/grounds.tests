@@ -11,5 +11,32 @@ test "two dogs on one spot see each other, even in a bush" {
   expect is_in_sight(point(165.0, 0.0), point(165.0, 0.0))
 }
 
+// How far a walk from one spot to the other gets into a bush, found by taking small steps.
+fn deepest_in_bush(from: Point, to: Point) -> F64 {
+  var deepest = -F64.infinity()
+  for step in 0..=400 {
+    spot = from.mix(to, F64(step) / 400.0)
+    for bush in bushes {
+      deepest = max(deepest, bush.radius - distance(spot, bush.center))
+    }
+  }
+
+  deepest
+}
+
+test "all over the lawn, a dog is hidden just when a walk to it would go through a bush" {
+  spots = List
+    .filled_by(70, i => point(-409.0 + 91.0 * F64(i % 10), -251.0 + 83.0 * F64(i / 10)))
+    .filter(spot => deepest_in_bush(spot, spot) < 0.0)
+  for from in spots {
+    for to in spots {
+      depth = deepest_in_bush(from, to)
+
+      // A line that only grazes a bush may do so between two steps.
+      if depth > 0.0 or depth < -0.05 { expect is_in_sight(from, to) == (depth < 0.0) }
+    }
+  }
+}
+
 expect on_lawn(point(900.0, -900.0)) == point(416.0, -256.0)
 expect on_lawn(point(10.0, 20.0)) == point(10.0, 20.0)

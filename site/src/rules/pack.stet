@@ -70,7 +70,7 @@ pub fn Pack.favorites_of(self, dog: Dog) -> List<Dog> { @favorites.get(dog) else
 
 // The brief's rule for a dog whose target is leaving: `choice` is the highest of its favorites
 // that's staying and in sight. Below the dogs on every list come its owner, and then its tail.
-spec fn Pack.is_best_choice(
+pub spec fn Pack.is_best_choice(
   self,
   dog: Dog,
   choice: Target?,

@@ -54,12 +54,39 @@ pub fn Park.dog_near(self, spot: Point, except: Dog? = none) -> Dog? {
   if distance(@body(nearest).spot, spot) <= picking_distance { nearest } else { none }
 }
 
-pub fn Park.sight(self) -> Sight { sight_among(@bodies) }
+// One dog is hidden from another exactly when there's a bush between the spots where they stand.
+spec fn is_view_among(sight: Sight, bodies: Map<Dog, Body>) -> Bool {
+  every looker, from in bodies {
+    every other, to in bodies {
+      sight.hidden.has((looker, other)) == not is_in_sight(from.spot, to.spot)
+    }
+  }
+}
+
+spec fn hides_only_by_bushes(sight: Sight, bodies: Map<Dog, Body>) -> Bool {
+  every pair in sight.hidden {
+    bodies.get(pair.0) is some(from)
+      and bodies.get(pair.1) is some(to)
+      and not is_in_sight(from.spot, to.spot)
+  }
+}
+
+pub fn Park.sight(self) -> Sight {
+  claim is_view_among(result, @bodies)
+
+  sight_among(@bodies)
+}
 
 fn sight_among(bodies: Map<Dog, Body>) -> Sight {
+  claim is_view_among(result, bodies)
+
   var sight = Sight {}
   for looker, from in bodies {
+    invariant hides_only_by_bushes(sight, bodies)
+
     for other, to in bodies {
+      invariant hides_only_by_bushes(sight, bodies)
+
       if not is_in_sight(from.spot, to.spot) { sight.hidden.push((looker, other)) }
     }
   }

@@ -58,6 +58,20 @@ pub fn use_lure(edit park: Park, dog: Dog, lure: Lure) {
       or (target == lure.target() and target is :ball | :keeper)
   }
 
+  // The dog that has lost it picks the highest favorite that it can see from where it stands.
+  claim every other, target in old park.pack.targets {
+    if succeeds and other != dog and target == lure.target() and target is :ball | :keeper {
+      (old park.pack).is_best_choice(
+        other,
+        park.pack.targets.get(other),
+        target,
+        (old park).sight(),
+      )
+    }
+  }
+
+  claim identical(park.bodies, old park.bodies)
+
   // No move sends a dog or an owner away.
   claim park.pack.has_same_company(old park.pack)
 
