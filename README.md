@@ -27,6 +27,7 @@ These are proved, of the code in site/src/rules.
 
 - **Each loose dog has exactly one target.** That's never a dog that has gone home, or an owner who hasn't come. A dog never gives up on another by itself.
 - **When its target leaves, a dog picks the highest favorite that it can see,** and the other dogs carry on. What the bushes hide, and when the ball or the whistle is used up or taken away, are only tested.
+- **The lists of favorites stay as they were dealt.** That each has all the other dogs is only tested.
 - **A move changes one dog's target.** The only other that can change is that of the dog from which the ball or the whistle was taken. A refused move changes nothing.
 - **Only one dog at a time is after the ball, and only one is at heel.**
 - **An owner leaves only with their own dog,** and a dog only with its own owner, from within reach of that owner's gate.

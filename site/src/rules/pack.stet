@@ -37,25 +37,46 @@ pub type Pack {
   }
   // A wanted dog can only be led by another, so unless it's alone, there's one left to lead it.
   claim @targets.size <= 1 or any dog, _ in @targets { not @wanted.has(dog) }
+  // The lists stay as they were dealt.
+  claim every method { identical(@favorites, old @favorites) }
 
 // Lets the dogs loose, each after the first of its favorites that it can see.
 pub fn Pack.new(take favorites: Map<Dog, List<Dog>>, sight: Sight) -> Pack {
   claim result.wanted.is_empty() and every dog: Dog { result.is_loose(dog) == favorites.has(dog) }
+  claim result.has_favorites(favorites)
+  claim every dog, target in result.targets { result.is_best_choice(dog, target, :tail, sight) }
 
   var targets = Map<Dog, Target>()
-  for dog, _ in favorites { targets[dog] = :tail }
+  for dog, _ in favorites {
+    invariant every other, target in targets { favorites.has(other) and target == :tail }
+
+    targets[dog] = :tail
+  }
 
   var pack = Pack { favorites, targets }
+  spec idle = pack
   pack.withdraw(:tail, sight)
+  prove every dog, target in pack.targets { pack.is_best_choice(dog, target, :tail, sight) } by {
+    choice_ignores_targets(idle, pack, dog, target, :tail, sight)
+  }
 
   pack
 }
 
 pub fn Pack.is_loose(self, dog: Dog) -> Bool { @targets.has(dog) }
 
-// Whether the same dogs are loose, and the same owners are waiting at the same gates.
+pub spec fn Pack.has_favorites(self, dealt: Map<Dog, List<Dog>>) -> Bool {
+  identical(@favorites, dealt)
+}
+
+pub spec fn Pack.has_same_favorites(self, other: Pack) -> Bool { @has_favorites(other.favorites) }
+
+// Whether the same dogs are loose, with the same favorites, and the same owners are waiting at the
+// same gates.
 pub spec fn Pack.has_same_company(self, other: Pack) -> Bool {
-  identical(@wanted, other.wanted) and every dog: Dog { @is_loose(dog) == other.is_loose(dog) }
+  @has_same_favorites(other)
+    and identical(@wanted, other.wanted)
+    and every dog: Dog { @is_loose(dog) == other.is_loose(dog) }
 }
 
 pub fn Pack.target_of(self, dog: Dog) -> Target {
@@ -77,6 +98,7 @@ pub spec fn Pack.is_best_choice(
   leaving: Target,
   sight: Sight,
 ) -> Bool {
+  opaque
   list = @favorites_of(dog)
   if choice is some(:dog(chosen)) {
     any rank in 0..list.size {
@@ -95,6 +117,22 @@ spec fn Pack.is_visible(self, dog: Dog, other: Dog, leaving: Target, sight: Sigh
     and @targets.has(other)
     and leaving != :dog(other)
     and not sight.hidden.has((dog, other))
+}
+
+// What the other dogs are chasing has no bearing on a dog's choice.
+pub proof fn choice_ignores_targets(
+  a: Pack,
+  b: Pack,
+  dog: Dog,
+  choice: Target?,
+  leaving: Target,
+  sight: Sight,
+) {
+  require a.has_same_company(b)
+
+  claim if a.is_best_choice(dog, choice, leaving, sight) {
+    b.is_best_choice(dog, choice, leaving, sight)
+  }
 }
 
 fn Pack.next_target(self, dog: Dog, leaving: Target, sight: Sight) -> Target {
@@ -224,7 +262,6 @@ pub fn Pack.admit_owner(edit self, dog: Dog, gate: Gate) -> Bool {
 pub fn Pack.hand_over(edit self, dog: Dog, gate: Gate, sight: Sight) -> Bool {
   claim result == ((old @wanted).get(dog) == gate)
   claim if result { not @is_loose(dog) and not @wanted.has(dog) } else { identical(self, old self) }
-  claim identical(@favorites, old @favorites)
 
   // Nobody else's dog goes missing, and no other owner leaves.
   claim every other: Dog {

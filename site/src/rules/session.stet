@@ -65,6 +65,7 @@ spec fn Session.is_accounted_for(self, dog: Dog, before: Pack) -> Bool {
 pub fn Session.advance(edit self, seconds: F64) {
   // No owner leaves without their dog, and no dog leaves without its owner.
   claim every dog: Dog { @is_accounted_for(dog, old @park.pack) }
+  claim @park.pack.has_same_favorites(old @park.pack)
 
   @park.advance(seconds)
   @sketch.record(@park)
@@ -82,7 +83,7 @@ fn Session.leash_if_near(edit self, dog: Dog) {
   // The dog goes exactly when it's within reach of the gate where its own owner is waiting.
   spec is_near = old (@park.pack.wanted.get(dog) is some(own) and @is_within_reach(dog, own))
   claim if is_near { not @park.pack.is_loose(dog) } else { identical(self, old self) }
-  claim identical(@park.bodies, old @park.bodies)
+  claim identical(@park.bodies, old @park.bodies) and @park.pack.has_same_favorites(old @park.pack)
   claim every other: Dog {
     other == dog
       or (@park.pack.is_loose(other) == (old @park.pack).is_loose(other)
@@ -114,7 +115,7 @@ fn Session.reunion_of(self, dog: Dog, gate: Gate) -> Reunion {
 
 // An owner never uses the gate that the last one did, nor one that their dog is already near.
 fn Session.bring_owner(edit self) {
-  claim identical(@park.bodies, old @park.bodies)
+  claim identical(@park.bodies, old @park.bodies) and @park.pack.has_same_favorites(old @park.pack)
   claim identical(@park.pack.targets, old @park.pack.targets)
   claim every dog, gate in old @park.pack.wanted { @park.pack.wanted.get(dog) == gate }
 
