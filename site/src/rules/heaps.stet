@@ -29,7 +29,7 @@ pub fn Heap.has_target_of(self, pack: Pack, dog: Dog) -> Bool {
 }
 
 pub fn advance(edit park: Park, seconds: F64) {
-  claim identical(park.pack, old park.pack)
+  claim identical(park.pack, old park.pack) and identical(park.kit, old park.kit)
 
   for heap in replace(edit park.heaps, []) {
     if churn(edit park, heap, seconds) is some(lasting) { park.heaps.push(lasting) }

@@ -57,7 +57,7 @@ pub fn Pack.new(take favorites: Map<Dog, List<Dog>>, sight: Sight) -> Pack {
   spec idle = pack
   pack.withdraw(:tail, sight)
   prove every dog, target in pack.targets { pack.is_best_choice(dog, target, :tail, sight) } by {
-    choice_ignores_targets(idle, pack, dog, target, :tail, sight)
+    choice_ignores_targets(idle, pack, dog, target, :tail, :tail, sight)
   }
 
   pack
@@ -84,6 +84,12 @@ pub fn Pack.target_of(self, dog: Dog) -> Target {
 }
 
 pub fn Pack.chaser_of(self, lure: Target) -> Dog? {
+  claim if result is some(dog) {
+    @targets.get(dog) == lure
+  } else {
+    every _, target in @targets { target != lure }
+  }
+
   @targets.keys().first_where(dog => @target_of(dog) == lure)
 }
 
@@ -99,6 +105,9 @@ pub spec fn Pack.is_best_choice(
   sight: Sight,
 ) -> Bool {
   opaque
+
+  claim if result { choice is some(:dog(_) | :owner | :tail) }
+
   list = @favorites_of(dog)
   if choice is some(:dog(chosen)) {
     any rank in 0..list.size {
@@ -119,19 +128,23 @@ spec fn Pack.is_visible(self, dog: Dog, other: Dog, leaving: Target, sight: Sigh
     and not sight.hidden.has((dog, other))
 }
 
-// What the other dogs are chasing has no bearing on a dog's choice.
+// A dog's choice doesn't depend on what the others are chasing, or on which lure it has lost.
 pub proof fn choice_ignores_targets(
   a: Pack,
   b: Pack,
   dog: Dog,
   choice: Target?,
-  leaving: Target,
+  lost_in_a: Target,
+  lost_in_b: Target,
   sight: Sight,
 ) {
-  require a.has_same_company(b)
-
-  claim if a.is_best_choice(dog, choice, leaving, sight) {
-    b.is_best_choice(dog, choice, leaving, sight)
+  about a.is_best_choice(dog, choice, lost_in_a, sight),
+    b.is_best_choice(dog, choice, lost_in_b, sight)
+  claim if a.has_same_company(b)
+      and lost_in_a is not :dog(_)
+      and lost_in_b is not :dog(_)
+      and a.is_best_choice(dog, choice, lost_in_a, sight) {
+    b.is_best_choice(dog, choice, lost_in_b, sight)
   }
 }
 

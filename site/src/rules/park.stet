@@ -117,8 +117,20 @@ pub fn Park.goal_of(self, dog: Dog) -> Point {
   }
 }
 
+// Whether `choice` is what a loose dog has to run at in the next step, which leaves the tools as
+// `kit` has them. It picks again if its lure is used up, or if it only has its tail.
+pub spec fn Park.sends(self, dog: Dog, choice: Target?, kit: Kit) -> Bool {
+  target = @pack.targets.get(dog) else return false
+  if target == :tail or kit.is_used_up(target) {
+    @pack.is_best_choice(dog, choice, target, @sight())
+  } else {
+    choice == target
+  }
+}
+
 pub fn Park.advance(edit self, seconds: F64) {
   claim @pack.has_same_company(old @pack)
+  claim every dog, target in @pack.targets { (old self).sends(dog, target, @kit) }
 
   // A dog never gives up on another by itself, whether for a heap, a bush or a better friend.
   claim every dog, target in old @pack.targets {
@@ -136,6 +148,8 @@ pub fn Park.advance(edit self, seconds: F64) {
 }
 
 fn Park.run(edit self, seconds: F64) {
+  claim identical(self, Park { ..old self, bodies: @bodies })
+
   // Every goal is read before anyone moves, so that no dog gains by its place in the map.
   runners = @pack.targets.keys().filter(dog => @is_on_feet(dog))
   plans = runners.map(dog => (dog, @goal_of(dog), @shove_on(dog), @is_careful(dog)))

@@ -47,6 +47,10 @@ pub data Kit {
 
 pub fn Kit.ball_spot(self) -> Point { @ball.from.mix(@ball_landing, @ball.progress()) }
 
+pub spec fn Kit.is_used_up(self, target: Target) -> Bool {
+  (target == :ball and @ball_spent >= 1.0) or (target == :keeper and @whistle_spent >= 1.0)
+}
+
 pub fn use_lure(edit park: Park, dog: Dog, lure: Lure) {
   claim succeeds == ((old park.pack).refusal(dog, lure.target()) is none)
   claim if fails { identical(park, old park) } else { park.pack.targets.get(dog) == lure.target() }
@@ -72,6 +76,9 @@ pub fn use_lure(edit park: Park, dog: Dog, lure: Lure) {
 
   claim identical(park.bodies, old park.bodies)
 
+  // A lure isn't lost at once because it was used up the last time.
+  claim if succeeds { not park.kit.is_used_up(lure.target()) }
+
   // No move sends a dog or an owner away.
   claim park.pack.has_same_company(old park.pack)
 
@@ -89,9 +96,13 @@ pub fn use_lure(edit park: Park, dog: Dog, lure: Lure) {
 
 // The ball leaves once it has had a good chew, and the whistle wears off.
 pub fn advance(edit park: Park, seconds: F64) {
-  claim park.pack.has_same_company(old park.pack)
+  claim park.pack.has_same_company(old park.pack) and identical(park.bodies, old park.bodies)
   claim every dog, target in old park.pack.targets {
-    target is :ball | :keeper or park.pack.targets.get(dog) == target
+    if park.kit.is_used_up(target) {
+      (old park.pack).is_best_choice(dog, park.pack.targets.get(dog), target, (old park).sight())
+    } else {
+      park.pack.targets.get(dog) == target
+    }
   }
 
   park.kit.ball.age += seconds
@@ -104,6 +115,15 @@ pub fn advance(edit park: Park, seconds: F64) {
     }
 
     if park.kit.ball_spent >= 1.0 { park.pack.withdraw(:ball, park.sight()) }
+  }
+
+  prove park.pack.has_same_company(old park.pack)
+  prove every dog, target in old park.pack.targets {
+    if target == :ball and park.kit.ball_spent >= 1.0 {
+      (old park.pack).is_best_choice(dog, park.pack.targets.get(dog), target, (old park).sight())
+    } else {
+      park.pack.targets.get(dog) == target
+    }
   }
 
   if park.pack.chaser_of(:keeper) is not none {
