@@ -25,8 +25,9 @@ Owners tip for a short wait, a clean coat, and each dog ahead of theirs in your 
 
 These are proved, of the code in site/src/rules.
 
-- **Each loose dog has exactly one target.** That's never a dog that has gone home, or an owner who hasn't come. A dog never gives up on another by itself.
-- **When its target leaves, a dog picks the highest favorite that it can see,** and the other dogs carry on. What the bushes hide, and when the ball or the whistle is used up or taken away, are only tested.
+- **Each loose dog has exactly one target.** That's never a dog that has gone home, or an owner who hasn't come.
+- **A dog never gives up on a target that's still there,** unless you make a move or it's only its tail. So when a dog goes home, those that weren't chasing it carry on.
+- **When its target leaves, a dog picks the highest favorite that it can see,** from where the dogs stand at that moment. That covers its first pick, a dog going home, and the ball or the whistle being used up or taken away. Whether a bush is between two spots, and how long the ball and the whistle last, are only tested.
 - **The lists of favorites stay as they were dealt.** That each has all the other dogs is only tested.
 - **A move changes one dog's target.** The only other that can change is that of the dog from which the ball or the whistle was taken. A refused move changes nothing.
 - **Only one dog at a time is after the ball, and only one is at heel.**

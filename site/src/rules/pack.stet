@@ -128,6 +128,16 @@ spec fn Pack.is_visible(self, dog: Dog, other: Dog, leaving: Target, sight: Sigh
     and not sight.hidden.has((dog, other))
 }
 
+// Whether a dog that was after `chased` still is, or has picked again because that dog has gone
+// home.
+pub spec fn Pack.carries_on(self, dog: Dog, chased: Target, sight: Sight) -> Bool {
+  if chased is :dog(other) and not @is_loose(other) {
+    @is_best_choice(dog, @targets.get(dog), chased, sight)
+  } else {
+    @targets.get(dog) == chased
+  }
+}
+
 // A dog's choice doesn't depend on what the others are chasing, or on which lure it has lost.
 pub proof fn choice_ignores_targets(
   a: Pack,
@@ -145,6 +155,44 @@ pub proof fn choice_ignores_targets(
       and lost_in_b is not :dog(_)
       and a.is_best_choice(dog, choice, lost_in_a, sight) {
     b.is_best_choice(dog, choice, lost_in_b, sight)
+  }
+}
+
+// If several dogs go home at once, the order in which they go makes no difference to what the rest
+// end up chasing.
+pub proof fn order_is_ignored(before: Pack, after: Pack, gone: Dog, sight: Sight) {
+  require after.has_same_favorites(before)
+  require every dog: Dog {
+    after.is_loose(dog) == (before.is_loose(dog) and dog != gone)
+  }
+
+  require every dog: Dog {
+    dog == gone or after.wanted.get(dog) == before.wanted.get(dog)
+  }
+
+  require every dog, target in before.targets {
+    if target == :dog(gone) {
+      before.is_best_choice(dog, after.targets.get(dog), target, sight)
+    } else {
+      dog == gone or after.targets.get(dog) == target
+    }
+  }
+
+  claim every dog: Dog {
+    every chased: Target {
+      if dog != gone and before.carries_on(dog, chased, sight) {
+        after.carries_on(dog, chased, sight)
+      }
+    }
+  } by {
+    if before.targets.get(dog) == Target.dog(gone) {
+      prove before.is_best_choice(dog, after.targets.get(dog), :dog(gone), sight)
+      prove chased is :dog(other) and not after.is_loose(other)
+      prove after.is_best_choice(dog, after.targets.get(dog), chased, sight)
+    } else if chased is :dog(other) and not before.is_loose(other) {
+      prove after.targets.get(dog) == before.targets.get(dog)
+      prove after.is_best_choice(dog, after.targets.get(dog), chased, sight)
+    }
   }
 }
 

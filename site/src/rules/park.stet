@@ -117,6 +117,16 @@ pub fn Park.goal_of(self, dog: Dog) -> Point {
   }
 }
 
+// Whether there's still such a target to run at. A tail is only ever a stopgap.
+pub spec fn Park.still_offers(self, target: Target) -> Bool {
+  match target {
+    :dog(other) => @pack.is_loose(other)
+    :ball | :keeper => not @kit.is_used_up(target)
+    :owner => true
+    :tail => false
+  }
+}
+
 // Whether `choice` is what a loose dog has to run at in the next step, which leaves the tools as
 // `kit` has them. It picks again if its lure is used up, or if it only has its tail.
 pub spec fn Park.sends(self, dog: Dog, choice: Target?, kit: Kit) -> Bool {

@@ -4,7 +4,7 @@ import ./chains { chain_from }
 import ./dogs { Dog }
 import ./grounds { Gate, distance }
 import ./outings { Outing }
-import ./pack { Pack }
+import ./pack { Pack, Target, order_is_ignored }
 import ./park { Park }
 import ./sketch { Sketch }
 import ./tips { Reunion, coat_with }
@@ -62,32 +62,93 @@ spec fn Session.is_accounted_for(self, dog: Dog, before: Pack) -> Bool {
   }
 }
 
+// Whether a dog that ran at `chased` has the right target once the owners have come and gone. If it
+// has had to pick again, that was by what it sees from where it now stands.
+spec fn Session.has_right_target(self, dog: Dog, chased: Target, before: Pack) -> Bool {
+  pack = @park.pack
+  pack.carries_on(dog, chased, @park.sight())
+    // A dog that picked its tail just before its owner came sees them in the next step.
+    or (chased is :dog(other)
+      and not pack.is_loose(other)
+      and pack.targets.get(dog) == Target.tail
+      and not before.wanted.has(dog)
+      and pack.is_best_choice(dog, Target.owner, chased, @park.sight()))
+}
+
 pub fn Session.advance(edit self, seconds: F64) {
   // No owner leaves without their dog, and no dog leaves without its owner.
   claim every dog: Dog { @is_accounted_for(dog, old @park.pack) }
   claim @park.pack.has_same_favorites(old @park.pack)
 
+  // A dog may pick twice in one step: before it runs, and again if what it ran at goes home.
+  claim every dog, _ in @park.pack.targets {
+    any chased: Target {
+      (old @park).sends(dog, chased, @park.kit) and @has_right_target(dog, chased, old @park.pack)
+    }
+  }
+
+  // No dog gives up on a target that's still there, whoever comes or goes. So one that's after the
+  // ball or at heel keeps on when its owner comes.
+  claim every dog, target in old @park.pack.targets {
+    if @park.pack.is_loose(dog) and @park.still_offers(target) {
+      @park.pack.targets.get(dog) == target
+    }
+  }
+
   @park.advance(seconds)
+  spec running = @park.pack
   @sketch.record(@park)
+  @leash_dogs()
+
+  spec settled = @park.pack
+  has_room = @park.pack.wanted.size < @outing.owners_at_once
+  if has_room and @park.seconds >= @next_arrival { @bring_owner() }
+
+  prove every dog, chased in running.targets {
+    if @park.pack.is_loose(dog) {
+      (old @park).sends(dog, chased, @park.kit) and @has_right_target(dog, chased, old @park.pack)
+    }
+  }
+}
+
+fn Session.leash_dogs(edit self) {
+  claim identical(@park, Park { ..old @park, pack: @park.pack })
+  claim @park.pack.has_same_favorites(old @park.pack)
+  claim every dog: Dog { @is_accounted_for(dog, old @park.pack) }
+  claim every dog, _ in @park.pack.wanted { (old @park.pack).wanted.has(dog) }
+  claim every dog, chased in old @park.pack.targets {
+    if @park.pack.is_loose(dog) { @park.pack.carries_on(dog, chased, @park.sight()) }
+  }
+
   for dog in @park.pack.wanted.keys() {
+    invariant identical(@park, Park { ..old @park, pack: @park.pack })
     invariant every other: Dog { @is_accounted_for(other, old @park.pack) }
+    invariant every other, chased in old @park.pack.targets {
+      if @park.pack.is_loose(other) { @park.pack.carries_on(other, chased, @park.sight()) }
+    }
 
     @leash_if_near(dog)
   }
-
-  has_room = @park.pack.wanted.size < @outing.owners_at_once
-  if has_room and @park.seconds >= @next_arrival { @bring_owner() }
 }
 
 fn Session.leash_if_near(edit self, dog: Dog) {
   // The dog goes exactly when it's within reach of the gate where its own owner is waiting.
   spec is_near = old (@park.pack.wanted.get(dog) is some(own) and @is_within_reach(dog, own))
   claim if is_near { not @park.pack.is_loose(dog) } else { identical(self, old self) }
-  claim identical(@park.bodies, old @park.bodies) and @park.pack.has_same_favorites(old @park.pack)
+  claim identical(@park, Park { ..old @park, pack: @park.pack })
+  claim @park.pack.has_same_favorites(old @park.pack)
   claim every other: Dog {
     other == dog
       or (@park.pack.is_loose(other) == (old @park.pack).is_loose(other)
         and @park.pack.wanted.get(other) == (old @park.pack).wanted.get(other))
+  }
+
+  claim every other: Dog {
+    every chased: Target {
+      if other != dog and (old @park.pack).carries_on(other, chased, @park.sight()) {
+        @park.pack.carries_on(other, chased, @park.sight())
+      }
+    }
   }
 
   gate = @park.pack.wanted.get(dog) else return
@@ -95,6 +156,7 @@ fn Session.leash_if_near(edit self, dog: Dog) {
 
   reunion = @reunion_of(dog, gate)
   if @park.pack.hand_over(dog, gate, @park.sight()) { @reunions.push(reunion) }
+  proof order_is_ignored(old @park.pack, @park.pack, dog, @park.sight())
 
   // The player is never left for long with nobody to serve.
   soon = @park.seconds + after_departure
@@ -115,7 +177,8 @@ fn Session.reunion_of(self, dog: Dog, gate: Gate) -> Reunion {
 
 // An owner never uses the gate that the last one did, nor one that their dog is already near.
 fn Session.bring_owner(edit self) {
-  claim identical(@park.bodies, old @park.bodies) and @park.pack.has_same_favorites(old @park.pack)
+  claim identical(@park, Park { ..old @park, pack: @park.pack })
+  claim @park.pack.has_same_favorites(old @park.pack)
   claim identical(@park.pack.targets, old @park.pack.targets)
   claim every dog, gate in old @park.pack.wanted { @park.pack.wanted.get(dog) == gate }
 

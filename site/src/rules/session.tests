@@ -145,3 +145,27 @@ test "when a dog goes home, its chaser passes over a favorite who is behind a bu
   session.advance(0.02)
   expect session.park.pack.target_of(:biscuit) == :dog(:pepper)
 }
+
+test "a dog whose two favorites go home in one step picks its third, even if it has just lost the ball" {
+  var session = Session(:noon, 1)
+  session.park = park_of([
+    (:biscuit, :mochi, -300.0, 0.0),
+    (:noodle, :biscuit, -230.0, -240.0),
+    (:pepper, :biscuit, -300.0, 200.0),
+    (:ziggy, :biscuit, -350.0, 200.0),
+    (:mochi, :biscuit, -400.0, 0.0),
+  ])
+  owners: List<(Dog, Gate)> = [(:mochi, :ivy), (:noodle, :oak)]
+  for (dog, gate) in each(owners, owners.reversed()) {
+    expect session.park.pack.admit_owner(dog, gate)
+    session.arrived_at[dog] = 0.0
+  }
+
+  if each(false, true) {
+    use_lure(edit session.park, :biscuit, :ball(point(-300.0, 0.0)))
+    session.park.kit.ball_spent = 1.0
+  }
+
+  session.advance(0.02)
+  expect session.reunions.size == 2 and session.park.pack.target_of(:biscuit) == :dog(:pepper)
+}
