@@ -11,7 +11,7 @@ It's written in Stet, whose pages are experimental, and it has only been tried i
 
 ## How to play
 
-A dog whose owner has come ignores the ball and the whistle, so lure a dog that it's following.
+A dog whose owner has come ignores a new throw of the ball or a new whistle, so lure a dog that it's following. If it was already after the ball or at heel, it keeps on while its owner waits.
 
 - **Ball (1).** Drag from a dog to any spot. It runs there, and its followers swing in behind.
 - **Squeaky toy (2).** Drag from one dog to another, and the first chases the second.
@@ -26,10 +26,10 @@ Owners tip for a short wait, a clean coat, and each dog ahead of theirs in your 
 These are proved, of the code in site/src/rules.
 
 - **Each loose dog has exactly one target.** That's never a dog that has gone home, or an owner who hasn't come.
-- **A dog never gives up on a target that's still there,** unless you make a move or it's only its tail. So when a dog goes home, those that weren't chasing it carry on.
+- **A dog never gives up on a target that's still there,** unless you make a move or it's only its tail. So when a dog goes home, those that weren't chasing it carry on, and a dog keeps the ball or stays at heel when its owner comes.
 - **When its target leaves, a dog picks the highest favorite that it can see,** from where the dogs stand at that moment. That covers its first pick, a dog going home, and the ball or the whistle being used up or taken away. Whether a bush is between two spots, and how long the ball and the whistle last, are only tested.
 - **The lists of favorites stay as they were dealt.** That each has all the other dogs is only tested.
-- **A move changes one dog's target.** The only other that can change is that of the dog from which the ball or the whistle was taken. A refused move changes nothing.
+- **A move changes one dog's target.** The only other that can change is that of the dog from which the ball or the whistle was taken. The ball and the whistle are refused for a dog whose owner has come, and a refused move changes nothing.
 - **Only one dog at a time is after the ball, and only one is at heel.**
 - **An owner leaves only with their own dog,** and a dog only with its own owner, from within reach of that owner's gate.
 - **There's one arrow for each loose dog, and it names that dog's true target.** An arrow to a dog ends where that dog is. Where the other arrows end, and painting them all, aren't proved.

@@ -34,7 +34,7 @@ pub view Help() {
       <div>
         <h3>"Going home"</h3>
         <p>
-          "An owner takes their own dog once it's in their half circle. A wanted dog ignores the ball and the whistle, so lure a dog that it's following."
+          "An owner takes their own dog once it's in their half circle. A wanted dog ignores a new throw or whistle, so lure a dog that it's following."
         </p>
         <p>
           "They tip $1, and $1 more for each dog ahead of theirs in your train. A clean coat adds up to $5. A wait of under 12 seconds adds $5, under 24 adds $3, and under 36 adds $1."

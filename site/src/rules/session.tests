@@ -1,5 +1,6 @@
 import ./advice { advice_for }
 import ./grounds { on_lawn, point }
+import ./pack { Refusal }
 import ./samples { park_of }
 import ./tools { Lure, use_lure }
 
@@ -168,4 +169,40 @@ test "a dog whose two favorites go home in one step picks its third, even if it 
 
   session.advance(0.02)
   expect session.reunions.size == 2 and session.park.pack.target_of(:biscuit) == :dog(:pepper)
+}
+
+test "the last dog stays at heel while its owner waits, and goes to them when the whistle wears off" {
+  var session = Session(:morning, 7)
+  while session.park.pack.targets.size > 1 {
+    take_advice(edit session)
+    session.advance(0.02)
+  }
+
+  dog = session.park.pack.targets.keys()[0]
+  use_lure(edit session.park, dog, :whistle)
+  play_for(edit session, 9)
+  expect session.park.pack.target_of(dog) == :keeper and session.wait_for(dog) > 7.0
+
+  // The player can't keep it from its owner for any longer.
+  expect use_lure(edit session.park, dog, :whistle) fails Refusal.knows_the_trick
+  for _ in 0..55 { session.advance(0.02) }
+
+  expect session.park.pack.target_of(dog) == :owner
+  play_for(edit session, 8)
+  expect session.is_over()
+}
+
+test "a dog that's after the ball keeps on when its owner comes, until the ball is used up" {
+  var session = Session(:morning, 1)
+  session.park = park_of([(:biscuit, :noodle, 0.0, -240.0), (:noodle, :biscuit, -80.0, -240.0)])
+  use_lure(edit session.park, :biscuit, :ball(point(300.0, -240.0)))
+  expect session.park.pack.admit_owner(:biscuit, :bell)
+  session.arrived_at[:biscuit] = 0.0
+  play_for(edit session, 5)
+  expect session.park.pack.target_of(:biscuit) == :ball
+  expect distance(session.park.body(:biscuit).spot, point(300.0, -240.0)) < 10.0
+
+  // She takes a little over 2.5 seconds to get there, and chews for 3.5.
+  play_for(edit session, 2)
+  expect session.park.pack.target_of(:biscuit) == :dog(:noodle)
 }
