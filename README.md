@@ -32,7 +32,7 @@ These are proved, of the code in site/src/rules.
 - **A move changes one dog's target.** The only other that can change is that of the dog from which the ball or the whistle was taken. The ball and the whistle are refused for a dog whose owner has come, and a refused move changes nothing.
 - **Only one dog at a time is after the ball, and only one is at heel.**
 - **An owner leaves only with their own dog,** and a dog only with its own owner, from within reach of that owner's gate.
-- **There's one arrow for each loose dog, and it names that dog's true target.** An arrow to a dog ends where that dog is. Where the other arrows end, and painting them all, aren't proved.
+- **There's one arrow for each loose dog, and it runs from that dog to its true target:** another dog, the ball, you, its owner's gate or its own tail. Each frame hands every one of them, and no other, to the code that paints a shaft and a head. That code is only tested.
 - While two or more dogs are loose, there's one that will fetch, and the toy can set any other on it.
 
 These are only tested.

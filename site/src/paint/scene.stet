@@ -17,6 +17,17 @@ import ./props { paint_tools_in_use }
 const drying_seconds = 40.0
 
 pub fn paint_scene(brush: Brush, session: Session, spotlit: Dog?) {
+  // Every arrow that's painted is a true one, and every loose dog has both a shaft and a head.
+  claim before paint_shaft(_, arrow) { arrow.is_true_in(session.park) }
+  claim before paint_arrowhead(_, arrow) { arrow.is_true_in(session.park) }
+  claim every dog, _ in session.park.pack.targets {
+    any paint_shaft(_, arrow) returned _ { arrow.dog == dog }
+  }
+
+  claim every dog, _ in session.park.pack.targets {
+    any paint_arrowhead(_, arrow) returned _ { arrow.dog == dog }
+  }
+
   park = session.park
   arrows = arrows_in(park)
   back_to_front =
