@@ -39,9 +39,9 @@ These are only tested.
 
 - How the dogs run, the heaps, the mud, when owners come, the size of the tips, and the stars.
 - That following the advice brings every dog home, after generated mistakes.
-- The page: its gestures, keys, lists, results and saved bests. Tests read pixels to check the drawing, and the arrows to dogs, to the ball and to you.
+- The page: its gestures, keys, lists, results and saved bests. Tests read pixels to check the drawing, and each of the five kinds of arrow.
 
-No test checks how it sounds, or the painted arrows to an owner and round a tail.
+No test checks how it sounds.
 
 ## Where the brief was silent
 

@@ -1,5 +1,5 @@
 import test_tabs { BrowserTab, css, open_tab, wait }
-import ./player { advice, chases, open_paused, run_for }
+import ./player { chases, click_as_advised, open_paused, run_for }
 
 with test_tabs
 
@@ -7,16 +7,7 @@ with test_tabs
 fn follow_advice(tab: BrowserTab) {
   for _ in 0..150 {
     if tab.is_visible("Another outing") { return }
-    sentence = advice(tab)
-    if sentence.cut_text("drag from ").1 is some(order)
-        and order.cut_text(" to ") is (dog, some(rest)) {
-      goal = rest.replace(".", "")
-      is_ball = sentence.contains("With the ball")
-      tab.click(if is_ball { "Ball" } else { "Squeaky toy" })
-      tab.click(dog)
-      tab.click(if is_ball { "Throw to {sentence.cut(' ').0} at {goal}" } else { goal })
-    }
-
+    click_as_advised(tab)
     wait(2s)
   }
 }

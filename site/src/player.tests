@@ -3,6 +3,8 @@ import test_tabs { BrowserTab, css, open_tab, wait }
 import ./paint/camera { Camera }
 import ./rules/dogs { Dog }
 import ./rules/grounds { Point }
+import ./rules/park { Park }
+import ./rules/samples { take_advice }
 import ./rules/session { Session }
 
 // The tests play the early morning of park 7. Each of these dogs begins by chasing the next, and
@@ -29,6 +31,31 @@ pub fn run_for(tab: BrowserTab, time: Duration) {
 pub fn advice(tab: BrowserTab) -> Text { tab.texts(css(".coach")).join("") }
 
 pub fn chases(tab: BrowserTab) -> List<Text> { tab.texts(css(".chase")) }
+
+// Makes the move that the line of advice asks for, if it asks for one.
+pub fn click_as_advised(tab: BrowserTab) {
+  sentence = advice(tab)
+  order = sentence.cut_text("drag from ").1 else return
+  (dog, some(rest)) = order.cut_text(" to ") else return
+  goal = rest.replace(".", "")
+  is_ball = sentence.contains("With the ball")
+  tab.click(if is_ball { "Ball" } else { "Squeaky toy" })
+  tab.click(dog)
+  tab.click(if is_ball { "Throw to {sentence.cut(' ').0} at {goal}" } else { goal })
+}
+
+// Takes the advice and plays for a second, both in a paused tab and in `twin`, which tells the test
+// where the page's dogs are. `watch` sees the park after each step.
+pub fn play_a_second(tab: BrowserTab, edit twin: Session, watch: fn(Park)) {
+  click_as_advised(tab)
+  run_for(tab, 1s)
+
+  take_advice(edit twin)
+  for _ in 0..50 {
+    twin.advance(0.02)
+    watch(twin.park)
+  }
+}
 
 pub fn pixel_of(tab: BrowserTab, spot: Point) -> Point {
   box = tab.bounding_box(css("#park"))

@@ -1,7 +1,10 @@
 import test_tabs { TestColor, css, wait }
-import ./player { click_at, color_in_park, drag, has_arrow, open_paused, ring, run_for, start_of }
+import ./player {
+  chases, click_at, color_in_park, drag, has_arrow, open_paused, play_a_second, ring, run_for,
+  start_of,
+}
 import ./rules/dogs { Dog }
-import ./rules/grounds { Gate, point }
+import ./rules/grounds { Gate, direction, point }
 import ./rules/session { Session }
 import ./rules/tools { use_lure }
 
@@ -67,4 +70,61 @@ test "an arrow follows the ball to where it lands, and goes back to a friend whe
   for _ in 0..50 { session.advance(0.02) }
   between = session.park.body(:biscuit).spot.mix(session.park.body(:waffles).spot, 0.3)
   expect color_in_park(tab, between) == Dog.biscuit.color
+}
+
+test "a dog that can see no other has an arrow round its tail, until it's given a target" {
+  tab = open_paused()
+  if each(false, true) { tab.resize(700, 1100, pixel_ratio: 2.0) }
+
+  // Nobody follows Biscuit, so she's alone behind a bush when the ball is used up. A shaft goes
+  // under the keeper, so this also waits until the keeper has walked past.
+  for label in ["Squeaky toy", "Ziggy", "Waffles", "Ball"] { tab.click(label) }
+  drag(tab, start_of(:biscuit), point(215.0, 0.0))
+  run_for(tab, 7.2s)
+  expect chases(tab)[0] == "Biscuit → own tail"
+
+  // The first three are on the ring, and the last is on a barb of its head.
+  marks = [(0.5, 29.0), (2.5, 29.0), (3.5, 29.0), (5.13, 32.5)].map(
+    ((angle, radius)) => point(219.0, 0.0) + direction(angle) * radius
+  )
+  for mark in marks { expect color_in_park(tab, mark) == Dog.biscuit.color }
+
+  for label in ["Whistle", "Biscuit"] { tab.click(label) }
+  for mark in marks { expect color_in_park(tab, mark) != Dog.biscuit.color }
+}
+
+test "the last dog's arrow runs to its owner, with its head at that gate and no other" {
+  set_time_limit(120s)
+  tab = open_paused()
+  var twin = Session(:morning, 7)
+  for _ in 0..42 {
+    play_a_second(tab, edit twin, _ => {})
+  }
+
+  expect chases(tab)[1] == "Noodle → Ben" and tab.is_visible("Throw to Ben at Pond Gate")
+  noodle = twin.park.body(:noodle).spot
+  for gate in Gate.all {
+    way = (gate.spot() - noodle).normalize_or_zero()
+    for mark in [
+      noodle.mix(gate.spot(), 0.6),
+      gate.spot() - way * 29.0 + way.perpendicular() * 3.2,
+    ] {
+      expect (color_in_park(tab, mark) == Dog.noodle.color) == (gate == :pond)
+    }
+  }
+}
+
+test "the arrow of a dog at heel follows the keeper along the path" {
+  tab = open_paused()
+  for label in ["Whistle", "Mochi"] { tab.click(label) }
+  run_for(tab, 1s)
+
+  var twin = Session(:morning, 7)
+  use_lure(edit twin.park, :mochi, :whistle)
+  for _ in 0..50 { twin.advance(0.02) }
+
+  keeper = point(79.7, 69.6)
+  way = (keeper - twin.park.body(:mochi).spot).normalize_or_zero()
+  expect color_in_park(tab, keeper) == "#2f6b45"
+  expect color_in_park(tab, keeper - way * 29.0 + way.perpendicular() * 3.2) == Dog.mochi.color
 }

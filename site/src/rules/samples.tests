@@ -1,9 +1,12 @@
 // Small packs and parks for the tests to share.
+import ./advice { advice_for }
 import ./dogs { Dog }
 import ./grounds { point }
 import ./outings { Deal }
 import ./pack { Pack, Sight }
 import ./park { Park }
+import ./session { Session }
+import ./tools { use_lure }
 
 // In each pair, the second dog tops the first's list. The others follow in the pairs' order.
 fn favorites_from(chases: [(Dog, Dog)]) -> Map<Dog, List<Dog>> {
@@ -23,4 +26,12 @@ pub fn park_of(rows: [(Dog, Dog, F64, F64)]) -> Park {
 
 pub fn run_for(edit park: Park, seconds: F64) {
   for _ in 0..(seconds / 0.02).round().to_int_clamped() { park.advance(0.02) }
+}
+
+pub fn take_advice(edit session: Session) {
+  match advice_for(session) {
+    :throw_ball(_, gate, leader) => use_lure(edit session.park, leader, :ball(gate.spot()))
+    :toss_toy(dog, leader) => use_lure(edit session.park, dog, :toy(leader))
+    :wait | :open_loop | :on_the_way(_, _) => {}
+  }
 }

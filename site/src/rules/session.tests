@@ -1,19 +1,10 @@
-import ./advice { advice_for }
 import ./grounds { on_lawn, point }
 import ./pack { Refusal }
-import ./samples { park_of }
+import ./samples { park_of, take_advice }
 import ./tools { Lure, use_lure }
 
 fn play_for(edit session: Session, seconds: Int) {
   for _ in 0..seconds * 50 { session.advance(0.02) }
-}
-
-fn take_advice(edit session: Session) {
-  match advice_for(session) {
-    :throw_ball(_, gate, leader) => use_lure(edit session.park, leader, :ball(gate.spot()))
-    :toss_toy(dog, leader) => use_lure(edit session.park, dog, :toy(leader))
-    :wait | :open_loop | :on_the_way(_, _) => {}
-  }
 }
 
 fn play_well(edit session: Session) {
