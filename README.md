@@ -33,6 +33,7 @@ These are proved, of the code in site/src/rules.
 - **Only one dog at a time is after the ball, and only one is at heel.**
 - **An owner leaves only with their own dog,** and a dog only with its own owner, from within reach of that owner's gate.
 - **There's one arrow for each loose dog, and it runs from that dog to its true target:** another dog, the ball, you, its owner's gate or its own tail. Each frame hands every one of them, and no other, to the code that paints a shaft and a head. That code is only tested.
+- **The drawing leaves out no curve.** Each step brings a running dog's own curve up to where it is, or within one point's spacing, and no point is ever lost, even when the dog goes home. Every curve is handed to the code that paints one, which is only tested. So is when the pen lifts for a heap.
 - While two or more dogs are loose, there's one that will fetch, and the toy can set any other on it.
 
 These are only tested.

@@ -2,7 +2,7 @@
 import browser
 import ../rules/grounds { Gate, fence_x, fence_y, point }
 import ../rules/session { Session }
-import ../rules/sketch { Sketch }
+import ../rules/sketch { Curve, Sketch }
 import ../words
 import ./brush { Brush, ink, paper }
 import ./dog { Pose, paint_dog }
@@ -11,6 +11,11 @@ import ./mud { paint_puddle }
 const pencil = "#cdbf9f"
 
 pub fn paint_poster(brush: Brush, session: Session) {
+  // No curve is left out, whether or not its dog is still in the park.
+  claim every curve in session.sketch.curves {
+    any paint_curve(_, painted) returned _ { identical(painted, curve) }
+  }
+
   brush.clear(paper)
   brush.pen.translate(0, -34)
   paint_frame(brush)
@@ -44,9 +49,11 @@ fn paint_curves(brush: Brush, sketch: Sketch) {
   })
 
   brush.faded(0.85, () => {
-    for curve in sketch.curves { brush.line(curve.points, 1.5, curve.dog.color) }
+    for curve in sketch.curves { paint_curve(brush, curve) }
   })
 }
+
+fn paint_curve(brush: Brush, curve: Curve) { brush.line(curve.points, 1.5, curve.dog.color) }
 
 fn paint_caption(brush: Brush, caption: Str) {
   brush.pen.fill_style = ink

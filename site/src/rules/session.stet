@@ -95,6 +95,12 @@ pub fn Session.advance(edit self, seconds: F64) {
     }
   }
 
+  // The drawing loses nothing, and has every running dog's latest step, even if that took it home.
+  claim @sketch.keeps(old @sketch)
+  claim every dog, body in @park.bodies {
+    if (old @park.pack).is_loose(dog) and @park.is_on_feet(dog) { @sketch.reaches(dog, body.spot) }
+  }
+
   @park.advance(seconds)
   spec running = @park.pack
   @sketch.record(@park)

@@ -18,11 +18,41 @@ pub type Sketch {
   open_curves: Map<Dog, Int> = Map(),
   threaded_at: F64 = 0.0,
 }
+  // No dog ever draws on another's curve.
+  claim every dog, index in @open_curves { 0 <= index < @curves.size and @curves[index].dog == dog }
 
 pub fn Sketch.new() -> Sketch { Sketch {} }
 
+// Whether each curve of `earlier` is still there, for the same dog and with all of its points.
+pub spec fn Sketch.keeps(self, earlier: Sketch) -> Bool {
+  earlier.curves.size <= @curves.size and every index, curve in earlier.curves {
+    @curves[index].dog == curve.dog
+      and curve.points.size <= @curves[index].points.size
+      and every at, spot in curve.points { identical(@curves[index].points[at], spot) }
+  }
+}
+
+// Whether the dog's curve ends at `spot`, or too near it to need another point.
+pub spec fn Sketch.reaches(self, dog: Dog, spot: Point) -> Bool {
+  @open_curves.get(dog) is some(index)
+    and @curves[index].points.last() is some(end)
+    and (identical(end, spot) or not (distance(end, spot) >= point_spacing))
+}
+
 pub fn Sketch.record(edit self, park: Park) {
+  claim @keeps(old self)
+  claim every dog, body in park.bodies {
+    if park.pack.is_loose(dog) and park.is_on_feet(dog) { @reaches(dog, body.spot) }
+  }
+
   for dog, body in park.bodies {
+    invariant @keeps(old self)
+    invariant every other, its in park.bodies {
+      if not _rest.has(other) and park.pack.is_loose(other) and park.is_on_feet(other) {
+        @reaches(other, its.spot)
+      }
+    }
+
     if park.pack.is_loose(dog) and park.is_on_feet(dog) {
       @extend(dog, body.spot)
     } else {
@@ -38,6 +68,13 @@ pub fn Sketch.record(edit self, park: Park) {
 }
 
 fn Sketch.extend(edit self, dog: Dog, spot: Point) {
+  claim @keeps(old self) and @reaches(dog, spot)
+  claim every other: Dog {
+    every place: Point {
+      if other != dog and (old self).reaches(other, place) { @reaches(other, place) }
+    }
+  }
+
   if @open_curves.get(dog) is some(index) {
     edit points = @curves[index].points
     if distance(points[points.size - 1], spot) >= point_spacing { points.push(spot) }
