@@ -40,9 +40,9 @@ These are only tested.
 
 - How the dogs run, the heaps, the mud, when owners come, the size of the tips, and the stars.
 - That following the advice brings every dog home, after generated mistakes.
-- The page: its gestures, keys, lists, results and saved bests. Tests read pixels to check the drawing, and each of the five kinds of arrow.
+- The page: its gestures, keys, lists, results and saved bests. Tests read pixels to check each of the five kinds of arrow, and every dog's curves in the drawing, both after one has gone home and at the end of an outing.
 
-No test checks how it sounds.
+No test checks how it sounds, or the pixels of the saved PNG.
 
 ## Where the brief was silent
 

@@ -108,7 +108,7 @@ task run_clock {
 fn advance(seconds: F64) {
   (arrivals, reunions, heaps) =
     (@session.arrived_at.size, @session.reunions.size, @session.park.puddles.size)
-  steps = (seconds / longest_step).ceil().to_int_clamped(1)
+  steps = (seconds / longest_step).ceil().to_int_clamped(0)
   for _ in 0..steps { @session.advance(seconds / F64(steps)) }
 
   if @is_demo { return }

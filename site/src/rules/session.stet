@@ -26,13 +26,20 @@ pub data Session {
   last_gate: Gate? = none,
   arrived_at: Map<Dog, F64> = Map(),
   reunions: List<Reunion> = [],
-  sketch: Sketch = Sketch(),
+  sketch: Sketch,
 }
 
 pub fn Session.new(outing: Outing, seed: Int) -> Session {
-  var rng = random.new(seed)
+  claim every dog, body in result.park.bodies {
+    if result.park.pack.is_loose(dog) and result.park.is_on_feet(dog) {
+      result.sketch.reaches(dog, body.spot)
+    }
+  }
+
+  var rng = random.new(seed), sketch = Sketch()
   park = Park(outing.deal(edit rng))
-  Session { outing, seed, park, rng }
+  sketch.record(park)
+  Session { outing, seed, park, rng, sketch }
 }
 
 pub fn Session.is_over(self) -> Bool { @park.pack.targets.is_empty() }
