@@ -23,12 +23,12 @@ Owners tip for a short wait, a clean coat, and each dog ahead of theirs in your 
 
 ## The rules that it keeps
 
-These are proved, of the code in site/src/rules.
+These are proved of the deal, of `Session.advance` and `use_lure`, which the page calls, and of `paint_scene` and `paint_poster`. The compiler checks that the page has no other way to change a target, bring an owner, send a dog home or call the code that paints an arrow.
 
 - **Each loose dog has exactly one target.** That's never a dog that has gone home, or an owner who hasn't come.
 - **A dog never gives up on a target that's still there,** unless you make a move or it's only its tail. So when a dog goes home, those that weren't chasing it carry on, and a dog keeps the ball or stays at heel when its owner comes.
 - **When its target leaves, a dog picks the highest favorite that it can see,** from where the dogs stand at that moment. That covers its first pick, a dog going home, and the ball or the whistle being used up or taken away. Whether a bush is between two spots, and how long the ball and the whistle last, are only tested.
-- **The lists of favorites stay as they were dealt.** That each has all the other dogs is only tested.
+- **Each dog is dealt a list of all the others, and the lists stay as they were dealt.**
 - **A move changes one dog's target.** The only other that can change is that of the dog from which the ball or the whistle was taken. The ball and the whistle are refused for a dog whose owner has come, and a refused move changes nothing.
 - **Only one dog at a time is after the ball, and only one is at heel.**
 - **An owner leaves only with their own dog,** and a dog only with its own owner, from within reach of that owner's gate.

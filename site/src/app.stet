@@ -3,10 +3,23 @@ import widgets/toasts
 import ./bar { Bar }
 import ./game
 import ./keys
+import ./paint/arrow { paint_arrowhead, paint_shaft }
+import ./paint/scene { paint_scene }
 import ./roster { Roster }
+import ./rules/pack { Pack }
+import ./rules/session { Session }
+import ./rules/tools { use_lure }
 import ./sheets { Sheets }
 import ./stage { Stage }
 import ./toolbar { Coach, Toolbar }
+
+// No handler or task goes round the functions whose claims hold the rules.
+claim never uses Pack.redirect except [use_lure]
+claim never uses Pack.withdraw except [Session.new, Session.advance, use_lure]
+claim never uses Pack.admit_owner except [Session.advance]
+claim never uses Pack.hand_over except [Session.advance]
+claim never uses paint_shaft except [paint_scene]
+claim never uses paint_arrowhead except [paint_scene]
 
 view Page() {
   <main class="game light" class.demo={game.is_demo} on.keydown={keys.press(event)}>

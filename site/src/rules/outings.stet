@@ -18,11 +18,20 @@ pub data Deal { favorites: Map<Dog, List<Dog>>, spots: Map<Dog, Point> }
 // The dogs stand round the lawn, and each one's best friend is the next, so every outing opens with
 // one wide spiral. The rest of each list is shuffled.
 pub fn Outing.deal(self, edit rng: Rng) -> Deal {
+  // Each dog ranks all the others, so none that it can see is passed over for its tail.
+  claim every dog, list in result.favorites {
+    every other, _ in result.favorites { other == dog or list.has(other) }
+  }
+
   var ring = @dogs()
   rng.shuffle(edit ring)
 
   var deal = Deal { favorites: Map(), spots: Map() }
   for place, dog in ring {
+    invariant every dealt, list in deal.favorites {
+      ring.has(dealt) and every other in ring { other == dealt or list.has(other) }
+    }
+
     best_friend = ring[(place + 1) % ring.size]
     var others = ring.filter(other => other != dog and other != best_friend)
     rng.shuffle(edit others)

@@ -108,7 +108,7 @@ pub spec fn Pack.is_best_choice(
 
   claim if result { choice is some(:dog(_) | :owner | :tail) }
 
-  list = @favorites_of(dog)
+  list = @favorites.get(dog) else []
   if choice is some(:dog(chosen)) {
     any rank in 0..list.size {
       list[rank] == chosen
