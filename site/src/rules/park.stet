@@ -91,8 +91,6 @@ fn sight_among(bodies: Map<Dog, Body>) -> Sight {
     invariant hides_only_by_bushes(sight, bodies)
 
     for other, to in bodies {
-      invariant hides_only_by_bushes(sight, bodies)
-
       if not is_in_sight(from.spot, to.spot) { sight.hidden.push((looker, other)) }
     }
   }

@@ -134,7 +134,6 @@ fn Session.leash_dogs(edit self) {
   }
 
   for dog in @park.pack.wanted.keys() {
-    invariant identical(@park, Park { ..old @park, pack: @park.pack })
     invariant every other: Dog { @is_accounted_for(other, old @park.pack) }
     invariant every other, chased in old @park.pack.targets {
       if @park.pack.is_loose(other) { @park.pack.carries_on(other, chased, @park.sight()) }

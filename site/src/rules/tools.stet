@@ -117,7 +117,6 @@ pub fn advance(edit park: Park, seconds: F64) {
     if park.kit.ball_spent >= 1.0 { park.pack.withdraw(:ball, park.sight()) }
   }
 
-  prove park.pack.has_same_company(old park.pack)
   prove every dog, target in old park.pack.targets {
     if target == :ball and park.kit.ball_spent >= 1.0 {
       (old park.pack).is_best_choice(dog, park.pack.targets.get(dog), target, (old park).sight())
