@@ -79,6 +79,13 @@ pub fn use_lure(edit park: Park, dog: Dog, lure: Lure) {
   // A lure isn't lost at once because it was used up the last time.
   claim if succeeds { not park.kit.is_used_up(lure.target()) }
 
+  // One tool never moves or uses up another, which some other dog may be after.
+  claim lure is :ball(_)
+    or (identical(park.kit.ball, old park.kit.ball)
+      and identical(park.kit.ball_landing, old park.kit.ball_landing)
+      and identical(park.kit.ball_spent, old park.kit.ball_spent))
+  claim lure is :whistle or identical(park.kit.whistle_spent, old park.kit.whistle_spent)
+
   // No move sends a dog or an owner away.
   claim park.pack.has_same_company(old park.pack)
 
