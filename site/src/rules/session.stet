@@ -30,6 +30,15 @@ pub data Session {
 }
 
 pub fn Session.new(outing: Outing, seed: Int) -> Session {
+  // Each dog ranks all the others, and sets off after the highest that it can see.
+  claim every dog, target in result.park.pack.targets {
+    result.park.pack.is_best_choice(dog, target, :tail, result.park.sight())
+      and every other, _ in result.park.pack.targets {
+        other == dog or result.park.pack.favorites_of(dog).has(other)
+      }
+  }
+
+  // Its curve begins where it stands.
   claim every dog, body in result.park.bodies {
     if result.park.pack.is_loose(dog) and result.park.is_on_feet(dog) {
       result.sketch.reaches(dog, body.spot)
