@@ -23,7 +23,7 @@ Owners tip for a short wait, a clean coat, and each dog ahead of theirs in your 
 
 ## The rules that it keeps
 
-These are proved of the deal, of `Session.advance` and `use_lure`, which the page calls, and of `paint_scene` and `paint_poster`. The compiler checks that the page has no other way to change a target, bring an owner, send a dog home or call the code that paints an arrow.
+These are proved of the functions that the page calls: `Session.new`, `Session.advance`, `use_lure`, `paint_scene` and `paint_poster`. The compiler checks that the page has no other way to change a target, bring an owner, send a dog home or call the code that paints an arrow.
 
 - **Each loose dog has exactly one target.** That's never a dog that has gone home, or an owner who hasn't come.
 - **A dog never gives up on a target that's still there,** unless you make a move or it's only its tail. So when a dog goes home, those that weren't chasing it carry on, and a dog keeps the ball or stays at heel when its owner comes.
@@ -36,8 +36,10 @@ These are proved of the deal, of `Session.advance` and `use_lure`, which the pag
 - **The drawing leaves out no curve.** Each step brings a running dog's own curve up to where it is, or within one point's spacing, and no point is ever lost, even when the dog goes home. Every curve is handed to the code that paints one, which is only tested. So is when the pen lifts for a heap.
 - While two or more dogs are loose, there's one that will fetch, and the toy can set any other on it.
 
-These are only tested.
+The proofs say nothing of a call that panics. They stop short of these, which are only tested.
 
+- That the page calls those functions, with the game that's being played and the dog that you picked.
+- Where the ball is in its flight, where you are on the path, and where the gates are.
 - How the dogs run, the heaps, the mud, when owners come, the size of the tips, and the stars.
 - That following the advice brings every dog home, after generated mistakes.
 - The page: its gestures, keys, lists, results and saved bests. Tests read pixels to check each of the five kinds of arrow, and every dog's curves in the drawing, both after one has gone home and at the end of an outing.
