@@ -90,3 +90,13 @@ test "on a phone, a second finger or an interruption doesn't finish a drag" {
   tab.finger_up()
   expect has_arrow(tab, :biscuit, start_of(:pepper))
 }
+
+test "a click picks the dog under it in a park that's a fraction of a pixel taller than it's wide" {
+  tab = open_paused()
+  tab.resize(1280, 1118)
+  wait(200ms)
+  tab.point_at(css("#park"), 824.0, 476.0)
+  tab.pointer_down()
+  tab.pointer_up()
+  expect advice(tab) == aiming_biscuit
+}
