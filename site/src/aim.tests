@@ -1,6 +1,6 @@
-import test_tabs { css, wait }
+import test_tabs { BrowserTab, css, wait }
 import ./player { advice, click_at, drag, has_arrow, open_paused, pixel_of, run_for, start_of }
-import ./rules/grounds { Gate, point }
+import ./rules/grounds { Gate, Point, point }
 
 with test_tabs
 
@@ -99,4 +99,33 @@ test "a click picks the dog under it in a park that's a fraction of a pixel tall
   tab.pointer_down()
   tab.pointer_up()
   expect advice(tab) == aiming_biscuit
+}
+
+// Biscuit starts at one end of the lawn. This looks for her to the right of the middle and below
+// it, and doesn't ask a Camera which way up the park is.
+fn pixels_showing_biscuit(tab: BrowserTab) -> List<Point> {
+  box = tab.bounding_box(css("#park"))
+  reach = max(box.width, box.height) * 380.0 / 1040.0
+  [point(reach, 0.0), point(0.0, reach)]
+    .map(way => point(box.width, box.height) / 2.0 + way)
+    .filter(pixel => tab.color_at(css("#park"), pixel.x, pixel.y).a == 255)
+}
+
+test "a click picks the dog that's painted there, at each size as the park goes from wide to tall" {
+  set_time_limit(120s)
+  tab = open_paused()
+  for (width, square_height, pixel_ratio) in [
+    (1280, 1118, 1.0), (1000, 848, 1.5), (500, 666, 3.0),
+  ] {
+    for height in square_height - 2..=square_height + 2 {
+      tab.resize(width, height, pixel_ratio: pixel_ratio)
+      wait(200ms)
+      [pixel] = pixels_showing_biscuit(tab) else panic("Biscuit is painted once")
+      tab.point_at(css("#park"), pixel.x, pixel.y)
+      tab.pointer_down()
+      tab.pointer_up()
+      expect advice(tab) == aiming_biscuit
+      tab.press("escape")
+    }
+  }
 }
