@@ -2,7 +2,7 @@
 import browser
 import ./aim
 import ./game
-import ./paint/brush { Brush, fit_to_screen }
+import ./paint/brush { Brush, camera_of, fit_to_screen }
 import ./paint/camera { Camera }
 import ./paint/guides { paint_example, paint_throw }
 import ./paint/scene { paint_scene }
@@ -28,8 +28,15 @@ pub view Stage() {
   ></canvas>
 }
 
+fn park_camera() -> Camera { camera_of(document.element("canvas#park")) }
+
+// The canvas has whole pixels and its box may not, so only the canvas says which way up the park
+// is.
 fn spot_of(event: PointerEvent) -> Point {
-  Camera { width: event.width, height: event.height }.to_park(point(event.x, event.y))
+  camera = park_camera()
+  camera.to_park(
+    point(event.x / event.width * camera.width, event.y / event.height * camera.height)
+  )
 }
 
 fn keep_scenery(canvas: HTMLCanvasElement) {

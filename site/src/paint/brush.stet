@@ -9,9 +9,13 @@ pub const paper = "#fdf7e8"
 
 pub data Brush { pen: CanvasRenderingContext2D, camera: Camera }
 
+pub fn camera_of(canvas: HTMLCanvasElement) -> Camera {
+  Camera { width: F64(canvas.width), height: F64(canvas.height) }
+}
+
 pub fn Brush.on(canvas: HTMLCanvasElement) -> Brush? {
   pen = try canvas.get_context("2d")
-  camera = Camera { width: F64(canvas.width), height: F64(canvas.height) }
+  camera = camera_of(canvas)
   (along, across) = if camera.is_turned() { (0.0, camera.zoom()) } else { (camera.zoom(), 0.0) }
   pen.set_transform(along, across, across, along, camera.width / 2.0, camera.height / 2.0)
   pen.line_cap = :round
