@@ -1,3 +1,4 @@
+import ./grounds { point }
 import ./samples { park_of }
 import ./tools { use_lure }
 import ./outings { Outing }
@@ -39,11 +40,29 @@ test "two wanted dogs that chase each other need the toy, and the longer wait co
 }
 
 test "one throw as advised is enough for the first owner of a crowded park" {
-  var session = Session(each(Outing.noon, Outing.evening), each(0..10))
-  for _ in 0..150 { session.advance(0.02) }
-
+  var session = after_first_owner(each(Outing.noon, Outing.evening), each(0..10))
   :throw_ball(dog, gate, leader) = advice_for(session) else panic("the first advice is a throw")
   use_lure(edit session.park, leader, :ball(gate.spot()))
-  while session.park.pack.chaser_of(:ball) is not none { session.advance(0.02) }
+  play_out_throw(edit session)
   expect not session.park.pack.is_loose(dog)
+}
+
+fn after_first_owner(outing: Outing, seed: Int) -> Session {
+  var session = Session(outing, seed)
+  for _ in 0..150 { session.advance(0.02) }
+
+  session
+}
+
+fn play_out_throw(edit session: Session) {
+  while session.park.pack.chaser_of(:ball) is not none { session.advance(0.02) }
+}
+
+test "a dog whose train will stop outside its owner's half circle isn't said to be on the way" {
+  var session = after_first_owner(:morning, 7)
+  use_lure(edit session.park, :waffles, :ball(point(-230.0, 180.0)))
+  sentence = advice_for(session).sentence()
+  play_out_throw(edit session)
+  expect session.park.pack.is_loose(:pepper)
+  expect sentence != "Pepper is on the way to Cleo at Bell Gate."
 }
