@@ -66,3 +66,22 @@ test "a dog whose train will stop outside its owner's half circle isn't said to 
   expect session.park.pack.is_loose(:pepper)
   expect sentence != "Pepper is on the way to Cleo at Bell Gate."
 }
+
+test "wherever the ball lands near the first owner, a dog that's said to be on the way gets home" (
+  outing: Outing,
+  seed: u16,
+  place_in_chain: u8,
+  x: i8,
+  y: i8,
+) {
+  var session = after_first_owner(outing, seed)
+  dog = session.queue()[0]
+  gate = session.park.pack.wanted[dog]
+  ahead = chain_from(session.park.pack, dog).ahead
+  spot = gate.spot() + point(F64(x), F64(y))
+  use_lure(edit session.park, ahead[place_in_chain % ahead.size], :ball(spot))
+
+  is_promised = advice_for(session) == :on_the_way(dog, gate)
+  play_out_throw(edit session)
+  expect not (is_promised and session.park.pack.is_loose(dog))
+}
