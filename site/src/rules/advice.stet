@@ -8,17 +8,23 @@ import ./session { Session, leash_reach }
 // The end of a longer train than this may be left out of reach when it bunches up at a gate.
 const longest_sure_train = 8
 
+// How far from the ball a dog may end up, with this many bunched up ahead of it. It was measured by
+// playing throws out, and has a little to spare.
+fn bunched_length(ahead: Size) -> F64 { 28.0 * F64(max(ahead, 1)).sqrt() }
+
 pub type Advice =
   | wait
   | open_loop
   | on_the_way(dog: Dog, gate: Gate)
+  | may_stop_short(dog: Dog, gate: Gate)
   | throw_ball(dog: Dog, gate: Gate, leader: Dog)
   | toss_toy(dog: Dog, leader: Dog)
 
 pub fn advice_for(session: Session) -> Advice {
   pack = session.park.pack
   options = session.queue().map(dog => advice_about(session.park, dog))
-  if options.first_where(option => option is :on_the_way(_, _)) is some(under_way) {
+  if options.first_where(option => option is :on_the_way(_, _) | :may_stop_short(_, _))
+      is some(under_way) {
     return under_way
   }
 
@@ -29,9 +35,10 @@ pub fn advice_for(session: Session) -> Advice {
 fn advice_about(park: Park, dog: Dog) -> Advice {
   (pack, gate) = (park.pack, park.pack.wanted[dog])
   chain = chain_from(pack, dog)
-  is_ball_there = distance(park.kit.ball_landing, gate.spot()) < leash_reach
+  spare_reach = leash_reach - distance(park.kit.ball_landing, gate.spot())
   nearest = chain.ahead[..min(chain.ahead.size, longest_sure_train)]
-  is_in_tow = chain.end == :ball and is_ball_there and nearest.size == chain.ahead.size
+  is_in_tow = chain.end == :ball and spare_reach > 0.0 and nearest.size == chain.ahead.size
+  if is_in_tow and spare_reach < bunched_length(nearest.size) { return :may_stop_short(dog, gate) }
   if is_in_tow or pack.target_of(dog) == :owner { return :on_the_way(dog, gate) }
 
   // The furthest dog up the chain makes the longest train.
@@ -49,6 +56,7 @@ pub fn Advice.sentence(self) -> Text {
     :open_loop =>
       "Nobody is waiting, but a loop will end in the mud. Whistle for one of its dogs to open it."
     :on_the_way(dog, gate) => "{dog.title} is on the way to {dog.owner} at {gate.title}."
+    :may_stop_short(dog, gate) => "{dog.title} is coming, but may stop short of {dog.owner}. To be sure, throw the ball nearer to {gate.title}."
     :throw_ball(dog, gate, leader) => "{dog.owner} wants {dog.title}, whose arrows lead to {leader.title}. With the ball, drag from {leader.title} to {gate.title}."
     :toss_toy(dog, leader) => "{dog.owner} wants {dog.title}, who follows no dog that will fetch. With the toy, drag from {dog.title} to {leader.title}."
   }

@@ -43,6 +43,7 @@ test "one throw as advised is enough for the first owner of a crowded park" {
   var session = after_first_owner(each(Outing.noon, Outing.evening), each(0..10))
   :throw_ball(dog, gate, leader) = advice_for(session) else panic("the first advice is a throw")
   use_lure(edit session.park, leader, :ball(gate.spot()))
+  expect advice_for(session) == :on_the_way(dog, gate)
   play_out_throw(edit session)
   expect not session.park.pack.is_loose(dog)
 }
@@ -64,7 +65,8 @@ test "a dog whose train will stop outside its owner's half circle isn't said to 
   sentence = advice_for(session).sentence()
   play_out_throw(edit session)
   expect session.park.pack.is_loose(:pepper)
-  expect sentence != "Pepper is on the way to Cleo at Bell Gate."
+  expect sentence
+    == "Pepper is coming, but may stop short of Cleo. To be sure, throw the ball nearer to Bell Gate."
 }
 
 test "wherever the ball lands near the first owner, a dog that's said to be on the way gets home" (

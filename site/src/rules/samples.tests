@@ -32,6 +32,6 @@ pub fn take_advice(edit session: Session) {
   match advice_for(session) {
     :throw_ball(_, gate, leader) => use_lure(edit session.park, leader, :ball(gate.spot()))
     :toss_toy(dog, leader) => use_lure(edit session.park, dog, :toy(leader))
-    :wait | :open_loop | :on_the_way(_, _) => {}
+    :wait | :open_loop | :on_the_way(_, _) | :may_stop_short(_, _) => {}
   }
 }
