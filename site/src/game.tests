@@ -98,3 +98,17 @@ test "a game that's left alone pauses itself, and can be resumed" {
   wait(3s)
   expect tab.is_visible("Pause")
 }
+
+test "the results and their drawing can be had again after Escape or a look at the menu" {
+  set_time_limit(120s)
+  tab = open_paused()
+  tab.click("Resume")
+  follow_advice(tab)
+  (caption, rows) = (tab.name_of(css("#drawing")), tab.texts(css("tbody tr")))
+  for by_key in [true, false] {
+    if by_key { tab.press("escape") } else { tab.click("Another outing") }
+    expect tab.is_visible("Play Lunch hour") and tab.count(css("#drawing")) == 0
+    if by_key { tab.press("escape") } else { tab.click("Back to the results") }
+    expect tab.texts(css("tbody tr")) == rows and tab.name_of(css("#drawing")) == caption
+  }
+}
