@@ -1,3 +1,4 @@
+import random
 import test_tabs { BrowserTab, css, open_tab, wait }
 import ./player { chases, click_as_advised, open_paused, run_for }
 
@@ -111,4 +112,39 @@ test "the results and their drawing can be had again after Escape or a look at t
     if by_key { tab.press("escape") } else { tab.click("Back to the results") }
     expect tab.texts(css("tbody tr")) == rows and tab.name_of(css("#drawing")) == caption
   }
+}
+
+fn ways_between_sheets(tab: BrowserTab) -> List<Text> {
+  if tab.count(css("dialog")) == 0 { return ["Drawing", "Help", "Outings"] }
+  tab.texts(css("dialog button:not(.outing)")).filter(label => label != "Same park again")
+}
+
+test "no walk through the sheets loses an outing or its drawing, unless it starts another" {
+  set_time_limit(120s)
+  tab = open_paused()
+  if each(false, true) {
+    tab.click("Resume")
+    follow_advice(tab)
+  } else {
+    run_for(tab, 2s)
+    tab.click("Drawing")
+  }
+
+  (caption, targets) = (tab.name_of(css("#drawing")), chases(tab))
+  var rng = random.new(1), viewings = 0
+  for _ in 0..40 {
+    usable = ways_between_sheets(tab)
+    if rng.below(2) == 0 {
+      tab.click(usable[rng.below(usable.size)])
+    } else {
+      tab.press(["escape", "d", "?"][rng.below(3)])
+    }
+
+    expect chases(tab) == targets
+    if tab.count(css("#drawing")) == 0 { continue }
+    expect tab.name_of(css("#drawing")) == caption
+    viewings += 1
+  }
+
+  expect viewings >= 3
 }
