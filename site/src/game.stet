@@ -67,13 +67,14 @@ pub fn open_sheet(wanted: Sheet) {
   @sheet = wanted
 }
 
+// A finished outing is kept until another starts, so that its drawing can still be saved.
 pub fn close_sheet() {
   if @is_demo {
     start(:morning)
   } else if @sheet == Sheet.results {
-    @session = new_demo()
-    @is_demo = true
     @sheet = :menu
+  } else if @session.is_over() {
+    @sheet = :results
   } else {
     @sheet = none
   }

@@ -34,7 +34,9 @@ pub view Menu() {
       <p>"Owners tip for long trains, short waits and clean coats. Loops end in the mud."</p>
       for outing in Outing.all { <OutingButton outing={outing}/> }
       if not game.is_demo {
-        <button class="ghost" on.click={game.close_sheet()}>"Back to the park"</button>
+        <button class="ghost" on.click={game.close_sheet()}>
+          if game.session.is_over() { "Back to the results" } else { "Back to the park" }
+        </button>
       }
     </div>
   </dialog.Sheet>
