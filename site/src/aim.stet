@@ -9,6 +9,9 @@ import ./words
 // A press that ends within this distance of where it began is a click, and not a drag.
 const click_slack = 18.0
 
+// How far one press of an arrow key moves the ball's mark.
+const steering_step = 30.0
+
 data Press { pointer_id: Int, start: Point, made_the_pick: Bool }
 
 pub var tool = Tool.ball
@@ -16,6 +19,9 @@ pub var notice: Text? = none
 var picked: Dog? = none
 var pointer: Point? = none
 var press: Press? = none
+
+// Where the arrow keys have put the ball's mark. The pointer takes it back as soon as it moves.
+var steered: Point? = none
 
 // The dog that was picked may be taken home while the player is still aiming.
 pub live leader: Dog? = if @picked is some(dog) and game.session.park.pack.is_loose(dog) {
@@ -30,8 +36,11 @@ pub live spotlit: Dog? = if @leader is none and @pointer is some(spot) {
   @leader
 }
 
+pub live is_aiming_ball = @tool == :ball and @leader is not none
+
 // Where the ball or the toy would go if the player let go now.
 pub fn landing() -> Point? {
+  if @steered is some(mark) { return mark }
   spot = try @pointer
   park = game.session.park
   if @tool == :toy and park.dog_near(spot, except: @leader) is some(holder) {
@@ -49,6 +58,7 @@ pub fn take_up(new_tool: Tool) {
 pub fn cancel() {
   @picked = none
   @press = none
+  @steered = none
   @notice = none
 }
 
@@ -71,6 +81,21 @@ pub fn choose_dog(dog: Dog) {
 pub fn choose_gate(gate: Gate) {
   if @tool == :ball and @leader is some(dog) { return make_move(dog, :ball(gate.spot())) }
   refuse("To throw to a gate, take the ball and pick a dog first.")
+}
+
+// `way` is a direction in the park.
+pub fn steer(way: Point) {
+  dog = @leader else return
+  mark = landing() else game.session.park.body(dog).spot
+  @steered = on_lawn(mark + way * steering_step)
+}
+
+pub fn throw_to_mark() {
+  if @is_aiming_ball and @leader is some(dog) and landing() is some(mark) {
+    return make_move(dog, :ball(mark))
+  }
+
+  refuse("To throw by the keys, take the ball, pick a dog and aim with the arrow keys first.")
 }
 
 fn choose_spot(spot: Point) {
@@ -112,7 +137,9 @@ pub fn press_at(pointer_id: Int, spot: Point) {
 }
 
 pub fn move_to(pointer_id: Int, spot: Point?) {
-  if not is_stray(pointer_id) { @pointer = spot }
+  if is_stray(pointer_id) { return }
+  @pointer = spot
+  if spot is not none { @steered = none }
 }
 
 pub fn release_at(pointer_id: Int, spot: Point) {

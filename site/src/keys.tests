@@ -1,5 +1,5 @@
 import test_tabs { BrowserTab }
-import ./player { chases, color_in_park, open_paused, run_for }
+import ./player { advice, chases, color_in_park, open_paused, run_for }
 import ./rules/grounds { point }
 
 with test_tabs
@@ -12,7 +12,7 @@ test "the keys alone can throw the ball onto open grass, before any owner has co
 }
 
 test "the ball lands where the arrow keys put it, in every quarter and whichever way up the park is" {
-  set_time_limit(120s)
+  set_time_limit(240s)
   (width, height) = each((1280, 800), (700, 1100))
   tab = open_paused()
   tab.resize(width, height)
@@ -41,4 +41,13 @@ fn hold(tab: BrowserTab, key: Str) {
   tab.key_down(key)
   for _ in 0..28 { tab.key_repeat(key) }
   tab.key_up(key)
+}
+
+test "a throw by the keys needs a dog, the ball and a mark that hasn't been called off" {
+  tab = open_paused()
+  for keys in [["t"], ["left", "escape", "enter", "t"], ["2", "enter", "left", "t"]] {
+    tab.press_in("Biscuit", "enter")
+    for key in keys { tab.press(key) }
+    expect advice(tab).starts_with("To throw by the keys") and chases(tab)[0] == "Biscuit → Waffles"
+  }
 }

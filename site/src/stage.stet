@@ -28,7 +28,7 @@ pub view Stage() {
   ></canvas>
 }
 
-fn park_camera() -> Camera { camera_of(document.element("canvas#park")) }
+pub fn park_camera() -> Camera { camera_of(document.element("canvas#park")) }
 
 // The canvas has whole pixels and its box may not, so only the canvas says which way up the park
 // is.
