@@ -10,8 +10,11 @@ import ./rules/pack { Pack }
 import ./rules/session { Session }
 import ./rules/tools { use_lure }
 import ./sheets { Sheets }
+import ./sound { BrowserSpeaker, Speaker }
 import ./stage { Stage }
 import ./toolbar { Coach, Toolbar }
+
+with Speaker = BrowserSpeaker {}
 
 // No handler or task goes round the functions whose claims hold the rules.
 claim never uses Pack.redirect except [use_lure]

@@ -26,8 +26,24 @@ var audio: AudioContext? = none
 
 pub fn toggle_mute() { @muted.set(not @is_muted) }
 
+// It's a port so that a test can hear what's played.
+pub port Speaker {
+  is_allowed() -> Bool
+  play(sound: Sound)
+}
+
 pub fn play(sound: Sound) {
-  if @is_muted { return }
+  if not @is_muted { Speaker.play(sound) }
+}
+
+pub data BrowserSpeaker {}
+
+pub BrowserSpeaker is Speaker {
+  fn is_allowed(self) -> Bool { window.navigator.user_activation.has_been_active }
+  fn play(self, sound: Sound) { play_tones(sound) }
+}
+
+fn play_tones(sound: Sound) {
   if @audio is none and window.supports("AudioContext") { @audio = AudioContext() }
   context = @audio else return
   var start = context.current_time
