@@ -23,6 +23,7 @@ claim never uses Pack.admit_owner except [Session.advance]
 claim never uses Pack.hand_over except [Session.advance]
 claim never uses paint_shaft except [paint_scene]
 claim never uses paint_arrowhead except [paint_scene]
+claim never uses Speaker.play except [sound.play]
 
 view Page() {
   <main class="game light" class.demo={game.is_demo} on.keydown={keys.press(event)}>

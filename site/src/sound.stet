@@ -33,6 +33,9 @@ pub port Speaker {
 }
 
 pub fn play(sound: Sound) {
+  // A sound that the browser doesn't allow yet would be kept, and played late with all the others.
+  claim before Speaker.play(_) { Speaker.is_allowed returned true }
+
   if not @is_muted { Speaker.play(sound) }
 }
 
