@@ -36,7 +36,7 @@ pub fn play(sound: Sound) {
   // A sound that the browser doesn't allow yet would be kept, and played late with all the others.
   claim before Speaker.play(_) { Speaker.is_allowed returned true }
 
-  if not @is_muted { Speaker.play(sound) }
+  if not @is_muted and Speaker.is_allowed() { Speaker.play(sound) }
 }
 
 pub data BrowserSpeaker {}

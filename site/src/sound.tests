@@ -1,4 +1,5 @@
-import test_tabs { open_tab, wait }
+import test_tabs { becomes_true, open_tab, wait }
+import ./player { open_paused, run_for }
 
 type FakeSpeaker { allows_sound: Bool }
 
@@ -16,4 +17,16 @@ test "no sound is left waiting while the browser allows none"
   tab.press("escape")
   wait(6s)
   expect tab.is_visible("Cleo wants Pepper") and heard() == []
+}
+
+test "each move, arrival and reunion has its own sound, unless the game is muted"
+    with test_tabs, Speaker = FakeSpeaker { allows_sound: true } {
+  is_quiet = each(false, true)
+  tab = open_paused()
+  if is_quiet { tab.click("Mute") }
+  for label in ["Squeaky toy", "Biscuit", "Mochi", "Whistle", "Ziggy", "Ball"] { tab.click(label) }
+  run_for(tab, 3s)
+  for label in ["Mochi", "Throw to Cleo at Bell Gate", "Resume"] { tab.click(label) }
+  expect becomes_true(10s, () => tab.is_visible("Pepper is home"))
+  expect heard() == (if is_quiet { [] } else { [:squeak, :whistle, :call, :throw, :chime] })
 }
