@@ -11,13 +11,19 @@ pub table Outing | title: Str      | dog_count: Size | owners_at_once: Size {
   evening        | "Evening rush"  | 14              | 3
 }
 
-pub fn Outing.dogs(self) -> List<Dog> { Dog.all.filter(dog => Int(dog) < @dog_count) }
+pub fn Outing.dogs(self) -> List<Dog> {
+  claim every dog: Dog { result.has(dog) == (Int(dog) < @dog_count) }
+
+  Dog.all.filter(dog => Int(dog) < @dog_count)
+}
 
 pub data Deal { favorites: Map<Dog, List<Dog>>, spots: Map<Dog, Point> }
 
 // The dogs stand round the lawn, and each one's best friend is the next, so every outing opens with
 // one wide spiral. The rest of each list is shuffled.
 pub fn Outing.deal(self, edit rng: Rng) -> Deal {
+  claim every dog: Dog { result.favorites.has(dog) == (Int(dog) < @dog_count) }
+
   // Each dog ranks all the others, so none that it can see is passed over for its tail.
   claim every dog, list in result.favorites {
     every other, _ in result.favorites { other == dog or list.has(other) }
@@ -28,6 +34,7 @@ pub fn Outing.deal(self, edit rng: Rng) -> Deal {
 
   var deal = Deal { favorites: Map(), spots: Map() }
   for place, dog in ring {
+    invariant every earlier in 0..place { deal.favorites.has(ring[earlier]) }
     invariant every dealt, list in deal.favorites {
       ring.has(dealt) and every other in ring { other == dealt or list.has(other) }
     }

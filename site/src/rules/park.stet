@@ -33,6 +33,7 @@ pub data Park {
 pub fn Park.new(deal: Deal) -> Park {
   // Each dog has the list that it was dealt, and sets off after the highest on it that it can see.
   claim result.pack.has_favorites(deal.favorites)
+  claim every dog: Dog { result.pack.is_loose(dog) == deal.favorites.has(dog) }
   claim every dog, target in result.pack.targets {
     result.pack.is_best_choice(dog, target, :tail, result.sight())
   }

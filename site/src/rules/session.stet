@@ -30,6 +30,11 @@ pub data Session {
 }
 
 pub fn Session.new(outing: Outing, seed: Int) -> Session {
+  // All the outing's dogs are loose, and no others.
+  claim every dog: Dog {
+    result.park.pack.is_loose(dog) == (Int(dog) < outing.dog_count)
+  }
+
   // Each dog ranks all the others, and sets off after the highest that it can see.
   claim every dog, target in result.park.pack.targets {
     result.park.pack.is_best_choice(dog, target, :tail, result.park.sight())
