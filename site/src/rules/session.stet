@@ -83,6 +83,23 @@ spec fn Session.is_accounted_for(self, dog: Dog, before: Pack) -> Bool {
   }
 }
 
+// Whether the earlier reunions are kept, and there's one more for each dog that has left since
+// `before`, at its own owner's gate.
+spec fn Session.has_reunions_since(self, before: Pack, earlier: [Reunion]) -> Bool {
+  earlier.size <= @reunions.size
+    and every at, reunion in @reunions {
+      if at < earlier.size {
+        identical(reunion, earlier[at])
+      } else {
+        before.wanted.get(reunion.dog) == reunion.gate
+      }
+    }
+    and every dog: Dog {
+      @reunions.count(it => it.dog == dog) - earlier.count(it => it.dog == dog)
+        == (if before.is_loose(dog) and not @park.pack.is_loose(dog) { 1 } else { 0 })
+    }
+}
+
 // Whether a dog that ran at `chased` has the right target once the owners have come and gone. If it
 // has had to pick again, that was by what it sees from where it now stands.
 spec fn Session.has_right_target(self, dog: Dog, chased: Target, before: Pack) -> Bool {
@@ -100,6 +117,14 @@ pub fn Session.advance(edit self, seconds: F64) {
   // No owner leaves without their dog, and no dog leaves without its owner.
   claim every dog: Dog { @is_accounted_for(dog, old @park.pack) }
   claim @park.pack.has_same_favorites(old @park.pack)
+
+  // No waiting owner lets their dog run past.
+  claim every dog, gate in old @park.pack.wanted {
+    if @is_within_reach(dog, gate) { not @park.pack.is_loose(dog) }
+  }
+
+  // The score, the results and the picture of each goodbye are all made from the reunions.
+  claim @has_reunions_since(old @park.pack, old @reunions)
 
   // A dog may pick twice in one step: before it runs, and again if what it ran at goes home.
   claim every dog, _ in @park.pack.targets {
@@ -147,7 +172,22 @@ fn Session.leash_dogs(edit self) {
     if @park.pack.is_loose(dog) { @park.pack.carries_on(dog, chased, @park.sight()) }
   }
 
-  for dog in @park.pack.wanted.keys() {
+  claim every dog, gate in old @park.pack.wanted {
+    if @is_within_reach(dog, gate) { not @park.pack.is_loose(dog) }
+  }
+
+  claim @has_reunions_since(old @park.pack, old @reunions)
+
+  wanted = @park.pack.wanted.keys()
+  for place, dog in wanted {
+    invariant @has_reunions_since(old @park.pack, old @reunions)
+    invariant every earlier in 0..place {
+      if @park.pack.wanted.get(wanted[earlier]) is some(gate) {
+        not @is_within_reach(wanted[earlier], gate)
+      }
+    }
+
+    invariant identical(@park, Park { ..old @park, pack: @park.pack })
     invariant every other: Dog { @is_accounted_for(other, old @park.pack) }
     invariant every other, chased in old @park.pack.targets {
       if @park.pack.is_loose(other) { @park.pack.carries_on(other, chased, @park.sight()) }
@@ -160,6 +200,7 @@ fn Session.leash_dogs(edit self) {
 fn Session.leash_if_near(edit self, dog: Dog) {
   // The dog goes exactly when it's within reach of the gate where its own owner is waiting.
   spec is_near = old (@park.pack.wanted.get(dog) is some(own) and @is_within_reach(dog, own))
+  claim @has_reunions_since(old @park.pack, old @reunions)
   claim if is_near { not @park.pack.is_loose(dog) } else { identical(self, old self) }
   claim identical(@park, Park { ..old @park, pack: @park.pack })
   claim @park.pack.has_same_favorites(old @park.pack)
