@@ -11,6 +11,13 @@ test "two dogs on one spot see each other, even in a bush" {
   expect is_in_sight(point(165.0, 0.0), point(165.0, 0.0))
 }
 
+test "a dog inside a bush is hidden only from those on the far side of the bush's middle" {
+  (near_half, far_half, outside) = (point(-164.0, 0.0), point(-166.0, 0.0), point(0.0, 0.0))
+  expect is_in_sight(outside, near_half) and is_in_sight(near_half, outside)
+  expect not is_in_sight(outside, far_half) and not is_in_sight(far_half, outside)
+  expect not is_in_sight(near_half, far_half)
+}
+
 // How far a walk from one spot to the other gets into a bush, found by taking small steps.
 fn deepest_in_bush(from: Point, to: Point) -> F64 {
   var deepest = -F64.infinity()
