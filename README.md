@@ -9,6 +9,13 @@ It's written in Stet, whose pages are experimental, and it has only been tried i
     stet prove
     stet release        # writes the site to site/dist
 
+## Questions for the owner
+
+- **Should an unsaved drawing outlast a reload or a new outing?** Today either one drops it without asking. The page could ask first, or keep the last one.
+- **Must dogs run exactly straight?** Today a follower in a crowd is shouldered aside, so that each dog can be picked, and a heap flings its dogs out along paths that aren't drawn.
+- **Should a dog drop the ball, or leave your heel, when its owner comes?** Today it keeps on, which can cost you the tip for a short wait.
+- **Can a dog inside a bush be seen?** Today it can, except from beyond the bush's middle, so two dogs nose to nose across the middle can't see each other. It could be hidden from all who are outside instead.
+
 ## How to play
 
 A dog whose owner has come ignores a new throw of the ball or a new whistle, so lure a dog that it's following. If it was already after the ball or at heel, it keeps on while its owner waits.
@@ -17,24 +24,25 @@ A dog whose owner has come ignores a new throw of the ball or a new whistle, so 
 - **Squeaky toy (2).** Drag from one dog to another, and the first chases the second.
 - **Whistle (3).** Pick a dog, and it follows you round the path for ten seconds.
 
-Time slows while you aim, and you can make moves while the game is paused. Two clicks do as well as a drag, and the lists beside the park work by the keyboard. A line under the park suggests a move.
+Time slows while you aim, and you can make moves while the game is paused. Two clicks do as well as a drag, and the lists beside the park work by the keyboard. With a dog picked for the ball, the arrow keys aim and T throws. A line under the park suggests a move, and warns you if a train may stop short of its owner.
 
-Owners tip for a short wait, a clean coat, and each dog ahead of theirs in your train. A loop winds in to a muddy heap, which bursts and winds in again. Nobody loses: an outing ends when every dog is home, and the browser keeps your best tips. An address such as `/?park=7` deals the same dogs each time.
+Owners tip for a short wait, a clean coat, and each dog ahead of theirs in your train. A loop winds in to a muddy heap, which bursts and winds in again. Nobody loses: an outing ends when every dog is home, and the browser keeps your best tips. You can go back to the results and the drawing until you start another. An address such as `/?park=7` deals the same dogs each time.
 
 ## The rules that it keeps
 
-These are proved of the functions that the page calls: `Session.new`, `Session.advance`, `use_lure`, `paint_scene` and `paint_poster`. The compiler checks that the page has no other way to change a target, bring an owner, send a dog home or call the code that paints an arrow.
+These are proved of the functions that the page calls: `Session.new`, `Session.advance`, `use_lure`, `paint_scene` and `paint_poster`. The compiler checks that only through those does the page call the code that changes a target, brings an owner, sends a dog home or paints an arrow. It doesn't stop game.stet from overwriting a field of the session, such as the whole pack.
 
 - **Each loose dog has exactly one target.** That's never a dog that has gone home, or an owner who hasn't come.
 - **A dog never gives up on a target that's still there,** unless you make a move or it's only its tail. So when a dog goes home, those that weren't chasing it carry on, and a dog keeps the ball or stays at heel when its owner comes.
 - **When its target leaves, a dog picks the highest favorite that it can see,** from where the dogs stand at that moment. That covers its first pick, a dog going home, and the ball or the whistle being used up or taken away. Whether a bush is between two spots, and how long the ball and the whistle last, are only tested.
-- **Each dog is dealt a list of all the others, and the lists stay as they were dealt.**
+- **An outing starts with all of its dogs loose. Each is dealt a list of all the others, and the lists stay as they were dealt.**
 - **A move changes one dog's target.** The only other that can change is that of the dog from which the ball or the whistle was taken. The ball and the whistle are refused for a dog whose owner has come, and a refused move changes nothing.
 - **Only one dog at a time is after the ball, and only one is at heel.**
-- **An owner leaves only with their own dog,** and a dog only with its own owner, from within reach of that owner's gate.
+- **An owner leaves only with their own dog,** and a dog only with its own owner, from within reach of that owner's gate. A waiting owner always takes their dog if it's within reach at the end of a step. Each dog that leaves is recorded once, with that gate, for the score and the results.
 - **There's one arrow for each loose dog, and it runs from that dog to its true target:** another dog, the ball, you, its owner's gate or its own tail. Each frame hands every one of them, and no other, to the code that paints a shaft and a head. That code is only tested.
 - **The drawing leaves out no curve.** Each step brings a running dog's own curve up to where it is, or within one point's spacing, and no point is ever lost, even when the dog goes home. Every curve is handed to the code that paints one, which is only tested. So is when the pen lifts for a heap.
 - While two or more dogs are loose, there's one that will fetch, and the toy can set any other on it.
+- No sound is played unless the speaker says that the browser allows it.
 
 The proofs say nothing of a call that panics. They stop short of these, which are only tested.
 
@@ -42,9 +50,10 @@ The proofs say nothing of a call that panics. They stop short of these, which ar
 - Where the ball is in its flight, where you are on the path, and where the gates are.
 - How the dogs run, the heaps, the mud, when owners come, the size of the tips, and the stars.
 - That following the advice brings every dog home, after generated mistakes.
-- The page: its gestures, keys, lists, results and saved bests. Tests read pixels to check each of the five kinds of arrow, and every dog's curves in the drawing, both after one has gone home and at the end of an outing.
+- That a dog that's said to be on the way gets home, for an outing's first owner. Later a train can still fail, as when a dog in the middle of it goes home.
+- The page: its gestures, keys, lists, results, saved bests and which sounds it asks for. Tests read pixels to check each of the five kinds of arrow, and every dog's curves in the drawing, both after one has gone home and at the end of an outing.
 
-No test checks how it sounds, or the pixels of the saved PNG.
+No test checks how it sounds, how the real speaker learns that sound is allowed, or the pixels of the saved PNG.
 
 ## Where the brief was silent
 
@@ -52,7 +61,7 @@ No test checks how it sounds, or the pixels of the saved PNG.
 - "Visible" means that no bush is between the two dogs. It only matters when a dog is picking. A waiting owner can always be seen, and dogs run straight through bushes.
 - Dogs in a crowd shoulder each other aside, and a heap flings them out. Neither changes a target.
 - The last owner doesn't come until the other dogs are home, or there'd be no dog left to lure.
-- A game pauses itself after 90 seconds without a move.
+- A game pauses itself after 90 seconds of the park's time without a move, which takes longer while you aim.
 
 ## The code
 
