@@ -30,7 +30,7 @@ Owners tip for a short wait, a clean coat, and each dog ahead of theirs in your 
 
 ## The rules that it keeps
 
-These are proved of the functions that the page calls: `Session.new`, `Session.advance`, `use_lure`, `paint_scene` and `paint_poster`. The compiler checks that only through those does the page call the code that changes a target, brings an owner, sends a dog home or paints an arrow. It doesn't stop game.stet from overwriting a field of the session, such as the whole pack.
+These are proved of the functions that the page calls: `Session.new`, `Session.advance`, `use_lure`, `paint_scene`, `paint_poster` and `sound.play`. The compiler checks that only through those does the page call the code that changes a target, brings an owner, sends a dog home or paints an arrow. It doesn't stop game.stet from overwriting a field of the session, such as the whole pack.
 
 - **Each loose dog has exactly one target.** That's never a dog that has gone home, or an owner who hasn't come.
 - **A dog never gives up on a target that's still there,** unless you make a move or it's only its tail. So when a dog goes home, those that weren't chasing it carry on, and a dog keeps the ball or stays at heel when its owner comes.
