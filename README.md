@@ -9,13 +9,6 @@ It's written in Stet, whose pages are experimental, and it has only been tried i
     stet prove
     stet release        # writes the site to site/dist
 
-## Questions for the owner
-
-- **Should an unsaved drawing outlast a reload or a new outing?** Today either one drops it without asking. The page could ask first, or keep the last one.
-- **Must dogs run exactly straight?** Today a follower in a crowd is shouldered aside, so that each dog can be picked, and a heap flings its dogs out along paths that aren't drawn.
-- **Should a dog drop the ball, or leave your heel, when its owner comes?** Today it keeps on, which can cost you the tip for a short wait.
-- **Can a dog inside a bush be seen?** Today it can, except from beyond the bush's middle, so two dogs nose to nose across the middle can't see each other. It could be hidden from all who are outside instead.
-
 ## How to play
 
 A dog whose owner has come ignores a new throw of the ball or a new whistle, so lure a dog that it's following. If it was already after the ball or at heel, it keeps on while its owner waits.
@@ -27,6 +20,22 @@ A dog whose owner has come ignores a new throw of the ball or a new whistle, so 
 Time slows while you aim, and you can make moves while the game is paused. Two clicks do as well as a drag, and the lists beside the park work by the keyboard. With a dog picked for the ball, the arrow keys aim and T throws. A line under the park suggests a move, and warns you if a train may stop short of its owner.
 
 Owners tip for a short wait, a clean coat, and each dog ahead of theirs in your train. A loop winds in to a muddy heap, which bursts and winds in again. Nobody loses: an outing ends when every dog is home, and the browser keeps your best tips. You can go back to the results and the drawing until you start another. An address such as `/?park=7` deals the same dogs each time.
+
+## Puzzles
+
+There are eight, easiest first, and all are open. Each fixes its dogs, their places and favorites, its bushes, its owners' order and gates, how many may wait at once, a ration of each tool, and a par. Nothing is dealt by chance. It opens paused, with its first owners waiting, and the line under the park gives its hint.
+
+- **Owners** come in order, as soon as there's room and their gate is free, however near their dog is. One holds back rather than leave two or more dogs with none that will fetch. Nobody passes an owner who can't come yet.
+- **The ration.** A move spends one use of its tool, and one that's refused or called off spends none. No tool is ever used more often than its ration allows.
+- **The end.** With every dog home, a puzzle earns three stars within par, two for one move more, and else one. There are no tips, and the browser keeps each puzzle's best stars. Once every tool is spent, 30 seconds of the park's time with no move and no dog going home end it unsolved. Either way you get the drawing.
+- **"Try again"** is always at hand. **"Show me"** plays a solution from the start, at par, takes no moves from you, and earns nothing.
+- Every puzzle can be solved at par, even with each move up to half a second late. Doing nothing solves none, and obeying the outings' advice solves only the first.
+
+## The next pick
+
+Point at a dog, focus its row or pick it, and the page shows whom it would choose if its target left now, and which higher favorites a bush hides. That's the pick that the dog would really make. A dog that's after its owner or its tail has none.
+
+The name of a dog that's pointed at, picked or named in the advice can always be read on the lawn.
 
 ## The rules that it keeps
 
@@ -59,7 +68,10 @@ No test checks how it sounds, how the real speaker learns that sound is allowed,
 
 - A dog's list has all the other dogs, then its owner, and last its own tail, so it always has a target. It leaves its tail as soon as it sees something better.
 - "Visible" means that no bush is between the two dogs. It only matters when a dog is picking. A waiting owner can always be seen, and dogs run straight through bushes.
-- Dogs in a crowd shoulder each other aside, and a heap flings them out. Neither changes a target.
+- A dog inside a bush can be seen, except from beyond the bush's middle. So two dogs nose to nose across the middle can't see each other.
+- Dogs in a crowd shoulder each other aside, and a heap flings them out along paths that aren't drawn. Neither changes a target.
+- A dog that's after the ball or at heel keeps on when its owner comes, even if that costs a tip.
+- A drawing that hasn't been saved is dropped, without asking, by a reload or by starting another game.
 - The last owner doesn't come until the other dogs are home, or there'd be no dog left to lure.
 - A game pauses itself after 90 seconds of the park's time without a move, which takes longer while you aim.
 
