@@ -8,7 +8,7 @@ import ./paint/guides { paint_example, paint_throw }
 import ./paint/scene { paint_scene }
 import ./paint/scenery { paint_scenery }
 import ./rules/advice { advice_for }
-import ./rules/grounds { Point, on_lawn, point }
+import ./rules/grounds { Bush, Point, on_lawn, point }
 
 pub view Stage() {
   <canvas id="scenery" aria-hidden="true" on.mount={await keep_scenery(element)}></canvas>
@@ -40,8 +40,14 @@ fn spot_of(event: PointerEvent) -> Point {
 }
 
 fn keep_scenery(canvas: HTMLCanvasElement) {
+  var painted: List<Bush>? = none
   loop {
-    if fit_to_screen(canvas) and Brush.on(canvas) is some(brush) { paint_scenery(brush) }
+    is_stale = fit_to_screen(canvas) or painted != game.session.park.bushes
+    if is_stale and Brush.on(canvas) is some(brush) {
+      paint_scenery(brush, game.session.park.bushes)
+      painted = game.session.park.bushes
+    }
+
     _ = await Window.next_frame()
   }
 }

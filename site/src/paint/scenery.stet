@@ -1,4 +1,4 @@
-// All that never moves. It's painted once, on a canvas that lies under the dogs'.
+// All that never moves. It's painted once for each park, on a canvas that lies under the dogs'.
 import browser
 import math { tau }
 import random { Rng }
@@ -10,7 +10,7 @@ const timber = "#8a6240"
 const shade = "rgb(30 70 40 / 0.18)"
 const gate_half_width = 36.0
 
-pub fn paint_scenery(brush: Brush) {
+pub fn paint_scenery(brush: Brush, bushes: [Bush]) {
   // The seed is fixed, so that the trees stay put when the window changes size.
   var rng = random.new(7)
   brush.clear("#8fbd72")
@@ -19,7 +19,7 @@ pub fn paint_scenery(brush: Brush) {
   paint_woods(brush, edit rng)
   paint_fence(brush)
   for gate in Gate.all { paint_gate(brush, gate) }
-  for bush in grounds.bushes { paint_bush(brush, bush, edit rng) }
+  for bush in bushes { paint_bush(brush, bush, edit rng) }
 }
 
 fn between(edit rng: Rng, low: F64, high: F64) -> F64 { low + (high - low) * rng.float() }

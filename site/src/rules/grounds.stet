@@ -35,7 +35,7 @@ pub fn on_lawn(spot: Point, margin: F64 = 24.0) -> Point {
 // A dog crashes straight through a bush, but can't see what's on its far side.
 pub data Bush { center: Point, radius: F64 }
 
-pub const bushes: List<Bush> = [
+pub const outing_bushes: List<Bush> = [
   Bush { center: point(-165.0, 0.0), radius: 44.0 },
   Bush { center: point(165.0, 0.0), radius: 44.0 },
   Bush { center: point(0.0, -160.0), radius: 32.0 },
@@ -48,9 +48,10 @@ fn Bush.is_between(self, a: Point, b: Point) -> Bool {
   0.0 < along < line.length_squared() and (@center - a).cross(line).abs() < @radius * line.length()
 }
 
-pub fn is_in_sight(from: Point, to: Point) -> Bool {
+pub fn is_in_sight(from: Point, to: Point, bushes: [Bush]) -> Bool {
   not bushes.any(bush => bush.is_between(from, to))
 }
 
-// The keeper's path is a figure of eight round the two large bushes. One lap is a turn of `angle`.
+// The keeper's path is a figure of eight round an outing's two large bushes. One lap is a turn of
+// `angle`.
 pub fn on_path(angle: F64) -> Point { point(310.0 * angle.sin(), 140.0 * (2.0 * angle).sin()) }

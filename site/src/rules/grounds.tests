@@ -1,21 +1,23 @@
+fn sees(from: Point, to: Point) -> Bool { is_in_sight(from, to, outing_bushes) }
+
 test "a bush hides what's behind it, and nothing that's beside it or before it" {
   here = point(-300.0, 0.0)
-  expect not is_in_sight(here, point(-50.0, 0.0))
-  expect is_in_sight(here, point(-230.0, 0.0))
-  expect is_in_sight(here, point(-400.0, 0.0))
-  expect not is_in_sight(point(-300.0, 43.0), point(-50.0, 43.0))
-  expect is_in_sight(point(-300.0, 45.0), point(-50.0, 45.0))
+  expect not sees(here, point(-50.0, 0.0))
+  expect sees(here, point(-230.0, 0.0))
+  expect sees(here, point(-400.0, 0.0))
+  expect not sees(point(-300.0, 43.0), point(-50.0, 43.0))
+  expect sees(point(-300.0, 45.0), point(-50.0, 45.0))
 }
 
 test "two dogs on one spot see each other, even in a bush" {
-  expect is_in_sight(point(165.0, 0.0), point(165.0, 0.0))
+  expect sees(point(165.0, 0.0), point(165.0, 0.0))
 }
 
 test "a dog inside a bush is hidden only from those on the far side of the bush's middle" {
   (near_half, far_half, outside) = (point(-164.0, 0.0), point(-166.0, 0.0), point(0.0, 0.0))
-  expect is_in_sight(outside, near_half) and is_in_sight(near_half, outside)
-  expect not is_in_sight(outside, far_half) and not is_in_sight(far_half, outside)
-  expect not is_in_sight(near_half, far_half)
+  expect sees(outside, near_half) and sees(near_half, outside)
+  expect not sees(outside, far_half) and not sees(far_half, outside)
+  expect not sees(near_half, far_half)
 }
 
 // How far a walk from one spot to the other gets into a bush, found by taking small steps.
@@ -23,7 +25,7 @@ fn deepest_in_bush(from: Point, to: Point) -> F64 {
   var deepest = -F64.infinity()
   for step in 0..=400 {
     spot = from.mix(to, F64(step) / 400.0)
-    for bush in bushes {
+    for bush in outing_bushes {
       deepest = max(deepest, bush.radius - distance(spot, bush.center))
     }
   }
@@ -40,7 +42,7 @@ test "all over the lawn, a dog is hidden just when a walk to it would go through
       depth = deepest_in_bush(from, to)
 
       // A line that only grazes a bush may do so between two steps.
-      if depth > 0.0 or depth < -0.05 { expect is_in_sight(from, to) == (depth < 0.0) }
+      if depth > 0.0 or depth < -0.05 { expect sees(from, to) == (depth < 0.0) }
     }
   }
 }

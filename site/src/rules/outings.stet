@@ -2,7 +2,7 @@
 import math { tau }
 import random { Rng }
 import ./dogs { Dog }
-import ./grounds { Point, direction, point }
+import ./grounds { Bush, Point, direction, outing_bushes, point }
 
 // `owners_at_once` is how many may be waiting together.
 pub table Outing | title: Str      | dog_count: Size | owners_at_once: Size {
@@ -17,7 +17,7 @@ pub fn Outing.dogs(self) -> List<Dog> {
   Dog.all.filter(dog => Int(dog) < @dog_count)
 }
 
-pub data Deal { favorites: Map<Dog, List<Dog>>, spots: Map<Dog, Point> }
+pub data Deal { favorites: Map<Dog, List<Dog>>, spots: Map<Dog, Point>, bushes: List<Bush> }
 
 // The dogs stand round the lawn, and each one's best friend is the next, so every outing opens with
 // one wide spiral. The rest of each list is shuffled.
@@ -32,7 +32,7 @@ pub fn Outing.deal(self, edit rng: Rng) -> Deal {
   var ring = @dogs()
   rng.shuffle(edit ring)
 
-  var deal = Deal { favorites: Map(), spots: Map() }
+  var deal = Deal { favorites: Map(), spots: Map(), bushes: outing_bushes }
   for place, dog in ring {
     invariant every earlier in 0..place { deal.favorites.has(ring[earlier]) }
     invariant every dealt, list in deal.favorites {

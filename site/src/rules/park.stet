@@ -2,7 +2,7 @@
 import ./body { Body }
 import ./chains { chain_from }
 import ./dogs { Dog }
-import ./grounds { Point, distance, is_in_sight, on_lawn, on_path }
+import ./grounds { Bush, Point, distance, is_in_sight, on_lawn, on_path }
 import ./heaps { Heap, Puddle }
 import ./outings { Deal }
 import ./pack { Pack, Sight, Target }
@@ -24,6 +24,7 @@ const picking_distance = 60.0
 pub data Park {
   pack: Pack,
   bodies: Map<Dog, Body>,
+  bushes: List<Bush>,
   kit: Kit = Kit {},
   heaps: List<Heap> = [],
   puddles: List<Puddle> = [],
@@ -32,7 +33,7 @@ pub data Park {
 
 pub fn Park.new(deal: Deal) -> Park {
   // Each dog has the list that it was dealt, and sets off after the highest on it that it can see.
-  claim result.pack.has_favorites(deal.favorites)
+  claim result.pack.has_favorites(deal.favorites) and identical(result.bushes, deal.bushes)
   claim every dog: Dog { result.pack.is_loose(dog) == deal.favorites.has(dog) }
   claim every dog, target in result.pack.targets {
     result.pack.is_best_choice(dog, target, :tail, result.sight())
@@ -41,7 +42,7 @@ pub fn Park.new(deal: Deal) -> Park {
   var bodies = Map<Dog, Body>()
   for dog, spot in deal.spots { bodies[dog] = Body { spot } }
 
-  Park { pack: Pack(deal.favorites, sight_among(bodies)), bodies }
+  Park { pack: Pack(deal.favorites, sight_among(bodies, deal.bushes)), bodies, bushes: deal.bushes }
 }
 
 pub fn Park.body(self, dog: Dog) -> edit Body {
@@ -62,37 +63,37 @@ pub fn Park.dog_near(self, spot: Point, except: Dog? = none) -> Dog? {
 }
 
 // One dog is hidden from another exactly when there's a bush between the spots where they stand.
-spec fn is_view_among(sight: Sight, bodies: Map<Dog, Body>) -> Bool {
+spec fn is_view_among(sight: Sight, bodies: Map<Dog, Body>, bushes: [Bush]) -> Bool {
   every looker, from in bodies {
     every other, to in bodies {
-      sight.hidden.has((looker, other)) == not is_in_sight(from.spot, to.spot)
+      sight.hidden.has((looker, other)) == not is_in_sight(from.spot, to.spot, bushes)
     }
   }
 }
 
-spec fn hides_only_by_bushes(sight: Sight, bodies: Map<Dog, Body>) -> Bool {
+spec fn hides_only_by_bushes(sight: Sight, bodies: Map<Dog, Body>, bushes: [Bush]) -> Bool {
   every pair in sight.hidden {
     bodies.get(pair.0) is some(from)
       and bodies.get(pair.1) is some(to)
-      and not is_in_sight(from.spot, to.spot)
+      and not is_in_sight(from.spot, to.spot, bushes)
   }
 }
 
 pub fn Park.sight(self) -> Sight {
-  claim is_view_among(result, @bodies)
+  claim is_view_among(result, @bodies, @bushes)
 
-  sight_among(@bodies)
+  sight_among(@bodies, @bushes)
 }
 
-fn sight_among(bodies: Map<Dog, Body>) -> Sight {
-  claim is_view_among(result, bodies)
+fn sight_among(bodies: Map<Dog, Body>, bushes: [Bush]) -> Sight {
+  claim is_view_among(result, bodies, bushes)
 
   var sight = Sight {}
   for looker, from in bodies {
-    invariant hides_only_by_bushes(sight, bodies)
+    invariant hides_only_by_bushes(sight, bodies, bushes)
 
     for other, to in bodies {
-      if not is_in_sight(from.spot, to.spot) { sight.hidden.push((looker, other)) }
+      if not is_in_sight(from.spot, to.spot, bushes) { sight.hidden.push((looker, other)) }
     }
   }
 

@@ -26,6 +26,18 @@ test "a dog passes over a best friend who is behind a bush, and its arrow says s
   ]
 }
 
+test "only a park's own bushes hide a dog" {
+  park = park_of(
+    [
+      (:biscuit, :noodle, -300.0, 0.0), (:noodle, :pepper, -50.0, 0.0),
+      (:pepper, :biscuit, -300.0, 200.0),
+    ],
+    bushes: [Bush { center: point(-300.0, 100.0), radius: 30.0 }],
+  )
+  expect park.sight().hidden == [(:biscuit, :pepper), (:pepper, :biscuit)]
+  expect park.pack.targets.values() == [:dog(:noodle), :dog(:pepper), :dog(:noodle)]
+}
+
 test "a dog leaves its tail when a friend comes into view, and keeps after one who hides" {
   var park = park_of([(:biscuit, :noodle, -300.0, 0.0), (:noodle, :biscuit, -50.0, 0.0)])
   park.advance(0.1)

@@ -1,7 +1,7 @@
 // Small packs and parks for the tests to share.
 import ./advice { advice_for }
 import ./dogs { Dog }
-import ./grounds { point }
+import ./grounds { Bush, outing_bushes, point }
 import ./outings { Deal }
 import ./pack { Pack, Sight }
 import ./park { Park }
@@ -17,10 +17,11 @@ fn favorites_from(chases: [(Dog, Dog)]) -> Map<Dog, List<Dog>> {
 pub fn pack_of(chases: [(Dog, Dog)]) -> Pack { Pack(favorites_from(chases), Sight {}) }
 
 // Each row has a dog, its best friend, and where it stands.
-pub fn park_of(rows: [(Dog, Dog, F64, F64)]) -> Park {
+pub fn park_of(rows: [(Dog, Dog, F64, F64)], bushes: [Bush] = outing_bushes) -> Park {
   Park(Deal {
     favorites: favorites_from(rows.map(row => (row.0, row.1))),
     spots: Map.of(rows, row => (row.0, point(row.2, row.3))),
+    bushes,
   })
 }
 
