@@ -18,8 +18,8 @@ with Speaker = BrowserSpeaker {}
 
 // No handler or task goes round the functions whose claims hold the rules.
 claim never uses Pack.redirect except [use_lure]
-claim never uses Pack.withdraw except [Session.new, Session.advance, use_lure]
-claim never uses Pack.admit_owner except [Session.advance]
+claim never uses Pack.withdraw except [Session.new, Session.of_puzzle, Session.advance, use_lure]
+claim never uses Pack.admit_owner except [Session.of_puzzle, Session.advance]
 claim never uses Pack.hand_over except [Session.advance]
 claim never uses paint_shaft except [paint_scene]
 claim never uses paint_arrowhead except [paint_scene]

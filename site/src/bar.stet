@@ -8,7 +8,7 @@ pub view Bar() {
     <h1 class.spare={not game.is_demo}>"Who Is Chasing Whom"</h1>
     if not game.is_demo {
       <p class="score">
-        <span>"{game.session.reunions.size} of {game.session.outing.dog_count} home"</span>
+        <span>"{game.session.reunions.size} of {game.session.occasion.dogs().size} home"</span>
         <b>"${game.session.total_tips()}"</b>
       </p>
       <BarButton

@@ -1,4 +1,4 @@
-// The outing's drawing, and the button that saves it.
+// The drawing of an outing or a puzzle, and the button that saves it.
 import browser
 import icons { Icon }
 import widgets/toasts
@@ -24,7 +24,11 @@ pub view SaveButton() {
 
 fn save() {
   canvas = document.element("canvas#drawing")
-  name = "who-is-chasing-whom-{game.session.seed}.png"
+  name = match game.session.occasion {
+    :outing(_, seed) => "who-is-chasing-whom-{seed}.png"
+    :puzzle(puzzle) => "who-is-chasing-whom-{puzzle.name.replace("_", "-")}.png"
+  }
+
   if await canvas.blob("image/png") is some(picture) {
     Files.download(File([picture], name, type: "image/png"))
   } else {

@@ -46,7 +46,12 @@ pub fn start(outing: Outing) {
   play(Session(outing, router.query("park")?.to_int() else random_park()))
 }
 
-pub fn replay() { play(Session(@session.outing, @session.seed)) }
+pub fn replay() {
+  match @session.occasion {
+    :outing(outing, seed) => play(Session(outing, seed))
+    :puzzle(puzzle) => play(Session.of_puzzle(puzzle))
+  }
+}
 
 fn play(take fresh: Session) {
   @session = fresh
@@ -129,7 +134,7 @@ fn rest_if_idle() {
 task finish {
   run while @session.is_over() and not @is_demo
 
-  records.submit(@session.outing, @session.total_tips())
+  if @session.occasion is :outing(outing, _) { records.submit(outing, @session.total_tips()) }
 
   // The last owner gets a moment to walk off.
   await sleep(2s)

@@ -20,8 +20,7 @@ fn receipt_for(reunion: Reunion) -> Receipt {
   }
 }
 
-pub view Results() {
-  live outing = game.session.outing
+pub view Results(outing: Outing) {
   live total = game.session.total_tips()
 
   <AlertDialog class="results" aria-label="Everyone is home" on.close={game.close_sheet()}>
@@ -29,11 +28,11 @@ pub view Results() {
       <Drawing/>
       <div>
         <h2 tabindex="-1" autofocus>
-          "Everyone is home " <Stars outing={@outing} total={@total}/>
+          "Everyone is home " <Stars outing={outing} total={@total}/>
         </h2>
         <p class="verdict">
           "You made ${@total} in tips."
-          if star_totals(@outing.dog_count).first_where(needed => needed > @total) is some(next) {
+          if star_totals(outing.dog_count).first_where(needed => needed > @total) is some(next) {
             " The next star is at ${next}."
           }
         </p>

@@ -9,7 +9,7 @@ import ./rules/dogs { Dog }
 import ./words
 
 pub view Roster() {
-  live dogs = game.session.outing.dogs()
+  live dogs = game.session.occasion.dogs()
 
   <aside class.roomy={@dogs.size <= 10}>
     <Gates/>
@@ -39,7 +39,7 @@ view Gates() {
         </button>
       </li>
     }
-    for _ in @queue.size..game.session.outing.owners_at_once {
+    for _ in @queue.size..game.session.occasion.owners_at_once() {
       <li class="vacant">"Nobody yet"</li>
     }
   </ul>

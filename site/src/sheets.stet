@@ -12,7 +12,7 @@ pub view Sheets() {
     some(:drawing) => <DrawingSoFar/>
     some(:menu) => <Menu/>
     some(:help) => <Help/>
-    some(:results) => <Results/>
+    some(:results) => if game.session.occasion is :outing(outing, _) { <Results outing={outing}/> }
   }
 }
 

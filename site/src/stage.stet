@@ -12,7 +12,9 @@ import ./rules/grounds { Bush, Point, on_lawn, point }
 
 pub view Stage() {
   <canvas id="scenery" aria-hidden="true" on.mount={await keep_scenery(element)}></canvas>
-  <div class="daylight daylight-{game.session.outing.name}"></div>
+  if game.session.occasion is :outing(outing, _) {
+    <div class="daylight daylight-{outing.name}"></div>
+  }
   <canvas
     id="park"
     role="img"

@@ -51,5 +51,10 @@ pub fn aiming(pack: Pack, dog: Dog, tool: Tool) -> Text {
 pub fn caption(session: Session) -> Text {
   meters = session.sketch.meters_run().with_noun("meter", "meters")
   heaps = session.park.puddles.size.with_noun("heap", "heaps")
-  "{session.outing.title} in park {session.seed}: {session.outing.dog_count} dogs, {meters} and {heaps}."
+  title = match session.occasion {
+    :outing(outing, seed) => "{outing.title} in park {seed}"
+    :puzzle(puzzle) => "{puzzle.title}"
+  }
+
+  "{title}: {session.occasion.dogs().size} dogs, {meters} and {heaps}."
 }

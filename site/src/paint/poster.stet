@@ -1,4 +1,4 @@
-// The drawing that an outing leaves: every curve that the dogs ran, in colored ink on paper.
+// The drawing that a game leaves: every curve that the dogs ran, in colored ink on paper.
 import browser
 import ../rules/grounds { Gate, fence_x, fence_y, point }
 import ../rules/session { Session }
@@ -65,7 +65,7 @@ fn paint_caption(brush: Brush, caption: Str) {
 
 // The dogs run along the foot of the page, as a key to the colors.
 fn paint_parade(brush: Brush, session: Session) {
-  for place, dog in session.outing.dogs() {
+  for place, dog in session.occasion.dogs() {
     brush.pen.save()
     brush.pen.translate(fence_x - 18.0 - F64(place) * 41.0, fence_y + 42.0)
     brush.pen.scale(0.7, 0.7)

@@ -29,6 +29,10 @@ pub fn run_for(edit park: Park, seconds: F64) {
   for _ in 0..(seconds / 0.02).round().to_int_clamped() { park.advance(0.02) }
 }
 
+pub fn play_for(edit session: Session, seconds: Int) {
+  for _ in 0..seconds * 50 { session.advance(0.02) }
+}
+
 pub fn take_advice(edit session: Session) {
   match advice_for(session) {
     :throw_ball(_, gate, leader) => use_lure(edit session.park, leader, :ball(gate.spot()))

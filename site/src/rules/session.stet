@@ -1,11 +1,14 @@
-// One outing from start to finish: the owners come to the gates, and take their dogs home.
+// One outing or puzzle from start to finish: the owners come to the gates, and take their dogs
+// home.
 import random { Rng }
 import ./chains { chain_from }
 import ./dogs { Dog }
 import ./grounds { Gate, distance }
+import ./occasion { Occasion }
 import ./outings { Outing }
 import ./pack { Pack, Target, order_is_ignored }
 import ./park { Park }
+import ./puzzles { Puzzle }
 import ./sketch { Sketch }
 import ./tips { Reunion, coat_with }
 
@@ -17,11 +20,14 @@ const first_arrival = 2.0
 const between_arrivals = 6.0
 const after_departure = 1.5
 
+// A puzzle's first owners came at this time, so they've finished walking in when it opens.
+const before_opening = -1.0
+
+// `rng`, `next_arrival` and `last_gate` choose an outing's owners, and a puzzle never reads them.
 pub data Session {
-  outing: Outing,
-  seed: Int,
+  occasion: Occasion,
   park: Park,
-  rng: Rng,
+  rng: Rng = random.new(0),
   next_arrival: F64 = first_arrival,
   last_gate: Gate? = none,
   arrived_at: Map<Dog, F64> = Map(),
@@ -53,7 +59,23 @@ pub fn Session.new(outing: Outing, seed: Int) -> Session {
   var rng = random.new(seed), sketch = Sketch()
   park = Park(outing.deal(edit rng))
   sketch.record(park)
-  Session { outing, seed, park, rng, sketch }
+  Session { occasion: :outing(outing, seed), park, rng, sketch }
+}
+
+pub fn Session.of_puzzle(puzzle: Puzzle) -> Session {
+  var session = Session {
+    occasion: :puzzle(puzzle),
+    park: Park(puzzle.layout().deal()),
+    sketch: Sketch(),
+  }
+
+  session.sketch.record(session.park)
+  session.bring_owners_in_turn(puzzle, before_opening)
+  session
+}
+
+pub fn Session.puzzle(self) -> Puzzle? {
+  if @occasion is :puzzle(puzzle) { puzzle } else { none }
 }
 
 pub fn Session.is_over(self) -> Bool { @park.pack.targets.is_empty() }
@@ -65,7 +87,14 @@ pub fn Session.wait_for(self, dog: Dog) -> F64 { @park.seconds - @arrived_at[dog
 
 // The wanted dogs, beginning with the one whose owner has waited longest.
 pub fn Session.queue(self) -> List<Dog> {
-  @park.pack.wanted.keys().sorted_by(dog => @arrived_at[dog])
+  // Several of a puzzle's owners may come at once, and then they keep their order.
+  dogs = if @occasion is :puzzle(puzzle) {
+    puzzle.layout().dogs()
+  } else {
+    @park.pack.wanted.keys()
+  }
+
+  dogs.filter(dog => @park.pack.wanted.has(dog)).sorted_by(dog => @arrived_at[dog])
 }
 
 spec fn Session.is_within_reach(self, dog: Dog, gate: Gate) -> Bool {
@@ -153,8 +182,13 @@ pub fn Session.advance(edit self, seconds: F64) {
   @leash_dogs()
 
   spec settled = @park.pack
-  has_room = @park.pack.wanted.size < @outing.owners_at_once
-  if has_room and @park.seconds >= @next_arrival { @bring_owner() }
+  match @occasion {
+    :outing(outing, _) => {
+      has_room = @park.pack.wanted.size < outing.owners_at_once
+      if has_room and @park.seconds >= @next_arrival { @bring_owner() }
+    }
+    :puzzle(puzzle) => @bring_owners_in_turn(puzzle, @park.seconds)
+  }
 
   prove every dog, chased in running.targets {
     if @park.pack.is_loose(dog) {
@@ -242,7 +276,20 @@ fn Session.reunion_of(self, dog: Dog, gate: Gate) -> Reunion {
   }
 }
 
-// An owner never uses the gate that the last one did, nor one that their dog is already near.
+fn Session.bring_owners_in_turn(edit self, puzzle: Puzzle, now: F64) {
+  claim identical(@park, Park { ..old @park, pack: @park.pack })
+  claim @park.pack.has_same_favorites(old @park.pack)
+  claim identical(@park.pack.targets, old @park.pack.targets)
+  claim every dog, gate in old @park.pack.wanted { @park.pack.wanted.get(dog) == gate }
+
+  puzzle.layout().admit_owners(edit @park.pack)
+  for dog, _ in @park.pack.wanted {
+    if not @arrived_at.has(dog) { @arrived_at[dog] = now }
+  }
+}
+
+// An outing's owner never uses the gate that the last one did, nor one that their dog is already
+// near.
 fn Session.bring_owner(edit self) {
   claim identical(@park, Park { ..old @park, pack: @park.pack })
   claim @park.pack.has_same_favorites(old @park.pack)

@@ -1,11 +1,7 @@
 import ./grounds { on_lawn, point }
 import ./pack { Refusal }
-import ./samples { park_of, take_advice }
+import ./samples { park_of, play_for, take_advice }
 import ./tools { Lure, use_lure }
-
-fn play_for(edit session: Session, seconds: Int) {
-  for _ in 0..seconds * 50 { session.advance(0.02) }
-}
 
 fn play_well(edit session: Session) {
   while not session.is_over() and session.park.seconds < 900.0 {
@@ -53,7 +49,7 @@ fn commit_blunder(edit park: Park, blunder: Blunder) {
 
 fn expect_in_order(session: Session) {
   park = session.park
-  expect park.pack.wanted.size <= session.outing.owners_at_once
+  expect park.pack.wanted.size <= session.occasion.owners_at_once()
   expect park.pack.targets.count((_, target) => target == :ball) <= 1
   expect park.pack.targets.count((_, target) => target == :keeper) <= 1
   for dog, body in park.bodies {

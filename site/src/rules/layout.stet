@@ -1,0 +1,38 @@
+// What a puzzle fixes, and how its owners take their turns.
+import ./dogs { Dog }
+import ./grounds { Bush, Gate, Point }
+import ./outings { Deal }
+import ./pack { Pack }
+
+// One dog of a puzzle, and the gate that its owner comes to.
+pub data Part { dog: Dog, gate: Gate, spot: Point, favorites: List<Dog> }
+
+// The cast is in the order in which the owners come.
+pub data Layout { cast: List<Part>, bushes: List<Bush>, owners_at_once: Size }
+
+pub fn Layout.dogs(self) -> List<Dog> { @cast.map(part => part.dog) }
+
+pub fn Layout.deal(self) -> Deal {
+  Deal {
+    favorites: Map.of(@cast, part => (part.dog, part.favorites)),
+    spots: Map.of(@cast, part => (part.dog, part.spot)),
+    bushes: @bushes,
+  }
+}
+
+fn Part.is_to_come(self, pack: Pack) -> Bool { pack.is_loose(@dog) and not pack.wanted.has(@dog) }
+
+pub fn Layout.still_to_come(self, pack: Pack) -> List<Part> {
+  @cast.filter(part => part.is_to_come(pack))
+}
+
+// Lets in each owner whose turn it is. Nobody passes one who can't come yet.
+pub fn Layout.admit_owners(self, edit pack: Pack) {
+  claim pack.has_same_favorites(old pack) and identical(pack.targets, old pack.targets)
+  claim every dog, gate in old pack.wanted { pack.wanted.get(dog) == gate }
+
+  for part in @cast {
+    if not part.is_to_come(pack) { continue }
+    if pack.wanted.size >= @owners_at_once or not pack.admit_owner(part.dog, part.gate) { return }
+  }
+}

@@ -1,0 +1,31 @@
+// The puzzles, easiest first.
+import ./dogs { Dog }
+import ./grounds { Bush, Gate, point }
+import ./layout { Layout, Part }
+
+pub table Puzzle | title: Str {
+  two_pairs      | "Two pairs"
+}
+
+pub fn Puzzle.layout(self) -> read Layout {
+  match self {
+    :two_pairs => two_pairs
+  }
+}
+
+fn part(dog: Dog, gate: Gate, x: F64, y: F64, favorites: [Dog]) -> Part {
+  Part { dog, gate, spot: point(x, y), favorites }
+}
+
+fn bush(x: F64, y: F64, radius: F64) -> Bush { Bush { center: point(x, y), radius } }
+
+const two_pairs = Layout {
+  cast: [
+    part(:pepper, :oak, 300.0, -150.0, [:mochi, :noodle, :biscuit]),
+    part(:mochi, :ivy, 300.0, 150.0, [:pepper, :noodle, :biscuit]),
+    part(:noodle, :pond, -300.0, 150.0, [:biscuit, :mochi, :pepper]),
+    part(:biscuit, :mill, -300.0, -150.0, [:noodle, :mochi, :pepper]),
+  ],
+  bushes: [bush(0.0, 0.0, 70.0)],
+  owners_at_once: 2,
+}
