@@ -8,9 +8,6 @@ import ./rules/session { Session }
 import ./rules/tools { Lure }
 import ./sound { Sound }
 
-// A slow frame is played as several short steps, so that the curves are smooth on any screen.
-const longest_step = 0.02
-
 // A hidden tab gets no frames, so a longer gap than this isn't made up.
 const longest_frame = 0.25
 
@@ -87,7 +84,7 @@ pub fn close_sheet() {
 
 pub fn use_lure(dog: Dog, lure: Lure) {
   @last_active_at = @session.park.seconds
-  tools.use_lure(edit @session.park, dog, lure)
+  @session.make_move(dog, lure)
   if lure is :ball(_) { @has_thrown = true }
   sound.play(sound_of(lure))
 }
@@ -114,8 +111,7 @@ task run_clock {
 fn advance(seconds: F64) {
   (arrivals, reunions, heaps) =
     (@session.arrived_at.size, @session.reunions.size, @session.park.puddles.size)
-  steps = (seconds / longest_step).ceil().to_int_clamped(0)
-  for _ in 0..steps { @session.advance(seconds / F64(steps)) }
+  @session.play(seconds)
 
   if @is_demo { return }
   if @session.arrived_at.size > arrivals { sound.play(:call) }

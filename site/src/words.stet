@@ -28,6 +28,7 @@ pub fn likes(pack: Pack, dog: Dog) -> Text {
 pub fn refusal(dog: Dog, reason: Refusal) -> Text {
   match reason {
     :knows_the_trick => "{dog.title} has seen {dog.owner}, and won't fall for that. Lure a dog that {dog.title} is following."
+    :none_left(tool) => "There's no {tool.title.lower_ascii()} left in this puzzle's ration."
     :gone_home => "That dog has gone home."
     :chasing_itself | :not_a_lure => "{dog.title} can't be sent after that."
   }

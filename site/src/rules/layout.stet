@@ -3,12 +3,29 @@ import ./dogs { Dog }
 import ./grounds { Bush, Gate, Point }
 import ./outings { Deal }
 import ./pack { Pack }
+import ./tools { Tool }
 
 // One dog of a puzzle, and the gate that its owner comes to.
 pub data Part { dog: Dog, gate: Gate, spot: Point, favorites: List<Dog> }
 
+pub data Ration { balls: Size, toys: Size, whistles: Size }
+
+pub fn Ration.allows(self, tool: Tool) -> Size {
+  match tool {
+    :ball => @balls
+    :toy => @toys
+    :whistle => @whistles
+  }
+}
+
 // The cast is in the order in which the owners come.
-pub data Layout { cast: List<Part>, bushes: List<Bush>, owners_at_once: Size }
+pub data Layout {
+  cast: List<Part>,
+  bushes: List<Bush>,
+  owners_at_once: Size,
+  ration: Ration,
+  par: Size,
+}
 
 pub fn Layout.dogs(self) -> List<Dog> { @cast.map(part => part.dog) }
 
@@ -18,6 +35,13 @@ pub fn Layout.deal(self) -> Deal {
     spots: Map.of(@cast, part => (part.dog, part.spot)),
     bushes: @bushes,
   }
+}
+
+pub type StarCount = Int where 1 <= it <= 3
+
+// What it earns to bring every dog home in this many moves.
+pub fn Layout.stars_for(self, moves: Size) -> StarCount {
+  if moves <= @par { 3 } else if moves == @par + 1 { 2 } else { 1 }
 }
 
 fn Part.is_to_come(self, pack: Pack) -> Bool { pack.is_loose(@dog) and not pack.wanted.has(@dog) }

@@ -2,6 +2,7 @@
 // nothing of positions, so its callers say who can see whom.
 import ./dogs { Dog }
 import ./grounds { Gate }
+import ./tools { Tool }
 
 // The keeper is the player. A dog's `owner` and `tail` are always its own.
 pub type Target = dog(Dog) | ball | keeper | owner | tail
@@ -259,7 +260,8 @@ pub fn Pack.withdraw(edit self, lure: Target, sight: Sight) {
   @targets = @targets_without(lure, sight)
 }
 
-pub type Refusal = gone_home | chasing_itself | knows_the_trick | not_a_lure
+// The last is a puzzle's reason, and not the pack's.
+pub type Refusal = gone_home | chasing_itself | knows_the_trick | not_a_lure | none_left(Tool)
 
 // Why the player can't give `dog` this target. A dog that has seen its owner knows what the ball
 // and the whistle are for.

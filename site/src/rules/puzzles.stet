@@ -1,7 +1,7 @@
 // The puzzles, easiest first.
 import ./dogs { Dog }
 import ./grounds { Bush, Gate, point }
-import ./layout { Layout, Part }
+import ./layout { Layout, Part, Ration }
 
 pub table Puzzle | title: Str {
   two_pairs      | "Two pairs"
@@ -28,4 +28,6 @@ const two_pairs = Layout {
   ],
   bushes: [bush(0.0, 0.0, 70.0)],
   owners_at_once: 2,
+  ration: Ration { balls: 3, toys: 1, whistles: 1 },
+  par: 4,
 }

@@ -6,7 +6,6 @@ import ./outings { Deal }
 import ./pack { Pack, Sight }
 import ./park { Park }
 import ./session { Session }
-import ./tools { use_lure }
 
 // In each pair, the second dog tops the first's list. The others follow in the pairs' order.
 fn favorites_from(chases: [(Dog, Dog)]) -> Map<Dog, List<Dog>> {
@@ -30,13 +29,18 @@ pub fn run_for(edit park: Park, seconds: F64) {
 }
 
 pub fn play_for(edit session: Session, seconds: Int) {
-  for _ in 0..seconds * 50 { session.advance(0.02) }
+  for _ in 0..seconds * 50 { session.play(0.02) }
 }
 
+// Makes the move that an outing would advise, unless its tool is spent.
 pub fn take_advice(edit session: Session) {
   match advice_for(session) {
-    :throw_ball(_, gate, leader) => use_lure(edit session.park, leader, :ball(gate.spot()))
-    :toss_toy(dog, leader) => use_lure(edit session.park, dog, :toy(leader))
+    :throw_ball(_, gate, leader) => if session.uses_left(:ball) != 0 {
+      session.make_move(leader, :ball(gate.spot()))
+    }
+    :toss_toy(dog, leader) => if session.uses_left(:toy) != 0 {
+      session.make_move(dog, :toy(leader))
+    }
     :wait | :open_loop | :on_the_way(_, _) | :may_stop_short(_, _) => {}
   }
 }

@@ -4,13 +4,15 @@ import random { Rng }
 import ./chains { chain_from }
 import ./dogs { Dog }
 import ./grounds { Gate, distance }
+import ./layout { StarCount }
 import ./occasion { Occasion }
 import ./outings { Outing }
-import ./pack { Pack, Target, order_is_ignored }
+import ./pack { Pack, Refusal, Target, order_is_ignored }
 import ./park { Park }
 import ./puzzles { Puzzle }
 import ./sketch { Sketch }
 import ./tips { Reunion, coat_with }
+import ./tools { Lure, Tool, use_lure }
 
 // An owner can get a leash on a dog that's this near to the gate.
 pub const leash_reach = 110.0
@@ -19,21 +21,34 @@ pub const leash_reach = 110.0
 const first_arrival = 2.0
 const between_arrivals = 6.0
 const after_departure = 1.5
+const patience = 30.0
+
+// A slow frame is played as several short steps, so that the curves are smooth on any screen.
+const longest_step = 0.02
 
 // A puzzle's first owners came at this time, so they've finished walking in when it opens.
 const before_opening = -1.0
 
 // `rng`, `next_arrival` and `last_gate` choose an outing's owners, and a puzzle never reads them.
-pub data Session {
-  occasion: Occasion,
-  park: Park,
+pub type Session {
+  pub readonly occasion: Occasion,
+  pub park: Park,
   rng: Rng = random.new(0),
   next_arrival: F64 = first_arrival,
   last_gate: Gate? = none,
-  arrived_at: Map<Dog, F64> = Map(),
-  reunions: List<Reunion> = [],
-  sketch: Sketch,
+  pub arrived_at: Map<Dog, F64> = Map(),
+  pub readonly reunions: List<Reunion> = [],
+  pub readonly sketch: Sketch,
+  // The tool that each move was made with.
+  pub readonly moves: List<Tool> = [],
+  moved_at: F64 = 0.0,
 }
+  // No tool is ever used more often than its ration allows.
+  claim if @occasion is :puzzle(puzzle) {
+    every tool: Tool {
+      @moves.count(used => used == tool) <= puzzle.layout().ration.allows(tool)
+    }
+  }
 
 pub fn Session.new(outing: Outing, seed: Int) -> Session {
   // All the outing's dogs are loose, and no others.
@@ -78,7 +93,59 @@ pub fn Session.puzzle(self) -> Puzzle? {
   if @occasion is :puzzle(puzzle) { puzzle } else { none }
 }
 
-pub fn Session.is_over(self) -> Bool { @park.pack.targets.is_empty() }
+// It's none in an outing, which has no ration.
+pub fn Session.uses_left(self, tool: Tool) -> Int? {
+  puzzle = try @puzzle()
+  puzzle.layout().ration.allows(tool) - @moves.count(used => used == tool)
+}
+
+// Why the tool can't be used on any dog.
+pub fn Session.tool_refusal(self, tool: Tool) -> Refusal? {
+  if @uses_left(tool) == 0 { :none_left(tool) } else { none }
+}
+
+pub fn Session.make_move(edit self, dog: Dog, lure: Lure) {
+  // A move is made if there's a use left and the dog will take it, and then spends that one use.
+  claim succeeds
+    == ((old self).uses_left(lure.tool()) != 0
+      and (old @park.pack).refusal(dog, lure.target()) is none)
+  claim if fails { identical(self, old self) } else { @moves == old @moves + [lure.tool()] }
+  claim if succeeds { @park.pack.targets.get(dog) == lure.target() }
+  claim use_lure.calls.size <= 1
+
+  if @tool_refusal(lure.tool()) is some(reason) { fail reason }
+  use_lure(edit @park, dog, lure)
+  @moves.push(lure.tool())
+  @moved_at = @park.seconds
+}
+
+pub fn Session.is_everyone_home(self) -> Bool { @park.pack.targets.is_empty() }
+
+// Whether a puzzle has ended unsolved: its tools are spent, and nothing has come of them for too
+// long.
+pub fn Session.is_stuck(self) -> Bool {
+  quiet_since = max(@moved_at, @reunions.last()?.at else 0.0)
+  not @is_everyone_home()
+    and @park.seconds - quiet_since >= patience
+    and Tool.all.all(tool => @uses_left(tool) == 0)
+}
+
+pub fn Session.is_over(self) -> Bool { @is_everyone_home() or @is_stuck() }
+
+// What a puzzle has earned, once it's solved.
+pub fn Session.puzzle_stars(self) -> StarCount? {
+  puzzle = try @puzzle()
+  if @is_everyone_home() { puzzle.layout().stars_for(@moves.size) } else { none }
+}
+
+// Plays one frame. The park stops when a puzzle is stuck, so no dog strays home after the end.
+pub fn Session.play(edit self, seconds: F64) {
+  steps = (seconds / longest_step).ceil().to_int_clamped(0)
+  for _ in 0..steps {
+    if @is_stuck() { return }
+    @advance(seconds / F64(steps))
+  }
+}
 
 pub fn Session.total_tips(self) -> Int { @reunions.sum(reunion => reunion.tip()) }
 

@@ -30,6 +30,14 @@ pub fn Lure.target(self) -> Target {
   }
 }
 
+pub fn Lure.tool(self) -> Tool {
+  match self {
+    :ball(_) => :ball
+    :toy(_) => :toy
+    :whistle => :whistle
+  }
+}
+
 pub data Flight { from: Point = point(0.0, 0.0), age: F64 = 0.0 }
 
 pub fn Flight.progress(self) -> F64 { min(@age / flight_seconds, 1.0) }
