@@ -17,9 +17,11 @@ body { background: var(--paper); color: var(--ink); }
 h1, h2 { font-family: var(--font-heading); font-style: italic; }
 
 .game {
+  --puzzle-height: 0rem;
   display: grid;
   grid-template:
     "bar bar" auto
+    "stage puzzle" auto
     "stage roster" minmax(0, 1fr)
     "coach roster" auto
     "tools roster" auto
@@ -28,6 +30,8 @@ h1, h2 { font-family: var(--font-heading); font-style: italic; }
   background: var(--paper);
 }
 
+.game.puzzling { --puzzle-height: 2.6rem; }
+
 .stage { grid-area: stage; position: relative; background: #8fbd72; }
 .stage > canvas, .daylight { position: absolute; inset: 0; width: 100%; height: 100%; }
 .daylight-morning { background: linear-gradient(120deg, rgb(255 244 214 / 0.25), transparent 80%); }
@@ -35,21 +39,22 @@ h1, h2 { font-family: var(--font-heading); font-style: italic; }
 #park { touch-action: none; user-select: none; }
 #park.aiming { cursor: pointer; }
 
+/* A puzzle opens paused, so this keeps to a corner, clear of the owners. */
 .paused {
   position: absolute;
-  top: 0.6rem;
-  left: 50%;
+  top: 0.3rem;
+  right: 0.3rem;
   margin: 0;
-  padding: 0.2rem 1rem;
+  padding: 0.1rem 0.7rem;
   border-radius: 1rem;
   background: var(--ink);
   color: var(--paper);
-  translate: -50%;
+  font-size: 0.85rem;
   pointer-events: none;
 }
 
 dialog { background: var(--paper); color: var(--ink); }
-dialog :is(footer button, .outing):not(.primary) {
+dialog :is(footer button, .outing, .puzzle):not(.primary) {
   background: #f0e6cb;
 
   &:hover { background: var(--rule); }
@@ -65,7 +70,14 @@ dialog.menu { width: min(25rem, 100vw); max-width: none; }
 /* On a small screen the park and its tools fill the window, and the lists are below them. */
 @media (max-width: 860px), (max-height: 520px) {
   .game {
-    grid-template: "bar" 3rem "stage" calc(100svh - 10.4rem) "coach" "tools" "roster" / minmax(0, 1fr);
+    grid-template:
+      "bar" 3rem
+      "puzzle"
+      "stage" calc(100svh - 10.4rem - var(--puzzle-height))
+      "coach"
+      "tools"
+      "roster"
+      / minmax(0, 1fr);
     height: auto;
   }
 

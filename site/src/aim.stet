@@ -64,6 +64,7 @@ pub fn cancel() {
 
 pub fn choose_dog(dog: Dog) {
   if @leader == dog { return cancel() }
+  if game.session.tool_refusal(@tool) is some(reason) { return refuse(words.refusal(dog, reason)) }
   @notice = none
   match @tool {
     :whistle => make_move(dog, :whistle)

@@ -1,6 +1,6 @@
 // A game of leading dogs back to their owners, in a park where every dog is chasing another.
 import widgets/toasts
-import ./bar { Bar }
+import ./bar { Bar, PuzzleBar }
 import ./game
 import ./keys
 import ./paint/arrow { paint_arrowhead, paint_shaft }
@@ -27,8 +27,14 @@ claim never uses paint_arrowhead except [paint_scene]
 claim never uses Speaker.play except [sound.play]
 
 view Page() {
-  <main class="game light" class.demo={game.is_demo} on.keydown={keys.press(event)}>
+  <main
+    class="game light"
+    class.demo={game.is_demo}
+    class.puzzling={game.session.puzzle() is not none}
+    on.keydown={keys.press(event)}
+  >
     <Bar/>
+    if game.session.puzzle() is some(puzzle) { <PuzzleBar puzzle={puzzle}/> }
     <div class="stage">
       <Stage/>
       if game.is_paused and not game.is_demo { <p class="paused">"Paused"</p> }

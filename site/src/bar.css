@@ -4,9 +4,24 @@ h1 { margin: 0 1.5rem 0 0; font-size: 1.5rem; white-space: nowrap; }
 .score { display: flex; align-items: center; gap: 0.6rem; margin: 0 auto 0 0; white-space: nowrap; }
 .score b { padding: 0.1rem 0.6rem; border-radius: 1rem; background: #ffd95e; }
 
+.puzzle-bar {
+  grid-area: puzzle;
+  display: flex;
+  align-items: center;
+  gap: 0.3rem;
+  height: var(--puzzle-height);
+  padding: 0 0.5rem 0 0.75rem;
+  border-top: 1px solid var(--rule);
+}
+
+.puzzle-bar p { margin: 0 auto 0 0; font-size: 0.9rem; line-height: 1.15; white-space: nowrap; }
+.puzzle-bar small { display: block; color: var(--faint-ink); }
+.puzzle-bar button { background: #f0e6cb; }
+.puzzle-bar button:hover { background: var(--rule); }
+
 @media (max-width: 1100px) {
-  button { padding-inline: 0.55rem; }
-  button span { display: none; }
+  .bar button { padding-inline: 0.55rem; }
+  .bar button span { display: none; }
 }
 
 @media (max-width: 680px) {

@@ -1,6 +1,7 @@
 // The title, the score and the buttons along the top.
 import icons { Icon }
 import ./game
+import ./rules/puzzles { Puzzle }
 import ./sound
 
 pub view Bar() {
@@ -9,7 +10,7 @@ pub view Bar() {
     if not game.is_demo {
       <p class="score">
         <span>"{game.session.reunions.size} of {game.session.occasion.dogs().size} home"</span>
-        <b>"${game.session.total_tips()}"</b>
+        if game.session.puzzle() is none { <b>"${game.session.total_tips()}"</b> }
       </p>
       <BarButton
         label={if game.is_paused { "Resume" } else { "Pause" }}
@@ -26,6 +27,18 @@ pub view Bar() {
       <BarButton label="Outings" icon={icons.paw_print} on.press={game.open_sheet(:menu)}/>
     }
   </header>
+}
+
+pub view PuzzleBar(puzzle: Puzzle) {
+  <section class="puzzle-bar" aria-label="Puzzle">
+    <p>
+      <b>{puzzle.title}</b>
+      <small>
+        "{game.session.moves.size.with_noun("move", "moves")}, par {puzzle.layout().par}"
+      </small>
+    </p>
+    <button class="small" on.click={game.replay()}>"Try again"</button>
+  </section>
 }
 
 view BarButton(label: Str, icon: icons.Drawing, on.press) {

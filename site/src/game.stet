@@ -1,9 +1,10 @@
-// The outing that's being played, its clock, and the sheet that's open over it.
+// The outing or puzzle that's being played, its clock, and the sheet that's open over it.
 import router
 import ./aim
 import ./records
 import ./rules/dogs { Dog }
 import ./rules/outings { Outing }
+import ./rules/puzzles { Puzzle }
 import ./rules/session { Session }
 import ./rules/tools { Lure }
 import ./sound { Sound }
@@ -31,8 +32,9 @@ pub var sheet: Sheet? = :menu
 var last_active_at = 0.0
 var has_thrown = false
 
-// A newcomer is shown how to throw the ball, until they have done it.
-pub live needs_showing = not @is_demo and not @has_thrown
+// A newcomer is shown how to throw the ball, until they have done it. It's part of the advice, so
+// a puzzle doesn't show it.
+pub live needs_showing = not @is_demo and not @has_thrown and @session.puzzle() is none
 
 fn random_park() -> Int { 1 + Random.below(9999) }
 
@@ -43,10 +45,15 @@ pub fn start(outing: Outing) {
   play(Session(outing, router.query("park")?.to_int() else random_park()))
 }
 
+pub fn start_puzzle(puzzle: Puzzle) {
+  play(Session.of_puzzle(puzzle))
+  @is_paused = true
+}
+
 pub fn replay() {
   match @session.occasion {
     :outing(outing, seed) => play(Session(outing, seed))
-    :puzzle(puzzle) => play(Session.of_puzzle(puzzle))
+    :puzzle(puzzle) => start_puzzle(puzzle)
   }
 }
 
@@ -69,7 +76,7 @@ pub fn open_sheet(wanted: Sheet) {
   @sheet = wanted
 }
 
-// A finished outing is kept until another starts, so that its drawing can still be saved.
+// A finished game is kept until another starts, so that its drawing can still be saved.
 pub fn close_sheet() {
   if @is_demo {
     start(:morning)
@@ -133,6 +140,6 @@ task finish {
   if @session.occasion is :outing(outing, _) { records.submit(outing, @session.total_tips()) }
 
   // The last owner gets a moment to walk off.
-  await sleep(2s)
+  if @session.is_everyone_home() { await sleep(2s) }
   open_sheet(:results)
 }

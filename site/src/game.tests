@@ -116,7 +116,7 @@ test "the results and their drawing can be had again after Escape or a look at t
 
 fn ways_between_sheets(tab: BrowserTab) -> List<Text> {
   if tab.count(css("dialog")) == 0 { return ["Drawing", "Help", "Outings"] }
-  tab.texts(css("dialog button:not(.outing)")).filter(label => label != "Same park again")
+  tab.texts(css("dialog button:not(.outing, .puzzle)")).filter(label => label != "Same park again")
 }
 
 test "no walk through the sheets loses an outing or its drawing, unless it starts another" {

@@ -1,4 +1,4 @@
-// The first screen, which says how to play and offers the three outings.
+// The first screen, which says how to play and offers the outings and the puzzles.
 import widgets/dialog
 import ./game
 import ./records
@@ -6,6 +6,8 @@ import ./results { Stars }
 import ./roster { Portrait }
 import ./rules/dogs { Dog }
 import ./rules/outings { Outing }
+import ./rules/puzzles { Puzzle }
+import ./rules/tips { stars_for }
 import ./toolbar { ToolPicture }
 
 pub view Menu() {
@@ -14,7 +16,7 @@ pub view Menu() {
   <dialog.Sheet
     side={@side}
     class="menu"
-    aria-label="Choose an outing"
+    aria-label="Choose an outing or a puzzle"
     on.close={game.close_sheet()}
   >
     <div class="welcome">
@@ -33,6 +35,10 @@ pub view Menu() {
       </p>
       <p>"Owners tip for long trains, short waits and clean coats. Loops end in the mud."</p>
       for outing in Outing.all { <OutingButton outing={outing}/> }
+      <h3>"Puzzles" <small>"Set parks, a ration of tools, and a par"</small></h3>
+      <div class="puzzles">
+        for puzzle in Puzzle.all { <PuzzleButton puzzle={puzzle}/> }
+      </div>
       if not game.is_demo {
         <button class="ghost" on.click={game.close_sheet()}>
           if game.session.is_over() { "Back to the results" } else { "Back to the park" }
@@ -56,9 +62,18 @@ view OutingButton(outing: Outing) {
       </small>
     </span>
     if records.best_for(outing) is some(total) {
-      <span class="best"><Stars outing={outing} total={total}/><small>"Best ${total}"</small></span>
+      <span class="best">
+        <Stars count={stars_for(total, outing.dog_count)}/><small>"Best ${total}"</small>
+      </span>
     } else {
       <span class="best">"Play"</span>
     }
+  </button>
+}
+
+view PuzzleButton(puzzle: Puzzle) {
+  <button class="puzzle" aria-label="Play {puzzle.title}" on.click={game.start_puzzle(puzzle)}>
+    <b>{puzzle.title}</b>
+    <small>"Par {puzzle.layout().par}"</small>
   </button>
 }

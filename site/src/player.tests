@@ -22,6 +22,18 @@ pub fn open_paused() -> BrowserTab {
   tab
 }
 
+// Opens the first puzzle, which is paused.
+pub fn open_two_pairs(address: Str = "/") -> BrowserTab {
+  tab = open_tab(address)
+  tab.set_frame_rate(5)
+  tab.click("Play Two pairs")
+  tab
+}
+
+pub fn click_all(tab: BrowserTab, labels: [Str]) {
+  for label in labels { tab.click(label) }
+}
+
 pub fn run_for(tab: BrowserTab, time: Duration) {
   tab.click("Resume")
   wait(time)

@@ -1,11 +1,13 @@
-// The end of an outing: its drawing, its stars, and what each owner paid.
+// The end of a game: its drawing, its stars, and in an outing what each owner paid.
 import fields
 import extra/data_table
 import widgets/dialog { AlertDialog }
 import ./drawing { Drawing, SaveButton }
 import ./game
 import ./rules/outings { Outing }
+import ./rules/puzzles { Puzzle }
 import ./rules/tips { Reunion, star_totals, stars_for }
+import ./words
 
 data Receipt { dog: Text, train: Int, waited: Int, coat: Text, tip: Int }
 Receipt is fields.Fields
@@ -28,7 +30,7 @@ pub view Results(outing: Outing) {
       <Drawing/>
       <div>
         <h2 tabindex="-1" autofocus>
-          "Everyone is home " <Stars outing={outing} total={@total}/>
+          "Everyone is home " <Stars count={stars_for(@total, outing.dog_count)}/>
         </h2>
         <p class="verdict">
           "You made ${@total} in tips."
@@ -43,6 +45,28 @@ pub view Results(outing: Outing) {
       <SaveButton/>
       <button on.click={game.replay()}>"Same park again"</button>
       <button class="primary" on.click={game.close_sheet()}>"Another outing"</button>
+    </footer>
+  </AlertDialog>
+}
+
+pub view PuzzleResults(puzzle: Puzzle) {
+  live heading = "{puzzle.title} is {if game.session.is_stuck() { "unsolved" } else { "solved" }}"
+
+  <AlertDialog class="results" aria-label={@heading} on.close={game.close_sheet()}>
+    <div class="spread">
+      <Drawing/>
+      <div>
+        <h2 tabindex="-1" autofocus>
+          "{@heading} "
+          if game.session.puzzle_stars() is some(count) { <Stars count={count}/> }
+        </h2>
+        <p class="verdict">{words.puzzle_verdict(game.session, puzzle)}</p>
+      </div>
+    </div>
+    <footer>
+      <SaveButton/>
+      <button on.click={game.replay()}>"Try again"</button>
+      <button class="primary" on.click={game.close_sheet()}>"Another puzzle"</button>
     </footer>
   </AlertDialog>
 }
@@ -73,10 +97,8 @@ view Receipts() {
   </data_table.Table>
 }
 
-pub view Stars(outing: Outing, total: Int) {
-  live count = stars_for(total, outing.dog_count)
-
-  <span class="stars" role="img" aria-label="{@count} of 3 stars">
-    "{"★".repeat(@count)}{"☆".repeat(3 - @count)}"
+pub view Stars(count: Int) {
+  <span class="stars" role="img" aria-label="{count} of 3 stars">
+    "{"★".repeat(count)}{"☆".repeat(3 - count)}"
   </span>
 }

@@ -14,7 +14,7 @@ aside {
 
 h2 { margin: 0.6rem 0 0.3rem; font-size: 1.15rem; }
 
-ul {
+ul, ol {
   display: grid;
   grid-template-columns: repeat(auto-fill, minmax(min(15rem, 100%), 1fr));
   gap: 2px 0.5rem;
@@ -24,6 +24,8 @@ ul {
 }
 
 li { height: var(--row-height); margin: 0; border-left: 5px solid var(--rule); border-radius: 5px; }
+.to-come { --row-height: 1.25rem; align-content: start; row-gap: 0; line-height: var(--row-height); }
+.to-come li { padding-left: 0.5rem; }
 .vacant { padding-left: 0.5rem; color: var(--faint-ink); line-height: var(--row-height); }
 
 button {

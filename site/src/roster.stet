@@ -6,13 +6,15 @@ import ./game
 import ./paint/brush { Brush }
 import ./paint/dog { Pose, paint_dog }
 import ./rules/dogs { Dog }
+import ./rules/puzzles { Puzzle }
 import ./words
 
 pub view Roster() {
   live dogs = game.session.occasion.dogs()
 
-  <aside class.roomy={@dogs.size <= 10}>
+  <aside class.roomy={@dogs.size <= 10 and game.session.puzzle() is none}>
     <Gates/>
+    if game.session.puzzle() is some(puzzle) { <StillToCome key={puzzle} puzzle={puzzle}/> }
     <h2>"Who is chasing whom"</h2>
     <ul class="dogs">
       for dog in @dogs { <DogRow dog={dog}/> }
@@ -35,7 +37,9 @@ view Gates() {
           on.click={aim.choose_gate(gate)}
         >
           <span><b>"{dog.owner} wants {dog.title}"</b><small>{gate.title}</small></span>
-          <span class="note">"{game.session.wait_for(dog).to_int_clamped()} s"</span>
+          if game.session.puzzle() is none {
+            <span class="note">"{game.session.wait_for(dog).to_int_clamped()} s"</span>
+          }
         </button>
       </li>
     }
@@ -43,6 +47,22 @@ view Gates() {
       <li class="vacant">"Nobody yet"</li>
     }
   </ul>
+}
+
+// It keeps the height that it opened with, for the same reason.
+view StillToCome(puzzle: Puzzle) {
+  live parts = puzzle.layout().still_to_come(game.session.park.pack)
+  var rows = @parts.size
+
+  <h2>"Still to come"</h2>
+  <ol class="to-come" style.min-height="{1.25 * F64(@rows)}rem">
+    for part in @parts key part.dog {
+      <li style.border-color={part.dog.color}>
+        "{part.dog.owner}, for {part.dog.title}, at {part.gate.title}"
+      </li>
+    }
+    if @parts.is_empty() { <li class="vacant">"Nobody else"</li> }
+  </ol>
 }
 
 view DogRow(dog: Dog) {

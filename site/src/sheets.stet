@@ -4,7 +4,7 @@ import ./drawing { Drawing, SaveButton }
 import ./game
 import ./help { Help }
 import ./menu { Menu }
-import ./results { Results }
+import ./results { PuzzleResults, Results }
 
 pub view Sheets() {
   match game.sheet {
@@ -12,7 +12,10 @@ pub view Sheets() {
     some(:drawing) => <DrawingSoFar/>
     some(:menu) => <Menu/>
     some(:help) => <Help/>
-    some(:results) => if game.session.occasion is :outing(outing, _) { <Results outing={outing}/> }
+    some(:results) => match game.session.occasion {
+      :outing(outing, _) => <Results outing={outing}/>
+      :puzzle(puzzle) => <PuzzleResults puzzle={puzzle}/>
+    }
   }
 }
 

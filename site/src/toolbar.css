@@ -27,6 +27,7 @@
 }
 
 button {
+  position: relative;
   display: grid;
   grid-template-columns: auto 1fr;
   align-items: center;
@@ -41,6 +42,20 @@ button {
 button[aria-pressed="true"] { border-color: #27533a; background: #e6f1cf; }
 canvas { grid-row: span 2; width: 2.5rem; height: 2.5rem; }
 small { color: var(--faint-ink); }
+
+.left {
+  position: absolute;
+  top: -0.5rem;
+  right: 0.4rem;
+  padding: 0 0.45rem;
+  border-radius: 1rem;
+  background: #ffd95e;
+  font-size: 0.8rem;
+  font-weight: bold;
+}
+
+.spent > :not(.left) { opacity: 0.45; }
+.spent .left { background: var(--rule); }
 
 @media (max-width: 860px), (max-height: 520px) {
   .coach { height: 3.4rem; padding: 0 0.6rem; font-size: 0.82rem; }

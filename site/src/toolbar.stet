@@ -1,4 +1,4 @@
-// The line of advice, and the three tools.
+// The line of advice or a puzzle's hint, and the three tools.
 import browser
 import ./aim
 import ./game
@@ -11,6 +11,8 @@ import ./words
 pub view Coach() {
   live sentence = if aim.leader is some(dog) {
     words.aiming(game.session.park.pack, dog, aim.tool)
+  } else if game.session.puzzle() is some(puzzle) {
+    aim.notice else puzzle.layout().hint
   } else {
     aim.notice else advice_for(game.session).sentence()
   }
@@ -21,15 +23,21 @@ pub view Coach() {
 pub view Toolbar() {
   <div class="tools" role="group" aria-label="Tools">
     for tool in Tool.all {
+      uses_left = game.session.uses_left(tool)
       <button
         class="plain"
+        class.spent={uses_left == 0}
         aria-label={tool.title}
+        aria-describedby={if uses_left is none { none } else { "left-{tool.name}" }}
         aria-pressed={aim.tool == tool}
         on.click={aim.take_up(tool)}
       >
         <ToolPicture tool={tool}/>
         <b>{tool.title}</b>
         <small>{tool.hint}</small>
+        if uses_left is some(count) {
+          <span class="left" id="left-{tool.name}">"{count} left"</span>
+        }
       </button>
     }
   </div>

@@ -2,6 +2,7 @@
 import ./rules/chains { followers }
 import ./rules/dogs { Dog }
 import ./rules/pack { Pack, Refusal, Target }
+import ./rules/puzzles { Puzzle }
 import ./rules/session { Session }
 import ./rules/tools { Tool }
 
@@ -28,7 +29,8 @@ pub fn likes(pack: Pack, dog: Dog) -> Text {
 pub fn refusal(dog: Dog, reason: Refusal) -> Text {
   match reason {
     :knows_the_trick => "{dog.title} has seen {dog.owner}, and won't fall for that. Lure a dog that {dog.title} is following."
-    :none_left(tool) => "There's no {tool.title.lower_ascii()} left in this puzzle's ration."
+    :none_left(tool) =>
+      "You have no {tool.title.lower_ascii()} left. Try again to get your tools back."
     :gone_home => "That dog has gone home."
     :chasing_itself | :not_a_lure => "{dog.title} can't be sent after that."
   }
@@ -47,6 +49,12 @@ pub fn aiming(pack: Pack, dog: Dog, tool: Tool) -> Text {
   wanted = train.filter(other => pack.wanted.has(other)).map(other => other.title)
   including = if wanted.is_empty() { "" } else { ", including {wanted.join(" and ")}" }
   "{question} {train.size.with_noun("dog", "dogs")} will follow{including}."
+}
+
+pub fn puzzle_verdict(session: Session, puzzle: Puzzle) -> Text {
+  home = "{session.reunions.size} of {puzzle.layout().cast.size} home"
+  if session.is_stuck() { return "{home}, and every tool is spent." }
+  "{home} in {session.moves.size.with_noun("move", "moves")}. Par is {puzzle.layout().par}."
 }
 
 pub fn caption(session: Session) -> Text {

@@ -78,8 +78,8 @@ fn paint_shout(brush: Brush, words: Str, is_below: Bool) {
   brush.tag(words, point(0.0, y), 16.0, ink, "white")
 }
 
-// An owner walks off with their dog, while their tip floats up from the gate.
-pub fn paint_goodbye(brush: Brush, reunion: Reunion, now: F64) {
+// An owner walks off with their dog, while their thanks float up from the gate.
+pub fn paint_goodbye(brush: Brush, reunion: Reunion, now: F64, is_tipping: Bool) {
   age = now - reunion.at
   if age > goodbye_seconds { return }
 
@@ -94,7 +94,8 @@ pub fn paint_goodbye(brush: Brush, reunion: Reunion, now: F64) {
     })
 
     brush.upright_at(gate.spot() - gate.outward() * 50.0, () => {
-      brush.tag("♥ ${reunion.tip()}", point(0.0, -age * 12.0), 20.0, ink, "#ffd95e")
+      thanks = if is_tipping { "♥ ${reunion.tip()}" } else { "♥" }
+      brush.tag(thanks, point(0.0, -age * 12.0), 20.0, ink, "#ffd95e")
     })
   })
 }

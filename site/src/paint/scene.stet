@@ -47,7 +47,10 @@ pub fn paint_scene(brush: Brush, session: Session, spotlit: Dog?) {
 
   for dog, gate in park.pack.wanted { paint_owner(brush, dog, gate, session.wait_for(dog)) }
   paint_tools_in_use(brush, park)
-  for reunion in session.reunions { paint_goodbye(brush, reunion, park.seconds) }
+  for reunion in session.reunions {
+    paint_goodbye(brush, reunion, park.seconds, session.puzzle() is none)
+  }
+
   for arrow in arrows { paint_arrowhead(brush, arrow) }
 }
 

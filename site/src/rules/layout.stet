@@ -20,6 +20,7 @@ pub fn Ration.allows(self, tool: Tool) -> Size {
 
 // The cast is in the order in which the owners come.
 pub data Layout {
+  hint: Text,
   cast: List<Part>,
   bushes: List<Bush>,
   owners_at_once: Size,

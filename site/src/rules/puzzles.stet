@@ -20,6 +20,7 @@ fn part(dog: Dog, gate: Gate, x: F64, y: F64, favorites: [Dog]) -> Part {
 fn bush(x: F64, y: F64, radius: F64) -> Bush { Bush { center: point(x, y), radius } }
 
 const two_pairs = Layout {
+  hint: "Pepper and Mochi are wanted, so they won't fetch. Hitch them to the other pair with the toy.",
   cast: [
     part(:pepper, :oak, 300.0, -150.0, [:mochi, :noodle, :biscuit]),
     part(:mochi, :ivy, 300.0, 150.0, [:pepper, :noodle, :biscuit]),

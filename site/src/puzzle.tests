@@ -1,0 +1,145 @@
+// The puzzles, as they're played in the page.
+import test_tabs { BrowserTab, becomes_true, css, wait }
+import ./player {
+  advice, chases, click_all, click_at, color_in_park, drag, open_two_pairs, pixel_of, run_for,
+}
+import ./rules/dogs { Dog }
+import ./rules/grounds { Gate, Point, outing_bushes, point }
+
+with test_tabs
+
+const biscuit = point(-300.0, -150.0)
+const noodle = point(-300.0, 150.0)
+const pepper = point(300.0, -150.0)
+
+fn uses_left(tab: BrowserTab) -> List<Text> { tab.texts(css(".tools .left")) }
+
+// A bush is darker than the grass and the path, apart from its blossoms.
+fn has_bush_at(tab: BrowserTab, spot: Point) -> Bool {
+  wait(200ms)
+  [-8.0, 0.0, 8.0].any(aside => {
+    pixel = pixel_of(tab, spot + point(aside, 0.0))
+    tab.color_at(css("#scenery"), pixel.x, pixel.y).r < 150
+  })
+}
+
+fn expect_opening(tab: BrowserTab) {
+  expect tab.is_visible("Paused") and tab.texts(css(".score")) == ["0 of 4 home"]
+  expect has_bush_at(tab, point(0.0, 55.0))
+    and not outing_bushes.any(it => has_bush_at(tab, it.center))
+  expect chases(tab) == ["Pepper → Mochi", "Mochi → Pepper", "Noodle → Biscuit", "Biscuit → Noodle"]
+  expect tab.texts(css(".gates li")) == ["Cleo wants Pepper Oak Gate", "Dev wants Mochi Ivy Gate"]
+  expect color_in_park(tab, Gate.oak.spot()) == Dog.pepper.color
+  expect tab.texts(css(".to-come li"))
+    == ["Ben, for Noodle, at Pond Gate", "Ada, for Biscuit, at Mill Gate"]
+  expect uses_left(tab) == ["3 left", "1 left", "1 left"]
+  expect advice(tab).starts_with("Pepper and Mochi are wanted")
+}
+
+test "a puzzle opens the same way at any address, and after Try again" {
+  set_time_limit(120s)
+  tab = open_two_pairs(each("/", "/?park=7"))
+  expect_opening(tab)
+  drag(tab, biscuit, Gate.oak.spot())
+  run_for(tab, 2s)
+  expect tab.texts(css(".puzzle-bar p")) == ["Two pairs 1 move, par 4"]
+  tab.click("Try again")
+  expect_opening(tab)
+}
+
+test "a move that's refused or called off spends nothing, and a spent tool is refused" {
+  tab = open_two_pairs()
+  click_at(tab, pepper)
+  expect advice(tab).starts_with("Pepper has seen Cleo")
+  tab.click("Squeaky toy")
+  drag(tab, biscuit, point(0.0, -200.0))
+  tab.click("Ball")
+  click_at(tab, biscuit)
+  tab.press("escape")
+  expect uses_left(tab) == ["3 left", "1 left", "1 left"]
+
+  tab.click("Whistle")
+  click_at(tab, noodle)
+  for by_keys in [false, true] {
+    tab.press("3")
+    if by_keys { tab.press_in("Biscuit", "enter") } else { click_at(tab, biscuit) }
+    expect advice(tab) == "You have no whistle left. Try again to get your tools back."
+    expect chases(tab)[2..] == ["Noodle → you", "Biscuit → Noodle"]
+    expect uses_left(tab) == ["3 left", "1 left", "0 left"]
+  }
+}
+
+test "a throw spends a ball however it's made, and no dog can be picked for a fourth" {
+  tab = open_two_pairs()
+  drag(tab, biscuit, point(0.0, -200.0))
+  click_all(tab, ["Noodle", "Throw to Cleo at Oak Gate", "Biscuit"])
+  for key in ["left", "t"] { tab.press(key) }
+  expect uses_left(tab) == ["0 left", "1 left", "1 left"]
+  tab.click("Noodle")
+  expect advice(tab).starts_with("You have no ball left.")
+}
+
+fn solve_two_pairs(tab: BrowserTab) {
+  click_all(tab, [
+    "Squeaky toy",
+    "Pepper",
+    "Noodle",
+    "Ball",
+    "Biscuit",
+    "Throw to Cleo at Oak Gate",
+  ])
+  tab.click("Resume")
+  expect becomes_true(6s, () => tab.is_visible("Pepper is home"))
+  expect tab.is_visible("Ben wants Noodle")
+  click_all(tab, ["Biscuit", "Throw to Dev at Ivy Gate"])
+  expect becomes_true(10s, () => tab.is_visible("Mochi is home"))
+  expect tab.texts(css(".to-come li")) == ["Ada, for Biscuit, at Mill Gate"]
+  click_all(tab, ["Biscuit", "Throw to Ben at Pond Gate"])
+  expect becomes_true(10s, () => tab.is_visible("Noodle is home"))
+  expect tab.is_visible("Ada wants Biscuit") and chases(tab)[3] == "Biscuit → the ball"
+  expect becomes_true(15s, () => tab.is_visible("Another puzzle"))
+}
+
+test "four moves earn three stars, and five earn two" {
+  set_time_limit(120s)
+  tab = open_two_pairs()
+  solve_two_pairs(tab)
+  expect tab.texts(css("dialog h2")) == ["Two pairs is solved ★★★"]
+  expect tab.texts(css(".verdict")) == ["4 of 4 home in 4 moves. Par is 4."]
+  expect not tab.screen().contains("$")
+
+  tab.click(css("dialog button", text: "Try again"))
+  click_all(tab, ["Whistle", "Biscuit"])
+  solve_two_pairs(tab)
+  expect tab.texts(css("dialog h2")) == ["Two pairs is solved ★★☆"]
+}
+
+test "a puzzle whose tools are spent ends unsolved after 30 seconds, with its drawing" {
+  set_time_limit(120s)
+  tab = open_two_pairs()
+  for _ in 0..3 { drag(tab, biscuit, point(-300.0, 0.0)) }
+  click_all(tab, ["Whistle", "Noodle", "Squeaky toy", "Pepper", "Mochi", "Resume"])
+  wait(29s)
+  expect tab.count(css("dialog")) == 0
+  wait(2s)
+  expect tab.texts(css("dialog h2")) == ["Two pairs is unsolved"] and tab.count(css(".stars")) == 0
+  expect tab.texts(css(".verdict")) == ["0 of 4 home, and every tool is spent."]
+  expect tab.name_of(css("#drawing")).contains("Two pairs: 4 dogs")
+  tab.click("Save the drawing")
+  wait(1s)
+  expect tab.downloads().map(file => file.name) == ["who-is-chasing-whom-two-pairs.png"]
+  tab.click(css("dialog button", text: "Try again"))
+  expect_opening(tab)
+}
+
+test "an outing after a puzzle has its four bushes, its advice and no ration" {
+  tab = open_two_pairs("/?park=7")
+  expect has_bush_at(tab, point(0.0, 55.0))
+  click_all(tab, ["Whistle", "Noodle", "Outings", "Play Early morning"])
+  wait(2.4s)
+  expect tab.is_visible("Throw to Cleo at Bell Gate")
+    and advice(tab).starts_with("Cleo wants Pepper")
+  expect outing_bushes.all(it => has_bush_at(tab, it.center))
+    and not has_bush_at(tab, point(0.0, 55.0))
+  expect uses_left(tab) == [] and not tab.is_visible("Try again")
+}
