@@ -137,7 +137,12 @@ fn rest_if_idle() {
 task finish {
   run while @session.is_over() and not @is_demo
 
-  if @session.occasion is :outing(outing, _) { records.submit(outing, @session.total_tips()) }
+  match @session.occasion {
+    :outing(outing, _) => records.submit(outing, @session.total_tips())
+    :puzzle(puzzle) => if @session.puzzle_stars() is some(earned) {
+      records.submit_stars(puzzle, earned)
+    }
+  }
 
   // The last owner gets a moment to walk off.
   if @session.is_everyone_home() { await sleep(2s) }

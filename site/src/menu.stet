@@ -74,6 +74,9 @@ view OutingButton(outing: Outing) {
 view PuzzleButton(puzzle: Puzzle) {
   <button class="puzzle" aria-label="Play {puzzle.title}" on.click={game.start_puzzle(puzzle)}>
     <b>{puzzle.title}</b>
-    <small>"Par {puzzle.layout().par}"</small>
+    <small>
+      "Par {puzzle.layout().par} "
+      if records.stars_for(puzzle) is some(count) { <Stars count={count}/> }
+    </small>
   </button>
 }

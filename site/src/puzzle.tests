@@ -100,18 +100,27 @@ fn solve_two_pairs(tab: BrowserTab) {
   expect becomes_true(15s, () => tab.is_visible("Another puzzle"))
 }
 
-test "four moves earn three stars, and five earn two" {
+fn first_puzzle_after_reload(tab: BrowserTab) -> Text {
+  tab.reload()
+  tab.texts(css(".puzzle"))[0]
+}
+
+test "four moves earn three stars, five earn two, and the best is kept beside the outings' bests" {
   set_time_limit(120s)
   tab = open_two_pairs()
+  tab.store(:local, "bests", `{"tips":{"morning":80}}`)
   solve_two_pairs(tab)
   expect tab.texts(css("dialog h2")) == ["Two pairs is solved ★★★"]
   expect tab.texts(css(".verdict")) == ["4 of 4 home in 4 moves. Par is 4."]
   expect not tab.screen().contains("$")
 
-  tab.click(css("dialog button", text: "Try again"))
-  click_all(tab, ["Whistle", "Biscuit"])
+  expect first_puzzle_after_reload(tab) == "Two pairs Par 4 ★★★"
+
+  click_all(tab, ["Play Two pairs", "Whistle", "Biscuit"])
   solve_two_pairs(tab)
   expect tab.texts(css("dialog h2")) == ["Two pairs is solved ★★☆"]
+  expect first_puzzle_after_reload(tab) == "Two pairs Par 4 ★★★"
+  expect tab.texts(css(".best")) == ["★★★ Best $80", "Play", "Play"]
 }
 
 test "a puzzle whose tools are spent ends unsolved after 30 seconds, with its drawing" {
@@ -130,6 +139,7 @@ test "a puzzle whose tools are spent ends unsolved after 30 seconds, with its dr
   expect tab.downloads().map(file => file.name) == ["who-is-chasing-whom-two-pairs.png"]
   tab.click(css("dialog button", text: "Try again"))
   expect_opening(tab)
+  expect first_puzzle_after_reload(tab) == "Two pairs Par 4"
 }
 
 test "an outing after a puzzle has its four bushes, its advice and no ration" {
