@@ -17,7 +17,7 @@ import ./toolbar { Coach, Toolbar }
 with Speaker = BrowserSpeaker {}
 
 // No handler or task goes round the functions whose claims hold the rules.
-claim never uses use_lure except [Session.make_move]
+claim never uses use_lure except [Session.make_move, Session.play]
 claim never uses Pack.redirect except [use_lure]
 claim never uses Pack.withdraw except [Session.new, Session.of_puzzle, Session.advance, use_lure]
 claim never uses Pack.admit_owner except [Session.of_puzzle, Session.advance]

@@ -38,6 +38,7 @@ pub view PuzzleBar(puzzle: Puzzle) {
       </small>
     </p>
     <button class="small" on.click={game.replay()}>"Try again"</button>
+    <button class="small" on.click={game.show_solution(puzzle)}>"Show me"</button>
   </section>
 }
 

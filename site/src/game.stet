@@ -6,7 +6,7 @@ import ./rules/dogs { Dog }
 import ./rules/outings { Outing }
 import ./rules/puzzles { Puzzle }
 import ./rules/session { Session }
-import ./rules/tools { Lure }
+import ./rules/tools { Lure, Tool }
 import ./sound { Sound }
 
 // A hidden tab gets no frames, so a longer gap than this isn't made up.
@@ -49,6 +49,8 @@ pub fn start_puzzle(puzzle: Puzzle) {
   play(Session.of_puzzle(puzzle))
   @is_paused = true
 }
+
+pub fn show_solution(puzzle: Puzzle) { play(Session.of_puzzle(puzzle, is_shown: true)) }
 
 pub fn replay() {
   match @session.occasion {
@@ -93,12 +95,12 @@ pub fn use_lure(dog: Dog, lure: Lure) {
   @last_active_at = @session.park.seconds
   @session.make_move(dog, lure)
   if lure is :ball(_) { @has_thrown = true }
-  sound.play(sound_of(lure))
+  sound.play(sound_of(lure.tool()))
 }
 
-table sound_of(lure: Lure) -> Sound {
-  :ball(_) => :throw
-  :toy(_)  => :squeak
+table sound_of(tool: Tool) -> Sound {
+  :ball    => :throw
+  :toy     => :squeak
   :whistle => :whistle
 }
 
@@ -118,9 +120,11 @@ task run_clock {
 fn advance(seconds: F64) {
   (arrivals, reunions, heaps) =
     (@session.arrived_at.size, @session.reunions.size, @session.park.puddles.size)
+  moves = @session.moves.size
   @session.play(seconds)
 
   if @is_demo { return }
+  for tool in @session.moves[moves..] { sound.play(sound_of(tool)) }
   if @session.arrived_at.size > arrivals { sound.play(:call) }
   if @session.reunions.size > reunions { sound.play(:chime) }
   if @session.park.puddles.size > heaps { sound.play(:splat) }

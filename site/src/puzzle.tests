@@ -153,3 +153,26 @@ test "an outing after a puzzle has its four bushes, its advice and no ration" {
     and not has_bush_at(tab, point(0.0, 55.0))
   expect uses_left(tab) == [] and not tab.is_visible("Try again")
 }
+
+test "Show me solves the puzzle at par, takes no moves from the player, and earns nothing" {
+  set_time_limit(120s)
+  tab = open_two_pairs()
+  click_all(tab, ["Whistle", "Noodle", "Show me", "Pause", "Squeaky toy"])
+  drag(tab, biscuit, pepper)
+  expect advice(tab).starts_with("You're watching a solution.")
+  expect chases(tab)[2..] == ["Noodle → Biscuit", "Biscuit → Noodle"]
+  expect uses_left(tab) == ["3 left", "1 left", "1 left"]
+
+  tab.click("Resume")
+  wait(6s)
+  expect advice(tab) == "Move 2 of 4: the ball is thrown for Biscuit."
+  expect becomes_true(25s, () => tab.is_visible("Another puzzle"))
+  expect tab.texts(css(".verdict"))
+    == ["4 of 4 home in 4 moves. Solve it yourself to earn the stars."]
+  expect tab.count(css(".stars")) == 0
+
+  tab.click(css("dialog button", text: "Try again"))
+  click_all(tab, ["Whistle", "Noodle"])
+  expect chases(tab)[2] == "Noodle → you"
+  expect first_puzzle_after_reload(tab) == "Two pairs Par 4"
+}

@@ -66,6 +66,7 @@ pub view PuzzleResults(puzzle: Puzzle) {
     <footer>
       <SaveButton/>
       <button on.click={game.replay()}>"Try again"</button>
+      <button on.click={game.show_solution(puzzle)}>"Show me"</button>
       <button class="primary" on.click={game.close_sheet()}>"Another puzzle"</button>
     </footer>
   </AlertDialog>

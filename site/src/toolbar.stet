@@ -12,7 +12,7 @@ pub view Coach() {
   live sentence = if aim.leader is some(dog) {
     words.aiming(game.session.park.pack, dog, aim.tool)
   } else if game.session.puzzle() is some(puzzle) {
-    aim.notice else puzzle.layout().hint
+    aim.notice else words.hint(game.session, puzzle)
   } else {
     aim.notice else advice_for(game.session).sentence()
   }

@@ -31,6 +31,7 @@ pub fn refusal(dog: Dog, reason: Refusal) -> Text {
     :knows_the_trick => "{dog.title} has seen {dog.owner}, and won't fall for that. Lure a dog that {dog.title} is following."
     :none_left(tool) =>
       "You have no {tool.title.lower_ascii()} left. Try again to get your tools back."
+    :being_shown => "You're watching a solution. Try again to make your own moves."
     :gone_home => "That dog has gone home."
     :chasing_itself | :not_a_lure => "{dog.title} can't be sent after that."
   }
@@ -51,10 +52,29 @@ pub fn aiming(pack: Pack, dog: Dog, tool: Tool) -> Text {
   "{question} {train.size.with_noun("dog", "dogs")} will follow{including}."
 }
 
+// While a solution is being shown, this tells of its latest move instead.
+pub fn hint(session: Session, puzzle: Puzzle) -> Text {
+  (layout, made) = (puzzle.layout(), session.moves.size)
+  if not session.is_shown or made == 0 { return layout.hint }
+  cue = layout.solution[made - 1]
+  deed = match cue.lure {
+    :ball(_) => "the ball is thrown for {cue.dog.title}"
+    :toy(holder) => "the toy sets {cue.dog.title} on {holder.title}"
+    :whistle => "the whistle brings {cue.dog.title} to heel"
+  }
+
+  "Move {made} of {layout.solution.size}: {deed}."
+}
+
 pub fn puzzle_verdict(session: Session, puzzle: Puzzle) -> Text {
   home = "{session.reunions.size} of {puzzle.layout().cast.size} home"
   if session.is_stuck() { return "{home}, and every tool is spent." }
-  "{home} in {session.moves.size.with_noun("move", "moves")}. Par is {puzzle.layout().par}."
+  moves = session.moves.size.with_noun("move", "moves")
+  if session.is_shown {
+    return "{home} in {moves}. Solve it yourself to earn the stars."
+  }
+
+  "{home} in {moves}. Par is {puzzle.layout().par}."
 }
 
 pub fn caption(session: Session) -> Text {

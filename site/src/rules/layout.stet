@@ -3,7 +3,7 @@ import ./dogs { Dog }
 import ./grounds { Bush, Gate, Point }
 import ./outings { Deal }
 import ./pack { Pack }
-import ./tools { Tool }
+import ./tools { Lure, Tool }
 
 // One dog of a puzzle, and the gate that its owner comes to.
 pub data Part { dog: Dog, gate: Gate, spot: Point, favorites: List<Dog> }
@@ -18,6 +18,9 @@ pub fn Ration.allows(self, tool: Tool) -> Size {
   }
 }
 
+// A move of a solution, which is made when the park's time comes to `at`.
+pub data Cue { at: F64, dog: Dog, lure: Lure }
+
 // The cast is in the order in which the owners come.
 pub data Layout {
   hint: Text,
@@ -26,6 +29,7 @@ pub data Layout {
   owners_at_once: Size,
   ration: Ration,
   par: Size,
+  solution: List<Cue>,
 }
 
 pub fn Layout.dogs(self) -> List<Dog> { @cast.map(part => part.dog) }

@@ -260,8 +260,14 @@ pub fn Pack.withdraw(edit self, lure: Target, sight: Sight) {
   @targets = @targets_without(lure, sight)
 }
 
-// The last is a puzzle's reason, and not the pack's.
-pub type Refusal = gone_home | chasing_itself | knows_the_trick | not_a_lure | none_left(Tool)
+// The last two are a puzzle's reasons, and not the pack's.
+pub type Refusal =
+  | gone_home
+  | chasing_itself
+  | knows_the_trick
+  | not_a_lure
+  | none_left(Tool)
+  | being_shown
 
 // Why the player can't give `dog` this target. A dog that has seen its owner knows what the ball
 // and the whistle are for.

@@ -1,7 +1,8 @@
 // The puzzles, easiest first.
 import ./dogs { Dog }
 import ./grounds { Bush, Gate, point }
-import ./layout { Layout, Part, Ration }
+import ./layout { Cue, Layout, Part, Ration }
+import ./tools { Lure }
 
 pub table Puzzle | title: Str {
   two_pairs      | "Two pairs"
@@ -19,6 +20,8 @@ fn part(dog: Dog, gate: Gate, x: F64, y: F64, favorites: [Dog]) -> Part {
 
 fn bush(x: F64, y: F64, radius: F64) -> Bush { Bush { center: point(x, y), radius } }
 
+fn cue(at: F64, dog: Dog, lure: Lure) -> Cue { Cue { at, dog, lure } }
+
 const two_pairs = Layout {
   hint: "Pepper and Mochi are wanted, so they won't fetch. Hitch them to the other pair with the toy.",
   cast: [
@@ -31,4 +34,10 @@ const two_pairs = Layout {
   owners_at_once: 2,
   ration: Ration { balls: 3, toys: 1, whistles: 1 },
   par: 4,
+  solution: [
+    cue(0.5, :pepper, :toy(:noodle)),
+    cue(1.5, :biscuit, :ball(Gate.oak.spot())),
+    cue(7.0, :biscuit, :ball(Gate.ivy.spot())),
+    cue(12.5, :biscuit, :ball(Gate.pond.spot())),
+  ],
 }

@@ -72,3 +72,40 @@ test "a dog that goes home starts the 30 seconds again" {
   play_for(edit session, 2)
   expect session.is_stuck()
 }
+
+test "Show me solves every puzzle at par, at any frame rate, and earns nothing" {
+  (puzzle, frame_rate) = (Puzzle.all[each(0..Puzzle.all.size)], each(4, 30, 50, 60, 75, 120, 144))
+  var session = Session.of_puzzle(puzzle, is_shown: true)
+  expect session.make_move(puzzle.layout().dogs()[3], :whistle) fails Refusal.being_shown
+  while not session.is_over() and session.park.seconds < 60.0 {
+    session.play(1.0 / F64(frame_rate))
+  }
+
+  expect session.is_everyone_home() and session.moves.size == puzzle.layout().par
+  expect session.puzzle_stars() is none
+}
+
+// Makes the solution's moves as a player would, each late by its own number of seconds.
+fn expect_solved_at_par(puzzle: Puzzle, delays: [F64], frame: F64) {
+  var session = Session.of_puzzle(puzzle)
+  for place, cue in puzzle.layout().solution {
+    while session.park.seconds < cue.at + delays[place] { session.play(frame) }
+    session.make_move(cue.dog, cue.lure)
+  }
+
+  while not session.is_over() and session.park.seconds < 60.0 { session.play(frame) }
+  expect session.moves.size == puzzle.layout().par and session.puzzle_stars() == 3
+}
+
+test "every puzzle is solved at par, whichever of its moves are half a second late" {
+  puzzle = Puzzle.all[each(0..Puzzle.all.size)]
+  expect_solved_at_par(puzzle, puzzle.layout().solution.map(_ => each(0.0, 0.5)), 0.02)
+}
+
+test "every puzzle is solved at par with each move late by anything up to half a second" (
+  puzzle: Puzzle,
+  lateness: [u8; 5],
+  frame_rate: u8,
+) {
+  expect_solved_at_par(puzzle, lateness.map(it => F64(it) / 510.0), 1.0 / (20.0 + F64(frame_rate)))
+}

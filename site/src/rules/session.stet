@@ -42,6 +42,8 @@ pub type Session {
   // The tool that each move was made with.
   pub readonly moves: List<Tool> = [],
   moved_at: F64 = 0.0,
+  // Whether a puzzle is playing its own solution, for "Show me".
+  pub readonly is_shown: Bool = false,
 }
   // No tool is ever used more often than its ration allows.
   claim if @occasion is :puzzle(puzzle) {
@@ -77,11 +79,12 @@ pub fn Session.new(outing: Outing, seed: Int) -> Session {
   Session { occasion: :outing(outing, seed), park, rng, sketch }
 }
 
-pub fn Session.of_puzzle(puzzle: Puzzle) -> Session {
+pub fn Session.of_puzzle(puzzle: Puzzle, is_shown: Bool = false) -> Session {
   var session = Session {
     occasion: :puzzle(puzzle),
     park: Park(puzzle.layout().deal()),
     sketch: Sketch(),
+    is_shown,
   }
 
   session.sketch.record(session.park)
@@ -99,24 +102,41 @@ pub fn Session.uses_left(self, tool: Tool) -> Int? {
   puzzle.layout().ration.allows(tool) - @moves.count(used => used == tool)
 }
 
-// Why the tool can't be used on any dog.
+// Why the player can't use the tool on any dog.
 pub fn Session.tool_refusal(self, tool: Tool) -> Refusal? {
+  if @is_shown { return :being_shown }
   if @uses_left(tool) == 0 { :none_left(tool) } else { none }
 }
 
 pub fn Session.make_move(edit self, dog: Dog, lure: Lure) {
   // A move is made if there's a use left and the dog will take it, and then spends that one use.
   claim succeeds
-    == ((old self).uses_left(lure.tool()) != 0
+    == (not @is_shown
+      and (old self).uses_left(lure.tool()) != 0
       and (old @park.pack).refusal(dog, lure.target()) is none)
   claim if fails { identical(self, old self) } else { @moves == old @moves + [lure.tool()] }
   claim if succeeds { @park.pack.targets.get(dog) == lure.target() }
-  claim use_lure.calls.size <= 1
 
   if @tool_refusal(lure.tool()) is some(reason) { fail reason }
+  @spend(dog, lure)
+}
+
+// Every move goes through here, whether it's the player's or a solution's.
+fn Session.spend(edit self, dog: Dog, lure: Lure) {
+  proved require @uses_left(lure.tool()) != 0
+  claim use_lure.calls.size <= 1
+  claim if fails { identical(self, old self) } else { @moves == old @moves + [lure.tool()] }
+
   use_lure(edit @park, dog, lure)
   @moves.push(lure.tool())
   @moved_at = @park.seconds
+}
+
+fn Session.show_move_if_due(edit self) {
+  cue = @puzzle()?.layout().solution.get(@moves.size) else return
+  if @park.seconds < cue.at { return }
+  if @uses_left(cue.lure.tool()) == 0 { panic("a solution keeps to the ration") }
+  @spend(cue.dog, cue.lure) catch _ { panic("no move of a solution is refused") }
 }
 
 pub fn Session.is_everyone_home(self) -> Bool { @park.pack.targets.is_empty() }
@@ -132,10 +152,10 @@ pub fn Session.is_stuck(self) -> Bool {
 
 pub fn Session.is_over(self) -> Bool { @is_everyone_home() or @is_stuck() }
 
-// What a puzzle has earned, once it's solved.
+// What a puzzle has earned, once the player has solved it.
 pub fn Session.puzzle_stars(self) -> StarCount? {
   puzzle = try @puzzle()
-  if @is_everyone_home() { puzzle.layout().stars_for(@moves.size) } else { none }
+  if @is_everyone_home() and not @is_shown { puzzle.layout().stars_for(@moves.size) } else { none }
 }
 
 // Plays one frame. The park stops when a puzzle is stuck, so no dog strays home after the end.
@@ -143,6 +163,7 @@ pub fn Session.play(edit self, seconds: F64) {
   steps = (seconds / longest_step).ceil().to_int_clamped(0)
   for _ in 0..steps {
     if @is_stuck() { return }
+    if @is_shown { @show_move_if_due() }
     @advance(seconds / F64(steps))
   }
 }
