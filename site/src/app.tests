@@ -49,6 +49,21 @@ test "the choice to mute outlasts a reload" {
   expect tab.is_visible("Mute")
 }
 
+test "the first screen offers eight puzzles beside the outings, and each can be opened" {
+  tab = open_blank_tab()
+  tab.visit("/")
+  titles = tab.texts(css(".puzzle b"))
+  expect titles == [
+    "Two pairs", "All aboard", "Hide and seek", "Round the fence", "To heel", "Three rings",
+    "Weak links", "Closing time",
+  ]
+  for title in titles {
+    tab.click("Play {title}")
+    expect tab.texts(css(".puzzle-bar b")) == [title] and tab.is_visible("Paused")
+    tab.click("Outings")
+  }
+}
+
 test "on a phone, the first screen shows all three outings" {
   tab = open_blank_tab()
   tab.resize(390, 780)

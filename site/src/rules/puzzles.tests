@@ -1,5 +1,7 @@
+import ./chains { chain_from }
+import ./grounds { on_lawn }
 import ./pack { Refusal }
-import ./samples { play_for }
+import ./samples { play_for, take_advice }
 import ./session { Session }
 import ./tools { Tool }
 
@@ -108,4 +110,68 @@ test "every puzzle is solved at par with each move late by anything up to half a
   frame_rate: u8,
 ) {
   expect_solved_at_par(puzzle, lateness.map(it => F64(it) / 510.0), 1.0 / (20.0 + F64(frame_rate)))
+}
+
+test "in every puzzle each dog has one part, starts on the lawn, and ranks all the others" {
+  layout = Puzzle.all[each(0..8)].layout()
+  expect Set.of(layout.dogs()).size == layout.cast.size
+  for part in layout.cast {
+    expect on_lawn(part.spot) == part.spot
+    expect (part.favorites + [part.dog]).sorted_by(dog => Int(dog))
+      == layout.dogs().sorted_by(dog => Int(dog))
+  }
+}
+
+fn opening_loops(puzzle: Puzzle) -> Int {
+  pack = Session.of_puzzle(puzzle).park.pack
+  pack.targets.count((dog, _) => {
+    chain = chain_from(pack, dog)
+    chain.is_loop() and chain.ahead.all(other => Int(other) > Int(dog))
+  })
+}
+
+expect Puzzle.all.map(opening_loops) == [2, 2, 2, 1, 2, 3, 1, 4]
+
+test "doing nothing for ten minutes brings no dog home, in any puzzle" {
+  set_time_limit(120s)
+  var session = Session.of_puzzle(Puzzle.all[each(0..8)])
+  play_for(edit session, 600)
+  expect session.reunions.is_empty() and not session.is_over()
+}
+
+test "obeying the outings' advice, quickly or slowly, solves only the first puzzle" {
+  set_time_limit(120s)
+  (puzzle, steps_between) = (Puzzle.all[each(0..8)], each(1, 50, 150, 400))
+  var session = Session.of_puzzle(puzzle)
+  for step in 0..6000 {
+    if step % steps_between == 0 { take_advice(edit session) }
+    session.play(0.02)
+  }
+
+  expect session.is_everyone_home() == (puzzle == :two_pairs)
+}
+
+// Plays a solution, leaving out any move that's refused.
+fn is_solved_by(take session: Session, cues: [Cue]) -> Bool {
+  for cue in cues {
+    while session.park.seconds < cue.at { session.play(0.02) }
+    session.make_move(cue.dog, cue.lure) catch _ {}
+  }
+
+  play_for(edit session, 30)
+  session.is_everyone_home()
+}
+
+test "two puzzles turn on a bush that hides a favorite, and two on the whistle" {
+  for puzzle in [Puzzle.hide_and_seek, Puzzle.closing_time] {
+    var bare = Session.of_puzzle(puzzle)
+    bare.park.bushes = []
+    expect not is_solved_by(bare, puzzle.layout().solution)
+  }
+
+  for puzzle in [Puzzle.to_heel, Puzzle.closing_time] {
+    cues = puzzle.layout().solution
+    expect is_solved_by(Session.of_puzzle(puzzle), cues)
+    expect not is_solved_by(Session.of_puzzle(puzzle), cues.filter(cue => cue.lure != :whistle))
+  }
 }
