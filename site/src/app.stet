@@ -16,12 +16,13 @@ import ./toolbar { Coach, Toolbar }
 
 with Speaker = BrowserSpeaker {}
 
-// No handler or task goes round the functions whose claims hold the rules.
+// No handler or task goes round the functions whose claims hold the rules. Session.next_pick only
+// tries things on a copy, and can't change the session.
 claim never uses use_lure except [Session.make_move, Session.play]
 claim never uses Pack.redirect except [use_lure]
 claim never uses Pack.withdraw except [Session.new, Session.of_puzzle, Session.advance, use_lure]
-claim never uses Pack.admit_owner except [Session.of_puzzle, Session.advance]
-claim never uses Pack.hand_over except [Session.advance]
+claim never uses Pack.admit_owner except [Session.of_puzzle, Session.advance, Session.next_pick]
+claim never uses Pack.hand_over except [Session.advance, Session.next_pick]
 claim never uses paint_shaft except [paint_scene]
 claim never uses paint_arrowhead except [paint_scene]
 claim never uses Speaker.play except [sound.play]

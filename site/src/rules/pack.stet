@@ -209,6 +209,42 @@ fn Pack.next_target(self, dog: Dog, leaving: Target, sight: Sight) -> Target {
   if @wanted.has(dog) { :owner } else { :tail }
 }
 
+// Whom a dog would choose if its target left now, and the higher favorites that it would pass over
+// because it can't see them.
+pub data NextPick { choice: Target, hidden: List<Dog> }
+
+pub fn Pack.next_pick(self, dog: Dog, sight: Sight) -> NextPick? {
+  claim (result is none) == (@targets.get(dog) is none | some(:owner | :tail))
+
+  // It's the one and only choice that meets the rule by which every real pick is made.
+  claim if result is some(pick) and @targets.get(dog) is some(target) {
+    every choice: Target {
+      @is_best_choice(dog, choice, target, sight) == (choice == pick.choice)
+    }
+  }
+
+  // A dog that's said to be hidden is a favorite who is staying, and is out of sight.
+  claim if result is some(pick) {
+    every other in pick.hidden {
+      @favorites_of(dog).has(other)
+        and @is_loose(other)
+        and @targets.get(dog) != Target.dog(other)
+        and not sight.shows(dog, other)
+    }
+  }
+
+  target = try @targets.get(dog)
+  if target is :owner | :tail { return none }
+
+  choice = @next_target(dog, target, sight)
+  list = @favorites_of(dog)
+  higher = list[..(list.find_where(other => choice == :dog(other)) else list.size)]
+  NextPick {
+    choice,
+    hidden: higher.filter(other => other != dog and @is_loose(other) and target != :dog(other)),
+  }
+}
+
 fn Pack.targets_without(self, leaving: Target, sight: Sight) -> Map<Dog, Target> {
   claim result.size == @targets.size and every dog: Dog { result.has(dog) == @is_loose(dog) }
   claim every dog, target in @targets {

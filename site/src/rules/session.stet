@@ -7,7 +7,7 @@ import ./grounds { Gate, distance }
 import ./layout { StarCount }
 import ./occasion { Occasion }
 import ./outings { Outing }
-import ./pack { Pack, Refusal, Target, order_is_ignored }
+import ./pack { NextPick, Pack, Refusal, Target, order_is_ignored }
 import ./park { Park }
 import ./puzzles { Puzzle }
 import ./sketch { Sketch }
@@ -183,6 +183,33 @@ pub fn Session.queue(self) -> List<Dog> {
   }
 
   dogs.filter(dog => @park.pack.wanted.has(dog)).sorted_by(dog => @arrived_at[dog])
+}
+
+pub fn Session.next_pick(self, dog: Dog) -> NextPick? {
+  // It's the pack's answer, from where the dogs stand now, but for one case in a puzzle.
+  spec plain = @park.pack.next_pick(dog, @park.sight())
+  claim result == plain
+    or (@occasion is :puzzle(_)
+      and plain is some(pick)
+      and pick.choice == :tail
+      and result == NextPick { choice: :owner, hidden: pick.hidden })
+
+  var pick = try @park.pack.next_pick(dog, @park.sight())
+  if pick.choice == :tail and @is_owner_next_after_target(dog) { pick.choice = :owner }
+  pick
+}
+
+// In a puzzle, an owner may come at the very moment that their dog's target goes home. A dog that
+// sees no favorite then runs straight to them, and never gets to chase its tail.
+fn Session.is_owner_next_after_target(self, dog: Dog) -> Bool {
+  :puzzle(puzzle) = @occasion else return false
+  :dog(leaving) = @park.pack.target_of(dog) else return false
+  gate = @park.pack.wanted.get(leaving) else return false
+
+  var afterward = copy @park.pack
+  _ = afterward.hand_over(leaving, gate, @park.sight())
+  puzzle.layout().admit_owners(edit afterward)
+  afterward.wanted.has(dog)
 }
 
 spec fn Session.is_within_reach(self, dog: Dog, gate: Gate) -> Bool {
