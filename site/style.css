@@ -18,11 +18,13 @@ h1, h2 { font-family: var(--font-heading); font-style: italic; }
 
 .game {
   --puzzle-height: 0rem;
+  --pick-height: 1.5rem;
   display: grid;
   grid-template:
     "bar bar" auto
     "stage puzzle" auto
     "stage roster" minmax(0, 1fr)
+    "pick roster" auto
     "coach roster" auto
     "tools roster" auto
     / minmax(0, 1fr) 20.5rem;
@@ -70,10 +72,12 @@ dialog.menu { width: min(25rem, 100vw); max-width: none; }
 /* On a small screen the park and its tools fill the window, and the lists are below them. */
 @media (max-width: 860px), (max-height: 520px) {
   .game {
+    --pick-height: 1.875rem;
     grid-template:
       "bar" 3rem
       "puzzle"
-      "stage" calc(100svh - 10.4rem - var(--puzzle-height))
+      "stage" calc(100svh - 10.4rem - var(--puzzle-height) - var(--pick-height))
+      "pick"
       "coach"
       "tools"
       "roster"

@@ -20,20 +20,44 @@ var picked: Dog? = none
 var pointer: Point? = none
 var press: Press? = none
 
+// The rows of the list that have the pointer and the focus.
+var pointed_row: Dog? = none
+var focused_row: Dog? = none
+var is_focus_newer = false
+
 // Where the arrow keys have put the ball's mark. The pointer takes it back as soon as it moves.
 var steered: Point? = none
 
 // The dog that was picked may be taken home while the player is still aiming.
-pub live leader: Dog? = if @picked is some(dog) and game.session.park.pack.is_loose(dog) {
-  dog
-} else {
-  none
-}
+pub live leader = if_loose(@picked)
 
-pub live spotlit: Dog? = if @leader is none and @pointer is some(spot) {
+pub live pointed: Dog? = if @pointer is some(spot) {
   game.session.park.dog_near(spot)
 } else {
+  if_loose(@pointed_row)
+}
+
+// The dog whose followers and next pick are shown.
+pub live spotlit: Dog? = if @leader is not none {
   @leader
+} else if if_loose(@focused_row) is some(dog) and (@is_focus_newer or @pointed is none) {
+  dog
+} else {
+  @pointed
+}
+
+fn if_loose(dog: Dog?) -> Dog? {
+  if game.session.park.pack.is_loose(try dog) { dog } else { none }
+}
+
+pub fn point_at_row(dog: Dog?) {
+  @pointed_row = dog
+  @is_focus_newer = false
+}
+
+pub fn focus_row(dog: Dog?) {
+  @focused_row = dog
+  @is_focus_newer = true
 }
 
 pub live is_aiming_ball = @tool == :ball and @leader is not none
@@ -134,12 +158,14 @@ pub fn press_at(pointer_id: Int, spot: Point) {
   made_the_pick = @leader is none
   if made_the_pick and game.session.park.dog_near(spot) is some(dog) { choose_dog(dog) }
   @pointer = spot
+  @is_focus_newer = false
   @press = Press { pointer_id, start: spot, made_the_pick }
 }
 
 pub fn move_to(pointer_id: Int, spot: Point?) {
   if is_stray(pointer_id) { return }
   @pointer = spot
+  @is_focus_newer = false
   if spot is not none { @steered = none }
 }
 

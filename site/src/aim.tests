@@ -93,8 +93,10 @@ test "on a phone, a second finger or an interruption doesn't finish a drag" {
 
 test "a click picks the dog under it in a park that's a fraction of a pixel taller than it's wide" {
   tab = open_paused()
-  tab.resize(1280, 1118)
+  tab.resize(1280, 1142)
   wait(200ms)
+  box = tab.bounding_box(css("#park"))
+  expect 0.0 < box.height - box.width < 1.0
   tab.point_at(css("#park"), 824.0, 476.0)
   tab.pointer_down()
   tab.pointer_up()
@@ -115,7 +117,7 @@ test "a click picks the dog that's painted there, at each size as the park goes 
   set_time_limit(120s)
   tab = open_paused()
   for (width, square_height, pixel_ratio) in [
-    (1280, 1118, 1.0), (1000, 848, 1.5), (500, 666, 3.0),
+    (1280, 1142, 1.0), (1000, 872, 1.5), (500, 696, 3.0),
   ] {
     for height in square_height - 2..=square_height + 2 {
       tab.resize(width, height, pixel_ratio: pixel_ratio)

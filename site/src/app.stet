@@ -12,7 +12,7 @@ import ./rules/tools { use_lure }
 import ./sheets { Sheets }
 import ./sound { BrowserSpeaker, Speaker }
 import ./stage { Stage }
-import ./toolbar { Coach, Toolbar }
+import ./toolbar { Coach, NextPickLine, Toolbar }
 
 with Speaker = BrowserSpeaker {}
 
@@ -41,6 +41,7 @@ view Page() {
       if game.is_paused and not game.is_demo { <p class="paused">"Paused"</p> }
     </div>
     if not game.is_demo {
+      <NextPickLine/>
       <Coach/>
       <Toolbar/>
       <Roster/>

@@ -66,6 +66,9 @@ fn play(take fresh: Session) {
   @sheet = none
   @last_active_at = 0.0
   aim.take_up(:ball)
+
+  // A row that was disabled or removed may not have said that it lost the focus.
+  aim.focus_row(none)
 }
 
 pub fn toggle_pause() {

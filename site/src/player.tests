@@ -42,6 +42,8 @@ pub fn run_for(tab: BrowserTab, time: Duration) {
 
 pub fn advice(tab: BrowserTab) -> Text { tab.texts(css(".coach")).join("") }
 
+pub fn next_pick(tab: BrowserTab) -> Text { tab.texts(css("#next-pick")).join("") }
+
 pub fn chases(tab: BrowserTab) -> List<Text> { tab.texts(css(".chase")) }
 
 // Makes the move that the line of advice asks for, if it asks for one.

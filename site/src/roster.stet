@@ -69,14 +69,20 @@ view DogRow(dog: Dog) {
   live target = game.session.park.pack.targets.get(dog)
   live likes = words.likes(game.session.park.pack, dog)
 
-  <li style.border-color={dog.color}>
+  <li
+    style.border-color={dog.color}
+    on.pointerenter={aim.point_at_row(dog)}
+    on.pointerleave={aim.point_at_row(none)}
+  >
     <button
       class="plain"
       aria-label={dog.title}
-      aria-describedby="about-{dog.name}"
+      aria-describedby="about-{dog.name} next-pick"
       aria-pressed={aim.leader == dog}
       disabled={@target is none}
       on.click={aim.choose_dog(dog)}
+      on.focus={aim.focus_row(dog)}
+      on.blur={aim.focus_row(none)}
     >
       <Portrait dog={dog}/>
       <span id="about-{dog.name}">

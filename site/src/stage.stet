@@ -19,7 +19,7 @@ pub view Stage() {
     id="park"
     role="img"
     aria-label="The park"
-    class.aiming={aim.spotlit is not none}
+    class.aiming={aim.leader is not none or aim.pointed is not none}
     on.mount={await keep_scene(element)}
     on.pointerdown={if event.button == 0 { aim.press_at(event.id, spot_of(event)) }}
     on.pointermove={aim.move_to(event.id, spot_of(event))}

@@ -89,7 +89,8 @@ test "a dog that can see no other has an arrow round its tail, until it's given 
   )
   for mark in marks { expect color_in_park(tab, mark) == Dog.biscuit.color }
 
-  for label in ["Whistle", "Biscuit"] { tab.click(label) }
+  // The last click takes the pointer and the focus off her row, which would ring her.
+  for label in ["Whistle", "Biscuit", "Ball"] { tab.click(label) }
   for mark in marks { expect color_in_park(tab, mark) != Dog.biscuit.color }
 }
 

@@ -15,6 +15,26 @@
   transition: background 0.2s;
 }
 
+/* Its height is fixed too, so a very long list of hidden dogs rises over the edge of the park. */
+.next-pick { grid-area: pick; position: relative; height: var(--pick-height); pointer-events: none; }
+
+.next-pick p {
+  position: absolute;
+  inset: auto 0 0;
+  display: grid;
+  place-content: center;
+  min-height: 100%;
+  margin: 0;
+  padding: 0 0.5rem;
+  background: #e6f1cf;
+  font-size: 0.88rem;
+  line-height: 1.15;
+  text-align: center;
+  text-wrap: balance;
+}
+
+.next-pick i { color: var(--faint-ink); }
+
 .coach.refused { background: #9a3b1e; }
 
 .tools {
@@ -59,6 +79,7 @@ small { color: var(--faint-ink); }
 
 @media (max-width: 860px), (max-height: 520px) {
   .coach { height: 3.4rem; padding: 0 0.6rem; font-size: 0.82rem; }
+  .next-pick p { font-size: 0.78rem; }
   button { gap: 0.3rem; padding: 0.3rem; font-size: 0.85rem; }
   canvas { grid-row: auto; width: 2rem; height: 2rem; }
   small { display: none; }

@@ -1,4 +1,4 @@
-// The line of advice or a puzzle's hint, and the three tools.
+// The line with a dog's next pick, the line of advice or a puzzle's hint, and the three tools.
 import browser
 import ./aim
 import ./game
@@ -7,6 +7,18 @@ import ./paint/props { paint_tool }
 import ./rules/advice { advice_for }
 import ./rules/tools { Tool }
 import ./words
+
+pub view NextPickLine() {
+  <div class="next-pick">
+    <p id="next-pick">
+      if aim.spotlit is some(dog) {
+        {words.next_pick(game.session, dog)}
+      } else {
+        <i>"Point at a dog to see its next pick."</i>
+      }
+    </p>
+  </div>
+}
 
 pub view Coach() {
   live sentence = if aim.leader is some(dog) {

@@ -26,6 +26,23 @@ pub fn likes(pack: Pack, dog: Dog) -> Text {
   "likes {names[..likes_shown].join(", ")}…"
 }
 
+pub fn next_pick(session: Session, dog: Dog) -> Text {
+  pick = session.next_pick(dog)
+    else return "{dog.title} is after {chosen(dog, session.park.pack.target_of(dog))}, and has no next pick."
+
+  sentence = "{dog.title}'s next pick is {chosen(dog, pick.choice)}."
+  if pick.hidden.is_empty() { return sentence }
+  "{sentence} Hidden by a bush: {pick.hidden.map(other => other.title).join(", ")}."
+}
+
+fn chosen(dog: Dog, choice: Target) -> Text {
+  match choice {
+    :owner => "its owner, {dog.owner}"
+    :tail => "its own tail"
+    else => target(dog, choice)
+  }
+}
+
 pub fn refusal(dog: Dog, reason: Refusal) -> Text {
   match reason {
     :knows_the_trick => "{dog.title} has seen {dog.owner}, and won't fall for that. Lure a dog that {dog.title} is following."
