@@ -88,7 +88,24 @@ dialog.menu { width: min(25rem, 100vw); max-width: none; }
   .game.demo { grid-template: "bar bar" 3rem "stage ." calc(100svh - 3rem) / minmax(0, 1fr) 25rem; }
 }
 
-/* Here the menu rises from the bottom, and the demo plays above it. */
+/* On a phone held sideways, the park has the whole height, and all the rest is beside it. */
+@media (max-height: 520px) and (min-aspect-ratio: 3 / 2) {
+  .game:not(.demo) {
+    grid-template:
+      "bar bar" 3rem
+      "stage puzzle" auto
+      "stage pick" auto
+      "stage coach" auto
+      "stage tools" auto
+      "stage roster" minmax(5rem, 1fr)
+      / minmax(0, 1fr) clamp(17rem, 38vw, 21rem);
+    height: 100svh;
+  }
+
+  .game:not(.demo) .stage { max-height: calc(100svh - 3rem); }
+}
+
+/* Here the menu rises from the bottom, and the demo plays in any room above it. */
 @media (max-width: 600px) {
   .game.demo { grid-template: "bar" 3rem "stage" 32svh / minmax(0, 1fr); }
   dialog.menu { width: 100vw; }

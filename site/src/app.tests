@@ -1,5 +1,6 @@
 import test_tabs { css, open_blank_tab }
-import ./player { advice, chases, open_paused }
+import ./player { advice, chases, click_all, open_paused, open_two_pairs, pixel_of }
+import ./rules/grounds { fence_x, point }
 
 with test_tabs
 
@@ -32,6 +33,36 @@ test "on a phone, the park and its tools fit the screen" {
   tab.resize(360, 700)
   box = tab.bounding_box("Whistle")
   expect box.y + box.height <= 700.0 and tab.bounding_box(css("#park")).height > 500.0
+  expect not tab.overflows_horizontally(css("html"))
+}
+
+test "on a phone held sideways, the lawn is over 400 pixels wide, beside the advice and the tools" {
+  tab = open_paused()
+  if each(false, true) { click_all(tab, ["Outings", "Play Two pairs"]) }
+  tab.resize(844, 390)
+  expect pixel_of(tab, point(fence_x, 0.0)).x - pixel_of(tab, point(-fence_x, 0.0)).x >= 400.0
+
+  boxes =
+    [css("#park"), css("#next-pick"), css(".coach"), css(".tools")].map(it => tab.bounding_box(it))
+  for place, box in boxes {
+    expect box.y >= 0.0 and box.y + box.height <= 390.0 and box.x + box.width <= 844.0
+    expect not boxes[..place].any(other => other.overlaps(box))
+  }
+}
+
+test "at 320 pixels wide, each tool's label is clear of its edges, and Try again is at hand" {
+  tab = open_two_pairs()
+  click_all(tab, ["Outings", "Play Round the fence"])
+  tab.resize(320, 568)
+  labels = tab.bounding_boxes(css(".tools b"))
+  for place, button in tab.bounding_boxes(css(".tools button")) {
+    label = labels[place]
+    expect label.x >= button.x + 6.0 and label.x + label.width <= button.x + button.width - 6.0
+    expect button.y + button.height <= 568.0
+  }
+
+  expect tab.bounding_boxes(css(".puzzle-bar button"))
+    .all(it => it.y < 100.0 and it.x + it.width < 316.0)
   expect not tab.overflows_horizontally(css("html"))
 }
 

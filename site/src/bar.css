@@ -14,9 +14,10 @@ h1 { margin: 0 1.5rem 0 0; font-size: 1.5rem; white-space: nowrap; }
   border-top: 1px solid var(--rule);
 }
 
-.puzzle-bar p { margin: 0 auto 0 0; font-size: 0.9rem; line-height: 1.15; white-space: nowrap; }
+.puzzle-bar p { min-width: 0; margin: 0 auto 0 0; font-size: 0.9rem; line-height: 1.15; white-space: nowrap; }
 .puzzle-bar small { display: block; color: var(--faint-ink); }
-.puzzle-bar button { background: #f0e6cb; }
+.puzzle-bar b { display: block; overflow: hidden; text-overflow: ellipsis; }
+.puzzle-bar button { flex: none; padding-inline: 0.5rem; background: #f0e6cb; }
 .puzzle-bar button:hover { background: var(--rule); }
 
 @media (max-width: 1100px) {

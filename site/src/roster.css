@@ -41,7 +41,7 @@ button {
   white-space: nowrap;
 }
 
-button > span { min-width: 0; }
+button > span { min-width: 0; overflow: hidden; text-overflow: ellipsis; }
 .gates button { background: white; }
 button:hover:enabled { background: #f4ecd6; }
 button[aria-pressed="true"]:enabled { background: #dcebbd; }

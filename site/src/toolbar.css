@@ -84,3 +84,15 @@ small { color: var(--faint-ink); }
   canvas { grid-row: auto; width: 2rem; height: 2rem; }
   small { display: none; }
 }
+
+/* Where the tools have a narrow row, each one's picture goes above its name. */
+@media (max-width: 420px), (max-height: 520px) and (min-aspect-ratio: 3 / 2) {
+  .tools { gap: 0.3rem; padding-inline: 0.3rem; }
+  button { grid-template-columns: auto; justify-items: center; gap: 0; padding: 0.1rem; font-size: 0.7rem; white-space: nowrap; }
+  canvas { width: 1.6rem; height: 1.6rem; }
+  .left { right: -0.1rem; padding: 0 0.3rem; font-size: 0.7rem; }
+}
+
+@media (max-height: 520px) and (min-aspect-ratio: 3 / 2) {
+  .coach { height: 4.2rem; font-size: 0.78rem; }
+}

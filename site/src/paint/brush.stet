@@ -1,7 +1,7 @@
 // A canvas's pen that works in the park's units, with the few shapes that every picture is made of.
 import browser
 import math { tau }
-import ../rules/grounds { Point }
+import ../rules/grounds { Point, point }
 import ./camera { Camera }
 
 pub const ink = "#33291f"
@@ -10,8 +10,10 @@ pub const paper = "#fdf7e8"
 pub data Brush { pen: CanvasRenderingContext2D, camera: Camera }
 
 pub fn camera_of(canvas: HTMLCanvasElement) -> Camera {
-  Camera { width: F64(canvas.width), height: F64(canvas.height) }
+  Camera { width: F64(canvas.width), height: F64(canvas.height), density: density() }
 }
+
+fn density() -> F64 { min(window.device_pixel_ratio, 2.0) }
 
 pub fn Brush.on(canvas: HTMLCanvasElement) -> Brush? {
   pen = try canvas.get_context("2d")
@@ -34,9 +36,8 @@ pub fn Brush.close_up(canvas: HTMLCanvasElement, span: F64) -> Brush? {
 // Gives a canvas a pixel for each of the screen's. Returns true if that changed it, and so wiped
 // it.
 pub fn fit_to_screen(canvas: HTMLCanvasElement) -> Bool {
-  density = min(window.device_pixel_ratio, 2.0)
-  width = (F64(canvas.client_width) * density).to_int_clamped(1)
-  height = (F64(canvas.client_height) * density).to_int_clamped(1)
+  width = (F64(canvas.client_width) * density()).to_int_clamped(1)
+  height = (F64(canvas.client_height) * density()).to_int_clamped(1)
   if canvas.width == width and canvas.height == height { return false }
   canvas.width = width
   canvas.height = height
@@ -44,10 +45,9 @@ pub fn fit_to_screen(canvas: HTMLCanvasElement) -> Bool {
 }
 
 // Runs `draw` with the origin at `spot` and y pointing down the screen, for things that stand up.
-// They're drawn larger than life in a park that's on end, since that's usually on a small screen.
 pub fn Brush.upright_at(self, spot: Point, draw: fn()) {
   pixel = @camera.to_screen(spot)
-  zoom = @camera.zoom() * (if @camera.is_turned() { 1.25 } else { 1.0 })
+  zoom = @camera.upright_zoom()
   @pen.save()
   @pen.set_transform(zoom, 0, 0, zoom, pixel.x, pixel.y)
   draw()
@@ -114,12 +114,18 @@ pub fn Brush.stroke(self, width: F64, color: Str) {
   @pen.stroke()
 }
 
-// Writes on a rounded tag whose middle is at `center`.
+// Sets the font for a tag, and returns half of its width and height.
+pub fn Brush.measure_tag(self, text: Str, size: F64) -> Point {
+  legible = @camera.legible(size)
+  @pen.font = "700 {legible}px ui-rounded, 'Trebuchet MS', system-ui, sans-serif"
+  point((@pen.measure_text(text).width + legible) / 2.0, legible * 0.8)
+}
+
+// Writes on an upright, rounded tag whose middle is at `center`.
 pub fn Brush.tag(self, text: Str, center: Point, size: F64, color: Str, background: Str) {
-  @pen.font = "700 {size}px ui-rounded, 'Trebuchet MS', system-ui, sans-serif"
-  width = @pen.measure_text(text).width + size
-  @box(center.x - width / 2.0, center.y - size * 0.8, width, size * 1.6, size * 0.6, background)
+  half = @measure_tag(text, size)
+  @box(center.x - half.x, center.y - half.y, 2.0 * half.x, 2.0 * half.y, half.y * 0.75, background)
   @pen.text_align = :center
   @pen.fill_style = color
-  @pen.fill_text(text, center.x, center.y + size * 0.35)
+  @pen.fill_text(text, center.x, center.y + half.y * 0.44)
 }

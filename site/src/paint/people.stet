@@ -8,6 +8,8 @@ import ../rules/session { leash_reach }
 import ../rules/tips { Reunion }
 import ./brush { Brush, ink, paper }
 import ./dog { Pose, paint_dog }
+import ./patch { Patch }
+import ./signs { shout_patch, shout_size }
 
 const skins: List<Text> = ["#f3cdaa", "#8d5a3a", "#dba678", "#b57a4e"]
 const hairs: List<Text> = ["#a8552a", "#231b18", "#d9d4cc", "#3b2a20", "#dfb552"]
@@ -40,7 +42,7 @@ pub fn paint_keeper(brush: Brush, park: Park) {
     paint_person(brush, uniform, 3, (park.seconds * 10.0).sin(), 1.2)
     brush.oval(0.0, -26.0, 13.0, 3.4, "#c99a4e")
     brush.box(-7.0, -35.0, 14.0, 9.0, 3.5, "#e0b566")
-    brush.tag("You", point(0.0, -47.0), 10.5, paper, uniform)
+    brush.tag("You", point(0.0, -38.5 - brush.measure_tag("You", 10.5).y), 10.5, paper, uniform)
   })
 }
 
@@ -65,17 +67,21 @@ pub fn paint_owner(brush: Brush, dog: Dog, gate: Gate, waited: F64) {
         -0.9 + 0.45 * (waited * 7.0).sin(),
       )
       brush.pen.translate(0, 2.0 * (waited * 4.0).sin())
-      paint_shout(brush, "{dog.title}!", brush.camera.turn(gate.outward()).y > 0.0)
+      paint_shout(brush, dog, gate)
     })
   })
 }
 
-// At the foot of the park the bubble goes below its speaker, where it won't cover the dogs.
-fn paint_shout(brush: Brush, words: Str, is_below: Bool) {
-  (y, tip) = if is_below { (42.0, 21.0) } else { (-55.0, -34.0) }
-  brush.trace([point(-12.0, y), point(12.0, y), point(0.0, tip)])
+pub fn shout_for(brush: Brush, dog: Dog, gate: Gate) -> Patch {
+  shout_patch(brush.camera, gate, brush.measure_tag("{dog.title}!", shout_size))
+}
+
+fn paint_shout(brush: Brush, dog: Dog, gate: Gate) {
+  center = shout_for(brush, dog, gate).center - brush.camera.upright(gate.spot())
+  tip = point(0.0, if center.y > 0.0 { 21.0 } else { -34.0 })
+  brush.trace([center - point(12.0, 0.0), center + point(12.0, 0.0), tip])
   brush.fill("white")
-  brush.tag(words, point(0.0, y), 16.0, ink, "white")
+  brush.tag("{dog.title}!", center, shout_size, ink, "white")
 }
 
 // An owner walks off with their dog, while their thanks float up from the gate.

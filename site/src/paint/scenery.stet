@@ -4,6 +4,8 @@ import math { tau }
 import random { Rng }
 import ../rules/grounds { Bush, Gate, Point, direction, distance, fence_x, fence_y, point }
 import ./brush { Brush, paper }
+import ./patch { Patch }
+import ./signs { sign_patch, sign_size }
 
 const gravel = "#eadfb8"
 const timber = "#8a6240"
@@ -138,9 +140,13 @@ fn paint_gate(brush: Brush, gate: Gate) {
     })
   }
 
-  sign = gate.spot() + along * 80.0 + gate.outward() * 36.0
+  center = sign_for(brush, gate).center - brush.camera.upright(gate.spot())
   brush.upright_at(
-    sign,
-    () => brush.tag(gate.name.upper_ascii(), point(0.0, 0.0), 12.0, paper, "#6d4a2e"),
+    gate.spot(),
+    () => brush.tag(gate.name.upper_ascii(), center, sign_size, paper, "#6d4a2e"),
   )
+}
+
+pub fn sign_for(brush: Brush, gate: Gate) -> Patch {
+  sign_patch(brush.camera, gate, brush.measure_tag(gate.name.upper_ascii(), sign_size))
 }

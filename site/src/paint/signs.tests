@@ -1,0 +1,29 @@
+type Width = Int where 280 <= it <= 2000
+type Height = Int where 260 <= it <= 2000
+
+fn expect_signs_clear(width: Int, height: Int) {
+  camera = Camera { width: F64(width), height: F64(height) }
+  shouts =
+    Gate.all.map(gate => shout_patch(camera, gate, point(3.2, 0.8) * camera.legible(shout_size)))
+  signs =
+    Gate.all.map(gate => sign_patch(camera, gate, point(2.2, 0.8) * camera.legible(sign_size)))
+  expect not shouts.any(shout => signs.any(sign => shout.overlaps(sign)))
+  expect signs.all(sign => signs.count(other => other.overlaps(sign)) == 1)
+  for patch in shouts + signs {
+    (near, far) = (patch.center - patch.half, camera.upright_size() - patch.center - patch.half)
+    expect [near.x, near.y, far.x, far.y].all(margin => margin > -0.001)
+  }
+}
+
+test "no shout or sign covers a sign or leaves the canvas, on any screen" (
+  width: Width,
+  height: Height,
+) {
+  expect_signs_clear(width, height)
+}
+
+test "the signs are clear on the smallest phones, either way up" {
+  for (width, height) in [(300, 260), (296, 272), (320, 330), (320, 444)] {
+    expect_signs_clear(width, height)
+  }
+}
