@@ -1,8 +1,9 @@
 // Helpers with which a page test plays the game.
+import math { tau }
 import test_tabs { BrowserTab, css, open_tab, wait }
 import ./paint/camera { Camera }
 import ./rules/dogs { Dog }
-import ./rules/grounds { Point }
+import ./rules/grounds { Point, direction }
 import ./rules/park { Park }
 import ./rules/samples { take_advice }
 import ./rules/session { Session }
@@ -71,10 +72,12 @@ pub fn play_a_second(tab: BrowserTab, edit twin: Session, watch: fn(Park)) {
   }
 }
 
-pub fn pixel_of(tab: BrowserTab, spot: Point) -> Point {
+fn camera_in(tab: BrowserTab) -> Camera {
   box = tab.bounding_box(css("#park"))
-  Camera { width: box.width, height: box.height }.to_screen(spot)
+  Camera { width: box.width, height: box.height }
 }
+
+pub fn pixel_of(tab: BrowserTab, spot: Point) -> Point { camera_in(tab).to_screen(spot) }
 
 pub fn point_at(tab: BrowserTab, spot: Point) {
   pixel = pixel_of(tab, spot)
@@ -93,9 +96,21 @@ pub fn click_at(tab: BrowserTab, spot: Point) { drag(tab, spot, spot) }
 // The color that the dogs' canvas has at a spot of the park in its next frame, as in "#e03131".
 pub fn color_in_park(tab: BrowserTab, spot: Point) -> Text {
   wait(200ms)
-  pixel = pixel_of(tab, spot)
+  color_at(tab, pixel_of(tab, spot))
+}
+
+fn color_at(tab: BrowserTab, pixel: Point) -> Text {
   color = tab.color_at(css("#park"), pixel.x, pixel.y)
   "#{color.r.hex(2)}{color.g.hex(2)}{color.b.hex(2)}"
+}
+
+// Whether a tag of this color is close to a spot of the park. Its lettering hides some of it.
+pub fn has_tag_near(tab: BrowserTab, spot: Point, background: Str) -> Bool {
+  wait(200ms)
+  camera = camera_in(tab)
+  probes =
+    List.filled_by(48, i => spot + direction(tau * F64(i) / 12.0) * (27.0 + 9.0 * F64(i / 12)))
+  probes.count(probe => color_at(tab, camera.to_screen(probe)) == background) >= 2
 }
 
 // Whether an arrow of the dog's color is drawn from where it starts toward `goal`.

@@ -5,10 +5,13 @@ import ./game
 import ./paint/brush { Brush, camera_of, fit_to_screen }
 import ./paint/camera { Camera }
 import ./paint/guides { paint_example, paint_throw }
+import ./paint/names { Attention, Name, paint_names }
 import ./paint/scene { paint_scene }
 import ./paint/scenery { paint_scenery }
 import ./rules/advice { advice_for }
-import ./rules/grounds { Bush, Point, on_lawn, point }
+import ./rules/dogs { Dog }
+import ./rules/grounds { Bush, Gate, Point, on_lawn, point }
+import ./toolbar
 
 pub view Stage() {
   <canvas id="scenery" aria-hidden="true" on.mount={await keep_scenery(element)}></canvas>
@@ -55,22 +58,37 @@ fn keep_scenery(canvas: HTMLCanvasElement) {
 }
 
 fn keep_scene(canvas: HTMLCanvasElement) {
+  var names = List<Name>()
   loop {
     _ = fit_to_screen(canvas)
     if Brush.on(canvas) is some(brush) {
-      paint_scene(brush, game.session, aim.spotlit)
+      attention = Attention { featured: featured_dogs(), example: example().map(throw => throw.0) }
+      paint_scene(brush, game.session, aim.spotlit, attention.featured)
       paint_aim(brush)
+      names = paint_names(brush, game.session.park, attention, names)
     }
 
     _ = await Window.next_frame()
   }
 }
 
+fn featured_dogs() -> List<Dog> {
+  if game.is_demo { return [] }
+  [aim.spotlit, aim.pointed].filter_map(dog => dog)
+    + Dog.all.filter(dog => toolbar.sentence.contains(dog.title))
+}
+
+// The throw that a newcomer is being shown.
+fn example() -> (Dog, Gate)? {
+  if not game.needs_showing or aim.leader is not none { return none }
+  if advice_for(game.session) is :throw_ball(_, gate, leader) { (leader, gate) } else { none }
+}
+
 fn paint_aim(brush: Brush) {
   park = game.session.park
   if aim.leader is some(dog) and aim.landing() is some(spot) {
     paint_throw(brush, aim.tool, park.body(dog).spot, spot)
-  } else if game.needs_showing and advice_for(game.session) is :throw_ball(_, gate, leader) {
+  } else if example() is some((leader, gate)) {
     paint_example(brush, park.body(leader).spot, on_lawn(gate.spot()), park.seconds)
   }
 }

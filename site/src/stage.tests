@@ -1,7 +1,7 @@
-import test_tabs { TestColor, css, wait }
+import test_tabs { TestColor, css, open_tab, wait }
 import ./player {
-  chases, click_at, color_in_park, drag, has_arrow, open_paused, play_a_second, ring, run_for,
-  start_of,
+  advice, chases, click_at, color_in_park, drag, has_arrow, has_tag_near, open_paused,
+  play_a_second, ring, run_for, start_of,
 }
 import ./rules/dogs { Dog }
 import ./rules/grounds { Gate, direction, point }
@@ -44,14 +44,34 @@ test "a newcomer is shown the first throw, until they have made one" {
   var session = Session(:morning, 7)
   for _ in 0..150 { session.advance(0.02) }
 
-  // The example's yellow label is halfway from Waffles to the gate.
-  label = session.park.body(:waffles).spot.mix(point(-230.0, 256.0), 0.5) - point(0.0, 9.0)
+  // The example's yellow label is beside Waffles, whom the advice says to drag.
+  waffles = session.park.body(:waffles).spot
   tab = open_paused()
   run_for(tab, 3s)
-  expect color_in_park(tab, label) == "#ffd95e"
+  expect has_tag_near(tab, waffles, "#ffd95e")
   tab.click("Mochi")
   click_at(tab, Gate.mill.spot())
-  expect color_in_park(tab, label) != "#ffd95e"
+  expect not has_tag_near(tab, waffles, "#ffd95e")
+
+  // The advice names Mochi now, so hers is the name that stands out.
+  expect advice(tab).contains("drag from Mochi")
+  tab.focus("Help")
+  expect has_tag_near(tab, session.park.body(:mochi).spot, "#ffffff")
+}
+
+test "in the crowd of an evening rush, both dogs that the advice names have their tags" {
+  set_time_limit(120s)
+  var twin = Session(:evening, 42)
+  for _ in 0..900 { twin.advance(0.02) }
+
+  tab = open_tab("/?park=42")
+  tab.set_frame_rate(5)
+  tab.click("Play Evening rush")
+  tab.click("Pause")
+  run_for(tab, 18s)
+  expect advice(tab).starts_with("Cleo wants Pepper, whose arrows lead to Ziggy.")
+  expect has_tag_near(tab, twin.park.body(:pepper).spot, "#33291f")
+  expect has_tag_near(tab, twin.park.body(:ziggy).spot, "#ffd95e")
 }
 
 test "an arrow follows the ball to where it lands, and goes back to a friend when the ball has gone" {

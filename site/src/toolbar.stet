@@ -8,6 +8,14 @@ import ./rules/advice { advice_for }
 import ./rules/tools { Tool }
 import ./words
 
+pub live sentence = if aim.leader is some(dog) {
+  words.aiming(game.session.park.pack, dog, aim.tool)
+} else if game.session.puzzle() is some(puzzle) {
+  aim.notice else words.hint(game.session, puzzle)
+} else {
+  aim.notice else advice_for(game.session).sentence()
+}
+
 pub view NextPickLine() {
   <div class="next-pick">
     <p id="next-pick">
@@ -21,14 +29,6 @@ pub view NextPickLine() {
 }
 
 pub view Coach() {
-  live sentence = if aim.leader is some(dog) {
-    words.aiming(game.session.park.pack, dog, aim.tool)
-  } else if game.session.puzzle() is some(puzzle) {
-    aim.notice else words.hint(game.session, puzzle)
-  } else {
-    aim.notice else advice_for(game.session).sentence()
-  }
-
   <p class="coach" class.refused={aim.notice is not none} role="status">{@sentence}</p>
 }
 

@@ -7,6 +7,9 @@ import ./brush { Brush }
 const clearance = 25.0
 const tail_circle = 29.0
 
+// No part of a head is further than this from the end of its shaft.
+pub const head_reach = 12.0
+
 // The shaft goes under the dogs and the head over them, so that a crowd never hides a head.
 pub fn paint_shaft(brush: Brush, arrow: Arrow) { brush.line(shaft_of(arrow), 2.6, arrow.dog.color) }
 
@@ -29,7 +32,7 @@ pub fn paint_arrowhead(brush: Brush, arrow: Arrow) {
   brush.fill(arrow.dog.color)
 }
 
-fn shaft_of(arrow: Arrow) -> List<Point> {
+pub fn shaft_of(arrow: Arrow) -> List<Point> {
   if arrow.target == :tail {
     return List.filled_by(24, i => arrow.from + direction(F64(i) * 0.23) * tail_circle)
   }

@@ -121,10 +121,14 @@ pub fn Brush.measure_tag(self, text: Str, size: F64) -> Point {
   point((@pen.measure_text(text).width + legible) / 2.0, legible * 0.8)
 }
 
+pub fn Brush.plate(self, center: Point, half: Point, color: Str) {
+  @box(center.x - half.x, center.y - half.y, 2.0 * half.x, 2.0 * half.y, half.y * 0.75, color)
+}
+
 // Writes on an upright, rounded tag whose middle is at `center`.
 pub fn Brush.tag(self, text: Str, center: Point, size: F64, color: Str, background: Str) {
   half = @measure_tag(text, size)
-  @box(center.x - half.x, center.y - half.y, 2.0 * half.x, 2.0 * half.y, half.y * 0.75, background)
+  @plate(center, half, background)
   @pen.text_align = :center
   @pen.fill_style = color
   @pen.fill_text(text, center.x, center.y + half.y * 0.44)

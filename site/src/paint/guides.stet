@@ -4,7 +4,7 @@ import browser
 import math { tau }
 import ../rules/chains { followers }
 import ../rules/dogs { Dog }
-import ../rules/grounds { Point, point }
+import ../rules/grounds { Point }
 import ../rules/park { Park }
 import ../rules/tools { Tool }
 import ./brush { Brush, ink }
@@ -29,15 +29,11 @@ pub fn paint_throw(brush: Brush, tool: Tool, from: Point, to: Point) {
   brush.upright_at(to, () => paint_tool(brush, tool))
 }
 
-// Acts out a throw, over and over.
+// Acts out a throw, over and over. The words that go with it are on the dog's name.
 pub fn paint_example(brush: Brush, from: Point, to: Point, seconds: F64) {
   hand = from.mix(to, (seconds.floor_mod(2.4) - 0.5).clamp(0.0, 1.0))
   paint_ring(brush, from, 3.5, ink)
   brush.faded(0.6, () => paint_throw(brush, :ball, from, hand))
-  brush.upright_at(
-    from.mix(to, 0.5),
-    () => brush.tag("Drag like this", point(0.0, 0.0), 14.0, ink, "#ffd95e"),
-  )
 }
 
 fn paint_ring(brush: Brush, center: Point, width: F64, color: Str) {

@@ -37,12 +37,18 @@ fn paint_person(brush: Brush, coat: Str, number: Int, step: F64, wave: F64) {
   for side in [-2.8, 2.8] { brush.dot(point(side, -20.5), 1.1, ink) }
 }
 
+pub fn keeper_tag(brush: Brush, park: Park) -> Patch {
+  half = brush.measure_tag("You", 10.5)
+  Patch { center: brush.camera.upright(park.keeper_spot()) - point(0.0, 38.5 + half.y), half }
+}
+
 pub fn paint_keeper(brush: Brush, park: Park) {
+  center = keeper_tag(brush, park).center - brush.camera.upright(park.keeper_spot())
   brush.upright_at(park.keeper_spot(), () => {
     paint_person(brush, uniform, 3, (park.seconds * 10.0).sin(), 1.2)
     brush.oval(0.0, -26.0, 13.0, 3.4, "#c99a4e")
     brush.box(-7.0, -35.0, 14.0, 9.0, 3.5, "#e0b566")
-    brush.tag("You", point(0.0, -38.5 - brush.measure_tag("You", 10.5).y), 10.5, paper, uniform)
+    brush.tag("You", center, 10.5, paper, uniform)
   })
 }
 

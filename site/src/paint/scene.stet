@@ -1,13 +1,12 @@
-// All that moves. It's painted afresh for each frame.
+// All that moves, but for the names. It's painted afresh for each frame.
 import browser
 import ../rules/arrows { arrows_in }
 import ../rules/dogs { Dog }
-import ../rules/grounds { distance, point }
 import ../rules/park { Park }
 import ../rules/session { Session }
 import ../rules/sketch { Sketch }
 import ./arrow { paint_arrowhead, paint_shaft }
-import ./brush { Brush, ink, paper }
+import ./brush { Brush }
 import ./dog { Pose, paint_dog, paint_shadow }
 import ./guides { paint_spotlight }
 import ./mud { paint_puddle, paint_scuffle }
@@ -16,7 +15,7 @@ import ./props { paint_tools_in_use }
 
 const drying_seconds = 40.0
 
-pub fn paint_scene(brush: Brush, session: Session, spotlit: Dog?) {
+pub fn paint_scene(brush: Brush, session: Session, spotlit: Dog?, featured: [Dog]) {
   // Every arrow that's painted is a true one, and every loose dog has both a shaft and a head.
   claim before paint_shaft(_, arrow) { arrow.is_true_in(session.park) }
   claim before paint_arrowhead(_, arrow) { arrow.is_true_in(session.park) }
@@ -30,8 +29,10 @@ pub fn paint_scene(brush: Brush, session: Session, spotlit: Dog?) {
 
   park = session.park
   arrows = arrows_in(park)
-  back_to_front =
-    park.pack.targets.keys().sorted_by(dog => brush.camera.turn(park.body(dog).spot).y)
+
+  // A dog that the player is looking for is never buried under another.
+  back_to_front = park.pack.targets.keys()
+    .sorted_by(dog => (featured.has(dog), brush.camera.turn(park.body(dog).spot).y))
 
   brush.clear()
   for dog in back_to_front { paint_trail(brush, session.sketch, dog) }
@@ -41,10 +42,6 @@ pub fn paint_scene(brush: Brush, session: Session, spotlit: Dog?) {
   paint_keeper(brush, park)
   for dog in back_to_front { paint_loose_dog(brush, park, dog) }
   if spotlit is some(dog) { paint_spotlight(brush, park, dog) }
-  for dog in back_to_front.sorted_by(it => (it == spotlit, park.pack.wanted.has(it))) {
-    paint_name(brush, park, dog, dog == spotlit)
-  }
-
   for dog, gate in park.pack.wanted { paint_owner(brush, dog, gate, session.wait_for(dog)) }
   paint_tools_in_use(brush, park)
   for reunion in session.reunions {
@@ -97,28 +94,5 @@ fn paint_loose_dog(brush: Brush, park: Park, dog: Dog) {
 
     brush.pen.translate(0, -2.0 * pose.effort * pose.stride.sin())
     paint_dog(brush, dog, pose)
-  })
-}
-
-// A wanted dog's name stands out. The others fade in a crowd, where they'd only get in the way.
-fn paint_name(brush: Brush, park: Park, dog: Dog, is_spotlit: Bool) {
-  spot = park.body(dog).spot
-  room = park.dog_near(spot, except: dog).map(other => distance(spot, park.body(other).spot))
-    else F64.infinity()
-
-  // The name goes to one side of the dog's course, clear of the arrows ahead of it and behind it.
-  across = brush.camera.turn(park.body(dog).heading).perpendicular()
-  side = if across.dot(point(0.4, -1.0)) > 0.0 { 1.0 } else { -1.0 }
-  beside = across.times(point(42.0, 29.0)) * side
-  brush.upright_at(spot, () => {
-    if park.pack.wanted.has(dog) {
-      brush.tag("{dog.title}!", beside * 1.12, 13.0, paper, ink)
-    } else if is_spotlit {
-      brush.tag(dog.title, beside * 1.25, 13.0, ink, "white")
-    } else {
-      brush.faded((room - 36.0) / 14.0, () => {
-        brush.tag(dog.title, beside, 10.5, ink, "rgb(253 247 232 / 0.75)")
-      })
-    }
   })
 }

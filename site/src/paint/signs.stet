@@ -37,3 +37,9 @@ pub fn sign_patch(camera: Camera, gate: Gate, half: Point) -> Patch {
   inside = camera.upright(gate.spot()) - point(20.0 + half.x, outward.y * (12.0 + half.y))
   Patch { center: inside, half }.kept_within(size)
 }
+
+// The page puts "Paused" over this corner of the canvas.
+pub fn paused_corner(camera: Camera) -> Patch {
+  half = point(80.0, 30.0) * (camera.density / camera.upright_zoom())
+  Patch { center: point(camera.upright_size().x, 0.0), half }
+}
