@@ -1,15 +1,17 @@
 // The next pick, as the page shows it.
-import test_tabs { css }
+import test_tabs { BrowserTab }
 import ./player {
-  chases, click_all, click_at, drag, next_pick, open_paused, open_two_pairs, point_at, run_for,
-  start_of,
+  chases, click_all, click_at, color_in_park, drag, has_tag_near, next_pick, open_paused,
+  open_two_pairs, point_at, run_for, start_of,
 }
-import ./rules/grounds { point }
+import ./rules/dogs { Dog }
+import ./rules/grounds { Gate, Point, point }
 
 with test_tabs
 
 const biscuit = point(-300.0, -150.0)
 const noodle = point(-300.0, 150.0)
+const mochi = point(300.0, 150.0)
 const pepper = point(300.0, -150.0)
 
 test "pointing at a dog or its row, focusing its row or picking it puts its next pick in words" {
@@ -42,6 +44,7 @@ test "a dog with the ball is shown to go back to its best friend, and does" {
   expect next_pick(tab) == "Biscuit's next pick is Noodle."
   drag(tab, noodle, point(0.0, 200.0))
   expect chases(tab)[2..] == ["Noodle → the ball", "Biscuit → Noodle"]
+  expect color_in_park(tab, biscuit.mix(noodle, 0.7)) == Dog.biscuit.color
 }
 
 test "an outing shows the next pick too, and a dog that's after its tail has none" {
@@ -55,4 +58,32 @@ test "an outing shows the next pick too, and a dog that's after its tail has non
   run_for(tab, 4.2s)
   tab.hover("Biscuit")
   expect next_pick(tab) == "Biscuit is after its own tail, and has no next pick."
+}
+
+fn is_framed(tab: BrowserTab, spot: Point, picker: Dog) -> Bool {
+  color_in_park(tab, spot + point(-27.0, 27.0)) == picker.color
+}
+
+test "on the lawn the next pick is framed and a hidden favorite is crossed out, with no line to either" {
+  set_time_limit(120s)
+  tab = open_two_pairs()
+  expect not is_framed(tab, pepper, :biscuit)
+    and color_in_park(tab, mochi + point(-9.0, 9.0)) != "#2f6b45"
+  point_at(tab, biscuit)
+  expect is_framed(tab, pepper, :biscuit) and has_tag_near(tab, pepper, "#d5ecff")
+  expect color_in_park(tab, mochi + point(-9.0, 9.0)) == "#2f6b45"
+    and has_tag_near(tab, mochi, "#2f6b45")
+  expect not is_framed(tab, mochi, :biscuit) and not is_framed(tab, noodle, :biscuit)
+  for other in [pepper, mochi] {
+    expect color_in_park(tab, biscuit.mix(other, 0.3)) == "#000000"
+  }
+}
+
+test "a next pick that's the dog's owner is framed at their gate" {
+  tab = open_two_pairs()
+  click_all(tab, ["Outings", "Play Hide and seek", "Show me", "Pause"])
+  run_for(tab, 5s)
+  tab.hover("Luna")
+  expect next_pick(tab) == "Luna's next pick is its owner, Lars. Hidden by a bush: Pip, Rufus."
+  expect is_framed(tab, Gate.rose.spot(), :luna)
 }

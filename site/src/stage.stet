@@ -11,6 +11,7 @@ import ./paint/scenery { paint_scenery }
 import ./rules/advice { advice_for }
 import ./rules/dogs { Dog }
 import ./rules/grounds { Bush, Gate, Point, on_lawn, point }
+import ./rules/pack { NextPick }
 import ./toolbar
 
 pub view Stage() {
@@ -62,8 +63,13 @@ fn keep_scene(canvas: HTMLCanvasElement) {
   loop {
     _ = fit_to_screen(canvas)
     if Brush.on(canvas) is some(brush) {
-      attention = Attention { featured: featured_dogs(), example: example().map(throw => throw.0) }
-      paint_scene(brush, game.session, aim.spotlit, attention.featured)
+      attention = Attention {
+        featured: featured_dogs(),
+        example: example().map(throw => throw.0),
+        outlook: outlook(),
+      }
+
+      paint_scene(brush, game.session, aim.spotlit, attention)
       paint_aim(brush)
       names = paint_names(brush, game.session.park, attention, names)
     }
@@ -76,6 +82,11 @@ fn featured_dogs() -> List<Dog> {
   if game.is_demo { return [] }
   [aim.spotlit, aim.pointed].filter_map(dog => dog)
     + Dog.all.filter(dog => toolbar.sentence.contains(dog.title))
+}
+
+fn outlook() -> (Dog, NextPick)? {
+  dog = try aim.spotlit
+  (dog, try game.session.next_pick(dog))
 }
 
 // The throw that a newcomer is being shown.

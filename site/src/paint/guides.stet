@@ -4,7 +4,8 @@ import browser
 import math { tau }
 import ../rules/chains { followers }
 import ../rules/dogs { Dog }
-import ../rules/grounds { Point }
+import ../rules/grounds { Point, point }
+import ../rules/pack { NextPick }
 import ../rules/park { Park }
 import ../rules/tools { Tool }
 import ./brush { Brush, ink }
@@ -21,6 +22,34 @@ pub fn paint_spotlight(brush: Brush, park: Park, dog: Dog) {
 
   paint_ring(brush, park.body(dog).spot, 7.0, "white")
   paint_ring(brush, park.body(dog).spot, 3.5, dog.color)
+}
+
+// Frames a dog's next pick, and crosses out the higher favorites that it can't see. No line joins
+// them to the dog, so none of it can be taken for an arrow.
+pub fn paint_next_pick(brush: Brush, park: Park, dog: Dog, pick: NextPick) {
+  for other in pick.hidden {
+    brush.upright_at(park.body(other).spot, () => {
+      strokes = [-1.0, 1.0].map(side => [-11.0, 11.0].map(end => point(end, end * side)))
+      paint_mark(brush, strokes, "#2f6b45")
+    })
+  }
+
+  // An owner who is just about to come has no place yet.
+  framed = match pick.choice {
+    :dog(other) => park.body(other).spot
+    :owner if park.pack.wanted.get(dog) is some(gate) => gate.spot()
+    else => park.body(dog).spot
+  }
+
+  corners = [point(-1.0, -1.0), point(1.0, -1.0), point(1.0, 1.0), point(-1.0, 1.0)].map(
+    corner => [point(27.0, 14.0), point(27.0, 27.0), point(14.0, 27.0)].map(it => it.times(corner))
+  )
+  brush.upright_at(framed, () => paint_mark(brush, corners, dog.color))
+}
+
+fn paint_mark(brush: Brush, strokes: [List<Point>], color: Str) {
+  for stroke in strokes { brush.line(stroke, 7.0, "white") }
+  for stroke in strokes { brush.line(stroke, 4.0, color) }
 }
 
 pub fn paint_throw(brush: Brush, tool: Tool, from: Point, to: Point) {

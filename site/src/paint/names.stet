@@ -4,7 +4,9 @@ import browser
 import ../rules/arrows { arrows_in }
 import ../rules/dogs { Dog }
 import ../rules/grounds { Gate, Point, point }
+import ../rules/pack { NextPick }
 import ../rules/park { Park }
+import ../words
 import ./arrow { head_reach, shaft_of }
 import ./brush { Brush, ink, paper }
 import ./camera { Camera }
@@ -17,14 +19,21 @@ import ./signs { paused_corner }
 const border = 2.0
 
 // `featured` has the dogs that are picked, pointed at or named in the advice, in that order.
-// `example` is the one that a newcomer is being shown how to drag.
-pub data Attention { featured: List<Dog> = [], example: Dog? = none }
+// `example` is the one that a newcomer is being shown how to drag, and `outlook` has the dog
+// whose next pick is shown.
+pub data Attention {
+  featured: List<Dog> = [],
+  example: Dog? = none,
+  outlook: (Dog, NextPick)? = none,
+}
 
 table Style | size: F64 | color: Str | background: Str | need: Need {
   plain     | 10.5      | ink        | paper           | :if_room
   wanted    | 13.0      | paper      | ink             | :always
   featured  | 13.0      | ink        | "white"         | :always
   example   | 13.0      | ink        | "#ffd95e"       | :always_clear_of_shafts
+  next      | 13.0      | ink        | "#d5ecff"       | :always
+  hidden    | 12.0      | paper      | "#2f6b45"       | :always
 }
 
 pub data Name { dog: Dog, text: Text, style: Style, room: Room }
@@ -37,7 +46,16 @@ fn wordings(park: Park, attention: Attention, dog: Dog) -> List<(Text, Style)> {
     (dog.title, if attention.featured.has(dog) { :featured } else { :plain })
   }
 
+  if outlook_wording(attention, dog) is some(label) { return [label, name] }
   if dog == attention.example { [("Drag {dog.title} like this", :example), name] } else { [name] }
+}
+
+fn outlook_wording(attention: Attention, dog: Dog) -> (Text, Style)? {
+  (picker, pick) = try attention.outlook
+  if pick.choice == :dog(dog) { return ("Next: {dog.title}", :next) }
+  if pick.hidden.has(dog) { return ("Hidden: {dog.title}", :hidden) }
+  if dog != picker or pick.choice is :dog(_) { return none }
+  ("{dog.title}, next: {words.target(dog, pick.choice)}", :next)
 }
 
 // `signs` has the other labels on the canvas. `measure` gives half of a tag's width and height, and
@@ -57,6 +75,7 @@ pub fn arrange_names(
     dog => (
       dog != attention.example,
       attention.featured.find(dog) else Dog.all.size,
+      outlook_wording(attention, dog)?.1 != Style.next,
       not park.pack.wanted.has(dog),
       Int(dog),
     )

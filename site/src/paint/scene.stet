@@ -8,14 +8,15 @@ import ../rules/sketch { Sketch }
 import ./arrow { paint_arrowhead, paint_shaft }
 import ./brush { Brush }
 import ./dog { Pose, paint_dog, paint_shadow }
-import ./guides { paint_spotlight }
+import ./guides { paint_next_pick, paint_spotlight }
+import ./names { Attention }
 import ./mud { paint_puddle, paint_scuffle }
 import ./people { paint_goodbye, paint_keeper, paint_owner, paint_reach }
 import ./props { paint_tools_in_use }
 
 const drying_seconds = 40.0
 
-pub fn paint_scene(brush: Brush, session: Session, spotlit: Dog?, featured: [Dog]) {
+pub fn paint_scene(brush: Brush, session: Session, spotlit: Dog?, attention: Attention) {
   // Every arrow that's painted is a true one, and every loose dog has both a shaft and a head.
   claim before paint_shaft(_, arrow) { arrow.is_true_in(session.park) }
   claim before paint_arrowhead(_, arrow) { arrow.is_true_in(session.park) }
@@ -32,7 +33,7 @@ pub fn paint_scene(brush: Brush, session: Session, spotlit: Dog?, featured: [Dog
 
   // A dog that the player is looking for is never buried under another.
   back_to_front = park.pack.targets.keys()
-    .sorted_by(dog => (featured.has(dog), brush.camera.turn(park.body(dog).spot).y))
+    .sorted_by(dog => (attention.featured.has(dog), brush.camera.turn(park.body(dog).spot).y))
 
   brush.clear()
   for dog in back_to_front { paint_trail(brush, session.sketch, dog) }
@@ -48,6 +49,7 @@ pub fn paint_scene(brush: Brush, session: Session, spotlit: Dog?, featured: [Dog
     paint_goodbye(brush, reunion, park.seconds, session.puzzle() is none)
   }
 
+  if attention.outlook is some((dog, pick)) { paint_next_pick(brush, park, dog, pick) }
   for arrow in arrows { paint_arrowhead(brush, arrow) }
 }
 
