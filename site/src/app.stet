@@ -18,7 +18,9 @@ with Speaker = BrowserSpeaker {}
 
 // No handler or task goes round the functions whose claims hold the rules. Session.next_pick only
 // tries things on a copy, and can't change the session.
-claim never uses use_lure except [Session.make_move, Session.play]
+claim never uses Session.advance except [Session.play]
+claim never uses Session.spend except [Session.make_move, Session.play]
+claim never uses use_lure except [Session.spend]
 claim never uses Pack.redirect except [use_lure]
 claim never uses Pack.withdraw except [Session.new, Session.of_puzzle, Session.advance, use_lure]
 claim never uses Pack.admit_owner except [Session.of_puzzle, Session.advance, Session.next_pick]

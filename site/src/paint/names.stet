@@ -58,6 +58,12 @@ fn outlook_wording(attention: Attention, dog: Dog) -> (Text, Style)? {
   ("{dog.title}, next: {words.target(dog, pick.choice)}", :next)
 }
 
+spec fn are_apart(names: [Name]) -> Bool {
+  every later, name in names {
+    every earlier in 0..later { not names[earlier].room.patch.overlaps(name.room.patch) }
+  }
+}
+
 // `signs` has the other labels on the canvas. `measure` gives half of a tag's width and height, and
 // `before` is the last frame's answer, from which the names move as little as they can.
 pub fn arrange_names(
@@ -68,6 +74,8 @@ pub fn arrange_names(
   before: [Name],
   measure: fn(Str, F64) -> Point,
 ) -> List<Name> {
+  claim are_apart(result)
+
   var clutter = clutter_in(camera, park, signs), names = List<Name>()
 
   // The example's label is the hardest to fit, so it goes first.
@@ -81,6 +89,10 @@ pub fn arrange_names(
     )
   )
   for dog in by_turn {
+    invariant are_apart(names) and every name in names {
+      any patch in clutter.solid { identical(patch, name.room.patch) }
+    }
+
     anchor = camera.upright(park.body(dog).spot)
     last_slot = before.first_where(name => name.dog == dog)?.room.slot
     for (text, style) in wordings(park, attention, dog) {

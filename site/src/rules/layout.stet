@@ -60,7 +60,28 @@ pub fn Layout.admit_owners(self, edit pack: Pack) {
   claim pack.has_same_favorites(old pack) and identical(pack.targets, old pack.targets)
   claim every dog, gate in old pack.wanted { pack.wanted.get(dog) == gate }
 
-  for part in @cast {
+  // An owner who comes has room, and is at their own gate, and all those before them have come.
+  claim pack.wanted.size <= max(old pack.wanted.size, @owners_at_once)
+  claim every dog, gate in pack.wanted {
+    (old pack.wanted).has(dog) or any turn, part in @cast {
+      part.dog == dog
+        and part.gate == gate
+        and every earlier in 0..turn { not @cast[earlier].is_to_come(pack) }
+    }
+  }
+
+  // While there's a dog to take home, somebody is waiting.
+  claim if @owners_at_once > 0 and any part in @cast { pack.is_loose(part.dog) } {
+    pack.wanted.size > 0
+  }
+
+  for place, part in @cast {
+    invariant every earlier in 0..place { not @cast[earlier].is_to_come(pack) }
+    invariant every dog, gate in pack.wanted {
+      (old pack.wanted).has(dog)
+        or any turn in 0..place { @cast[turn].dog == dog and @cast[turn].gate == gate }
+    }
+
     if not part.is_to_come(pack) { continue }
     if pack.wanted.size >= @owners_at_once or not pack.admit_owner(part.dog, part.gate) { return }
   }

@@ -159,6 +159,25 @@ pub proof fn choice_ignores_targets(
   }
 }
 
+// An owner's coming makes no difference to a choice, unless it was their own dog's tail.
+pub proof fn choice_outlasts_arrivals(
+  before: Pack,
+  after: Pack,
+  dog: Dog,
+  choice: Target?,
+  leaving: Target,
+  sight: Sight,
+) {
+  require after.has_same_favorites(before) and identical(after.targets, before.targets)
+  require every other, gate in before.wanted { after.wanted.get(other) == gate }
+  claim if before.is_best_choice(dog, choice, leaving, sight) {
+    after.is_best_choice(dog, choice, leaving, sight)
+      or (choice == Target.tail
+        and not before.wanted.has(dog)
+        and after.is_best_choice(dog, Target.owner, leaving, sight))
+  }
+}
+
 // If several dogs go home at once, the order in which they go makes no difference to what the rest
 // end up chasing.
 pub proof fn order_is_ignored(before: Pack, after: Pack, gone: Dog, sight: Sight) {
@@ -213,6 +232,11 @@ fn Pack.next_target(self, dog: Dog, leaving: Target, sight: Sight) -> Target {
 // because it can't see them.
 pub data NextPick { choice: Target, hidden: List<Dog> }
 
+// Whether that place on the dog's list comes before `choice`.
+spec fn Pack.is_above(self, dog: Dog, rank: Int, choice: Target) -> Bool {
+  every earlier, favorite in @favorites_of(dog) { earlier > rank or choice != :dog(favorite) }
+}
+
 pub fn Pack.next_pick(self, dog: Dog, sight: Sight) -> NextPick? {
   claim (result is none) == (@targets.get(dog) is none | some(:owner | :tail))
 
@@ -223,13 +247,23 @@ pub fn Pack.next_pick(self, dog: Dog, sight: Sight) -> NextPick? {
     }
   }
 
-  // A dog that's said to be hidden is a favorite who is staying, and is out of sight.
+  // A dog that's said to be hidden is a higher favorite who is staying, and is out of sight.
   claim if result is some(pick) {
     every other in pick.hidden {
-      @favorites_of(dog).has(other)
+      (any rank, favorite in @favorites_of(dog) {
+        favorite == other and @is_above(dog, rank, pick.choice)
+      })
         and @is_loose(other)
         and @targets.get(dog) != Target.dog(other)
         and not sight.shows(dog, other)
+    }
+  }
+
+  // None that it would rather have is left out.
+  claim if result is some(pick) {
+    every rank, other in @favorites_of(dog) {
+      is_staying = other != dog and @is_loose(other) and @targets.get(dog) != Target.dog(other)
+      if @is_above(dog, rank, pick.choice) and is_staying { pick.hidden.has(other) }
     }
   }
 

@@ -7,7 +7,7 @@ import ./grounds { Gate, distance }
 import ./layout { StarCount }
 import ./occasion { Occasion }
 import ./outings { Outing }
-import ./pack { NextPick, Pack, Refusal, Target, order_is_ignored }
+import ./pack { NextPick, Pack, Refusal, Target, choice_outlasts_arrivals, order_is_ignored }
 import ./park { Park }
 import ./puzzles { Puzzle }
 import ./sketch { Sketch }
@@ -51,6 +51,13 @@ pub type Session {
       @moves.count(used => used == tool) <= puzzle.layout().ration.allows(tool)
     }
   }
+  // A game never turns into another, and no move is ever forgotten.
+  claim every method { @occasion == old @occasion and @is_shown == old @is_shown }
+  claim every method {
+    every tool: Tool {
+      @moves.count(used => used == tool) >= (old @moves).count(used => used == tool)
+    }
+  }
 
 pub fn Session.new(outing: Outing, seed: Int) -> Session {
   // All the outing's dogs are loose, and no others.
@@ -80,6 +87,21 @@ pub fn Session.new(outing: Outing, seed: Int) -> Session {
 }
 
 pub fn Session.of_puzzle(puzzle: Puzzle, is_shown: Bool = false) -> Session {
+  claim result.occasion == :puzzle(puzzle)
+    and result.moves.is_empty()
+    and result.is_shown == is_shown
+
+  // Its own dogs are loose among its own bushes, each after the highest favorite that it can see.
+  claim result.park.pack.has_favorites(puzzle.layout().deal().favorites)
+  claim identical(result.park.bushes, puzzle.layout().deal().bushes)
+  claim every dog: Dog {
+    result.park.pack.is_loose(dog) == puzzle.layout().deal().favorites.has(dog)
+  }
+
+  claim every dog, target in result.park.pack.targets {
+    target == :tail or result.park.pack.is_best_choice(dog, target, :tail, result.park.sight())
+  }
+
   var session = Session {
     occasion: :puzzle(puzzle),
     park: Park(puzzle.layout().deal()),
@@ -88,7 +110,14 @@ pub fn Session.of_puzzle(puzzle: Puzzle, is_shown: Bool = false) -> Session {
   }
 
   session.sketch.record(session.park)
+  spec alone = session.park.pack
   session.bring_owners_in_turn(puzzle, before_opening)
+  prove every dog, target in session.park.pack.targets {
+    target == :tail or session.park.pack.is_best_choice(dog, target, :tail, session.park.sight())
+  } by {
+    choice_outlasts_arrivals(alone, session.park.pack, dog, target, :tail, session.park.sight())
+  }
+
   session
 }
 
@@ -122,7 +151,7 @@ pub fn Session.make_move(edit self, dog: Dog, lure: Lure) {
 }
 
 // Every move goes through here, whether it's the player's or a solution's.
-fn Session.spend(edit self, dog: Dog, lure: Lure) {
+pub fn Session.spend(edit self, dog: Dog, lure: Lure) {
   proved require @uses_left(lure.tool()) != 0
   claim use_lure.calls.size <= 1
   claim if fails { identical(self, old self) } else { @moves == old @moves + [lure.tool()] }
@@ -154,12 +183,19 @@ pub fn Session.is_over(self) -> Bool { @is_everyone_home() or @is_stuck() }
 
 // What a puzzle has earned, once the player has solved it.
 pub fn Session.puzzle_stars(self) -> StarCount? {
+  // Watching a solution earns nothing, and nor does leaving a dog in the park.
+  claim (result is not none)
+    == (@occasion is :puzzle(_) and not @is_shown and @park.pack.targets.size == 0)
+
   puzzle = try @puzzle()
   if @is_everyone_home() and not @is_shown { puzzle.layout().stars_for(@moves.size) } else { none }
 }
 
 // Plays one frame. The park stops when a puzzle is stuck, so no dog strays home after the end.
 pub fn Session.play(edit self, seconds: F64) {
+  // Time alone spends nothing.
+  claim @is_shown or (@moves == old @moves and use_lure never called)
+
   steps = (seconds / longest_step).ceil().to_int_clamped(0)
   for _ in 0..steps {
     if @is_stuck() { return }
@@ -297,18 +333,21 @@ pub fn Session.advance(edit self, seconds: F64) {
   @leash_dogs()
 
   spec settled = @park.pack
-  match @occasion {
-    :outing(outing, _) => {
-      has_room = @park.pack.wanted.size < outing.owners_at_once
-      if has_room and @park.seconds >= @next_arrival { @bring_owner() }
-    }
-    :puzzle(puzzle) => @bring_owners_in_turn(puzzle, @park.seconds)
-  }
+  @bring_owners()
 
   prove every dog, chased in running.targets {
     if @park.pack.is_loose(dog) {
       (old @park).sends(dog, chased, @park.kit) and @has_right_target(dog, chased, old @park.pack)
     }
+  } by {
+    choice_outlasts_arrivals(
+      settled,
+      @park.pack,
+      dog,
+      settled.targets.get(dog),
+      chased,
+      @park.sight(),
+    )
   }
 }
 
@@ -388,6 +427,21 @@ fn Session.reunion_of(self, dog: Dog, gate: Gate) -> Reunion {
     waited: @wait_for(dog).to_int_clamped(),
     coat: coat_with(@park.body(dog).mud),
     train: if chain.is_led() { chain.ahead.size } else { 0 },
+  }
+}
+
+fn Session.bring_owners(edit self) {
+  claim identical(@park, Park { ..old @park, pack: @park.pack })
+  claim @park.pack.has_same_favorites(old @park.pack)
+  claim identical(@park.pack.targets, old @park.pack.targets)
+  claim every dog, gate in old @park.pack.wanted { @park.pack.wanted.get(dog) == gate }
+
+  match @occasion {
+    :outing(outing, _) => {
+      has_room = @park.pack.wanted.size < outing.owners_at_once
+      if has_room and @park.seconds >= @next_arrival { @bring_owner() }
+    }
+    :puzzle(puzzle) => @bring_owners_in_turn(puzzle, @park.seconds)
   }
 }
 
