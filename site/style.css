@@ -77,7 +77,7 @@ dialog.menu { width: min(25rem, 100vw); max-width: none; }
       "bar" 3rem
       "puzzle"
       "stage" calc(100svh - 10.4rem - var(--puzzle-height) - var(--pick-height))
-      "pick"
+      "pick" var(--pick-height)
       "coach"
       "tools"
       "roster"
@@ -94,7 +94,7 @@ dialog.menu { width: min(25rem, 100vw); max-width: none; }
     grid-template:
       "bar bar" 3rem
       "stage puzzle" auto
-      "stage pick" auto
+      "stage pick" var(--pick-height)
       "stage coach" auto
       "stage tools" auto
       "stage roster" minmax(5rem, 1fr)

@@ -1,5 +1,5 @@
 // The next pick, as the page shows it.
-import test_tabs { BrowserTab }
+import test_tabs { BrowserTab, css }
 import ./player {
   chases, click_all, click_at, color_in_park, drag, has_tag_near, next_pick, open_paused,
   open_two_pairs, point_at, run_for, start_of,
@@ -86,4 +86,12 @@ test "a next pick that's the dog's owner is framed at their gate" {
   tab.hover("Luna")
   expect next_pick(tab) == "Luna's next pick is its owner, Lars. Hidden by a bush: Pip, Rufus."
   expect is_framed(tab, Gate.rose.spot(), :luna)
+}
+
+test "on a phone, the next pick stays on the screen when a row far down the page is focused" {
+  tab = open_two_pairs()
+  tab.resize(320, 568)
+  tab.focus("Biscuit")
+  expect tab.bounding_box(css("#park")).y < 0.0
+  expect 0.0 <= tab.bounding_box(css("#next-pick")).y < tab.bounding_box("Biscuit").y
 }

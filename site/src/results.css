@@ -18,3 +18,7 @@ footer { position: sticky; bottom: -1.5rem; margin: 0; padding-block: 0.6rem; ba
   .spread { grid-template-columns: minmax(0, 1fr); }
   h2 { font-size: 1.4rem; }
 }
+
+@media (max-height: 520px) and (min-aspect-ratio: 3 / 2) {
+  .spread.brief { grid-template-columns: repeat(2, minmax(0, 1fr)); }
+}

@@ -53,7 +53,7 @@ pub view PuzzleResults(puzzle: Puzzle) {
   live heading = "{puzzle.title} is {if game.session.is_stuck() { "unsolved" } else { "solved" }}"
 
   <AlertDialog class="results" aria-label={@heading} on.close={game.close_sheet()}>
-    <div class="spread">
+    <div class="spread brief">
       <Drawing/>
       <div>
         <h2 tabindex="-1" autofocus>

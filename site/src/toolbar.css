@@ -79,6 +79,9 @@ small { color: var(--faint-ink); }
 
 @media (max-width: 860px), (max-height: 520px) {
   .coach { height: 3.4rem; padding: 0 0.6rem; font-size: 0.82rem; }
+
+  /* It stays in view while the lists below it are scrolled to. */
+  .next-pick { grid-row-end: roster; position: sticky; top: 0; z-index: 1; }
   .next-pick p { font-size: 0.78rem; }
   button { gap: 0.3rem; padding: 0.3rem; font-size: 0.85rem; }
   canvas { grid-row: auto; width: 2rem; height: 2rem; }

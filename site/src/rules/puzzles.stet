@@ -136,7 +136,7 @@ const to_heel = Layout {
 }
 
 const three_rings = Layout {
-  hint: "Two dogs have a hidden best friend in another ring. Let each fetch, and wait for its next pick.",
+  hint: "Two dogs have a hidden best friend in another ring. Let each fetch, then wait for its pick.",
   cast: [
     part(:pepper, :oak, -380.0, -60.0, [
       :ziggy, :waffles, :olive, :pip, :noodle, :rufus, :bruno, :scout,
