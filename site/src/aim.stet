@@ -52,7 +52,7 @@ fn if_loose(dog: Dog?) -> Dog? {
 
 pub fn point_at_row(dog: Dog?) {
   @pointed_row = dog
-  @is_focus_newer = false
+  if dog is not none { @is_focus_newer = false }
 }
 
 pub fn focus_row(dog: Dog?) {
@@ -165,8 +165,9 @@ pub fn press_at(pointer_id: Int, spot: Point) {
 pub fn move_to(pointer_id: Int, spot: Point?) {
   if is_stray(pointer_id) { return }
   @pointer = spot
+  if spot is none { return }
+  @steered = none
   @is_focus_newer = false
-  if spot is not none { @steered = none }
 }
 
 pub fn release_at(pointer_id: Int, spot: Point) {

@@ -1,5 +1,5 @@
 // The next pick, as the page shows it.
-import test_tabs { BrowserTab, css }
+import test_tabs { BrowserTab, css, wait }
 import ./player {
   chases, click_all, click_at, color_in_park, drag, has_tag_near, next_pick, open_paused,
   open_two_pairs, point_at, run_for, start_of,
@@ -94,4 +94,14 @@ test "on a phone, the next pick stays on the screen when a row far down the page
   tab.focus("Biscuit")
   expect tab.bounding_box(css("#park")).y < 0.0
   expect 0.0 <= tab.bounding_box(css("#next-pick")).y < tab.bounding_box("Biscuit").y
+}
+
+test "a row that scrolls under a resting pointer doesn't take the next pick from the focused one" {
+  tab = open_two_pairs()
+  click_all(tab, ["Outings", "Play Three rings"])
+  tab.resize(320, 640)
+  tab.hover("Squeaky toy")
+  tab.focus("Ziggy")
+  wait(400ms)
+  expect next_pick(tab) == "Ziggy's next pick is Pepper. Hidden by a bush: Pip."
 }

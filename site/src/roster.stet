@@ -71,7 +71,7 @@ view DogRow(dog: Dog) {
 
   <li
     style.border-color={dog.color}
-    on.pointerenter={aim.point_at_row(dog)}
+    on.pointermove={aim.point_at_row(dog)}
     on.pointerleave={aim.point_at_row(none)}
   >
     <button
