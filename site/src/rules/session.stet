@@ -99,7 +99,17 @@ pub fn Session.of_puzzle(puzzle: Puzzle, is_shown: Bool = false) -> Session {
   }
 
   claim every dog, target in result.park.pack.targets {
-    target == :tail or result.park.pack.is_best_choice(dog, target, :tail, result.park.sight())
+    result.park.pack.is_best_choice(dog, target, :tail, result.park.sight())
+      // It picked its tail just before its owner came, and sees them in the first step.
+      or (target == :tail
+        and result.park.pack.is_best_choice(dog, Target.owner, :tail, result.park.sight()))
+  }
+
+  // Each curve begins where its dog stands.
+  claim every dog, body in result.park.bodies {
+    if result.park.pack.is_loose(dog) and result.park.is_on_feet(dog) {
+      result.sketch.reaches(dog, body.spot)
+    }
   }
 
   var session = Session {
@@ -113,7 +123,9 @@ pub fn Session.of_puzzle(puzzle: Puzzle, is_shown: Bool = false) -> Session {
   spec alone = session.park.pack
   session.bring_owners_in_turn(puzzle, before_opening)
   prove every dog, target in session.park.pack.targets {
-    target == :tail or session.park.pack.is_best_choice(dog, target, :tail, session.park.sight())
+    session.park.pack.is_best_choice(dog, target, :tail, session.park.sight())
+      or (target == :tail
+        and session.park.pack.is_best_choice(dog, Target.owner, :tail, session.park.sight()))
   } by {
     choice_outlasts_arrivals(alone, session.park.pack, dog, target, :tail, session.park.sight())
   }
