@@ -1,6 +1,6 @@
 # Who Is Chasing Whom
 
-A game in a web page. Every dog in the park runs at another, so the pack forms trains, loops and spirals. Owners come to the gates for their dogs, and you get each one there by changing who is chasing whom. At the end you keep a drawing of every curve that they ran.
+A game in a web page. Every dog in the park runs at another, so the pack forms trains, loops and spirals. Owners come to the gates for their dogs, and you get each one there by changing who is chasing whom. There are three outings, which are dealt by chance, and eight puzzles. At the end you keep a drawing of every curve that they ran.
 
 It's written in Stet, whose pages are experimental, and it has only been tried in Chromium.
 
@@ -17,9 +17,9 @@ A dog whose owner has come ignores a new throw of the ball or a new whistle, so 
 - **Squeaky toy (2).** Drag from one dog to another, and the first chases the second.
 - **Whistle (3).** Pick a dog, and it follows you round the path for ten seconds.
 
-Time slows while you aim, and you can make moves while the game is paused. Two clicks do as well as a drag, and the lists beside the park work by the keyboard. With a dog picked for the ball, the arrow keys aim and T throws. A line under the park suggests a move, and warns you if a train may stop short of its owner.
+Time slows while you aim, and you can make moves while the game is paused. Two clicks do as well as a drag, and the lists beside the park work by the keyboard. With a dog picked for the ball, the arrow keys aim and T throws. In an outing, a line under the park suggests a move, and warns you if a train may stop short of its owner.
 
-Owners tip for a short wait, a clean coat, and each dog ahead of theirs in your train. A loop winds in to a muddy heap, which bursts and winds in again. Nobody loses: an outing ends when every dog is home, and the browser keeps your best tips. You can go back to the results and the drawing until you start another. An address such as `/?park=7` deals the same dogs each time.
+In an outing, owners tip for a short wait, a clean coat, and each dog ahead of theirs in your train. A loop winds in to a muddy heap, which bursts and winds in again. Nobody loses: an outing ends when every dog is home, and the browser keeps your best tips. You can go back to the results and the drawing until you start another. An address such as `/?park=7` deals the same dogs each time.
 
 ## Puzzles
 
@@ -33,34 +33,42 @@ There are eight, easiest first, and all are open. Each fixes its dogs, their pla
 
 ## The next pick
 
-Point at a dog, focus its row or pick it, and the page shows whom it would choose if its target left now, and which higher favorites a bush hides. That's the pick that the dog would really make. A dog that's after its owner or its tail has none.
+Point at a dog, focus its row or pick it, and the page shows whom it would choose if its target left now, and which higher favorites a bush hides. A line under the park says so, and on the lawn the pick is framed and the hidden ones are crossed out. That's the pick that the dog would really make. A dog that's after its owner or its tail has none. In a puzzle, a dog that would see nobody is shown to pick its owner if they'd come as its target goes home, since it then runs straight to them.
 
-The name of a dog that's pointed at, picked or named in the advice can always be read on the lawn.
+No name on the lawn covers another or an arrowhead. The name of a dog that's pointed at, picked, or named in the advice or a hint always shows, on a thread if it has to stand off. In a crowd, the others may be left out.
 
 ## The rules that it keeps
 
-These are proved of the functions that the page calls: `Session.new`, `Session.advance`, `use_lure`, `paint_scene`, `paint_poster` and `sound.play`. The compiler checks that only through those does the page call the code that changes a target, brings an owner, sends a dog home or paints an arrow. It doesn't stop game.stet from overwriting a field of the session, such as the whole pack.
+These are proved of the functions that start a game (`Session.new` and `Session.of_puzzle`), play one step (`Session.advance`) and make a move (`Session.make_move`, and `use_lure` inside it), and of `Session.next_pick`, `arrange_names`, `paint_scene`, `paint_poster` and `sound.play`. The compiler checks that only through those, or a move of "Show me", does the page call the code that changes a target, brings an owner, sends a dog home or paints an arrow. It doesn't stop game.stet from overwriting the session's park, though it can't touch the count of moves.
 
 - **Each loose dog has exactly one target.** That's never a dog that has gone home, or an owner who hasn't come.
 - **A dog never gives up on a target that's still there,** unless you make a move or it's only its tail. So when a dog goes home, those that weren't chasing it carry on, and a dog keeps the ball or stays at heel when its owner comes.
 - **When its target leaves, a dog picks the highest favorite that it can see,** from where the dogs stand at that moment. That covers its first pick, a dog going home, and the ball or the whistle being used up or taken away. Whether a bush is between two spots, and how long the ball and the whistle last, are only tested.
 - **An outing starts with all of its dogs loose. Each is dealt a list of all the others, and the lists stay as they were dealt.**
 - **A move changes one dog's target.** The only other that can change is that of the dog from which the ball or the whistle was taken. The ball and the whistle are refused for a dog whose owner has come, and a refused move changes nothing.
+- **No tool is ever used more often than its ration allows.** A move that's made spends one use of its own tool, a refused one spends none, and none is ever given back. A move is refused only if its tool is spent, the dog won't take it, or a solution is being shown.
+- **The next pick is the one choice that meets the rule for real picks,** and the dogs that are said to be hidden are exactly the higher favorites that are staying and out of sight. The exception is a puzzle's dog whose tail is replaced by its owner, and when that happens is only tested.
+- **A puzzle's owners come in order, to their own gates, and only when there's room.** That's proved of `Layout.admit_owners`. That they come as soon as they can is only tested.
+- **A puzzle earns stars exactly when the player has brought every dog home,** so "Show me" earns none. How many is only tested.
 - **Only one dog at a time is after the ball, and only one is at heel.**
 - **An owner leaves only with their own dog,** and a dog only with its own owner, from within reach of that owner's gate. A waiting owner always takes their dog if it's within reach at the end of a step. Each dog that leaves is recorded once, with that gate, for the score and the results.
 - **There's one arrow for each loose dog, and it runs from that dog to its true target:** another dog, the ball, you, its owner's gate or its own tail. Each frame hands every one of them, and no other, to the code that paints a shaft and a head. That code is only tested.
 - **The drawing leaves out no curve.** Each step brings a running dog's own curve up to where it is, or within one point's spacing, and no point is ever lost, even when the dog goes home. Every curve is handed to the code that paints one, which is only tested. So is when the pen lifts for a heap.
 - While two or more dogs are loose, there's one that will fetch, and the toy can set any other on it.
+- No two names are given overlapping places.
 - No sound is played unless the speaker says that the browser allows it.
 
 The proofs say nothing of a call that panics. They stop short of these, which are only tested.
 
 - That the page calls those functions, with the game that's being played and the dog that you picked.
 - Where the ball is in its flight, where you are on the path, and where the gates are.
-- How the dogs run, the heaps, the mud, when owners come, the size of the tips, and the stars.
+- How the dogs run, the heaps, the mud, when an outing's owners come, the size of the tips, the stars, and when a puzzle ends unsolved.
+- That every puzzle is solved at par with its moves up to half a second late: with each mix of moves that are on time and half a second late, and with generated delays and frame rates. A lucky heap can beat par, so it isn't always the fewest moves.
+- That ten minutes of doing nothing brings no dog home in any puzzle, and that two minutes of obeying the advice, at four speeds, solves only the first.
+- That the names that are asked for find room, clear of the arrowheads, and that no shout covers a sign.
 - That following the advice brings every dog home, after generated mistakes.
 - That a dog that's said to be on the way gets home, for an outing's first owner. Later a train can still fail, as when a dog in the middle of it goes home.
-- The page: its gestures, keys, lists, results, saved bests and which sounds it asks for. Tests read pixels to check each of the five kinds of arrow, and every dog's curves in the drawing, both after one has gone home and at the end of an outing.
+- The page: its gestures, keys, lists, results, saved bests, layout on phones and which sounds it asks for. Tests read pixels to check each of the five kinds of arrow, and every dog's curves in the drawing, both after one has gone home and at the end of an outing.
 
 No test checks how it sounds, how the real speaker learns that sound is allowed, or the pixels of the saved PNG.
 
@@ -77,6 +85,6 @@ No test checks how it sounds, how the real speaker learns that sound is allowed,
 
 ## The code
 
-In site/src, rules/ has no vars or views, and pack.stet there is the place to start. paint/ draws on canvases. game.stet and aim.stet hold the state of play, and most of the other files are views.
+In site/src, rules/ has no vars or views, and pack.stet there is the place to start. The puzzles are in rules/puzzles.stet, each with the solution that "Show me" plays and the tests replay. paint/ draws on canvases. game.stet and aim.stet hold the state of play, and most of the other files are views.
 
-It uses Stet's look, icons, dialogs, shortcuts and toasts, and its data table for the results. A refused move is explained in the line of advice and not in a toast, which would cover the park or its buttons during play. The list of dogs isn't a data table, since each row is one button and has to stay where it is. There are no tooltips, because the buttons have their words on them wherever there's room.
+It uses Stet's look, icons, dialogs, shortcuts and toasts, and its data table for the results. A refused move is explained in the line of advice and not in a toast, which would cover the park or its buttons during play. The list of dogs isn't a data table, since each row is one button and has to stay where it is. Nor is the list of owners to come, which is a line of words for each. There are no tooltips, because the buttons have their words on them wherever there's room. The next pick isn't a tooltip or a hover card, since those belong to an element and a dog on the canvas isn't one. The first screen has no tabs, so that the puzzles show beside the outings.
