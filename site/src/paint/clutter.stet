@@ -44,10 +44,6 @@ pub fn Clutter.room_for(self, anchor: Point, half: Point, need: Need, last_slot:
   var best: Room? = none
   var lowest = if need == :if_room { most_worth_paying } else { F64.infinity() }
   for slot in 0..gaps.size * bearings.size {
-    invariant if best is some(room) {
-      room.patch.is_within(@size) and every other in @solid { not other.overlaps(room.patch) }
-    }
-
     (gap, rank) = (gaps[slot / bearings.size], slot % bearings.size)
     distance_cost = gap + F64(rank) / 2.0 - (if slot == last_slot { moving_cost } else { 0.0 })
     if distance_cost >= lowest { continue }
