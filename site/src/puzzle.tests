@@ -176,3 +176,8 @@ test "Show me solves the puzzle at par, takes no moves from the player, and earn
   expect chases(tab)[2] == "Noodle → you"
   expect first_puzzle_after_reload(tab) == "Two pairs Par 4"
 }
+
+test "nothing that's clicked or pressed at random breaks a puzzle" {
+  set_time_limit(120s)
+  open_two_pairs().run_random_steps(40)
+}

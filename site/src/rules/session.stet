@@ -21,6 +21,8 @@ pub const leash_reach = 110.0
 const first_arrival = 2.0
 const between_arrivals = 6.0
 const after_departure = 1.5
+
+// A puzzle whose tools are spent ends after this many seconds with no move and no dog going home.
 const patience = 30.0
 
 // A slow frame is played as several short steps, so that the curves are smooth on any screen.
