@@ -17,16 +17,31 @@ A dog whose owner has come ignores a new throw of the ball or a new whistle, so 
 - **Squeaky toy (2).** Drag from one dog to another, and the first chases the second.
 - **Whistle (3).** Pick a dog, and it follows you round the path for ten seconds.
 
-Time slows while you aim, and you can make moves while the game is paused. Two clicks do as well as a drag, and the lists beside the park work by the keyboard. With a dog picked for the ball, the arrow keys aim and T throws. In an outing, a line under the park suggests a move, and warns you if a train may stop short of its owner.
+Time slows while you aim, and you can make moves while the game is paused. The "Paused" badge on the lawn is a button that resumes. Two clicks do as well as a drag, and the lists beside the park work by the keyboard. With a dog picked for the ball, the arrow keys aim and T throws. In an outing, a line under the park suggests a move, and warns you if a train may stop short of its owner.
 
 In an outing, owners tip for a short wait, a clean coat, and each dog ahead of theirs in your train. A loop winds in to a muddy heap, which bursts and winds in again. Nobody loses: an outing ends when every dog is home, and the browser keeps your best tips. You can go back to the results and the drawing until you start another. An address such as `/?park=7` deals the same dogs each time.
+
+## Taking back a move
+
+"Take back" (U) takes back your last move, in an outing or a puzzle, however long ago it was made.
+
+- The dog goes back to what it was chasing. If that was a dog that has gone home since, it picks the highest favorite that it can see, as when any target leaves.
+- A dog from which the move took the ball or the whistle has it again, with the ball where it was and as much time left as it had. That's no new throw, so it holds even if its owner has come.
+- In a puzzle the use comes back, and the move doesn't count against par.
+- Nothing else is wound back: not the dogs' places, the clock, the owners, the tips or the drawing. A paused game stays paused, and any aim is called off.
+- It goes back one move only, and a move that was refused or called off isn't the last move.
+- There's no move to take back at the start, just after taking one back, during "Show me", once the move's own dog has gone home, or when the game is over. Then nothing changes, not even an aim, and the line under the park says why.
+- A move that's taken back at once, while paused, leaves the game to play out just as if it had never been made.
+- Taking back changes the targets of no dogs but those that the move changed.
+
+**An open question.** A move can be taken back after it has done its work: throw the ball, let a follower go home, and take the throw back. So a puzzle can be solved under par, and with more throws than its ration. The ticket sets no limit on that, so there's none. Should a dog's going home make the last move final?
 
 ## Puzzles
 
 There are eight, easiest first, and all are open. Each fixes its dogs, their places and favorites, its bushes, its owners' order and gates, how many may wait at once, a ration of each tool, and a par. Nothing is dealt by chance. It opens paused, with its first owners waiting, and the line under the park gives its hint.
 
 - **Owners** come in order, as soon as there's room and their gate is free, however near their dog is. One holds back rather than leave two or more dogs with none that will fetch. Nobody passes an owner who can't come yet.
-- **The ration.** A move spends one use of its tool, and one that's refused or called off spends none. No tool is ever used more often than its ration allows.
+- **The ration.** A move spends one use of its tool, and one that's refused or called off spends none. Not counting moves that were taken back, no tool is ever used more often than its ration allows.
 - **The end.** With every dog home, a puzzle earns three stars within par, two for one move more, and else one. There are no tips, and the browser keeps each puzzle's best stars. Once every tool is spent, 30 seconds of the park's time with no move and no dog going home end it unsolved. Either way you get the drawing.
 - **"Try again"** is always at hand. **"Show me"** plays a solution from the start, at par, takes no moves from you, and earns nothing.
 - Every puzzle can be solved at par, even with each move up to half a second late. Doing nothing solves none, and obeying the outings' advice solves only the first.
@@ -35,7 +50,7 @@ There are eight, easiest first, and all are open. Each fixes its dogs, their pla
 
 Point at a dog, focus its row or pick it, and the page shows whom it would choose if its target left now, and which higher favorites a bush hides. A line under the park says so, and on the lawn the pick is framed and the hidden ones are crossed out. That's the pick that the dog would really make. A dog that's after its owner or its tail has none. In a puzzle, a dog that would see nobody is shown to pick its owner if they'd come as its target goes home, since it then runs straight to them.
 
-No name on the lawn covers another or an arrowhead. The name of a dog that's pointed at, picked, or named in the advice or a hint always shows, on a thread if it has to stand off. In a crowd, the others may be left out.
+No name on the lawn covers another or an arrowhead. The name of a dog that's pointed at, picked, or named in the advice or a hint always shows, on a thread if it has to stand off. In a crowd, the others may be left out. A thrown ball never hides an owner's face or yours.
 
 ## The rules that it keeps
 
