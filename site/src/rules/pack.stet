@@ -381,6 +381,26 @@ pub fn Pack.redirect(edit self, dog: Dog, target: Target) {
   @targets[dog] = target
 }
 
+// Whether a loose dog could have had `target` earlier, with nobody else after it now if it's the
+// ball or the whistle.
+pub fn Pack.can_put_back(self, dog: Dog, target: Target) -> Bool {
+  @is_loose(dog) and match target {
+    :dog(other) => other != dog
+    :ball | :keeper => @targets.all((other, held) => other == dog or held != target)
+    :owner => @wanted.has(dog)
+    :tail => true
+  }
+}
+
+// Returns a dog to a target that it had before a move, or has it pick again if that one has gone
+// home. It's no new throw or whistle, so a wanted dog takes those back too.
+pub fn Pack.put_back(edit self, dog: Dog, target: Target, sight: Sight) {
+  require @can_put_back(dog, target)
+
+  has_left = target is :dog(other) and not @is_loose(other)
+  @targets[dog] = if has_left { @next_target(dog, target, sight) } else { target }
+}
+
 // Has a dog's owner come to a gate. Returns false if it's too soon for that.
 pub fn Pack.admit_owner(edit self, dog: Dog, gate: Gate) -> Bool {
   claim if result { @wanted.get(dog) == gate } else { identical(self, old self) }

@@ -5,6 +5,7 @@ import ./chains { chain_from }
 import ./dogs { Dog }
 import ./grounds { Gate, distance }
 import ./layout { StarCount }
+import ./moves { Move, undo }
 import ./occasion { Occasion }
 import ./outings { Outing }
 import ./pack { NextPick, Pack, Refusal, Target, choice_outlasts_arrivals, order_is_ignored }
@@ -31,6 +32,12 @@ const longest_step = 0.02
 // A puzzle's first owners came at this time, so they've finished walking in when it opens.
 const before_opening = -1.0
 
+// A move is kept with the time of the one before it.
+type LastMove = unmade | made(Move, earlier_at: F64) | taken_back
+
+// Why there's no move to take back.
+pub type NoTakeBack = no_move | only_one | gone_home(Dog) | being_shown | game_over
+
 // `rng`, `next_arrival` and `last_gate` choose an outing's owners, and a puzzle never reads them.
 pub type Session {
   pub readonly occasion: Occasion,
@@ -41,21 +48,22 @@ pub type Session {
   pub arrived_at: Map<Dog, F64> = Map(),
   pub readonly reunions: List<Reunion> = [],
   pub readonly sketch: Sketch,
-  // The tool that each move was made with.
+  // The tool that each move was made with, leaving out those that were taken back.
   pub readonly moves: List<Tool> = [],
   moved_at: F64 = 0.0,
+  last_move: LastMove = :unmade,
   // Whether a puzzle is playing its own solution, for "Show me".
   pub readonly is_shown: Bool = false,
 }
-  // No tool is ever used more often than its ration allows.
+  // The moves that stand never use a tool more often than its ration allows.
   claim if @occasion is :puzzle(puzzle) {
     every tool: Tool {
       @moves.count(used => used == tool) <= puzzle.layout().ration.allows(tool)
     }
   }
-  // A game never turns into another, and no move is ever forgotten.
+  // A game never turns into another, and no move is forgotten unless it's taken back.
   claim every method { @occasion == old @occasion and @is_shown == old @is_shown }
-  claim every method {
+  claim every method except [take_back] {
     every tool: Tool {
       @moves.count(used => used == tool) >= (old @moves).count(used => used == tool)
     }
@@ -170,9 +178,27 @@ pub fn Session.spend(edit self, dog: Dog, lure: Lure) {
   claim use_lure.calls.size <= 1
   claim if fails { identical(self, old self) } else { @moves == old @moves + [lure.tool()] }
 
+  move = Move.about_to_be_made(@park, dog, lure) else fail Refusal.gone_home
   use_lure(edit @park, dog, lure)
   @moves.push(lure.tool())
+  @last_move = :made(move, @moved_at)
   @moved_at = @park.seconds
+}
+
+pub fn Session.take_back(edit self) {
+  if @is_shown { fail NoTakeBack.being_shown }
+  if @is_over() { fail NoTakeBack.game_over }
+  (move, earlier_at) = match @last_move {
+    :unmade => fail NoTakeBack.no_move
+    :taken_back => fail NoTakeBack.only_one
+    :made(last, at) => (last, at)
+  }
+
+  if not @park.pack.is_loose(move.dog) { fail NoTakeBack.gone_home(move.dog) }
+  undo(edit @park, move)
+  _ = @moves.pop()
+  @last_move = :taken_back
+  @moved_at = earlier_at
 }
 
 fn Session.show_move_if_due(edit self) {
