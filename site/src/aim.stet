@@ -141,10 +141,20 @@ fn make_move(dog: Dog, lure: Lure) {
   game.use_lure(dog, lure) catch reason { refuse(words.refusal(dog, reason)) }
 }
 
-action refuse(sentence: Text) {
+// If there's nothing to take back, nothing changes, so an aim goes on.
+pub fn take_back() {
+  game.take_back() catch reason { return explain(words.no_take_back(reason)) }
+  cancel()
+}
+
+fn refuse(sentence: Str) {
+  cancel()
+  explain(sentence)
+}
+
+action explain(sentence: Text) {
   restart if running
 
-  cancel()
   @notice = sentence
   await sleep(5s)
   @notice = none

@@ -6,6 +6,7 @@ import ./keys
 import ./paint/arrow { paint_arrowhead, paint_shaft }
 import ./paint/scene { paint_scene }
 import ./roster { Roster }
+import ./rules/moves { undo }
 import ./rules/pack { Pack }
 import ./rules/session { Session }
 import ./rules/tools { use_lure }
@@ -22,6 +23,8 @@ claim never uses Session.advance except [Session.play]
 claim never uses Session.spend except [Session.make_move, Session.play]
 claim never uses use_lure except [Session.spend]
 claim never uses Pack.redirect except [use_lure]
+claim never uses undo except [Session.take_back]
+claim never uses Pack.put_back except [undo]
 claim never uses Pack.withdraw except [Session.new, Session.of_puzzle, Session.advance, use_lure]
 claim never uses Pack.admit_owner except [Session.of_puzzle, Session.advance, Session.next_pick]
 claim never uses Pack.hand_over except [Session.advance, Session.next_pick]

@@ -101,6 +101,11 @@ pub fn use_lure(dog: Dog, lure: Lure) {
   sound.play(sound_of(lure.tool()))
 }
 
+pub fn take_back() {
+  @session.take_back()
+  @last_active_at = @session.park.seconds
+}
+
 table sound_of(tool: Tool) -> Sound {
   :ball    => :throw
   :toy     => :squeak

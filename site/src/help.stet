@@ -33,6 +33,9 @@ pub view Help() {
         <p>
           "Time slows while you aim. Two clicks do as well as a drag, in the park or in the lists."
         </p>
+        <p>
+          "“Take back” undoes your last move, and in a puzzle gives its use back. The dogs stay where they are."
+        </p>
       </div>
       <div>
         <h3>"Going home"</h3>

@@ -6,7 +6,15 @@ import ./rules/grounds { Point, point }
 import ./rules/tools { Tool }
 import ./stage { park_camera }
 
-pub type Shortcut = take_up(Tool) | steer(Point) | throw | cancel | pause | drawing | help
+pub type Shortcut =
+  | take_up(Tool)
+  | steer(Point)
+  | throw
+  | cancel
+  | take_back
+  | pause
+  | drawing
+  | help
 
 pub const commands: List<Command<Shortcut>> = [
   Command { id: :take_up(:ball), label: "Take the ball", keys: "1" },
@@ -14,6 +22,7 @@ pub const commands: List<Command<Shortcut>> = [
   Command { id: :take_up(:whistle), label: "Take the whistle", keys: "3" },
   Command { id: :throw, label: "Throw the ball, aimed by the arrow keys", keys: "t" },
   Command { id: :cancel, label: "Call off a throw", keys: "escape" },
+  Command { id: :take_back, label: "Take back your last move", keys: "u" },
   Command { id: :pause, label: "Pause or resume", keys: "p" },
   Command { id: :drawing, label: "See the drawing", keys: "d" },
   Command { id: :help, label: "See this help", keys: "?" },
@@ -39,6 +48,7 @@ pub fn press(event: KeyEvent) {
     :steer(way) => aim.steer(park_camera().turn(way))
     :throw => aim.throw_to_mark()
     :cancel => aim.cancel()
+    :take_back => aim.take_back()
     :pause => game.toggle_pause()
     :drawing => game.open_sheet(:drawing)
     :help => game.open_sheet(:help)

@@ -47,6 +47,8 @@ pub fn next_pick(tab: BrowserTab) -> Text { tab.texts(css("#next-pick")).join(""
 
 pub fn chases(tab: BrowserTab) -> List<Text> { tab.texts(css(".chase")) }
 
+pub fn uses_left(tab: BrowserTab) -> List<Text> { tab.texts(css(".tools .left")) }
+
 // Makes the move that the line of advice asks for, if it asks for one.
 pub fn click_as_advised(tab: BrowserTab) {
   sentence = advice(tab)

@@ -2,6 +2,7 @@
 import test_tabs { BrowserTab, becomes_true, css, wait }
 import ./player {
   advice, chases, click_all, click_at, color_in_park, drag, open_two_pairs, pixel_of, run_for,
+  uses_left,
 }
 import ./rules/dogs { Dog }
 import ./rules/grounds { Gate, Point, outing_bushes, point }
@@ -11,8 +12,6 @@ with test_tabs
 const biscuit = point(-300.0, -150.0)
 const noodle = point(-300.0, 150.0)
 const pepper = point(300.0, -150.0)
-
-fn uses_left(tab: BrowserTab) -> List<Text> { tab.texts(css(".tools .left")) }
 
 // A bush is darker than the grass and the path, apart from its blossoms.
 fn has_bush_at(tab: BrowserTab, spot: Point) -> Bool {

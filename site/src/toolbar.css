@@ -40,7 +40,7 @@
 .tools {
   grid-area: tools;
   display: grid;
-  grid-template-columns: repeat(3, minmax(0, 19rem));
+  grid-template-columns: repeat(3, minmax(0, 19rem)) max-content;
   justify-content: center;
   gap: 0.5rem;
   padding: 0.5rem;
@@ -74,8 +74,26 @@ small { color: var(--faint-ink); }
   font-weight: bold;
 }
 
+.take-back {
+  grid-template-columns: auto;
+  place-content: center;
+  justify-items: center;
+  gap: 0;
+  padding: 0 0.4rem;
+  background: #f0e6cb;
+  font-size: 0.75rem;
+}
+
+.take-back:hover { background: var(--rule); }
+.take-back span { display: grid; place-content: center; height: 1.2rem; font-size: 1.1rem; }
+
 .spent > :not(.left) { opacity: 0.45; }
 .spent .left { background: var(--rule); }
+
+@media (max-width: 1230px) {
+  button { column-gap: 0.3rem; padding-inline: 0.3rem; }
+  canvas { width: 2rem; height: 2rem; }
+}
 
 @media (max-width: 860px), (max-height: 520px) {
   .coach { height: 3.4rem; padding: 0 0.6rem; font-size: 0.82rem; }
@@ -89,8 +107,10 @@ small { color: var(--faint-ink); }
 }
 
 /* Where the tools have a narrow row, each one's picture goes above its name. */
-@media (max-width: 420px), (max-height: 520px) and (min-aspect-ratio: 3 / 2) {
-  .tools { gap: 0.3rem; padding-inline: 0.3rem; }
+@media (max-width: 540px), (max-height: 520px) and (min-aspect-ratio: 3 / 2) {
+  .tools { grid-template-columns: 0.9fr 1.4fr 1fr 1.15fr; gap: 0.2rem; padding-inline: 0.3rem; }
+  .take-back { padding: 0.1rem; font-size: 0.7rem; }
+  .take-back span { height: 1.6rem; }
   button { grid-template-columns: auto; justify-items: center; gap: 0; padding: 0.1rem; font-size: 0.7rem; white-space: nowrap; }
   canvas { width: 1.6rem; height: 1.6rem; }
   .left { right: -0.1rem; padding: 0 0.3rem; font-size: 0.7rem; }

@@ -1,5 +1,7 @@
-// The line with a dog's next pick, the line of advice or a puzzle's hint, and the three tools.
+// The line with a dog's next pick, the line of advice or a puzzle's hint, the three tools and
+// "Take back".
 import browser
+import icons { Icon }
 import ./aim
 import ./game
 import ./paint/brush { Brush }
@@ -8,12 +10,14 @@ import ./rules/advice { advice_for }
 import ./rules/tools { Tool }
 import ./words
 
-pub live sentence = if aim.leader is some(dog) {
+pub live sentence = if aim.notice is some(notice) {
+  notice
+} else if aim.leader is some(dog) {
   words.aiming(game.session.park.pack, dog, aim.tool)
 } else if game.session.puzzle() is some(puzzle) {
-  aim.notice else words.hint(game.session, puzzle)
+  words.hint(game.session, puzzle)
 } else {
-  aim.notice else advice_for(game.session).sentence()
+  advice_for(game.session).sentence()
 }
 
 pub view NextPickLine() {
@@ -52,6 +56,9 @@ pub view Toolbar() {
         }
       </button>
     }
+    <button class="plain take-back" on.click={aim.take_back()}>
+      <span><Icon name={icons.undo_2}/></span><b>"Take back"</b>
+    </button>
   </div>
 }
 

@@ -3,7 +3,7 @@ import ./rules/chains { followers }
 import ./rules/dogs { Dog }
 import ./rules/pack { Pack, Refusal, Target }
 import ./rules/puzzles { Puzzle }
-import ./rules/session { Session }
+import ./rules/session { NoTakeBack, Session }
 import ./rules/tools { Tool }
 
 const likes_shown = 3
@@ -51,6 +51,16 @@ pub fn refusal(dog: Dog, reason: Refusal) -> Text {
     :being_shown => "You're watching a solution. Try again to make your own moves."
     :gone_home => "That dog has gone home."
     :chasing_itself | :not_a_lure => "{dog.title} can't be sent after that."
+  }
+}
+
+pub fn no_take_back(reason: NoTakeBack) -> Text {
+  match reason {
+    :no_move => "There's nothing to take back, since you haven't made a move."
+    :only_one => "There's nothing to take back, since you can go back one move only."
+    :gone_home(dog) => "{dog.title} has gone home, so that move can't be taken back."
+    :being_shown => "You're watching a solution, so there's no move of yours to take back."
+    :game_over => "The game is over, so there's nothing to take back."
   }
 }
 

@@ -1,5 +1,4 @@
 import ./grounds { Gate, point }
-import ./outings { Outing }
 import ./puzzles { Puzzle }
 import ./samples { play_for, take_advice }
 import ./session { NoTakeBack, Session }

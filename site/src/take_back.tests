@@ -1,0 +1,180 @@
+// Taking back a move, as it's done in the page.
+import test_tabs { BrowserTab, becomes_true, css, wait }
+import ./player {
+  advice, chases, click_all, click_at, color_in_park, drag, open_paused, open_two_pairs, run_for,
+  uses_left,
+}
+import ./rules/dogs { Dog }
+import ./rules/grounds { Gate, on_lawn, point }
+import ./rules/session { Session }
+
+with test_tabs
+
+const biscuit = point(-300.0, -150.0)
+const noodle = point(-300.0, 150.0)
+
+const opening: List<Text> = [
+  "Pepper → Mochi", "Mochi → Pepper", "Noodle → Biscuit", "Biscuit → Noodle",
+]
+
+fn count_of_moves(tab: BrowserTab) -> Text { tab.texts(css(".puzzle-bar small")).join("") }
+
+fn expect_as_opened(tab: BrowserTab) {
+  expect chases(tab) == opening and uses_left(tab) == ["3 left", "1 left", "1 left"]
+  expect count_of_moves(tab) == "0 moves, par 4" and tab.is_visible("Paused")
+}
+
+test "a ball that was thrown by a slip is taken back, and then there's nothing more to take back" {
+  tab = open_two_pairs()
+  for spot in [biscuit, noodle] { click_at(tab, spot) }
+  expect chases(tab)[3] == "Biscuit → the ball" and uses_left(tab) == ["2 left", "1 left", "1 left"]
+  tab.click("Take back")
+  expect_as_opened(tab)
+  expect advice(tab).starts_with("Pepper and Mochi are wanted")
+  tab.click("Take back")
+  expect_as_opened(tab)
+  expect advice(tab) == "There's nothing to take back, since you can go back one move only."
+}
+
+test "the dog that lost the ball has it again, bound for where it was thrown" {
+  tab = open_two_pairs()
+  drag(tab, biscuit, Gate.oak.spot())
+  drag(tab, noodle, Gate.pond.spot())
+
+  // The ball is still in the keeper's hand, in the middle of the park.
+  toward_ball = biscuit.mix(point(0.0, 0.0), 0.5)
+  expect chases(tab)[2..] == ["Noodle → the ball", "Biscuit → Noodle"]
+  expect color_in_park(tab, toward_ball) != Dog.biscuit.color
+  for _ in 0..2 {
+    tab.press("u")
+    expect chases(tab)[2..] == ["Noodle → Biscuit", "Biscuit → the ball"]
+    expect color_in_park(tab, toward_ball) == Dog.biscuit.color
+    expect uses_left(tab) == ["2 left", "1 left", "1 left"]
+    expect count_of_moves(tab) == "1 move, par 4"
+  }
+
+  run_for(tab, 800ms)
+  expect color_in_park(tab, on_lawn(Gate.oak.spot())) == "#dcee2a"
+}
+
+test "a refused move isn't the last move, and taking back calls off an aim" {
+  tab = open_two_pairs()
+  click_all(tab, ["Whistle", "Noodle", "Ball", "Pepper"])
+  expect advice(tab).starts_with("Pepper has seen Cleo")
+  tab.click("Biscuit")
+  expect tab.count(css(".dogs [aria-pressed=true]")) == 1
+  tab.press("u")
+  expect tab.count(css(".dogs [aria-pressed=true]")) == 0
+  expect_as_opened(tab)
+  click_all(tab, ["Whistle", "Biscuit"])
+  expect chases(tab)[3] == "Biscuit → you"
+}
+
+test "with nothing to take back, the line says so and an aim goes on" {
+  tab = open_two_pairs()
+  tab.click("Biscuit")
+  tab.press("u")
+  expect advice(tab) == "There's nothing to take back, since you haven't made a move."
+  wait(6s)
+  expect advice(tab).starts_with("Where should Biscuit run?")
+}
+
+test "a move that's taken back doesn't count against par" {
+  set_time_limit(120s)
+  tab = open_two_pairs()
+  click_all(tab, ["Whistle", "Biscuit", "Take back", "Squeaky toy", "Pepper", "Noodle"])
+  click_all(tab, ["Ball", "Biscuit", "Throw to Cleo at Oak Gate", "Resume"])
+  expect becomes_true(6s, () => tab.is_visible("Pepper is home"))
+  click_all(tab, ["Biscuit", "Throw to Dev at Ivy Gate"])
+  expect becomes_true(10s, () => tab.is_visible("Mochi is home"))
+  click_all(tab, ["Biscuit", "Throw to Ben at Pond Gate"])
+  expect becomes_true(25s, () => tab.is_visible("4 of 4 home"))
+
+  // The results take a moment to open, and the count can't be lowered in it.
+  tab.press("u")
+  expect advice(tab) == "The game is over, so there's nothing to take back."
+  expect becomes_true(3s, () => tab.is_visible("Another puzzle"))
+  expect tab.texts(css("dialog h2")) == ["Two pairs is solved ★★★"]
+  expect tab.texts(css(".verdict")) == ["4 of 4 home in 4 moves. Par is 4."]
+}
+
+test "there's nothing to take back after Try again, or during Show me" {
+  set_time_limit(120s)
+  tab = open_two_pairs()
+  click_all(tab, ["Whistle", "Noodle", "Try again"])
+  tab.press("u")
+  expect_as_opened(tab)
+  expect advice(tab).starts_with("There's nothing to take back")
+
+  tab.click("Show me")
+  expect becomes_true(3s, () => count_of_moves(tab) == "2 moves, par 4")
+  before = chases(tab)
+  tab.press("u")
+  expect chases(tab) == before and before[3] == "Biscuit → the ball"
+  expect advice(tab) == "You're watching a solution, so there's no move of yours to take back."
+  expect becomes_true(30s, () => tab.is_visible("Another puzzle"))
+  expect tab.texts(css(".verdict"))[0].starts_with("4 of 4 home in 4 moves.")
+}
+
+test "in an outing a dog goes back to its last target, from where it has run to" {
+  tab = open_paused()
+  click_all(tab, ["Squeaky toy", "Biscuit", "Mochi", "Biscuit", "Ziggy"])
+  run_for(tab, 1s)
+  tab.click("Drawing")
+  caption = tab.name_of(css("#drawing"))
+  click_all(tab, ["Back to the park", "Take back"])
+  expect chases(tab)[0] == "Biscuit → Mochi"
+
+  // Each dog's jacket is where it would be if the move still stood.
+  var twin = Session(:morning, 7)
+  twin.make_move(:biscuit, :toy(:ziggy))
+  twin.play(1.0)
+  for dog, body in twin.park.bodies { expect color_in_park(tab, body.spot) == dog.color }
+  toward_mochi = twin.park.body(:biscuit).spot.mix(twin.park.body(:mochi).spot, 0.2)
+  expect color_in_park(tab, toward_mochi) == Dog.biscuit.color
+
+  tab.click("Drawing")
+  expect tab.name_of(css("#drawing")) == caption
+  expect caption.contains(" {twin.sketch.meters_run()} meters") and twin.sketch.meters_run() > 30
+}
+
+test "the dog that lost the whistle has it again, with as much time left as it had" {
+  set_time_limit(120s)
+  tab = open_paused()
+  tab.set_frame_rate(10)
+  click_all(tab, ["Whistle", "Biscuit"])
+  run_for(tab, 1s)
+  tab.click("Mochi")
+  expect chases(tab)[0] == "Biscuit → Waffles" and chases(tab)[3] == "Mochi → you"
+  tab.click("Take back")
+  expect chases(tab)[0] == "Biscuit → you" and chases(tab)[3] == "Mochi → Noodle"
+  run_for(tab, 8.5s)
+  expect chases(tab)[0] == "Biscuit → you"
+  run_for(tab, 1s)
+  expect chases(tab)[0] != "Biscuit → you"
+}
+
+test "the help lists Take back and its key" {
+  tab = open_paused()
+  tab.click("Help")
+  expect tab.has_text(css("dialog"), "“Take back” undoes your last move")
+  expect tab.is_visible("Take back your last move") and tab.texts(css("dialog kbd")).has("U")
+}
+
+test "on a phone, Take back is in view, and every label has room in its button" {
+  set_time_limit(120s)
+  tab = if each(true, false) { open_two_pairs() } else { open_paused() }
+  for (width, height) in [(320, 640), (844, 390), (430, 800), (560, 800)] {
+    tab.resize(width, height)
+    expect not tab.overflows_horizontally(css("html"))
+    labels = tab.bounding_boxes(css(".tools b"))
+    expect labels.size == 4 and tab.texts(css(".tools b"))[3] == "Take back"
+    for place, button in tab.bounding_boxes(css(".tools button")) {
+      label = labels[place]
+      expect label.x >= button.x + 6.0 and label.x + label.width <= button.x + button.width - 6.0
+      expect label.height < 20.0 and button.width >= 44.0
+      expect button.y >= 0.0 and button.y + button.height <= F64(height)
+      expect button.x >= 0.0 and button.x + button.width <= F64(width)
+    }
+  }
+}
