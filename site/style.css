@@ -44,16 +44,22 @@ h1, h2 { font-family: var(--font-heading); font-style: italic; }
 /* A puzzle opens paused, so this keeps to a corner, clear of the owners. */
 .paused {
   position: absolute;
-  top: 0.3rem;
-  right: 0.3rem;
-  margin: 0;
-  padding: 0.1rem 0.7rem;
-  border-radius: 1rem;
+  top: 3px;
+  right: 3px;
+  display: grid;
+  gap: 0;
+  justify-items: center;
+  padding: 0.15rem 0.28rem;
+  border-radius: 0.6rem;
   background: var(--ink);
   color: var(--paper);
-  font-size: 0.85rem;
-  pointer-events: none;
+  font-size: 0.72rem;
+  line-height: 1.15;
 }
+
+.paused:hover { background: #27533a; }
+.paused small { color: inherit; font-size: inherit; }
+.paused b { display: flex; align-items: center; gap: 0.15rem; }
 
 dialog { background: var(--paper); color: var(--ink); }
 dialog :is(footer button, .outing, .puzzle):not(.primary) {

@@ -1,4 +1,5 @@
 // A game of leading dogs back to their owners, in a park where every dog is chasing another.
+import icons { Icon }
 import widgets/toasts
 import ./bar { Bar, PuzzleBar }
 import ./game
@@ -43,7 +44,11 @@ view Page() {
     if game.session.puzzle() is some(puzzle) { <PuzzleBar puzzle={puzzle}/> }
     <div class="stage">
       <Stage/>
-      if game.is_paused and not game.is_demo { <p class="paused">"Paused"</p> }
+      if game.is_paused and not game.is_demo {
+        <button class="plain paused" aria-label="Paused. Resume" on.click={game.toggle_pause()}>
+          <small>"Paused"</small><b><Icon name={icons.play}/>"Resume"</b>
+        </button>
+      }
     </div>
     if not game.is_demo {
       <NextPickLine/>

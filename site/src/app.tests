@@ -1,5 +1,5 @@
 import test_tabs { css, open_blank_tab }
-import ./player { advice, chases, click_all, open_paused, open_two_pairs, pixel_of }
+import ./player { advice, chases, click_all, open_paused, open_two_pairs, pixel_of, point_at }
 import ./rules/grounds { fence_x, point }
 
 with test_tabs
@@ -26,6 +26,32 @@ test "each key does what the help says" {
     tab.press("escape")
     expect not tab.is_visible(shown)
   }
+}
+
+test "the badge on the lawn says that it resumes, and the keys still work once it has" {
+  tab = open_two_pairs()
+  expect tab.texts(css(".paused small")) == ["Paused"] and tab.texts(css(".paused b")) == ["Resume"]
+
+  // The dogs' names keep out of this much of the corner.
+  for (width, height) in [(320, 640), (844, 390), (1280, 800)] {
+    tab.resize(width, height)
+    (park, badge) = (tab.bounding_box(css("#park")), tab.bounding_box("Paused. Resume"))
+    expect badge.x >= park.x + park.width - 80.0 and badge.y + badge.height <= park.y + 36.0
+  }
+
+  tab.click("Paused. Resume")
+  expect not tab.is_visible("Paused") and tab.is_visible("Pause")
+  tab.press("p")
+  expect tab.is_visible("Paused. Resume")
+}
+
+test "a drag that ends on the badge throws the ball, and doesn't resume" {
+  tab = open_two_pairs()
+  point_at(tab, point(-300.0, -150.0))
+  tab.pointer_down()
+  tab.point_at("Paused. Resume", 20.0, 15.0)
+  tab.pointer_up()
+  expect chases(tab)[3] == "Biscuit → the ball" and tab.is_visible("Paused")
 }
 
 test "on a phone, the park and its tools fit the screen" {

@@ -83,7 +83,7 @@ test "a move that's taken back doesn't count against par" {
   set_time_limit(120s)
   tab = open_two_pairs()
   click_all(tab, ["Whistle", "Biscuit", "Take back", "Squeaky toy", "Pepper", "Noodle"])
-  click_all(tab, ["Ball", "Biscuit", "Throw to Cleo at Oak Gate", "Resume"])
+  click_all(tab, ["Ball", "Biscuit", "Throw to Cleo at Oak Gate", "Paused. Resume"])
   expect becomes_true(6s, () => tab.is_visible("Pepper is home"))
   click_all(tab, ["Biscuit", "Throw to Dev at Ivy Gate"])
   expect becomes_true(10s, () => tab.is_visible("Mochi is home"))

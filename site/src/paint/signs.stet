@@ -38,8 +38,8 @@ pub fn sign_patch(camera: Camera, gate: Gate, half: Point) -> Patch {
   Patch { center: inside, half }.kept_within(size)
 }
 
-// The page puts "Paused" over this corner of the canvas.
+// The page puts its "Paused" button over this corner of the canvas.
 pub fn paused_corner(camera: Camera) -> Patch {
-  half = point(80.0, 30.0) * (camera.density / camera.upright_zoom())
+  half = point(80.0, 36.0) * (camera.density / camera.upright_zoom())
   Patch { center: point(camera.upright_size().x, 0.0), half }
 }
