@@ -1,10 +1,10 @@
 import test_tabs { TestColor, css, open_tab, wait }
 import ./player {
   advice, chases, click_at, color_in_park, drag, has_arrow, has_tag_near, open_paused,
-  play_a_second, ring, run_for, start_of,
+  play_a_second, point_at, ring, run_for, start_of,
 }
 import ./rules/dogs { Dog }
-import ./rules/grounds { Gate, direction, point }
+import ./rules/grounds { Gate, direction, on_lawn, point }
 import ./rules/session { Session }
 import ./rules/tools { use_lure }
 
@@ -35,9 +35,31 @@ test "an arrow of each dog's color runs to its best friend, with its head at tha
 
 test "the first owner stands at a gate, in a coat of their dog's color" {
   tab = open_paused()
-  expect color_in_park(tab, Gate.bell.spot()) != Dog.pepper.color
+  coat = Gate.bell.spot() + point(0.0, 24.0)
+  expect color_in_park(tab, coat) != Dog.pepper.color
   run_for(tab, 4s)
-  expect color_in_park(tab, Gate.bell.spot()) == Dog.pepper.color
+  expect color_in_park(tab, coat) == Dog.pepper.color
+}
+
+test "a ball that's aimed or thrown to Bell Gate shows, and so does the owner's face" {
+  tab = open_paused()
+  run_for(tab, 3s)
+  (ball, chin) = (on_lawn(Gate.bell.spot()), Gate.bell.spot() + point(0.0, 7.0))
+  tab.click("Waffles")
+  point_at(tab, Gate.bell.spot())
+  expect color_in_park(tab, ball) == "#dcee2a" and color_in_park(tab, chin) == "#dba678"
+  tab.click("Throw to Cleo at Bell Gate")
+  run_for(tab, 1s)
+  expect color_in_park(tab, ball) == "#dcee2a" and color_in_park(tab, chin) == "#dba678"
+}
+
+test "a ball that lands where the keeper is passing goes behind their face" {
+  tab = open_paused()
+  chin = point(79.7, 52.6)
+  drag(tab, start_of(:biscuit), chin + point(6.0, 0.0))
+  run_for(tab, 1s)
+  expect color_in_park(tab, chin) == "#b57a4e"
+  expect color_in_park(tab, chin + point(13.0, 0.0)) == "#dcee2a"
 }
 
 test "a newcomer is shown the first throw, until they have made one" {

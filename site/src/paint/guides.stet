@@ -10,6 +10,7 @@ import ../rules/park { Park }
 import ../rules/tools { Tool }
 import ./brush { Brush, ink }
 import ./props { paint_tool }
+import ./signs { owner_spot }
 
 // Rings a dog, and lights the grass under each one that would follow it.
 pub fn paint_spotlight(brush: Brush, park: Park, dog: Dog) {
@@ -37,7 +38,7 @@ pub fn paint_next_pick(brush: Brush, park: Park, dog: Dog, pick: NextPick) {
   // An owner who is just about to come has no place yet.
   framed = match pick.choice {
     :dog(other) => park.body(other).spot
-    :owner if park.pack.wanted.get(dog) is some(gate) => gate.spot()
+    :owner if park.pack.wanted.get(dog) is some(gate) => owner_spot(brush.camera, gate)
     else => park.body(dog).spot
   }
 

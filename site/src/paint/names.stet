@@ -14,7 +14,7 @@ import ./clutter { Clutter, Need, Room, dog_half }
 import ./patch { Patch }
 import ./people { keeper_tag, shout_for }
 import ./scenery { sign_for }
-import ./signs { paused_corner }
+import ./signs { owner_spot, paused_corner }
 
 const border = 2.0
 
@@ -109,7 +109,7 @@ pub fn arrange_names(
 
 fn clutter_in(camera: Camera, park: Park, signs: [Patch]) -> Clutter {
   standing = park.pack.targets.keys().map(dog => park.body(dog).spot)
-    + park.pack.wanted.values().map(gate => gate.spot())
+    + park.pack.wanted.values().map(gate => owner_spot(camera, gate))
     + [park.keeper_spot()]
   var clutter = Clutter {
     size: camera.upright_size(),

@@ -11,7 +11,7 @@ import ./dog { Pose, paint_dog, paint_shadow }
 import ./guides { paint_next_pick, paint_spotlight }
 import ./names { Attention }
 import ./mud { paint_puddle, paint_scuffle }
-import ./people { paint_goodbye, paint_keeper, paint_owner, paint_reach }
+import ./people { paint_goodbye, paint_keeper, paint_keeper_head, paint_owner, paint_reach }
 import ./props { paint_tools_in_use }
 
 const drying_seconds = 40.0
@@ -43,8 +43,11 @@ pub fn paint_scene(brush: Brush, session: Session, spotlit: Dog?, attention: Att
   paint_keeper(brush, park)
   for dog in back_to_front { paint_loose_dog(brush, park, dog) }
   if spotlit is some(dog) { paint_spotlight(brush, park, dog) }
-  for dog, gate in park.pack.wanted { paint_owner(brush, dog, gate, session.wait_for(dog)) }
+
+  // The ball passes behind every face.
   paint_tools_in_use(brush, park)
+  paint_keeper_head(brush, park)
+  for dog, gate in park.pack.wanted { paint_owner(brush, dog, gate, session.wait_for(dog)) }
   for reunion in session.reunions {
     paint_goodbye(brush, reunion, park.seconds, session.puzzle() is none)
   }

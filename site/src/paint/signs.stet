@@ -7,14 +7,23 @@ import ./patch { Patch }
 pub const sign_size = 12.0
 pub const shout_size = 16.0
 
+const step_back = 24.0
+
 // No shout is wider than this many times the size of its letters.
 const widest_shout = 6.6
 
+// At the foot of the park an owner's head would be over the lawn, just where a ball that's thrown
+// to them lands. So there they stand back. Like the gate's own spot, this is in the park's units.
+pub fn owner_spot(camera: Camera, gate: Gate) -> Point {
+  if is_at_foot(camera, gate) { gate.spot() + gate.outward() * step_back } else { gate.spot() }
+}
+
+fn is_at_foot(camera: Camera, gate: Gate) -> Bool { camera.turn(gate.outward()).y > 0.0 }
+
 // At the foot of the park a shout goes below its speaker, where it won't cover the dogs.
 pub fn shout_patch(camera: Camera, gate: Gate, half: Point) -> Patch {
-  is_below = camera.turn(gate.outward()).y > 0.0
-  rise = if is_below { 29.0 + half.y } else { -40.0 - half.y }
-  Patch { center: camera.upright(gate.spot()) + point(0.0, rise), half }.kept_within(
+  rise = if is_at_foot(camera, gate) { 29.0 + half.y } else { -40.0 - half.y }
+  Patch { center: camera.upright(owner_spot(camera, gate)) + point(0.0, rise), half }.kept_within(
     camera.upright_size()
   )
 }
