@@ -280,6 +280,7 @@ pub fn Pack.next_pick(self, dog: Dog, sight: Sight) -> NextPick? {
 }
 
 fn Pack.targets_without(self, leaving: Target, sight: Sight) -> Map<Dog, Target> {
+  claim result.keys() == @targets.keys()
   claim result.size == @targets.size and every dog: Dog { result.has(dog) == @is_loose(dog) }
   claim every dog, target in @targets {
     if target == leaving {
@@ -313,6 +314,7 @@ fn Pack.targets_without(self, leaving: Target, sight: Sight) -> Map<Dog, Target>
 // Has each dog that was after `lure` pick again, as when the ball is back in the keeper's pocket.
 pub fn Pack.withdraw(edit self, lure: Target, sight: Sight) {
   require lure is not :dog(_)
+  claim @targets.keys() == (old @targets).keys()
   claim identical(self, Pack { ..old self, targets: @targets })
   claim every dog: Dog { @is_loose(dog) == (old self).is_loose(dog) }
   claim every dog, target in old @targets {
@@ -392,10 +394,26 @@ pub fn Pack.can_put_back(self, dog: Dog, target: Target) -> Bool {
   }
 }
 
+// Whether `choice` is the dog's former target, or its best choice if that one has gone home.
+pub spec fn Pack.returns_to(self, dog: Dog, choice: Target?, former: Target, sight: Sight) -> Bool {
+  if former is :dog(other) and not @is_loose(other) {
+    @is_best_choice(dog, choice, former, sight)
+  } else {
+    choice == former
+  }
+}
+
 // Returns a dog to a target that it had before a move, or has it pick again if that one has gone
 // home. It's no new throw or whistle, so a wanted dog takes those back too.
 pub fn Pack.put_back(edit self, dog: Dog, target: Target, sight: Sight) {
   require @can_put_back(dog, target)
+  claim (old self).returns_to(dog, @targets.get(dog), target, sight)
+  claim every other: Dog {
+    other == dog or @targets.get(other) == (old @targets).get(other)
+  }
+
+  claim @targets.keys() == (old @targets).keys()
+  claim identical(self, Pack { ..old self, targets: @targets })
 
   has_left = target is :dog(other) and not @is_loose(other)
   @targets[dog] = if has_left { @next_target(dog, target, sight) } else { target }

@@ -5,7 +5,7 @@ import ./chains { chain_from }
 import ./dogs { Dog }
 import ./grounds { Gate, distance }
 import ./layout { StarCount }
-import ./moves { Move, undo }
+import ./moves { Move, undo, undoing_at_once_restores }
 import ./occasion { Occasion }
 import ./outings { Outing }
 import ./pack { NextPick, Pack, Refusal, Target, choice_outlasts_arrivals, order_is_ignored }
@@ -60,6 +60,11 @@ pub type Session {
     every tool: Tool {
       @moves.count(used => used == tool) <= puzzle.layout().ration.allows(tool)
     }
+  }
+  claim if @last_move is :made(move, _) { @moves.last() == move.lure.tool() }
+  // Only a move that's made becomes the last move.
+  claim every method except [make_move, spend, take_back, play, show_move_if_due] {
+    identical(@last_move, old @last_move)
   }
   // A game never turns into another, and no move is forgotten unless it's taken back.
   claim every method { @occasion == old @occasion and @is_shown == old @is_shown }
@@ -168,6 +173,17 @@ pub fn Session.make_move(edit self, dog: Dog, lure: Lure) {
   claim if fails { identical(self, old self) } else { @moves == old @moves + [lure.tool()] }
   claim if succeeds { @park.pack.targets.get(dog) == lure.target() }
 
+  // It's now the last move, and what's remembered of it is what it really changed.
+  claim if succeeds {
+    @last_move is :made(move, _) and move.dog == dog and move.led_from(old @park, @park)
+  }
+
+  claim if succeeds {
+    @last_move is :made(_, earlier_at) and identical(earlier_at, old @moved_at)
+  }
+
+  claim @park.pack.targets.keys() == (old @park.pack.targets).keys()
+
   if @tool_refusal(lure.tool()) is some(reason) { fail reason }
   @spend(dog, lure)
 }
@@ -186,6 +202,42 @@ pub fn Session.spend(edit self, dog: Dog, lure: Lure) {
 }
 
 pub fn Session.take_back(edit self) {
+  claim succeeds
+    == (not @is_shown
+      and not (old self).is_over()
+      and old @last_move is :made(move, _)
+      and (old @park.pack).is_loose(move.dog))
+
+  // It goes back one move, and gives back that one use.
+  claim if fails { identical(self, old self) } else { @last_move is :taken_back }
+  claim if succeeds and old @last_move is :made(move, _) {
+    @moves + [move.lure.tool()] == old @moves
+  }
+
+  claim if succeeds and old @last_move is :made(move, earlier_at) {
+    move.has_dogs_put_back(old @park, @park)
+      and move.has_tools_put_back(old @park.kit, @park.kit)
+      and identical(@moved_at, earlier_at)
+  }
+
+  // It changes the targets of no dogs but those that the move changed.
+  claim every dog: Dog {
+    @park.pack.targets.get(dog) == (old @park.pack.targets).get(dog)
+      or (old @last_move is :made(move, _) and move.changed(dog))
+  }
+
+  // No dog moves, comes or goes, and the clock, the owners, the tips and the drawing stay.
+  claim @park.pack.has_same_company(old @park.pack)
+  claim @park.pack.targets.keys() == (old @park.pack.targets).keys()
+  claim identical(@park, Park { ..old @park, pack: @park.pack, kit: @park.kit })
+  claim identical(self, Session {
+    ..old self,
+    park: @park,
+    moves: @moves,
+    moved_at: @moved_at,
+    last_move: @last_move,
+  })
+
   if @is_shown { fail NoTakeBack.being_shown }
   if @is_over() { fail NoTakeBack.game_over }
   (move, earlier_at) = match @last_move {
@@ -199,6 +251,45 @@ pub fn Session.take_back(edit self) {
   _ = @moves.pop()
   @last_move = :taken_back
   @moved_at = earlier_at
+}
+
+// Nothing calls this. Its claim is that any move can be taken back at once, and that all that the
+// game goes on from is then as it was, down to the order in which the dogs take their steps.
+pub fn slip_leaves_no_trace(before: Session, dog: Dog, lure: Lure) -> ProofOnly<Bool> {
+  claim succeeds and result
+
+  var after = copy before
+  after.make_move(dog, lure) catch _ { return proof_only(identical(after, before)) }
+  prove not after.is_everyone_home()
+  prove not after.is_stuck()
+  moved = copy after
+  after.take_back()
+  if moved.last_move is :made(move, _) {
+    proof undoing_at_once_restores(move, before.park, moved.park, after.park)
+  }
+
+  (now, then) = (after.park.pack, before.park.pack)
+  prove every other: Dog { now.targets.get(other) == then.targets.get(other) }
+  prove now.targets.keys() == then.targets.keys()
+  prove now.targets == then.targets
+  prove now.has_same_company(then)
+  prove identical(after.park.kit, before.park.kit)
+  prove identical(after.park, Park { ..before.park, pack: now })
+  prove after.moves == before.moves
+  prove identical(after.moved_at, before.moved_at)
+  proof_only(
+    now.targets == then.targets
+      and now.targets.keys() == then.targets.keys()
+      and now.has_same_company(then)
+      and identical(after.park, Park { ..before.park, pack: now })
+      and after.moves == before.moves
+      and identical(after, Session {
+        ..before,
+        park: after.park,
+        moves: after.moves,
+        last_move: after.last_move,
+      })
+  )
 }
 
 fn Session.show_move_if_due(edit self) {
@@ -235,6 +326,7 @@ pub fn Session.puzzle_stars(self) -> StarCount? {
 pub fn Session.play(edit self, seconds: F64) {
   // Time alone spends nothing.
   claim @is_shown or (@moves == old @moves and use_lure never called)
+  claim @is_shown or identical(@last_move, old @last_move)
 
   steps = (seconds / longest_step).ceil().to_int_clamped(0)
   for _ in 0..steps {

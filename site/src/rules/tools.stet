@@ -83,6 +83,7 @@ pub fn use_lure(edit park: Park, dog: Dog, lure: Lure) {
   }
 
   claim identical(park.bodies, old park.bodies)
+  claim park.pack.targets.keys() == (old park.pack.targets).keys()
 
   // A lure isn't lost at once because it was used up the last time.
   claim if succeeds { not park.kit.is_used_up(lure.target()) }
@@ -92,6 +93,9 @@ pub fn use_lure(edit park: Park, dog: Dog, lure: Lure) {
     or (identical(park.kit.ball, old park.kit.ball)
       and identical(park.kit.ball_landing, old park.kit.ball_landing)
       and identical(park.kit.ball_spent, old park.kit.ball_spent))
+  claim lure is :toy(_)
+    or (identical(park.kit.toy, old park.kit.toy)
+      and park.kit.toy_holder == old park.kit.toy_holder)
   claim lure is :whistle or identical(park.kit.whistle_spent, old park.kit.whistle_spent)
 
   // No move sends a dog or an owner away.
