@@ -1,13 +1,14 @@
 // What has to be remembered of a move to take it back.
 import ./dogs { Dog }
-import ./pack { Target }
+import ./pack { Pack, Target }
 import ./park { Park }
 import ./tools { Kit, Lure }
 
 // Before the move, `dog` was after `chased`, the tools were as in `kit`, and `taken_from` had the
 // ball or the whistle that the move used.
 pub data Move { dog: Dog, lure: Lure, chased: Target, taken_from: Dog?, kit: Kit }
-  where taken_from is none or lure is not :toy(_)
+  where (taken_from is none or lure is not :toy(_))
+    and (taken_from is none or (taken_from == dog) == (chased == lure.target()))
 
 // Notes a move that's about to be made. It's none if the dog isn't in the park.
 pub fn Move.about_to_be_made(park: Park, dog: Dog, lure: Lure) -> Move? {
@@ -22,6 +23,18 @@ pub fn Move.about_to_be_made(park: Park, dog: Dog, lure: Lure) -> Move? {
 
 // The toy changes nothing if it's tossed to the dog that was being chased already.
 fn Move.changed_nothing(self) -> Bool { @lure is :toy(holder) and @chased == :dog(holder) }
+
+// Whether what the move's dog left is still its own to go back to: its owner hasn't left without
+// it, and no other dog has been given a ball or a whistle that would have to be returned.
+pub fn Move.is_latest_in(self, pack: Pack) -> Bool {
+  @chased != :dog(@dog)
+    and (@chased != :owner or pack.wanted.has(@dog) or not pack.is_loose(@dog))
+    and pack.targets.all(
+      (dog, held) => dog == @dog
+        or held is not :ball | :keeper
+        or (held != @chased and held != @lure.target())
+    )
+}
 
 // Whether the move gave this dog a new target. A fresh throw or whistle counts as one.
 pub spec fn Move.changed(self, dog: Dog) -> Bool {
@@ -84,6 +97,7 @@ pub proof fn undoing_at_once_restores(move: Move, before: Park, moved: Park, und
 }
 
 pub fn undo(edit park: Park, move: Move) {
+  require park.pack.is_loose(move.dog) and move.is_latest_in(park.pack)
   claim move.has_dogs_put_back(old park, park) and move.has_tools_put_back(old park.kit, park.kit)
   claim park.pack.has_same_company(old park.pack)
   claim park.pack.targets.keys() == (old park.pack.targets).keys()

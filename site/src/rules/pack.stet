@@ -385,10 +385,10 @@ pub fn Pack.redirect(edit self, dog: Dog, target: Target) {
 
 // Whether a loose dog could have had `target` earlier, with nobody else after it now if it's the
 // ball or the whistle.
-pub fn Pack.can_put_back(self, dog: Dog, target: Target) -> Bool {
+pub spec fn Pack.can_put_back(self, dog: Dog, target: Target) -> Bool {
   @is_loose(dog) and match target {
     :dog(other) => other != dog
-    :ball | :keeper => @targets.all((other, held) => other == dog or held != target)
+    :ball | :keeper => every other, held in @targets { other == dog or held != target }
     :owner => @wanted.has(dog)
     :tail => true
   }
@@ -406,7 +406,7 @@ pub spec fn Pack.returns_to(self, dog: Dog, choice: Target?, former: Target, sig
 // Returns a dog to a target that it had before a move, or has it pick again if that one has gone
 // home. It's no new throw or whistle, so a wanted dog takes those back too.
 pub fn Pack.put_back(edit self, dog: Dog, target: Target, sight: Sight) {
-  require @can_put_back(dog, target)
+  proved require @can_put_back(dog, target)
   claim (old self).returns_to(dog, @targets.get(dog), target, sight)
   claim every other: Dog {
     other == dog or @targets.get(other) == (old @targets).get(other)

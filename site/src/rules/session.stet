@@ -192,6 +192,10 @@ pub fn Session.make_move(edit self, dog: Dog, lure: Lure) {
 pub fn Session.spend(edit self, dog: Dog, lure: Lure) {
   proved require @uses_left(lure.tool()) != 0
   claim use_lure.calls.size <= 1
+  claim if succeeds {
+    @last_move is :made(move, _) and move.is_latest_in(@park.pack)
+  }
+
   claim if fails { identical(self, old self) } else { @moves == old @moves + [lure.tool()] }
 
   move = Move.about_to_be_made(@park, dog, lure) else fail Refusal.gone_home
@@ -451,6 +455,11 @@ pub fn Session.advance(edit self, seconds: F64) {
     if @park.pack.is_loose(dog) and @park.still_offers(target) {
       @park.pack.targets.get(dog) == target
     }
+  }
+
+  // Time alone gives no other dog what taking back the last move would have to return.
+  claim if @last_move is :made(move, _) and move.is_latest_in(old @park.pack) {
+    move.is_latest_in(@park.pack)
   }
 
   // The drawing loses nothing, and has every running dog's latest step, even if that took it home.
