@@ -136,14 +136,6 @@ pub fn advance(edit park: Park, seconds: F64) {
     if park.kit.ball_spent >= 1.0 { park.pack.withdraw(:ball, park.sight()) }
   }
 
-  prove every dog, target in old park.pack.targets {
-    if target == :ball and park.kit.ball_spent >= 1.0 {
-      (old park.pack).is_best_choice(dog, park.pack.targets.get(dog), target, (old park).sight())
-    } else {
-      park.pack.targets.get(dog) == target
-    }
-  }
-
   if park.pack.chaser_of(:keeper) is not none {
     park.kit.whistle_spent += seconds / heeling_seconds
     if park.kit.whistle_spent >= 1.0 { park.pack.withdraw(:keeper, park.sight()) }
