@@ -273,14 +273,6 @@ pub fn slip_leaves_no_trace(before: Session, dog: Dog, lure: Lure) -> ProofOnly<
   }
 
   (now, then) = (after.park.pack, before.park.pack)
-  prove every other: Dog { now.targets.get(other) == then.targets.get(other) }
-  prove now.targets.keys() == then.targets.keys()
-  prove now.targets == then.targets
-  prove now.has_same_company(then)
-  prove identical(after.park.kit, before.park.kit)
-  prove identical(after.park, Park { ..before.park, pack: now })
-  prove after.moves == before.moves
-  prove identical(after.moved_at, before.moved_at)
   proof_only(
     now.targets == then.targets
       and now.targets.keys() == then.targets.keys()
