@@ -27,6 +27,7 @@ In an outing, owners tip for a short wait, a clean coat, and each dog ahead of t
 
 - The dog goes back to what it was chasing. If that was a dog that has gone home since, it picks the highest favorite that it can see, as when any target leaves.
 - A dog from which the move took the ball or the whistle has it again, with the ball where it was and as much time left as it had. That's no new throw, so it holds even if its owner has come.
+- The toy, which is only a picture, is shown as it was before a toss that's taken back.
 - In a puzzle the use comes back, and the move doesn't count against par.
 - Nothing else is wound back: not the dogs' places, the clock, the owners, the tips or the drawing. A paused game stays paused, and any aim is called off.
 - It goes back one move only, and a move that was refused or called off isn't the last move.
@@ -34,7 +35,7 @@ In an outing, owners tip for a short wait, a clean coat, and each dog ahead of t
 - A move that's taken back at once, while paused, leaves the game to play out just as if it had never been made.
 - Taking back changes the targets of no dogs but those that the move changed.
 
-**An open question.** A move can be taken back after it has done its work: throw the ball, let a follower go home, and take the throw back. So a puzzle can be solved under par, and with more throws than its ration. The ticket sets no limit on that, so there's none. Should a dog's going home make the last move final?
+**An open question.** A move can be taken back after it has done its work: throw the ball, let a follower go home, and take the throw back. So a puzzle can be solved under par, as "Two pairs" can in one move, and with more throws than its ration. The ticket sets no limit on that, so there's none. Should a dog's going home make the last move final?
 
 ## Puzzles
 
@@ -50,18 +51,21 @@ There are eight, easiest first, and all are open. Each fixes its dogs, their pla
 
 Point at a dog, focus its row or pick it, and the page shows whom it would choose if its target left now, and which higher favorites a bush hides. A line under the park says so, and on the lawn the pick is framed and the hidden ones are crossed out. That's the pick that the dog would really make. A dog that's after its owner or its tail has none. In a puzzle, a dog that would see nobody is shown to pick its owner if they'd come as its target goes home, since it then runs straight to them.
 
-No name on the lawn covers another or an arrowhead. The name of a dog that's pointed at, picked, or named in the advice or a hint always shows, on a thread if it has to stand off. In a crowd, the others may be left out. A thrown ball never hides an owner's face or yours.
+No name on the lawn covers another or an arrowhead. The name of a dog that's pointed at, picked, or named in the advice or a hint always shows, on a thread if it has to stand off. In a crowd, the others may be left out. A thrown ball never hides an owner's face or yours, and an owner at the foot of the screen stands back so that the ball shows too.
 
 ## The rules that it keeps
 
-These are proved of the functions that start a game (`Session.new` and `Session.of_puzzle`), play one step (`Session.advance`) and make a move (`Session.make_move`, and `use_lure` inside it), and of `Session.next_pick`, `arrange_names`, `paint_scene`, `paint_poster` and `sound.play`. The compiler checks that only through those, or a move of "Show me", does the page call the code that changes a target, brings an owner, sends a dog home or paints an arrow. It doesn't stop game.stet from overwriting the session's park, though it can't touch the count of moves.
+These are proved of the functions that start a game (`Session.new` and `Session.of_puzzle`), play one step (`Session.advance`), make a move (`Session.make_move`, and `use_lure` inside it) and take one back (`Session.take_back`), and of `Session.next_pick`, `arrange_names`, `paint_scene`, `paint_poster` and `sound.play`. The compiler checks that only through those, or a move of "Show me", does the page call the code that changes a target, brings an owner, sends a dog home or paints an arrow. It doesn't stop game.stet from overwriting the session's park, though it can't touch the count of moves.
 
 - **Each loose dog has exactly one target.** That's never a dog that has gone home, or an owner who hasn't come.
-- **A dog never gives up on a target that's still there,** unless you make a move or it's only its tail. So when a dog goes home, those that weren't chasing it carry on, and a dog keeps the ball or stays at heel when its owner comes.
-- **When its target leaves, a dog picks the highest favorite that it can see,** from where the dogs stand at that moment. That covers its first pick, a dog going home, and the ball or the whistle being used up or taken away. Whether a bush is between two spots, and how long the ball and the whistle last, are only tested.
+- **A dog never gives up on a target that's still there,** unless you make a move or take one back, or it's only its tail. So when a dog goes home, those that weren't chasing it carry on, and a dog keeps the ball or stays at heel when its owner comes.
+- **When its target leaves, a dog picks the highest favorite that it can see,** from where the dogs stand at that moment. That covers its first pick, a dog going home, the ball or the whistle being used up or taken away, and being put back on a dog that has since gone home. Whether a bush is between two spots, and how long the ball and the whistle last, are only tested.
 - **An outing starts with all of its dogs loose. Each is dealt a list of all the others, and the lists stay as they were dealt.**
 - **A move changes one dog's target.** The only other that can change is that of the dog from which the ball or the whistle was taken. The ball and the whistle are refused for a dog whose owner has come, and a refused move changes nothing.
-- **No tool is ever used more often than its ration allows.** A move that's made spends one use of its own tool, a refused one spends none, and none is ever given back. A move is refused only if its tool is spent, the dog won't take it, or a solution is being shown.
+- **The moves that stand never use a tool more often than its ration allows.** A move that's made spends one use of its own tool, a refused one spends none, and only taking it back returns that use. A move is refused only if its tool is spent, the dog won't take it, or a solution is being shown.
+- **A move that's taken back at once leaves no trace.** Any move can be, and the dogs, their targets, the tools, the ration, the owners and all else that the session plays on from are then as they were. The one difference is that the move before can't be taken back now. That the two games then run alike, step for step, is tested.
+- **Taking back changes the targets of no dogs but those that the move changed,** however much later it is. A fresh throw or whistle for the same dog counts as a change. Each of those that's still loose goes back to what it was chasing, unless that has gone home. A ball or a whistle that the move used or drew a dog away from is as it was before the move, and otherwise runs on. No dog moves, comes or goes, and the clock, the owners, the tips and the drawing stay as they are.
+- **Only the last move that was made can be taken back, and only once.** That's refused exactly when there's no such move, its dog has gone home, a solution is being shown or the game is over, and then the session doesn't change.
 - **The next pick is the one choice that meets the rule for real picks,** and the dogs that are said to be hidden are exactly the higher favorites that are staying and out of sight. The exception is a puzzle's dog whose tail is replaced by its owner, and when that happens is only tested.
 - **A puzzle's owners come in order, to their own gates, and only when there's room.** That's proved of `Layout.admit_owners`. That they come as soon as they can is only tested.
 - **A puzzle earns stars exactly when the player has brought every dog home,** so "Show me" earns none. How many is only tested.
@@ -81,9 +85,10 @@ The proofs say nothing of a call that panics. They stop short of these, which ar
 - That every puzzle is solved at par with its moves up to half a second late: with each mix of moves that are on time and half a second late, and with generated delays and frame rates. A lucky heap can beat par, so it isn't always the fewest moves.
 - That ten minutes of doing nothing brings no dog home in any puzzle, and that two minutes of obeying the advice, at four speeds, solves only the first.
 - That the names that are asked for find room, clear of the arrowheads, and that no shout covers a sign.
+- That the ball keeps clear of the owners' faces and passes behind yours. The ball that marks your aim goes over everything, but never reaches an owner's face.
 - That following the advice brings every dog home, after generated mistakes.
 - That a dog that's said to be on the way gets home, for an outing's first owner. Later a train can still fail, as when a dog in the middle of it goes home.
-- The page: its gestures, keys, lists, results, saved bests, layout on phones and which sounds it asks for. Tests read pixels to check each of the five kinds of arrow, and every dog's curves in the drawing, both after one has gone home and at the end of an outing.
+- The page: that taking back keeps a pause and calls off an aim, and its gestures, keys, lists, results, saved bests, layout on phones and which sounds it asks for. Tests read pixels to check each of the five kinds of arrow, and every dog's curves in the drawing, both after one has gone home and at the end of an outing.
 
 No test checks how it sounds, how the real speaker learns that sound is allowed, or the pixels of the saved PNG.
 
@@ -100,6 +105,6 @@ No test checks how it sounds, how the real speaker learns that sound is allowed,
 
 ## The code
 
-In site/src, rules/ has no vars or views, and pack.stet there is the place to start. The puzzles are in rules/puzzles.stet, each with the solution that "Show me" plays and the tests replay. paint/ draws on canvases. game.stet and aim.stet hold the state of play, and most of the other files are views.
+In site/src, rules/ has no vars or views, and pack.stet there is the place to start. rules/moves.stet has what's remembered of a move to take it back. The puzzles are in rules/puzzles.stet, each with the solution that "Show me" plays and the tests replay. paint/ draws on canvases. game.stet and aim.stet hold the state of play, and most of the other files are views.
 
 It uses Stet's look, icons, dialogs, shortcuts and toasts, and its data table for the results. A refused move is explained in the line of advice and not in a toast, which would cover the park or its buttons during play. The list of dogs isn't a data table, since each row is one button and has to stay where it is. Nor is the list of owners to come, which is a line of words for each. There are no tooltips, because the buttons have their words on them wherever there's room. The next pick isn't a tooltip or a hover card, since those belong to an element and a dog on the canvas isn't one. The first screen has no tabs, so that the puzzles show beside the outings.
