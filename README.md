@@ -55,42 +55,55 @@ No name on the lawn covers another or an arrowhead. The name of a dog that's poi
 
 ## The rules that it keeps
 
-These are proved of the functions that start a game (`Session.new` and `Session.of_puzzle`), play one step (`Session.advance`), make a move (`Session.make_move`, and `use_lure` inside it) and take one back (`Session.take_back`), and of `Session.next_pick`, `arrange_names`, `paint_scene`, `paint_poster` and `sound.play`. The compiler checks that only through those, or a move of "Show me", does the page call the code that changes a target, brings an owner, sends a dog home or paints an arrow. It doesn't stop game.stet from overwriting the session's park, though it can't touch the count of moves.
+These rules are proved, apart from the gaps that are named. The proofs are about the code that starts a game, plays one step, makes a move or takes one back, works out a next pick, paints and plays a sound. They say nothing of a call that panics.
 
+### The chase
+
+- **An outing starts with all of its dogs loose.** Each is dealt a list of all the others, and the lists never change.
 - **Each loose dog has exactly one target.** That's never a dog that has gone home, or an owner who hasn't come.
-- **A dog never gives up on a target that's still there,** unless you make a move or take one back, or it's only its tail. So when a dog goes home, those that weren't chasing it carry on, and a dog keeps the ball or stays at heel when its owner comes.
-- **When its target leaves, a dog picks the highest favorite that it can see,** from where the dogs stand at that moment. That covers its first pick, a dog going home, the ball or the whistle being used up or taken away, and being put back on a dog that has since gone home. Whether a bush is between two spots, and how long the ball and the whistle last, are only tested.
-- **An outing starts with all of its dogs loose. Each is dealt a list of all the others, and the lists stay as they were dealt.**
-- **A move changes one dog's target.** The only other that can change is that of the dog from which the ball or the whistle was taken. The ball and the whistle are refused for a dog whose owner has come, and a refused move changes nothing.
-- **The moves that stand never use a tool more often than its ration allows.** A move that's made spends one use of its own tool, a refused one spends none, and only taking it back returns that use. A move is refused only if its tool is spent, the dog won't take it, or a solution is being shown.
-- **A move that's taken back at once leaves no trace.** Any move can be, and the dogs, their targets, the tools, the ration, the owners and all else that the session plays on from are then as they were. The one difference is that the move before can't be taken back now. That the two games then run alike, step for step, is tested.
-- **Taking back changes the targets of no dogs but those that the move changed,** however much later it is. A fresh throw or whistle for the same dog counts as a change. Each of those that's still loose goes back to what it was chasing, unless that has gone home. A ball or a whistle that the move used or drew a dog away from is as it was before the move, and otherwise runs on. No dog moves, comes or goes, and the clock, the owners, the tips and the drawing stay as they are.
-- **Only the last move that was made can be taken back, and only once.** That's refused exactly when there's no such move, its dog has gone home, a solution is being shown or the game is over, and then the session doesn't change.
-- **The next pick is the one choice that meets the rule for real picks,** and the dogs that are said to be hidden are exactly the higher favorites that are staying and out of sight. The exception is a puzzle's dog whose tail is replaced by its owner, and when that happens is only tested.
-- **A puzzle's owners come in order, to their own gates, and only when there's room.** That's proved of `Layout.admit_owners`. That they come as soon as they can is only tested.
-- **A puzzle earns stars exactly when the player has brought every dog home,** so "Show me" earns none. How many is only tested.
-- **Only one dog at a time is after the ball, and only one is at heel.**
+- **A dog never gives up on a target that's still there,** unless you make a move or take one back, or the target is only its tail. So a dog keeps the ball, or stays at heel, when its owner comes.
+- **When its target leaves, a dog picks the highest favorite that it can see,** from where the dogs stand at that moment. It picks the same way at the start, when the ball or the whistle is used up or taken from it, and when taking back would put it on a dog that has gone home.
+- **A dog's next pick follows that same rule,** and the dogs that are called hidden are exactly the higher favorites that would still be there but are out of sight. In a puzzle it may name the dog's owner in place of its tail, and when it does so is only tested.
 - **An owner leaves only with their own dog,** and a dog only with its own owner, from within reach of that owner's gate. A waiting owner always takes their dog if it's within reach at the end of a step. Each dog that leaves is recorded once, with that gate, for the score and the results.
-- **There's one arrow for each loose dog, and it runs from that dog to its true target:** another dog, the ball, you, its owner's gate or its own tail. Each frame hands every one of them, and no other, to the code that paints a shaft and a head. That code is only tested.
-- **The drawing leaves out no curve.** Each step brings a running dog's own curve up to where it is, or within one point's spacing, and no point is ever lost, even when the dog goes home. Every curve is handed to the code that paints one, which is only tested. So is when the pen lifts for a heap.
-- While two or more dogs are loose, there's one that will fetch, and the toy can set any other on it.
-- No two names are given overlapping places.
-- No sound is played unless the speaker says that the browser allows it.
 
-The proofs say nothing of a call that panics. They stop short of these, which are only tested.
+### Moves
 
-- That the page calls those functions, with the game that's being played and the dog that you picked.
-- Where the ball is in its flight, where you are on the path, and where the gates are.
-- How the dogs run, the heaps, the mud, when an outing's owners come, the size of the tips, the stars, and when a puzzle ends unsolved.
+- **A move changes one dog's target,** and that of any dog from which it takes the ball or the whistle. Only one dog at a time is after the ball, and only one is at heel.
+- **A move is refused only if its tool is spent, the dog won't take it, or a solution is being shown,** and then nothing changes. A dog whose owner has come won't take the ball or the whistle.
+- **While two or more dogs are loose, there's one that will fetch,** and the toy can set any other on it. In a puzzle, you may have no ball or toy left to do it with.
+- **Only the last move can be taken back, and only once.** That's refused exactly when there's no such move, its dog has gone home, a solution is being shown or the game is over, and then nothing changes.
+- **A move that's taken back at once leaves no trace.** Any move can be, and the game is then as it was, except that the move before can't be taken back. That it plays on just as it would have is tested.
+- **Taking back changes the targets of no dogs but those that the move changed,** however much later it is. A fresh throw or whistle for the same dog counts as a change. Each of those dogs that's still loose goes back to what it was chasing, unless that has gone home.
+- **Taking back winds back only the tools that the move disturbed:** the one that it used, and a ball or a whistle that it drew a dog away from. No dog moves, comes or goes, and the clock, the owners, the tips and the drawing stay as they are.
+
+### In a puzzle
+
+- **No tool is used more often than its ration allows, not counting moves that were taken back.** A move spends one use of its own tool, and only taking it back returns that use. That each tool gets its own ration, and that you can spend all of it, are only tested.
+- **Owners come in order, to their own gates, and only when there's room.** That's proved of the function that lets them in. That they come in no other way, and as soon as they can, is only tested.
+- **You earn stars exactly when you've brought every dog home,** so "Show me" earns none. How many you earn is only tested.
+
+### What you see and hear
+
+- **There's one arrow for each loose dog, and it runs from that dog to its true target:** another dog, the ball, you, its owner's gate or its own tail. Each frame paints all of those arrows, and no others.
+- **The drawing leaves out no curve.** Each step extends a running dog's curve to where it is, give or take one point's spacing. No step loses a point, even when the dog goes home, and every curve is painted. When the pen lifts for a heap is only tested.
+- **No two names are given overlapping places.** The proof takes it on trust that each name's size, and whether two places overlap, are worked out rightly.
+- **No sound is played until the browser is reported to allow it.**
+
+### What's only tested
+
+- That the page uses the proved code as it should: on the game that's being played, for the dog that you picked, and with each frame cut into steps and nothing changed between them. The compiler checks that the page has no other way to call the code that changes a target, brings an owner, sends a dog home or paints an arrow. But the page's code could still overwrite the park.
+- Whether a bush is between two spots, where the gates are, how far an owner can reach, where the ball is in its flight, and where you are on the path.
+- How the dogs run, how long the ball and the whistle last, the heaps, the mud, when an outing's owners come, the tips, and when a puzzle ends unsolved.
 - That every puzzle is solved at par with its moves up to half a second late: with each mix of moves that are on time and half a second late, and with generated delays and frame rates. A lucky heap can beat par, so it isn't always the fewest moves.
 - That ten minutes of doing nothing brings no dog home in any puzzle, and that two minutes of obeying the advice, at four speeds, solves only the first.
+- That following the advice brings every dog home, after generated mistakes.
+- That a dog that's said to be on the way gets home, when an outing's first move is a throw to its first owner. After other moves a train can still fail, as when a dog in the middle of it goes home, or the ball is nearly used up (see REVIEWS.md).
+- The strokes on the canvas. Tests read pixels to check each of the five kinds of arrow, and every dog's curves in the drawing, both after one has gone home and at the end of an outing.
 - That the names that are asked for find room, clear of the arrowheads, and that no shout covers a sign.
 - That the ball keeps clear of the owners' faces and passes behind yours. The ball that marks your aim goes over everything, but never reaches an owner's face.
-- That following the advice brings every dog home, after generated mistakes.
-- That a dog that's said to be on the way gets home, for an outing's first owner. Later a train can still fail, as when a dog in the middle of it goes home.
-- The page: that taking back keeps a pause and calls off an aim, and its gestures, keys, lists, results, saved bests, layout on phones and which sounds it asks for. Tests read pixels to check each of the five kinds of arrow, and every dog's curves in the drawing, both after one has gone home and at the end of an outing.
+- The rest of the page: its gestures, keys, lists, results, saved bests and layout on phones, how it shows a next pick, which sounds it asks for, and that taking back keeps a pause and calls off an aim.
 
-No test checks how it sounds, how the real speaker learns that sound is allowed, or the pixels of the saved PNG.
+No test checks how it sounds, how the page learns that the browser allows sound, or the pixels of the saved PNG.
 
 ## Where the brief was silent
 
@@ -105,6 +118,6 @@ No test checks how it sounds, how the real speaker learns that sound is allowed,
 
 ## The code
 
-In site/src, rules/ has no vars or views, and pack.stet there is the place to start. rules/moves.stet has what's remembered of a move to take it back. The puzzles are in rules/puzzles.stet, each with the solution that "Show me" plays and the tests replay. paint/ draws on canvases. game.stet and aim.stet hold the state of play, and most of the other files are views.
+In site/src, rules/ has no vars or views, and pack.stet there is the place to start. rules/moves.stet has what's remembered of a move to take it back. The puzzles are in rules/puzzles.stet, each with the solution that "Show me" plays and the tests replay. The claims behind the proved rules are on `Session` and `Pack`, and on `use_lure`, `Layout.admit_owners`, `arrange_names`, `paint_scene`, `paint_poster` and `sound.play`. paint/ draws on canvases. game.stet and aim.stet hold the state of play, and most of the other files are views.
 
 It uses Stet's look, icons, dialogs, shortcuts and toasts, and its data table for the results. A refused move is explained in the line of advice and not in a toast, which would cover the park or its buttons during play. The list of dogs isn't a data table, since each row is one button and has to stay where it is. Nor is the list of owners to come, which is a line of words for each. There are no tooltips, because the buttons have their words on them wherever there's room. The next pick isn't a tooltip or a hover card, since those belong to an element and a dog on the canvas isn't one. The first screen has no tabs, so that the puzzles show beside the outings.
