@@ -98,6 +98,63 @@ test "a move that's taken back doesn't count against par" {
   expect tab.texts(css(".verdict")) == ["4 of 4 home in 4 moves. Par is 4."]
 }
 
+const is_final = "That move is final, because the park has run since you made it."
+
+fn take_back_once_home(tab: BrowserTab, dog: Dog) {
+  tab.click("Resume")
+  expect becomes_true(15s, () => tab.is_visible("{dog.title} is home"))
+  tab.click("Pause")
+  tab.press("u")
+  expect advice(tab) == is_final
+}
+
+test "pressing U as each dog goes home gets no ball back, and no move off the count" {
+  set_time_limit(120s)
+  tab = open_two_pairs()
+  click_all(tab, ["Squeaky toy", "Pepper", "Noodle"])
+  click_all(tab, ["Ball", "Biscuit", "Throw to Cleo at Oak Gate"])
+  take_back_once_home(tab, :pepper)
+  expect chases(tab)[3] == "Biscuit → the ball" and uses_left(tab) == ["2 left", "0 left", "1 left"]
+  expect count_of_moves(tab) == "2 moves, par 4"
+
+  // The park hasn't run on this one.
+  click_all(tab, ["Whistle", "Biscuit"])
+  expect chases(tab)[3] == "Biscuit → you"
+  tab.press("u")
+  expect chases(tab)[3] == "Biscuit → the ball" and uses_left(tab) == ["2 left", "0 left", "1 left"]
+
+  click_all(tab, ["Ball", "Biscuit", "Throw to Dev at Ivy Gate"])
+  take_back_once_home(tab, :mochi)
+  click_all(tab, ["Biscuit", "Throw to Ben at Pond Gate"])
+  take_back_once_home(tab, :noodle)
+  tab.click("Resume")
+  expect becomes_true(25s, () => tab.is_visible("4 of 4 home"))
+  tab.press("u")
+  expect becomes_true(3s, () => tab.is_visible("Another puzzle"))
+  expect tab.texts(css("dialog h2")) == ["Two pairs is solved ★★★"]
+  expect tab.texts(css(".verdict")) == ["4 of 4 home in 4 moves. Par is 4."]
+  expect uses_left(tab) == ["0 left", "0 left", "1 left"]
+}
+
+fn whistle_run_and_take_back(tab: BrowserTab) {
+  click_all(tab, ["Whistle", "Biscuit"])
+  run_for(tab, 1s)
+  tab.press("u")
+}
+
+test "a whistle that the park has run on is final in a puzzle, though no dog has gone home" {
+  tab = open_two_pairs()
+  whistle_run_and_take_back(tab)
+  expect chases(tab)[3] == "Biscuit → you" and uses_left(tab) == ["3 left", "1 left", "0 left"]
+  expect count_of_moves(tab) == "1 move, par 4" and advice(tab) == is_final
+}
+
+test "in an outing, a whistle that the park has run on is still taken back" {
+  tab = open_paused()
+  whistle_run_and_take_back(tab)
+  expect chases(tab)[0] == "Biscuit → Waffles"
+}
+
 test "there's nothing to take back after Try again, or during Show me" {
   set_time_limit(120s)
   tab = open_two_pairs()
