@@ -73,6 +73,17 @@ pub type Session {
       @moves.count(used => used == tool) >= (old @moves).count(used => used == tool)
     }
   }
+  // A move that's final counts for good, against its tool's ration and against par.
+  claim every method {
+    settled = final_count(old @moves, old @last_move)
+    final_count(@moves, @last_move) >= settled
+      and every at in 0..settled { @moves[at] == (old @moves)[at] }
+  }
+
+// How many of the moves, from the first, are past taking back.
+spec fn final_count(moves: [Tool], last: LastMove) -> Int {
+  if last is :made(_, _) { moves.size - 1 } else { moves.size }
+}
 
 pub fn Session.new(outing: Outing, seed: Int) -> Session {
   // All the outing's dogs are loose, and no others.
@@ -448,6 +459,9 @@ pub fn Session.advance(edit self, seconds: F64) {
       @park.pack.targets.get(dog) == target
     }
   }
+
+  // In a puzzle, every move that the park has run on is final.
+  claim if @occasion is :puzzle(_) { final_count(@moves, @last_move) == @moves.size }
 
   // Time alone gives no other dog what taking back the last move would have to return.
   claim if @last_move is :made(move, _) and move.is_latest_in(old @park.pack) {
