@@ -23,7 +23,7 @@ In an outing, owners tip for a short wait, a clean coat, and each dog ahead of t
 
 ## Taking back a move
 
-"Take back" (U) takes back your last move, in an outing or a puzzle, however long ago it was made.
+"Take back" (U) takes back your last move. In an outing it does so however long ago the move was made. In a puzzle a move is final once the park has run since it, so only one that was made during this pause can be taken back.
 
 - The dog goes back to what it was chasing. If that was a dog that has gone home since, it picks the highest favorite that it can see, as when any target leaves.
 - A dog from which the move took the ball or the whistle has it again, with the ball where it was and as much time left as it had. That's no new throw, so it holds even if its owner has come.
@@ -31,18 +31,16 @@ In an outing, owners tip for a short wait, a clean coat, and each dog ahead of t
 - In a puzzle the use comes back, and the move doesn't count against par.
 - Nothing else is wound back: not the dogs' places, the clock, the owners, the tips or the drawing. A paused game stays paused, and any aim is called off.
 - It goes back one move only, and a move that was refused or called off isn't the last move.
-- There's no move to take back at the start, just after taking one back, during "Show me", once the move's own dog has gone home, or when the game is over. Then nothing changes, not even an aim, and the line under the park says why.
+- There's no move to take back at the start, just after taking one back, during "Show me", once a puzzle's move is final, once the move's own dog has gone home, or when the game is over. Then nothing changes, not even an aim, and the line under the park says why.
 - A move that's taken back at once, while paused, leaves the game to play out just as if it had never been made.
 - Taking back changes the targets of no dogs but those that the move changed.
-
-**An open question.** A move can be taken back after it has done its work: throw the ball, let a follower go home, and take the throw back. So a puzzle can be solved under par, as "Two pairs" can in one move, and with more throws than its ration. The ticket sets no limit on that, so there's none. Should a dog's going home make the last move final?
 
 ## Puzzles
 
 There are eight, easiest first, and all are open. Each fixes its dogs, their places and favorites, its bushes, its owners' order and gates, how many may wait at once, a ration of each tool, and a par. Nothing is dealt by chance. It opens paused, with its first owners waiting, and the line under the park gives its hint.
 
 - **Owners** come in order, as soon as there's room and their gate is free, however near their dog is. One holds back rather than leave two or more dogs with none that will fetch. Nobody passes an owner who can't come yet.
-- **The ration.** A move spends one use of its tool, and one that's refused or called off spends none. Not counting moves that were taken back, no tool is ever used more often than its ration allows.
+- **The ration.** A move spends one use of its tool, and one that's refused or called off spends none. No tool is ever used more often than its ration allows, and every move that the park has run on counts against par.
 - **The end.** With every dog home, a puzzle earns three stars within par, two for one move more, and else one. There are no tips, and the browser keeps each puzzle's best stars. Once every tool is spent, 30 seconds of the park's time with no move and no dog going home end it unsolved. Either way you get the drawing.
 - **"Try again"** is always at hand. **"Show me"** plays a solution from the start, at par, takes no moves from you, and earns nothing.
 - Every puzzle can be solved at par, even with each move up to half a second late. Doing nothing solves none, and obeying the outings' advice solves only the first.
@@ -71,14 +69,15 @@ These rules are proved, apart from the gaps that are named. The proofs are about
 - **A move changes one dog's target,** and that of any dog from which it takes the ball or the whistle. Only one dog at a time is after the ball, and only one is at heel.
 - **A move is refused only if its tool is spent, the dog won't take it, or a solution is being shown,** and then nothing changes. A dog whose owner has come won't take the ball or the whistle.
 - **While two or more dogs are loose, there's one that will fetch,** and the toy can set any other on it. In a puzzle, you may have no ball or toy left to do it with.
-- **Only the last move can be taken back, and only once.** That's refused exactly when there's no such move, its dog has gone home, a solution is being shown or the game is over, and then nothing changes.
+- **Only the last move can be taken back, and only once.** That's refused exactly when there's no such move, it's a puzzle's and the park has run since, its dog has gone home, a solution is being shown or the game is over, and then nothing changes.
 - **A move that's taken back at once leaves no trace.** Any move can be, and the game is then as it was, except that the move before can't be taken back. That it plays on just as it would have is tested.
 - **Taking back changes the targets of no dogs but those that the move changed,** however much later it is. A fresh throw or whistle for the same dog counts as a change. Each of those dogs that's still loose goes back to what it was chasing, unless that has gone home.
 - **Taking back winds back only the tools that the move disturbed:** the one that it used, and a ball or a whistle that it drew a dog away from. No dog moves, comes or goes, and the clock, the owners, the tips and the drawing stay as they are.
 
 ### In a puzzle
 
-- **No tool is used more often than its ration allows, not counting moves that were taken back.** A move spends one use of its own tool, and only taking it back returns that use. That each tool gets its own ration, and that you can spend all of it, are only tested.
+- **No tool is ever used more often than its ration allows.** A move spends one use of its own tool, and only taking it back before the park runs, which leaves no trace of it, returns that use. That each tool gets its own ration, and that you can spend all of it, are only tested.
+- **Every move that the park has run on stays in the count of moves for good.** That the stars go by that count is only tested.
 - **Owners come in order, to their own gates, and only when there's room.** That's proved of the function that lets them in. That they come in no other way, and as soon as they can, is only tested.
 - **You earn stars exactly when you've brought every dog home,** so "Show me" earns none. How many you earn is only tested.
 

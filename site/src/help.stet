@@ -34,7 +34,7 @@ pub view Help() {
           "Time slows while you aim. Two clicks do as well as a drag, in the park or in the lists."
         </p>
         <p>
-          "“Take back” undoes your last move, and in a puzzle gives its use back. The dogs stay where they are."
+          "“Take back” undoes your last move, and the dogs stay where they are. In a puzzle it gives the use back, but a move is final once the park has run since it."
         </p>
       </div>
       <div>

@@ -215,6 +215,7 @@ test "the help lists Take back and its key" {
   tab = open_paused()
   tab.click("Help")
   expect tab.has_text(css("dialog"), "“Take back” undoes your last move")
+  expect tab.has_text(css("dialog"), "a move is final once the park has run since it")
   expect tab.is_visible("Take back your last move") and tab.texts(css("dialog kbd")).has("U")
 }
 

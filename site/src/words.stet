@@ -58,6 +58,7 @@ pub fn no_take_back(reason: NoTakeBack) -> Text {
   match reason {
     :no_move => "There's nothing to take back, since you haven't made a move."
     :only_one => "There's nothing to take back, since you can go back one move only."
+    :park_has_run => "That move is final, because the park has run since you made it."
     :gone_home(dog) => "{dog.title} has gone home, so that move can't be taken back."
     :being_shown => "You're watching a solution, so there's no move of yours to take back."
     :game_over => "The game is over, so there's nothing to take back."

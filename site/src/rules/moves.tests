@@ -11,6 +11,15 @@ fn send_home(edit session: Session, dog: Dog) {
   expect not session.park.pack.is_loose(dog)
 }
 
+// An outing in the park of "Two pairs", since only an outing's move can be taken back later.
+fn outing_of_two_pairs() -> Session {
+  puzzle = Session.of_puzzle(:two_pairs)
+  var session = Session(:morning, 7)
+  session.park = puzzle.park
+  session.arrived_at = puzzle.arrived_at
+  session
+}
+
 test "only the last move that was made is taken back, once, and its use comes back" {
   var session = Session.of_puzzle(:two_pairs)
   expect session.take_back() fails NoTakeBack.no_move
@@ -25,7 +34,7 @@ test "only the last move that was made is taken back, once, and its use comes ba
 }
 
 test "a dog gets the ball back where it was, whichever move took it, in the air or half chewed" {
-  var session = Session.of_puzzle(:two_pairs)
+  var session = outing_of_two_pairs()
   session.make_move(:biscuit, :ball(point(-300.0, -100.0)))
   session.play(each(0.3, 2.0))
   before = copy session.park.kit
@@ -44,7 +53,7 @@ test "a dog gets the ball back where it was, whichever move took it, in the air 
 }
 
 test "a move that takes a dog from heel to another dog's ball is taken back for both" {
-  var session = Session.of_puzzle(:two_pairs)
+  var session = outing_of_two_pairs()
   session.make_move(:biscuit, :ball(point(-300.0, -100.0)))
   session.make_move(:noodle, :whistle)
   play_for(edit session, 2)
@@ -59,7 +68,7 @@ test "a move that takes a dog from heel to another dog's ball is taken back for 
 }
 
 test "the ball and the whistle aren't wound back for dogs that the move left alone" {
-  var session = Session.of_puzzle(:two_pairs)
+  var session = outing_of_two_pairs()
   session.make_move(:biscuit, :ball(point(-300.0, -100.0)))
   session.make_move(:noodle, :whistle)
   session.make_move(:pepper, :toy(:noodle))
@@ -70,7 +79,7 @@ test "the ball and the whistle aren't wound back for dogs that the move left alo
 }
 
 test "a dog whose old target has gone home picks the highest favorite that it can see" {
-  var session = Session.of_puzzle(:two_pairs)
+  var session = outing_of_two_pairs()
   session.make_move(:pepper, :toy(:noodle))
   send_home(edit session, :mochi)
   session.take_back()
@@ -80,7 +89,7 @@ test "a dog whose old target has gone home picks the highest favorite that it ca
 }
 
 test "taking back a toy that changed no target changes none, though its dog has picked since" {
-  var session = Session.of_puzzle(:two_pairs)
+  var session = outing_of_two_pairs()
   session.make_move(:pepper, :toy(:mochi))
   send_home(edit session, :mochi)
   session.park.bushes = []
@@ -89,11 +98,12 @@ test "taking back a toy that changed no target changes none, though its dog has 
 }
 
 test "a dog gets the whistle back though its owner has come, but not once it has gone home" {
-  var session = Session.of_puzzle(:two_pairs)
+  var session = outing_of_two_pairs()
   session.make_move(:noodle, :whistle)
   session.make_move(:noodle, :toy(:mochi))
   send_home(edit session, :pepper)
-  expect session.park.pack.wanted.has(:noodle)
+  expect session.park.pack.admit_owner(:noodle, :pond)
+  session.arrived_at[:noodle] = 0.0
   if each(false, true) {
     send_home(edit session, :noodle)
     before = copy session
@@ -106,25 +116,28 @@ test "a dog gets the whistle back though its owner has come, but not once it has
 }
 
 test "nobody gets the ball back if the dog that lost it has gone home" {
-  var session = Session.of_puzzle(:two_pairs)
+  var session = outing_of_two_pairs()
   for dog in [Dog.noodle, Dog.biscuit] { session.make_move(dog, :ball(point(0.0, 200.0))) }
+  expect session.park.pack.admit_owner(:noodle, :pond)
+  session.arrived_at[:noodle] = 0.0
   for dog in [Dog.pepper, Dog.noodle] { send_home(edit session, dog) }
   session.take_back()
-  expect session.park.pack.chaser_of(:ball) is none and session.uses_left(:ball) == 2
+  expect session.park.pack.chaser_of(:ball) is none and session.moves == [:ball]
 }
 
-test "a puzzle's last use can be taken back until the puzzle ends, and not after" {
+test "a puzzle's last use can be taken back until the park runs, and not after" {
   var session = Session.of_puzzle(:two_pairs)
   for _ in 0..3 { session.make_move(:biscuit, :ball(point(-300.0, 0.0))) }
   session.make_move(:noodle, :whistle)
   session.make_move(:pepper, :toy(:mochi))
-  play_for(edit session, 29)
   var late = copy session
   session.take_back()
   play_for(edit session, 40)
   expect not session.is_over()
 
-  play_for(edit late, 2)
+  late.play(0.001)
+  expect late.take_back() fails NoTakeBack.park_has_run
+  play_for(edit late, 31)
   expect late.take_back() fails NoTakeBack.game_over
   expect late.is_stuck()
 }
@@ -187,7 +200,7 @@ test "taking a move back later changes only the targets that it changed, and win
   slip: Deed,
   tenths: u8,
 ) {
-  before = game_after(puzzle, seed, earlier[..each(0, 4)])
+  before = game_after(each(puzzle, none), seed, earlier[..each(0, 4)])
   var moved = copy before
   perform(edit moved, slip)
   if moved.moves.size == before.moves.size { return }
@@ -195,17 +208,19 @@ test "taking a move back later changes only the targets that it changed, and win
   var later = copy moved
   later.play(F64(tenths) / 10.0)
   var undone = copy later
+  is_final = later.puzzle() is not none and tenths > 0
   undone.take_back() catch reason {
-    expect if reason is :gone_home(dog) {
-      not later.park.pack.is_loose(dog)
-    } else {
-      later.is_over()
+    expect match reason {
+      :gone_home(dog) => not later.park.pack.is_loose(dog)
+      :park_has_run => is_final
+      else => later.is_over()
     }
 
     expect undone.park == later.park and undone.moves == later.moves
     return
   }
 
+  expect not is_final
   for dog, target in undone.park.pack.targets {
     former = before.park.pack.target_of(dog)
     is_given_again =

@@ -32,11 +32,11 @@ const longest_step = 0.02
 // A puzzle's first owners came at this time, so they've finished walking in when it opens.
 const before_opening = -1.0
 
-// A move is kept with the time of the one before it.
-type LastMove = unmade | made(Move, earlier_at: F64) | taken_back
+// A move is kept with the time of the one before it. A puzzle's is final once the park has run.
+type LastMove = unmade | made(Move, earlier_at: F64) | taken_back | final
 
 // Why there's no move to take back.
-pub type NoTakeBack = no_move | only_one | gone_home(Dog) | being_shown | game_over
+pub type NoTakeBack = no_move | only_one | park_has_run | gone_home(Dog) | being_shown | game_over
 
 // `rng`, `next_arrival` and `last_gate` choose an outing's owners, and a puzzle never reads them.
 pub type Session {
@@ -62,8 +62,8 @@ pub type Session {
     }
   }
   claim if @last_move is :made(move, _) { @moves.last() == move.lure.tool() }
-  // Only a move that's made becomes the last move.
-  claim every method except [make_move, spend, take_back, play, show_move_if_due] {
+  // Only a move that's made becomes the last move, and only time makes it final.
+  claim every method except [make_move, spend, take_back, play, advance, show_move_if_due] {
     identical(@last_move, old @last_move)
   }
   // A game never turns into another, and no move is forgotten unless it's taken back.
@@ -258,6 +258,7 @@ pub fn Session.take_back(edit self) {
   (move, earlier_at) = match @last_move {
     :unmade => fail NoTakeBack.no_move
     :taken_back => fail NoTakeBack.only_one
+    :final => fail NoTakeBack.park_has_run
     :made(last, at) => (last, at)
   }
 
@@ -333,7 +334,9 @@ pub fn Session.puzzle_stars(self) -> StarCount? {
 pub fn Session.play(edit self, seconds: F64) {
   // Time alone spends nothing.
   claim @is_shown or (@moves == old @moves and use_lure never called)
-  claim @is_shown or identical(@last_move, old @last_move)
+  claim @is_shown
+    or identical(@last_move, old @last_move)
+    or (@occasion is :puzzle(_) and old @last_move is :made(_, _) and @last_move is :final)
 
   steps = (seconds / longest_step).ceil().to_int_clamped(0)
   for _ in 0..steps {
@@ -460,8 +463,10 @@ pub fn Session.advance(edit self, seconds: F64) {
     }
   }
 
-  // In a puzzle, every move that the park has run on is final.
+  // In a puzzle, every move that the park has run on is final. An outing's last move never is.
   claim if @occasion is :puzzle(_) { final_count(@moves, @last_move) == @moves.size }
+  claim identical(@last_move, old @last_move)
+    or (@occasion is :puzzle(_) and old @last_move is :made(_, _) and @last_move is :final)
 
   // Time alone gives no other dog what taking back the last move would have to return.
   claim if @last_move is :made(move, _) and move.is_latest_in(old @park.pack) {
@@ -474,6 +479,7 @@ pub fn Session.advance(edit self, seconds: F64) {
     if (old @park.pack).is_loose(dog) and @park.is_on_feet(dog) { @sketch.reaches(dog, body.spot) }
   }
 
+  if @occasion is :puzzle(_) and @last_move is :made(_, _) { @last_move = :final }
   @park.advance(seconds)
   spec running = @park.pack
   @sketch.record(@park)
