@@ -5,6 +5,7 @@ import ./paint/camera { Camera }
 import ./rules/dogs { Dog }
 import ./rules/grounds { Point, direction }
 import ./rules/park { Park }
+import ./rules/puzzles { Puzzle }
 import ./rules/samples { take_advice }
 import ./rules/session { Session }
 
@@ -31,6 +32,13 @@ pub fn open_two_pairs(address: Str = "/") -> BrowserTab {
   tab
 }
 
+pub fn open_puzzle(puzzle: Puzzle) -> BrowserTab {
+  tab = open_tab("/")
+  tab.set_frame_rate(5)
+  tab.click("Play {puzzle.title}")
+  tab
+}
+
 pub fn click_all(tab: BrowserTab, labels: [Str]) {
   for label in labels { tab.click(label) }
 }
@@ -48,6 +56,8 @@ pub fn next_pick(tab: BrowserTab) -> Text { tab.texts(css("#next-pick")).join(""
 pub fn chases(tab: BrowserTab) -> List<Text> { tab.texts(css(".chase")) }
 
 pub fn uses_left(tab: BrowserTab) -> List<Text> { tab.texts(css(".tools .left")) }
+
+pub fn count_of_moves(tab: BrowserTab) -> Text { tab.texts(css(".puzzle-bar small")).join("") }
 
 // Makes the move that the line of advice asks for, if it asks for one.
 pub fn click_as_advised(tab: BrowserTab) {

@@ -1,7 +1,7 @@
 // Taking back a move, as it's done in the page.
 import test_tabs { BrowserTab, becomes_true, css, wait }
 import ./player {
-  advice, chases, click_all, click_at, color_in_park, drag, open_paused, open_two_pairs, run_for,
+  advice, chases, click_all, click_at, color_in_park, count_of_moves, drag, open_paused, open_two_pairs, run_for,
   uses_left,
 }
 import ./rules/dogs { Dog }
@@ -16,8 +16,6 @@ const noodle = point(-300.0, 150.0)
 const opening: List<Text> = [
   "Pepper → Mochi", "Mochi → Pepper", "Noodle → Biscuit", "Biscuit → Noodle",
 ]
-
-fn count_of_moves(tab: BrowserTab) -> Text { tab.texts(css(".puzzle-bar small")).join("") }
 
 fn expect_as_opened(tab: BrowserTab) {
   expect chases(tab) == opening and uses_left(tab) == ["3 left", "1 left", "1 left"]
