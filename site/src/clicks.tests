@@ -1,10 +1,13 @@
 // Double clicks and shaky taps, which mustn't spend a use.
+import math { tau }
+import random { Rng }
 import test_tabs { BrowserTab, css, wait }
 import ./player {
   advice, chases, click_all, click_at, count_of_moves, open_puzzle, open_two_pairs, pixel_of,
   point_at, uses_left,
 }
-import ./rules/grounds { Gate, point }
+import ./rules/grounds { Gate, Point, direction, point }
+import ./rules/puzzles { Puzzle }
 
 with test_tabs
 
@@ -99,4 +102,112 @@ test "holding Enter on a dog's row is one whistle, and pressing it again is anot
   expect count_of_moves(tab) == "1 move, par 3"
   tab.press("enter")
   expect count_of_moves(tab) == "2 moves, par 3"
+}
+
+// The tests below draw their gestures, on a screen of each shape.
+const screens: List<(Int, Int)> = [(1280, 800), (320, 568), (844, 390)]
+
+fn open_on_each_screen(puzzle: Puzzle) -> BrowserTab {
+  tab = open_puzzle(puzzle)
+  (width, height) = screens[each(0..screens.size)]
+  tab.resize(width, height)
+  wait(200ms)
+  tab
+}
+
+fn way_of_length(edit rng: Rng, length: F64) -> Point { direction(tau * rng.float()) * length }
+
+// These pixels are from the window's corner, since a second click may land on something else.
+fn slide(tab: BrowserTab, from: Point, by: Point) {
+  page = tab.bounding_box(css(".game"))
+  tab.point_at(css(".game"), from.x - page.x, from.y - page.y)
+  tab.pointer_down()
+  tab.point_at(css(".game"), from.x + by.x - page.x, from.y + by.y - page.y)
+  tab.pointer_up()
+}
+
+fn middle_of(tab: BrowserTab, target: Str) -> Point {
+  tab.hover(target)
+  box = tab.bounding_box(target)
+  point(box.x + box.width / 2.0, box.y + box.height / 2.0)
+}
+
+fn window_pixel_of(tab: BrowserTab, spot: Point) -> Point {
+  middle_of(tab, css("#park")) + pixel_of(tab, spot) - pixel_of(tab, point(0.0, 0.0))
+}
+
+type Place = dog | grass | badge | dog_row | gate_row | sheet
+
+test "wherever a double click lands, and however it shakes, its second click makes no move" {
+  set_time_limit(240s)
+  tab = open_on_each_screen(:closing_time)
+  var rng = random.new(1), first_moves = 0
+  for place in Place.all {
+    for keys in [["1", "enter"], ["2", "enter"], ["3"]] {
+      tab.click("Try again")
+      for key in keys { tab.press_in("Luna", key) }
+      if place == :sheet { tab.press("d") }
+      wait(1s)
+      part = Puzzle.closing_time.layout().cast[1 + rng.below(5)]
+      first = match place {
+        :dog => window_pixel_of(tab, part.spot)
+        :grass => window_pixel_of(tab, way_of_length(edit rng, 250.0 * rng.float()))
+        :badge => middle_of(tab, "Paused. Resume")
+        :dog_row => middle_of(tab, part.dog.title)
+        :gate_row => middle_of(tab, "Throw to Kofi at Ivy Gate")
+        :sheet => middle_of(tab, "Back to the park")
+      }
+
+      slide(tab, first, way_of_length(edit rng, 11.0 * rng.float()))
+      count = count_of_moves(tab)
+      if count != "0 moves, par 5" { first_moves += 1 }
+      wait(Duration.from_ms(rng.below(450)))
+      second = first + way_of_length(edit rng, 11.0 * rng.float())
+      slide(tab, second, way_of_length(edit rng, 11.0 * rng.float()))
+      expect count_of_moves(tab) == count
+    }
+  }
+
+  expect first_moves >= 7
+}
+
+test "a second click makes a move only if it's over half a second or over 12 pixels from the first" {
+  set_time_limit(120s)
+  tab = open_on_each_screen(:to_heel)
+  for (gap, apart, moves) in [(480ms, 11.0, 1), (520ms, 0.0, 2), (0ms, 13.0, 2)] {
+    for is_on_lawn in [true, false] {
+      click_all(tab, ["Try again", "Whistle"])
+      wait(1s)
+      first = if is_on_lawn { window_pixel_of(tab, scout) } else { middle_of(tab, "Scout") }
+      slide(tab, first - point(apart / 2.0, 0.0), point(0.0, 0.0))
+      wait(gap)
+      slide(tab, first + point(apart / 2.0, 0.0), point(0.0, 0.0))
+      expect count_of_moves(tab) == "{moves.with_noun("move", "moves")}, par 3"
+    }
+  }
+}
+
+test "a shaky click anywhere that picks a dog picks it, and another there calls the aim off" {
+  set_time_limit(120s)
+  tab = open_on_each_screen(:two_pairs)
+  var rng = random.new(2)
+  for tool in ["Ball", "Squeaky toy"] {
+    tab.click(tool)
+    for turn in 0..12 {
+      wait(1s)
+      pixel = window_pixel_of(tab, biscuit + way_of_length(edit rng, 55.0 * rng.float().sqrt()))
+      slide(tab, pixel, way_of_length(edit rng, 11.0))
+      expect picked(tab).join("") == (if turn % 2 == 0 { "Biscuit" } else { "" })
+      expect tab.count(css(".refused")) == 0
+      expect_no_throw(tab)
+    }
+  }
+}
+
+test "a press that slides 13 pixels is a drag, even just after a click on the same dog" {
+  tab = open_on_each_screen(:two_pairs)
+  pixel = window_pixel_of(tab, biscuit + point(10.0, 10.0))
+  if each(false, true) { slide(tab, pixel, point(0.0, 0.0)) }
+  slide(tab, pixel, point(13.0, 0.0))
+  expect count_of_moves(tab) == "1 move, par 4"
 }
