@@ -21,6 +21,12 @@ Time slows while you aim, and you can make moves while the game is paused. The "
 
 In an outing, owners tip for a short wait, a clean coat, and each dog ahead of theirs in your train. A loop winds in to a muddy heap, which bursts and winds in again. Nobody loses: an outing ends when every dog is home, and the browser keeps your best tips. You can go back to the results and the drawing until you start another. An address such as `/?park=7` deals the same dogs each time.
 
+Three rules keep a stray click from spending a use:
+
+- A click within half a second and 12 pixels of the one before makes no move, on the lawn or in the lists. The one before may have been anywhere on the page, as on the "Paused" badge. The second can still pick a dog or call an aim off, and a key or a drag isn't a click.
+- A press that slides less than 12 pixels is a click, on any screen.
+- A click that would pick the dog that's already picked calls the aim off. To throw the ball that near to it, drag or use the keys.
+
 ## Taking back a move
 
 "Take back" (U) takes back your last move. In an outing it does so however long ago the move was made. In a puzzle a move is final once the park has run since it, so only one that was made during this pause can be taken back.
@@ -100,6 +106,7 @@ These rules are proved, apart from the gaps that are named. The proofs are about
 - The strokes on the canvas. Tests read pixels to check each of the five kinds of arrow, and every dog's curves in the drawing, both after one has gone home and at the end of an outing.
 - That the names that are asked for find room, clear of the arrowheads, and that no shout covers a sign.
 - That the ball keeps clear of the owners' faces and passes behind yours. The ball that marks your aim goes over everything, but never reaches an owner's face.
+- That a double click never spends two uses, and the three rules for stray clicks, with drawn gestures on three screens.
 - The rest of the page: its gestures, keys, lists, results, saved bests and layout on phones, how it shows a next pick, which sounds it asks for, and that taking back keeps a pause and calls off an aim.
 
 No test checks how it sounds, how the page learns that the browser allows sound, or the pixels of the saved PNG.
@@ -117,6 +124,6 @@ No test checks how it sounds, how the page learns that the browser allows sound,
 
 ## The code
 
-In site/src, rules/ has no vars or views, and pack.stet there is the place to start. rules/moves.stet has what's remembered of a move to take it back. The puzzles are in rules/puzzles.stet, each with the solution that "Show me" plays and the tests replay. The claims behind the proved rules are on `Session` and `Pack`, and on `use_lure`, `Layout.admit_owners`, `arrange_names`, `paint_scene`, `paint_poster` and `sound.play`. paint/ draws on canvases. game.stet and aim.stet hold the state of play, and most of the other files are views.
+In site/src, rules/ has no vars or views, and pack.stet there is the place to start. rules/moves.stet has what's remembered of a move to take it back. The puzzles are in rules/puzzles.stet, each with the solution that "Show me" plays and the tests replay. The claims behind the proved rules are on `Session` and `Pack`, and on `use_lure`, `Layout.admit_owners`, `arrange_names`, `paint_scene`, `paint_poster` and `sound.play`. paint/ draws on canvases. game.stet and aim.stet hold the state of play, clicks.stet notices double clicks, and most of the other files are views.
 
 It uses Stet's look, icons, dialogs, shortcuts and toasts, and its data table for the results. A refused move is explained in the line of advice and not in a toast, which would cover the park or its buttons during play. The list of dogs isn't a data table, since each row is one button and has to stay where it is. Nor is the list of owners to come, which is a line of words for each. There are no tooltips, because the buttons have their words on them wherever there's room. The next pick isn't a tooltip or a hover card, since those belong to an element and a dog on the canvas isn't one. The first screen has no tabs, so that the puzzles show beside the outings.

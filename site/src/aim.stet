@@ -1,18 +1,20 @@
 // The move that the player is making. They pick a dog, and then say where the ball or the toy goes,
 // either by one drag or by two clicks.
+import ./clicks
 import ./game
 import ./rules/dogs { Dog }
 import ./rules/grounds { Gate, Point, distance, on_lawn }
 import ./rules/tools { Lure, Tool }
 import ./words
 
-// A press that ends within this distance of where it began is a click, and not a drag.
-const click_slack = 18.0
+// The ball or the toy isn't thrown this near to the dog that's picked, so a drag can be called off.
+const underfoot = 18.0
 
 // How far one press of an arrow key moves the ball's mark.
 const steering_step = 30.0
 
-data Press { pointer_id: Int, start: Point, made_the_pick: Bool }
+// `dog` is the one that a click there would pick.
+data Press { pointer_id: Int, pixel: Point, dog: Dog?, made_the_pick: Bool, is_repeat: Bool }
 
 pub var tool = Tool.ball
 pub var notice: Text? = none
@@ -86,8 +88,11 @@ pub fn cancel() {
   @notice = none
 }
 
-pub fn choose_dog(dog: Dog) {
+// The second click of a double click may pick a dog or call an aim off, but makes no move.
+pub fn choose_dog(dog: Dog, is_repeat: Bool) {
   if @leader == dog { return cancel() }
+  is_move = @tool == :whistle or (@tool == :toy and @leader is not none)
+  if is_repeat and is_move { return }
   if game.session.tool_refusal(@tool) is some(reason) { return refuse(words.refusal(dog, reason)) }
   @notice = none
   match @tool {
@@ -103,7 +108,8 @@ pub fn choose_dog(dog: Dog) {
   }
 }
 
-pub fn choose_gate(gate: Gate) {
+pub fn choose_gate(gate: Gate, is_repeat: Bool) {
+  if is_repeat { return }
   if @tool == :ball and @leader is some(dog) { return make_move(dog, :ball(gate.spot())) }
   refuse("To throw to a gate, take the ball and pick a dog first.")
 }
@@ -125,7 +131,7 @@ pub fn throw_to_mark() {
 
 fn choose_spot(spot: Point) {
   dog = @leader else return
-  if distance(spot, game.session.park.body(dog).spot) < click_slack {
+  if distance(spot, game.session.park.body(dog).spot) < underfoot {
     cancel()
   } else if @tool == :ball {
     make_move(dog, :ball(spot))
@@ -163,13 +169,20 @@ action explain(sentence: Text) {
 // Only the first finger that's down counts.
 fn is_stray(pointer_id: Int) -> Bool { @press is some(held) and held.pointer_id != pointer_id }
 
-pub fn press_at(pointer_id: Int, spot: Point) {
-  if is_stray(pointer_id) { return }
-  made_the_pick = @leader is none
-  if made_the_pick and game.session.park.dog_near(spot) is some(dog) { choose_dog(dog) }
+pub fn press_at(event: PointerEvent, spot: Point) {
+  if is_stray(event.id) { return }
+  held = Press {
+    pointer_id: event.id,
+    pixel: clicks.position_of(event),
+    dog: game.session.park.dog_near(spot),
+    made_the_pick: @leader is none,
+    is_repeat: clicks.begins_repeat(event),
+  }
+
+  if held.made_the_pick and held.dog is some(dog) { choose_dog(dog, held.is_repeat) }
   @pointer = spot
   @is_focus_newer = false
-  @press = Press { pointer_id, start: spot, made_the_pick }
+  @press = held
 }
 
 pub fn move_to(pointer_id: Int, spot: Point?) {
@@ -180,8 +193,11 @@ pub fn move_to(pointer_id: Int, spot: Point?) {
   @is_focus_newer = false
 }
 
-pub fn release_at(pointer_id: Int, spot: Point) {
-  if is_stray(pointer_id) { return }
+pub fn release_at(event: PointerEvent, spot: Point) {
+  if is_stray(event.id) { return }
   held = @press.take() else return
-  if not held.made_the_pick or distance(held.start, spot) > click_slack { choose_spot(spot) }
+  if not clicks.is_click(held.pixel, clicks.position_of(event)) { return choose_spot(spot) }
+  if held.made_the_pick { return }
+  if held.dog is some(dog) and @leader == dog { return cancel() }
+  if not held.is_repeat { choose_spot(spot) }
 }

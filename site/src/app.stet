@@ -2,6 +2,7 @@
 import icons { Icon }
 import widgets/toasts
 import ./bar { Bar, PuzzleBar }
+import ./clicks
 import ./game
 import ./keys
 import ./paint/arrow { paint_arrowhead, paint_shaft }
@@ -39,6 +40,9 @@ view Page() {
     class.demo={game.is_demo}
     class.puzzling={game.session.puzzle() is not none}
     on.keydown={keys.press(event)}
+    on.mount={clicks.follow_presses()}
+    on.pointerdown={clicks.note_press(event)}
+    on.pointerup={clicks.note_release(event)}
   >
     <Bar/>
     if game.session.puzzle() is some(puzzle) { <PuzzleBar puzzle={puzzle}/> }

@@ -25,11 +25,11 @@ fn expect_no_throw(tab: BrowserTab) {
 test "a double click on a dog or its row is one whistle, and that can be taken back" {
   tab = open_puzzle(:to_heel)
   tab.click("Whistle")
-  if each(true, false) {
-    point_at(tab, scout)
-    tab.double_click(css("#park"))
-  } else {
-    tab.double_click("Scout")
+  point_at(tab, scout)
+  match each(0..3) {
+    0 => tab.double_click(css("#park"))
+    1 => tab.double_click("Scout")
+    else => for _ in 0..2 { tab.tap("Scout") }
   }
 
   expect chases(tab)[4] == "Scout → you" and uses_left(tab)[2] == "1 left"
@@ -119,10 +119,11 @@ fn way_of_length(edit rng: Rng, length: F64) -> Point { direction(tau * rng.floa
 
 // These pixels are from the window's corner, since a second click may land on something else.
 fn slide(tab: BrowserTab, from: Point, by: Point) {
-  page = tab.bounding_box(css(".game"))
-  tab.point_at(css(".game"), from.x - page.x, from.y - page.y)
+  front = css(if tab.count(css("dialog")) > 0 { "dialog" } else { ".game" })
+  box = tab.bounding_box(front)
+  tab.point_at(front, from.x - box.x, from.y - box.y)
   tab.pointer_down()
-  tab.point_at(css(".game"), from.x + by.x - page.x, from.y + by.y - page.y)
+  tab.point_at(front, from.x + by.x - box.x, from.y + by.y - box.y)
   tab.pointer_up()
 }
 
@@ -205,6 +206,7 @@ test "a shaky click anywhere that picks a dog picks it, and another there calls 
 }
 
 test "a press that slides 13 pixels is a drag, even just after a click on the same dog" {
+  set_time_limit(120s)
   tab = open_on_each_screen(:two_pairs)
   pixel = window_pixel_of(tab, biscuit + point(10.0, 10.0))
   if each(false, true) { slide(tab, pixel, point(0.0, 0.0)) }

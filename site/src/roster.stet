@@ -2,6 +2,7 @@
 // moving dog, and by the keyboard alone.
 import browser
 import ./aim
+import ./clicks
 import ./game
 import ./paint/brush { Brush }
 import ./paint/dog { Pose, paint_dog }
@@ -34,7 +35,7 @@ view Gates() {
         <button
           class="plain"
           aria-label="Throw to {dog.owner} at {gate.title}"
-          on.click={aim.choose_gate(gate)}
+          on.click={aim.choose_gate(gate, clicks.is_repeat(event))}
         >
           <span><b>"{dog.owner} wants {dog.title}"</b><small>{gate.title}</small></span>
           if game.session.puzzle() is none {
@@ -80,7 +81,7 @@ view DogRow(dog: Dog) {
       aria-describedby="about-{dog.name} next-pick"
       aria-pressed={aim.leader == dog}
       disabled={@target is none}
-      on.click={aim.choose_dog(dog)}
+      on.click={aim.choose_dog(dog, clicks.is_repeat(event))}
       on.focus={aim.focus_row(dog)}
       on.blur={aim.focus_row(none)}
     >

@@ -25,9 +25,9 @@ pub view Stage() {
     aria-label="The park"
     class.aiming={aim.leader is not none or aim.pointed is not none}
     on.mount={await keep_scene(element)}
-    on.pointerdown={if event.button == 0 { aim.press_at(event.id, spot_of(event)) }}
+    on.pointerdown={if event.button == 0 { aim.press_at(event, spot_of(event)) }}
     on.pointermove={aim.move_to(event.id, spot_of(event))}
-    on.pointerup={aim.release_at(event.id, spot_of(event))}
+    on.pointerup={aim.release_at(event, spot_of(event))}
     on.pointerleave={aim.move_to(event.id, none)}
     on.pointercancel={aim.cancel()}
     on.contextmenu.prevent={if not event.touch { aim.cancel() }}

@@ -1,8 +1,8 @@
 // Taking back a move, as it's done in the page.
 import test_tabs { BrowserTab, becomes_true, css, wait }
 import ./player {
-  advice, chases, click_all, click_at, color_in_park, count_of_moves, drag, open_paused, open_two_pairs, run_for,
-  uses_left,
+  advice, chases, click_all, click_at, color_in_park, count_of_moves, drag, open_paused,
+  open_two_pairs, run_for, uses_left,
 }
 import ./rules/dogs { Dog }
 import ./rules/grounds { Gate, on_lawn, point }
