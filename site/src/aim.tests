@@ -1,6 +1,11 @@
-import test_tabs { BrowserTab, css, wait }
-import ./player { advice, click_at, drag, has_arrow, open_paused, pixel_of, run_for, start_of }
+import test_tabs { BrowserTab, TestColor, css, wait }
+import ./player {
+  advice, chases, click_all, click_at, color_in_park, open_two_pairs, drag, has_arrow, open_paused,
+  pixel_of, run_for, start_of,
+}
 import ./rules/grounds { Gate, Point, point }
+import ./rules/park { Park }
+import ./rules/session { Session }
 
 with test_tabs
 
@@ -130,4 +135,56 @@ test "a click picks the dog that's painted there, at each size as the park goes 
       tab.press("escape")
     }
   }
+}
+
+// The light is a white disc under a dog, of which a trail or an arrow may hide some.
+fn lit_dogs(tab: BrowserTab, park: Park) -> List<Dog> {
+  wait(200ms)
+  park.pack.targets.keys().filter(dog => [-12.0, 0.0, 12.0].any(aside => {
+    pixel = pixel_of(tab, park.body(dog).spot + point(aside, 23.0))
+    tab.color_at(css("#park"), pixel.x, pixel.y) == TestColor { r: 255, g: 255, b: 255, a: 140 }
+  }))
+}
+
+test "while the ball is aimed, the dog that would lose it is counted and lit, with its train" {
+  set_time_limit(120s)
+  var twin = Session(:morning, 7)
+  twin.play(2.2)
+  tab = open_paused()
+  run_for(tab, 2.2s)
+  click_all(tab, ["Mochi", "Throw to Cleo at Bell Gate", "Noodle"])
+  expect advice(tab) == "Where should Noodle run? 5 dogs will follow, including Pepper."
+  expect lit_dogs(tab, twin.park).filter(dog => dog != :noodle)
+    == [:biscuit, :pepper, :mochi, :ziggy, :waffles]
+
+  // Nothing has been thrown yet, and the ball is still in the keeper's hand.
+  toward_ball = twin.park.body(:mochi).spot.mix(twin.park.keeper_spot(), 0.5)
+  expect chases(tab)[3] == "Mochi → the ball" and color_in_park(tab, toward_ball) == Dog.mochi.color
+
+  tab.press("escape")
+  click_all(tab, ["Squeaky toy", "Noodle"])
+  expect advice(tab) == "Which dog should Noodle chase? No dog will follow."
+  expect lit_dogs(tab, twin.park).filter(dog => dog != :noodle) == []
+}
+
+test "in a puzzle too, the dog that would lose the ball is said to follow, and does" {
+  tab = open_two_pairs()
+  click_all(tab, ["Biscuit", "Throw to Cleo at Oak Gate", "Noodle"])
+  expect advice(tab) == "Where should Noodle run? 1 dog will follow."
+  click_at(tab, Gate.pond.spot())
+  expect chases(tab)[2..] == ["Noodle → the ball", "Biscuit → Noodle"]
+}
+
+test "if the picked dog's owner comes while the ball is aimed, no dog is said to follow" {
+  set_time_limit(120s)
+  tab = open_paused()
+  run_for(tab, 1.8s)
+  tab.click("Pepper")
+  expect advice(tab) == "Where should Pepper run? 5 dogs will follow."
+  run_for(tab, 3s)
+  expect advice(tab).starts_with("Pepper has seen Cleo, and won't fall for that.")
+
+  var twin = Session(:morning, 7)
+  twin.play(2.16)
+  expect lit_dogs(tab, twin.park).filter(dog => dog != :pepper) == []
 }
