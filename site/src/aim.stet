@@ -2,6 +2,7 @@
 // either by one drag or by two clicks.
 import ./clicks
 import ./game
+import ./rules/chains { followers }
 import ./rules/dogs { Dog }
 import ./rules/grounds { Gate, Point, distance, on_lawn }
 import ./rules/tools { Lure, Tool }
@@ -46,6 +47,20 @@ pub live spotlit: Dog? = if @leader is not none {
   dog
 } else {
   @pointed
+}
+
+// The dogs that would follow it. The line counts these, and the lawn lights them.
+pub live train = followers_of_spotlit() else []
+
+fn followers_of_spotlit() -> List<Dog>? {
+  dog = try @spotlit
+  pack = if @is_aiming_ball {
+    try game.session.pack_after_throw(dog)
+  } else {
+    game.session.park.pack
+  }
+
+  followers(pack, dog)
 }
 
 fn if_loose(dog: Dog?) -> Dog? {

@@ -69,7 +69,7 @@ fn keep_scene(canvas: HTMLCanvasElement) {
         outlook: outlook(),
       }
 
-      paint_scene(brush, game.session, aim.spotlit, attention)
+      paint_scene(brush, game.session, aim.spotlit, aim.train, attention)
       paint_aim(brush)
       names = paint_names(brush, game.session.park, attention, names)
     }

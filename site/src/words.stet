@@ -1,5 +1,4 @@
 // How the page puts the state of the park into words.
-import ./rules/chains { followers }
 import ./rules/dogs { Dog }
 import ./rules/pack { Pack, Refusal, Target }
 import ./rules/puzzles { Puzzle }
@@ -65,14 +64,13 @@ pub fn no_take_back(reason: NoTakeBack) -> Text {
   }
 }
 
-pub fn aiming(pack: Pack, dog: Dog, tool: Tool) -> Text {
+pub fn aiming(pack: Pack, dog: Dog, tool: Tool, train: [Dog]) -> Text {
   question = if tool == :toy {
     "Which dog should {dog.title} chase?"
   } else {
     "Where should {dog.title} run?"
   }
 
-  train = followers(pack, dog)
   if train.is_empty() { return "{question} No dog will follow." }
 
   wanted = train.filter(other => pack.wanted.has(other)).map(other => other.title)

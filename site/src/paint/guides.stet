@@ -2,7 +2,6 @@
 // targets.
 import browser
 import math { tau }
-import ../rules/chains { followers }
 import ../rules/dogs { Dog }
 import ../rules/grounds { Point, point }
 import ../rules/pack { NextPick }
@@ -13,9 +12,9 @@ import ./props { paint_tool }
 import ./signs { owner_spot }
 
 // Rings a dog, and lights the grass under each one that would follow it.
-pub fn paint_spotlight(brush: Brush, park: Park, dog: Dog) {
+pub fn paint_spotlight(brush: Brush, park: Park, dog: Dog, train: [Dog]) {
   brush.pen.global_composite_operation = :destination_over
-  for lit in followers(park.pack, dog) + [dog] {
+  for lit in train + [dog] {
     brush.dot(park.body(lit).spot, 28.0, "rgb(255 255 255 / 0.55)")
   }
 

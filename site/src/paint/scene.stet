@@ -16,7 +16,13 @@ import ./props { paint_tools_in_use }
 
 const drying_seconds = 40.0
 
-pub fn paint_scene(brush: Brush, session: Session, spotlit: Dog?, attention: Attention) {
+pub fn paint_scene(
+  brush: Brush,
+  session: Session,
+  spotlit: Dog?,
+  train: [Dog],
+  attention: Attention,
+) {
   // Every arrow that's painted is a true one, and every loose dog has both a shaft and a head.
   claim before paint_shaft(_, arrow) { arrow.is_true_in(session.park) }
   claim before paint_arrowhead(_, arrow) { arrow.is_true_in(session.park) }
@@ -42,7 +48,7 @@ pub fn paint_scene(brush: Brush, session: Session, spotlit: Dog?, attention: Att
   for arrow in arrows { paint_shaft(brush, arrow) }
   paint_keeper(brush, park)
   for dog in back_to_front { paint_loose_dog(brush, park, dog) }
-  if spotlit is some(dog) { paint_spotlight(brush, park, dog) }
+  if spotlit is some(dog) { paint_spotlight(brush, park, dog, train) }
 
   // The ball passes behind every face.
   paint_tools_in_use(brush, park)

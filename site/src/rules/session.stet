@@ -3,7 +3,7 @@
 import random { Rng }
 import ./chains { chain_from }
 import ./dogs { Dog }
-import ./grounds { Gate, distance }
+import ./grounds { Gate, Point, distance }
 import ./layout { StarCount }
 import ./moves { Move, undo, undoing_at_once_restores }
 import ./occasion { Occasion }
@@ -298,6 +298,23 @@ pub fn slip_leaves_no_trace(before: Session, dog: Dog, lure: Lure) -> ProofOnly<
         last_move: after.last_move,
       })
   )
+}
+
+// Who would be chasing whom if the ball were thrown for `dog` now, or none if it won't fetch.
+pub fn Session.pack_after_throw(self, dog: Dog) -> Pack? { @park.pack }
+
+// Nothing calls this either. Its claim is that a throw's followers are counted in the very pack
+// that there is once it's made, wherever the ball lands, and in none if the dog refuses it.
+pub fn throw_is_as_foretold(before: Session, dog: Dog, spot: Point) -> ProofOnly<Bool> {
+  claim succeeds and result
+
+  foretold = before.pack_after_throw(dog)
+  var after = copy before
+  after.make_move(dog, :ball(spot)) catch _ {
+    return proof_only(foretold is none or before.tool_refusal(:ball) is not none)
+  }
+
+  proof_only(foretold is some(pack) and pack.targets == after.park.pack.targets)
 }
 
 fn Session.show_move_if_due(edit self) {
