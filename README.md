@@ -21,6 +21,8 @@ Time slows while you aim, and you can make moves while the game is paused. The "
 
 In an outing, owners tip for a short wait, a clean coat, and each dog ahead of theirs in your train. A loop winds in to a muddy heap, which bursts and winds in again. Nobody loses: an outing ends when every dog is home, and the browser keeps your best tips. You can go back to the results and the drawing until you start another. An address such as `/?park=7` deals the same dogs each time.
 
+While you aim the ball, the line counts and the lawn lights the dogs that would follow if you threw now. That allows for the dog that would lose the ball and pick again, though its arrow and its row still show it after the ball. If the picked dog's owner comes meanwhile, the line says that it won't fetch, and no follower is lit.
+
 Three rules keep a stray click from spending a use:
 
 - A click within half a second and 12 pixels of the one before makes no move, on the lawn or in the lists. The one before may have been anywhere on the page, as on the "Paused" badge. The second can still pick a dog or call an aim off, and a key or a drag isn't a click.
@@ -59,7 +61,7 @@ No name on the lawn covers another or an arrowhead. The name of a dog that's poi
 
 ## The rules that it keeps
 
-These rules are proved, apart from the gaps that are named. The proofs are about the code that starts a game, plays one step, makes a move or takes one back, works out a next pick, paints and plays a sound. They say nothing of a call that panics.
+These rules are proved, apart from the gaps that are named. The proofs are about the code that starts a game, plays one step, makes a move or takes one back, works out a next pick or what a throw would do, paints and plays a sound. They say nothing of a call that panics.
 
 ### The chase
 
@@ -73,6 +75,7 @@ These rules are proved, apart from the gaps that are named. The proofs are about
 ### Moves
 
 - **A move changes one dog's target,** and that of any dog from which it takes the ball or the whistle. Only one dog at a time is after the ball, and only one is at heel.
+- **The targets that are foretold for a throw are exactly those that the dogs have once it's made,** wherever the ball lands. Tracing the followers through those targets, and counting and lighting them, are only tested.
 - **A move is refused only if its tool is spent, the dog won't take it, or a solution is being shown,** and then nothing changes. A dog whose owner has come won't take the ball or the whistle.
 - **While two or more dogs are loose, there's one that will fetch,** and the toy can set any other on it. In a puzzle, you may have no ball or toy left to do it with.
 - **Only the last move can be taken back, and only once.** That's refused exactly when there's no such move, it's a puzzle's and the park has run since, its dog has gone home, a solution is being shown or the game is over, and then nothing changes.

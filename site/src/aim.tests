@@ -137,11 +137,12 @@ test "a click picks the dog that's painted there, at each size as the park goes 
   }
 }
 
-// The light is a white disc under a dog, of which a trail or an arrow may hide some.
+// The light is a white disc under a dog, of which its name, its trail or an arrow may hide some.
 fn lit_dogs(tab: BrowserTab, park: Park) -> List<Dog> {
   wait(200ms)
-  park.pack.targets.keys().filter(dog => [-12.0, 0.0, 12.0].any(aside => {
-    pixel = pixel_of(tab, park.body(dog).spot + point(aside, 23.0))
+  probes = [point(-12.0, 22.0), point(12.0, 22.0), point(-12.0, -22.0), point(12.0, -22.0)]
+  park.pack.targets.keys().filter(dog => probes.any(probe => {
+    pixel = pixel_of(tab, park.body(dog).spot + probe)
     tab.color_at(css("#park"), pixel.x, pixel.y) == TestColor { r: 255, g: 255, b: 255, a: 140 }
   }))
 }
@@ -155,7 +156,7 @@ test "while the ball is aimed, the dog that would lose it is counted and lit, wi
   click_all(tab, ["Mochi", "Throw to Cleo at Bell Gate", "Noodle"])
   expect advice(tab) == "Where should Noodle run? 5 dogs will follow, including Pepper."
   expect lit_dogs(tab, twin.park).filter(dog => dog != :noodle)
-    == [:biscuit, :pepper, :mochi, :ziggy, :waffles]
+    == [:biscuit, :waffles, :pepper, :mochi, :ziggy]
 
   // Nothing has been thrown yet, and the ball is still in the keeper's hand.
   toward_ball = twin.park.body(:mochi).spot.mix(twin.park.keeper_spot(), 0.5)

@@ -19,11 +19,11 @@ import ./toolbar { Coach, NextPickLine, Toolbar }
 
 with Speaker = BrowserSpeaker {}
 
-// No handler or task goes round the functions whose claims hold the rules. Session.next_pick only
-// tries things on a copy, and can't change the session.
+// No handler or task goes round the functions whose claims hold the rules. Session.next_pick and
+// Session.pack_after_throw only try things on a copy, and can't change the session.
 claim never uses Session.advance except [Session.play]
 claim never uses Session.spend except [Session.make_move, Session.play]
-claim never uses use_lure except [Session.spend]
+claim never uses use_lure except [Session.spend, Session.pack_after_throw]
 claim never uses Pack.redirect except [use_lure]
 claim never uses undo except [Session.take_back]
 claim never uses Pack.put_back except [undo]

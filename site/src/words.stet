@@ -65,6 +65,9 @@ pub fn no_take_back(reason: NoTakeBack) -> Text {
 }
 
 pub fn aiming(pack: Pack, dog: Dog, tool: Tool, train: [Dog]) -> Text {
+  // Its owner may have come since it was picked.
+  if tool == :ball and pack.refusal(dog, :ball) is some(reason) { return refusal(dog, reason) }
+
   question = if tool == :toy {
     "Which dog should {dog.title} chase?"
   } else {

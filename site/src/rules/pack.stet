@@ -159,6 +159,22 @@ pub proof fn choice_ignores_targets(
   }
 }
 
+// The rule leaves a dog only one choice.
+pub proof fn choice_is_unique(
+  pack: Pack,
+  dog: Dog,
+  a: Target?,
+  b: Target?,
+  leaving: Target,
+  sight: Sight,
+) {
+  about pack.is_best_choice(dog, a, leaving, sight), pack.is_best_choice(dog, b, leaving, sight)
+  claim if pack.is_best_choice(dog, a, leaving, sight)
+      and pack.is_best_choice(dog, b, leaving, sight) {
+    a == b
+  }
+}
+
 // An owner's coming makes no difference to a choice, unless it was their own dog's tail.
 pub proof fn choice_outlasts_arrivals(
   before: Pack,

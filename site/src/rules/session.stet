@@ -8,7 +8,9 @@ import ./layout { StarCount }
 import ./moves { Move, undo, undoing_at_once_restores }
 import ./occasion { Occasion }
 import ./outings { Outing }
-import ./pack { NextPick, Pack, Refusal, Target, choice_outlasts_arrivals, order_is_ignored }
+import ./pack {
+  NextPick, Pack, Refusal, Target, choice_is_unique, choice_outlasts_arrivals, order_is_ignored,
+}
 import ./park { Park }
 import ./puzzles { Puzzle }
 import ./sketch { Sketch }
@@ -183,6 +185,7 @@ pub fn Session.make_move(edit self, dog: Dog, lure: Lure) {
       and (old @park.pack).refusal(dog, lure.target()) is none)
   claim if fails { identical(self, old self) } else { @moves == old @moves + [lure.tool()] }
   claim if succeeds { @park.pack.targets.get(dog) == lure.target() }
+  claim if succeeds and lure is :ball(_) { is_left_by_throw(@park.pack, old @park, dog) }
 
   // It's now the last move, and what's remembered of it is what it really changed.
   claim if succeeds {
@@ -301,7 +304,28 @@ pub fn slip_leaves_no_trace(before: Session, dog: Dog, lure: Lure) -> ProofOnly<
 }
 
 // Who would be chasing whom if the ball were thrown for `dog` now, or none if it won't fetch.
-pub fn Session.pack_after_throw(self, dog: Dog) -> Pack? { @park.pack }
+pub fn Session.pack_after_throw(self, dog: Dog) -> Pack? {
+  claim (result is none) == (@park.pack.refusal(dog, :ball) is not none)
+  claim if result is some(pack) { is_left_by_throw(pack, @park, dog) }
+
+  var afterward = copy @park
+  use_lure(edit afterward, dog, :ball(@park.kit.ball_landing)) catch _ { return none }
+  afterward.pack
+}
+
+// Whether `dog` is after the ball, any other that had it has picked again, and the rest carry on.
+spec fn is_left_by_throw(pack: Pack, before: Park, dog: Dog) -> Bool {
+  every other: Dog {
+    (former, now) = (before.pack.targets.get(other), pack.targets.get(other))
+    if other == dog {
+      now == Target.ball
+    } else if former == Target.ball {
+      before.pack.is_best_choice(other, now, :ball, before.sight())
+    } else {
+      now == former
+    }
+  }
+}
 
 // Nothing calls this either. Its claim is that a throw's followers are counted in the very pack
 // that there is once it's made, wherever the ball lands, and in none if the dog refuses it.
@@ -314,7 +338,20 @@ pub fn throw_is_as_foretold(before: Session, dog: Dog, spot: Point) -> ProofOnly
     return proof_only(foretold is none or before.tool_refusal(:ball) is not none)
   }
 
-  proof_only(foretold is some(pack) and pack.targets == after.park.pack.targets)
+  pack = foretold else return proof_only(false)
+  now = after.park.pack
+  prove every other: Dog { pack.targets.get(other) == now.targets.get(other) } by {
+    choice_is_unique(
+      before.park.pack,
+      other,
+      pack.targets.get(other),
+      now.targets.get(other),
+      :ball,
+      before.park.sight(),
+    )
+  }
+
+  proof_only(pack.targets == now.targets)
 }
 
 fn Session.show_move_if_due(edit self) {
