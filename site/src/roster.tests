@@ -1,5 +1,5 @@
-import test_tabs { css }
-import ./player { advice, chases, drag, open_paused, run_for, start_of }
+import test_tabs { becomes_true, css }
+import ./player { advice, chases, click_all, drag, open_paused, run_for, start_of }
 import ./rules/grounds { Gate }
 
 with test_tabs
@@ -67,4 +67,22 @@ test "the aim is dropped if the dog goes home in the meantime" {
   expect advice(tab).starts_with("Which dog should Pepper chase?")
   run_for(tab, 20s)
   expect chases(tab)[2] == "Pepper is home" and not advice(tab).contains("Pepper")
+}
+
+test "a dog that's set on a train whose ball is nearly gone needs a fresh throw, and then gets home" {
+  set_time_limit(120s)
+  tab = open_paused()
+  tab.click("Resume")
+  expect becomes_true(3s, () => tab.is_visible("Cleo wants Pepper"))
+  click_all(tab, ["Pause", "Whistle", "Mochi", "Ball", "Biscuit", "Throw to Cleo at Bell Gate"])
+  tab.click("Resume")
+  expect becomes_true(7s, () => tab.is_visible("6 s"))
+  click_all(tab, ["Pause", "Squeaky toy", "Pepper", "Biscuit"])
+  expect advice(tab)
+    == "Cleo wants Pepper, but this throw won't last. With the ball, drag from Biscuit to Bell Gate."
+
+  click_all(tab, ["Ball", "Biscuit", "Throw to Cleo at Bell Gate"])
+  expect advice(tab) == "Pepper is on the way to Cleo at Bell Gate."
+  tab.click("Resume")
+  expect becomes_true(5s, () => tab.is_visible("Pepper is home"))
 }
