@@ -87,3 +87,47 @@ test "wherever the ball lands near the first owner, a dog that's said to be on t
   play_out_throw(edit session)
   expect not (is_promised and session.park.pack.is_loose(dog))
 }
+
+// The ball has been out at the first owner's gate for a while, with their dog called away, when
+// the toy sets that dog on the one that has it.
+fn after_late_hitch(outing: Outing, seed: Int, place: Int, tenths: Int) -> Session? {
+  var session = after_first_owner(outing, seed)
+  dog = session.queue()[0]
+  others = session.park.pack.targets.keys().filter(other => other != dog)
+  leader = others[place % others.size]
+  use_lure(edit session.park, session.park.pack.favorites_of(dog)[0], :whistle)
+  use_lure(edit session.park, leader, :ball(session.park.pack.wanted[dog].spot()))
+  session.play(F64(tenths) / 10.0)
+  if not session.park.pack.is_loose(dog) or session.park.pack.chaser_of(:ball) != leader {
+    return none
+  }
+
+  use_lure(edit session.park, dog, :toy(leader))
+  session
+}
+
+// It plays the throw out, with no owner to take a dog from the train, to see how long it lasts.
+fn seconds_to_spare(take park: Park, dog: Dog) -> F64 {
+  needed = (distance(park.body(dog).spot, park.pack.wanted[dog].spot()) - leash_reach) / dog.speed
+  start = park.seconds
+  while park.pack.chaser_of(:ball) is not none { park.advance(0.02) }
+
+  park.seconds - start - needed
+}
+
+test "a dog is said to be coming only if it could get there while the ball lasts" (
+  outing: Outing,
+  seed: u16,
+  place: u8,
+) {
+  set_time_limit(120s)
+  session = after_late_hitch(outing, seed, place, each(0, 20, 35, 50, 65, 80)) else return
+  dog = session.queue()[0]
+  spare = seconds_to_spare(session.park, dog)
+  if advice_about(session.park, dog) is :on_the_way(_, _) | :may_stop_short(_, _) {
+    expect spare >= 0.0
+  } else {
+    // A dog that has yet to catch the ball takes a little longer than it would in a straight run.
+    expect spare < (if session.park.kit.ball_spent > 0.0 { 0.05 } else { 1.5 })
+  }
+}
