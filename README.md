@@ -17,7 +17,11 @@ A dog whose owner has come ignores a new throw of the ball or a new whistle, so 
 - **Squeaky toy (2).** Drag from one dog to another, and the first chases the second.
 - **Whistle (3).** Pick a dog, and it follows you round the path for ten seconds.
 
-Time slows while you aim, and you can make moves while the game is paused. The "Paused" badge on the lawn is a button that resumes. Two clicks do as well as a drag, and the lists beside the park work by the keyboard. With a dog picked for the ball, the arrow keys aim and T throws. In an outing, a line under the park suggests a move, and warns you if a train may stop short of its owner.
+Time slows while you aim, and you can make moves while the game is paused. The "Paused" badge on the lawn is a button that resumes. Two clicks do as well as a drag, and the lists beside the park work by the keyboard. With a dog picked for the ball, the arrow keys aim and T throws.
+
+In an outing, a line under the park suggests a move, and warns you if a train may stop short of its owner. If a dog in the train, running straight at its own speed, couldn't reach its owner's half circle before the ball is used up, the line advises a fresh throw, or the toy if no dog ahead of it will fetch. The ball's time includes its flight and the leader's run to it.
+
+A dog that's said to be on the way can still fail to get home. It follows its train and not a straight line, it slows as it closes up, and a heap or a crowd can hold it back, so the advice to throw again may come late. A dog ahead of it may go home and snap the train, and a shorter train uses the ball up sooner. If a dog is very far from a ball that's caught at once, one fresh throw may not be enough, and the line goes on asking for another.
 
 In an outing, owners tip for a short wait, a clean coat, and each dog ahead of theirs in your train. A loop winds in to a muddy heap, which bursts and winds in again. Nobody loses: an outing ends when every dog is home, and the browser keeps your best tips. You can go back to the results and the drawing until you start another. An address such as `/?park=7` deals the same dogs each time.
 
@@ -105,7 +109,8 @@ These rules are proved, apart from the gaps that are named. The proofs are about
 - That every puzzle is solved at par with its moves up to half a second late: with each mix of moves that are on time and half a second late, and with generated delays and frame rates. A lucky heap can beat par, so it isn't always the fewest moves.
 - That ten minutes of doing nothing brings no dog home in any puzzle, and that two minutes of obeying the advice, at four speeds, solves only the first.
 - That following the advice brings every dog home, after generated mistakes.
-- That a dog that's said to be on the way gets home, when an outing's first move is a throw to its first owner. After other moves a train can still fail, as when a dog in the middle of it goes home, or the ball is nearly used up (see REVIEWS.md).
+- That a dog that's said to be on the way gets home, when an outing's first move is a throw to its first owner.
+- That a dog that joins a train late is said to be coming only if a straight run would get it there while the ball lasts.
 - The strokes on the canvas. Tests read pixels to check each of the five kinds of arrow, and every dog's curves in the drawing, both after one has gone home and at the end of an outing.
 - That the names that are asked for find room, clear of the arrowheads, and that no shout covers a sign.
 - That the ball keeps clear of the owners' faces and passes behind yours. The ball that marks your aim goes over everything, but never reaches an owner's face.

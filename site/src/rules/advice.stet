@@ -4,6 +4,7 @@ import ./dogs { Dog }
 import ./grounds { Gate, distance }
 import ./park { Park }
 import ./session { Session, leash_reach }
+import ./tools { ball_seconds_left }
 
 // The end of a longer train than this may be left out of reach when it bunches up at a gate.
 const longest_sure_train = 8
@@ -18,13 +19,15 @@ pub type Advice =
   | on_the_way(dog: Dog, gate: Gate)
   | may_stop_short(dog: Dog, gate: Gate)
   | throw_ball(dog: Dog, gate: Gate, leader: Dog)
+  | throw_again(dog: Dog, gate: Gate, leader: Dog)
   | toss_toy(dog: Dog, leader: Dog)
 
 pub fn advice_for(session: Session) -> Advice {
   pack = session.park.pack
   options = session.queue().map(dog => advice_about(session.park, dog))
-  if options.first_where(option => option is :on_the_way(_, _) | :may_stop_short(_, _))
-      is some(under_way) {
+  if options.first_where(
+    option => option is :on_the_way(_, _) | :may_stop_short(_, _) | :throw_again(_, _, _)
+  ) is some(under_way) {
     return under_way
   }
 
@@ -38,16 +41,24 @@ fn advice_about(park: Park, dog: Dog) -> Advice {
   spare_reach = leash_reach - distance(park.kit.ball_landing, gate.spot())
   nearest = chain.ahead[..min(chain.ahead.size, longest_sure_train)]
   is_in_tow = chain.end == :ball and spare_reach > 0.0 and nearest.size == chain.ahead.size
-  if is_in_tow and spare_reach < bunched_length(nearest.size) { return :may_stop_short(dog, gate) }
-  if is_in_tow or pack.target_of(dog) == :owner { return :on_the_way(dog, gate) }
+  is_coming = is_in_tow and can_arrive_in_time(park, dog, gate)
+  if is_coming and spare_reach < bunched_length(nearest.size) { return :may_stop_short(dog, gate) }
+  if is_coming or pack.target_of(dog) == :owner { return :on_the_way(dog, gate) }
 
   // The furthest dog up the chain makes the longest train.
   if nearest.last_where(other => not pack.wanted.has(other)) is some(leader) {
-    return :throw_ball(dog, gate, leader)
+    return if is_in_tow { :throw_again(dog, gate, leader) } else { :throw_ball(dog, gate, leader) }
   }
 
   leader = pack.targets.keys().first_where(other => not pack.wanted.has(other)) else return :wait
   :toss_toy(dog, leader)
+}
+
+// Whether a straight run would bring the dog within its owner's reach before the ball is used up.
+fn can_arrive_in_time(park: Park, dog: Dog, gate: Gate) -> Bool {
+  fetcher = park.pack.chaser_of(:ball) else return false
+  run = distance(park.body(dog).spot, gate.spot()) - leash_reach
+  run / dog.speed <= ball_seconds_left(park, fetcher)
 }
 
 pub fn Advice.sentence(self) -> Text {
@@ -58,6 +69,7 @@ pub fn Advice.sentence(self) -> Text {
     :on_the_way(dog, gate) => "{dog.title} is on the way to {dog.owner} at {gate.title}."
     :may_stop_short(dog, gate) => "{dog.title} is coming, but may stop short of {dog.owner}. To be sure, throw the ball nearer to {gate.title}."
     :throw_ball(dog, gate, leader) => "{dog.owner} wants {dog.title}, whose arrows lead to {leader.title}. With the ball, drag from {leader.title} to {gate.title}."
+    :throw_again(dog, gate, leader) => "{dog.owner} wants {dog.title}, but this throw won't last. With the ball, drag from {leader.title} to {gate.title}."
     :toss_toy(dog, leader) => "{dog.owner} wants {dog.title}, who follows no dog that will fetch. With the toy, drag from {dog.title} to {leader.title}."
   }
 }

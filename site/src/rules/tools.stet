@@ -113,6 +113,15 @@ pub fn use_lure(edit park: Park, dog: Dog, lure: Lure) {
   }
 }
 
+// How long the ball will last if `dog`, who is after it, runs straight to where it lands. None of it
+// is used up until it has landed and been caught.
+pub fn ball_seconds_left(park: Park, dog: Dog) -> F64 {
+  to_land = (1.0 - park.kit.ball.progress()) * flight_seconds
+  to_catch = (distance(park.body(dog).spot, park.kit.ball_landing) - catching_distance) / dog.speed
+  to_chew = (1.0 - park.kit.ball_spent) * chewing_seconds(followers(park.pack, dog).size)
+  max(to_land, to_catch) + to_chew
+}
+
 // The ball leaves once it has had a good chew, and the whistle wears off.
 pub fn advance(edit park: Park, seconds: F64) {
   claim park.pack.has_same_company(old park.pack) and identical(park.bodies, old park.bodies)
