@@ -1,11 +1,12 @@
 // The puzzles, as they're played in the page.
 import test_tabs { BrowserTab, becomes_true, css, wait }
 import ./player {
-  advice, chases, click_all, click_at, color_in_park, drag, open_two_pairs, pixel_of, run_for,
-  uses_left,
+  advice, chases, click_all, click_at, color_in_park, count_of_moves, drag, open_puzzle,
+  open_two_pairs, pixel_of, run_for, uses_left,
 }
 import ./rules/dogs { Dog }
 import ./rules/grounds { Gate, Point, outing_bushes, point }
+import ./rules/puzzles { Puzzle }
 
 with test_tabs
 
@@ -76,6 +77,25 @@ test "a throw spends a ball however it's made, and no dog can be picked for a fo
   expect uses_left(tab) == ["0 left", "1 left", "1 left"]
   tab.click("Noodle")
   expect advice(tab).starts_with("You have no ball left.")
+}
+
+test "a puzzle that has no toy says so, and doesn't say to try again" {
+  (puzzle, dog) = each(
+    (Puzzle.hide_and_seek, Dog.luna),
+    (Puzzle.to_heel, Dog.scout),
+    (Puzzle.three_rings, Dog.ziggy),
+  )
+  tab = open_puzzle(puzzle)
+  tab.click("Squeaky toy")
+  click_at(tab, puzzle.layout().deal().spots[dog])
+  expect advice(tab) == "This puzzle has no squeaky toy."
+  expect count_of_moves(tab).starts_with("0 moves")
+}
+
+test "a puzzle whose toy is spent says that trying again brings it back" {
+  tab = open_two_pairs()
+  click_all(tab, ["Squeaky toy", "Pepper", "Noodle", "Mochi"])
+  expect advice(tab) == "You have no squeaky toy left. Try again to get your tools back."
 }
 
 fn solve_two_pairs(tab: BrowserTab) {
