@@ -35,7 +35,8 @@ pub fn play_for(edit session: Session, seconds: Int) {
 // Makes the move that an outing would advise, unless its tool is spent.
 pub fn take_advice(edit session: Session) {
   match advice_for(session) {
-    :throw_ball(_, gate, leader) | :throw_again(_, gate, leader) => if session.uses_left(:ball) != 0 {
+    :throw_ball(_, gate, leader) | :throw_again(_, gate, leader) => if session.uses_left(:ball)
+        != 0 {
       session.make_move(leader, :ball(gate.spot()))
     }
     :toss_toy(dog, leader) => if session.uses_left(:toy) != 0 {

@@ -113,8 +113,8 @@ pub fn use_lure(edit park: Park, dog: Dog, lure: Lure) {
   }
 }
 
-// How long the ball will last if `dog`, who is after it, runs straight to where it lands. None of it
-// is used up until it has landed and been caught.
+// How long the ball will last if `dog`, who is after it, runs straight to where it lands. None of
+// it is used up until it has landed and been caught.
 pub fn ball_seconds_left(park: Park, dog: Dog) -> F64 {
   to_land = (1.0 - park.kit.ball.progress()) * flight_seconds
   to_catch = (distance(park.body(dog).spot, park.kit.ball_landing) - catching_distance) / dog.speed
