@@ -173,6 +173,10 @@ pub fn Session.uses_left(self, tool: Tool) -> Int? {
 
 // Why the player can't use the tool on any dog.
 pub fn Session.tool_refusal(self, tool: Tool) -> Refusal? {
+  // A tool is called spent, which trying again would mend, exactly when the player has used it up.
+  claim (result == Refusal.none_left(tool))
+    == (not @is_shown and @uses_left(tool) == 0 and @moves.count(used => used == tool) > 0)
+
   if @is_shown { return :being_shown }
   if @uses_left(tool) == 0 { :none_left(tool) } else { none }
 }
