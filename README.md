@@ -52,7 +52,7 @@ Three rules keep a stray click from spending a use:
 There are eight, easiest first, and all are open. Each fixes its dogs, their places and favorites, its bushes, its owners' order and gates, how many may wait at once, a ration of each tool, and a par. Nothing is dealt by chance. It opens paused, with its first owners waiting, and the line under the park gives its hint.
 
 - **Owners** come in order, as soon as there's room and their gate is free, however near their dog is. One holds back rather than leave two or more dogs with none that will fetch. Nobody passes an owner who can't come yet.
-- **The ration.** A move spends one use of its tool, and one that's refused or called off spends none. No tool is ever used more often than its ration allows, and every move that the park has run on counts against par.
+- **The ration.** A move spends one use of its tool, and one that's refused or called off spends none. No tool is ever used more often than its ration allows, and every move that the park has run on counts against par. If you try a tool whose ration is none, the line says that this puzzle has none.
 - **The end.** With every dog home, a puzzle earns three stars within par, two for one move more, and else one. There are no tips, and the browser keeps each puzzle's best stars. Once every tool is spent, 30 seconds of the park's time with no move and no dog going home end it unsolved. Either way you get the drawing.
 - **"Try again"** is always at hand. **"Show me"** plays a solution from the start, at par, takes no moves from you, and earns nothing.
 - Every puzzle can be solved at par, even with each move up to half a second late. Doing nothing solves none, and obeying the outings' advice solves only the first.
@@ -80,7 +80,7 @@ These rules are proved, apart from the gaps that are named. The proofs are about
 
 - **A move changes one dog's target,** and that of any dog from which it takes the ball or the whistle. Only one dog at a time is after the ball, and only one is at heel.
 - **The targets that are foretold for a throw are exactly those that the dogs have once it's made,** wherever the ball lands. Tracing the followers through those targets, and counting and lighting them, are only tested.
-- **A move is refused only if its tool is spent, the dog won't take it, or a solution is being shown,** and then nothing changes. A dog whose owner has come won't take the ball or the whistle.
+- **A move is refused only if its tool has no use left, the dog won't take it, or a solution is being shown,** and then nothing changes. A dog whose owner has come won't take the ball or the whistle.
 - **While two or more dogs are loose, there's one that will fetch,** and the toy can set any other on it. In a puzzle, you may have no ball or toy left to do it with.
 - **Only the last move can be taken back, and only once.** That's refused exactly when there's no such move, it's a puzzle's and the park has run since, its dog has gone home, a solution is being shown or the game is over, and then nothing changes.
 - **A move that's taken back at once leaves no trace.** Any move can be, and the game is then as it was, except that the move before can't be taken back. That it plays on just as it would have is tested.
@@ -91,6 +91,7 @@ These rules are proved, apart from the gaps that are named. The proofs are about
 
 - **No tool is ever used more often than its ration allows.** A move spends one use of its own tool, and only taking it back before the park runs, which leaves no trace of it, returns that use. That each tool gets its own ration, and that you can spend all of it, are only tested.
 - **Every move that the park has run on stays in the count of moves for good.** That the stars go by that count is only tested.
+- **A tool is called spent only when you've used it up,** and never because the puzzle has none. The words in the line are only tested.
 - **Owners come in order, to their own gates, and only when there's room.** That's proved of the function that lets them in. That they come in no other way, and as soon as they can, is only tested.
 - **You earn stars exactly when you've brought every dog home,** so "Show me" earns none. How many you earn is only tested.
 

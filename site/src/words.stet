@@ -45,6 +45,7 @@ fn chosen(dog: Dog, choice: Target) -> Text {
 pub fn refusal(dog: Dog, reason: Refusal) -> Text {
   match reason {
     :knows_the_trick => "{dog.title} has seen {dog.owner}, and won't fall for that. Lure a dog that {dog.title} is following."
+    :not_in_ration(tool) => "This puzzle has no {tool.title.lower_ascii()}."
     :none_left(tool) =>
       "You have no {tool.title.lower_ascii()} left. Try again to get your tools back."
     :being_shown => "You're watching a solution. Try again to make your own moves."

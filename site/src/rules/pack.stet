@@ -348,12 +348,13 @@ pub fn Pack.withdraw(edit self, lure: Target, sight: Sight) {
   @targets = @targets_without(lure, sight)
 }
 
-// The last two are a puzzle's reasons, and not the pack's.
+// The last three are a puzzle's reasons, and not the pack's.
 pub type Refusal =
   | gone_home
   | chasing_itself
   | knows_the_trick
   | not_a_lure
+  | not_in_ration(Tool)
   | none_left(Tool)
   | being_shown
 

@@ -178,6 +178,7 @@ pub fn Session.tool_refusal(self, tool: Tool) -> Refusal? {
     == (not @is_shown and @uses_left(tool) == 0 and @moves.count(used => used == tool) > 0)
 
   if @is_shown { return :being_shown }
+  if @puzzle()?.layout().ration.allows(tool) == 0 { return :not_in_ration(tool) }
   if @uses_left(tool) == 0 { :none_left(tool) } else { none }
 }
 
