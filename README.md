@@ -2,7 +2,7 @@
 
 A game in a web page. Every dog in the park runs at another, so the pack forms trains, loops and spirals. Owners come to the gates for their dogs, and you get each one there by changing who is chasing whom. There are three outings, which are dealt by chance, and eight puzzles. At the end you keep a drawing of every curve that they ran.
 
-It's written in Stet, whose pages are experimental, and it has only been tried in Chromium.
+It's written in Stet, whose pages are experimental, and it has only been tried in Chromium. It needs a window of at least 320 by 568, either way up.
 
     stet run --watch    # serves it at http://127.0.0.1:8080, with Node 22.15 or later
     stet test           # the page's tests need Chromium
@@ -61,7 +61,7 @@ There are eight, easiest first, and all are open. Each fixes its dogs, their pla
 
 Point at a dog, focus its row or pick it, and the page shows whom it would choose if its target left now, and which higher favorites a bush hides. A line under the park says so, and on the lawn the pick is framed and the hidden ones are crossed out. That's the pick that the dog would really make. A dog that's after its owner or its tail has none. In a puzzle, a dog that would see nobody is shown to pick its owner if they'd come as its target goes home, since it then runs straight to them.
 
-No name on the lawn covers another or an arrowhead. The name of a dog that's pointed at, picked, or named in the advice or a hint always shows, on a thread if it has to stand off. In a crowd, the others may be left out. A thrown ball never hides an owner's face or yours, and an owner at the foot of the screen stands back so that the ball shows too.
+No name on the lawn covers another or an arrowhead. The name of a dog that's pointed at, picked, or named in the advice or a hint always shows, on a thread if it has to stand off. In a crowd, the others may be left out. A thrown ball never hides an owner's face or yours, and an owner at the foot of the screen stands back so that the ball shows too. On a small phone, a shout may cover its owner's face.
 
 ## The rules that it keeps
 
@@ -127,7 +127,9 @@ No test checks how it sounds, how the page learns that the browser allows sound,
 - A dog inside a bush can be seen, except from beyond the bush's middle. So two dogs nose to nose across the middle can't see each other.
 - Dogs in a crowd shoulder each other aside, and a heap flings them out along paths that aren't drawn. Neither changes a target.
 - A dog that's after the ball or at heel keeps on when its owner comes, even if that costs a tip.
-- A drawing that hasn't been saved is dropped, without asking, by a reload or by starting another game.
+- A drawing that hasn't been saved is dropped, without asking, by a reload or by starting another game, as "Show me" does.
+- A toss of the toy that changes no target is still a move.
+- A throw that's made while paused has no mark where it will land.
 - The last owner doesn't come until the other dogs are home, or there'd be no dog left to lure.
 - A game pauses itself after 90 seconds of the park's time without a move, which takes longer while you aim.
 
