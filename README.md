@@ -135,6 +135,6 @@ No test checks how it sounds, how the page learns that the browser allows sound,
 
 ## The code
 
-In site/src, rules/ has no vars or views, and pack.stet there is the place to start. rules/moves.stet has what's remembered of a move to take it back. The puzzles are in rules/puzzles.stet, each with the solution that "Show me" plays and the tests replay. The claims behind the proved rules are on `Session` and `Pack`, and on `use_lure`, `Layout.admit_owners`, `arrange_names`, `paint_scene`, `paint_poster` and `sound.play`. paint/ draws on canvases. game.stet and aim.stet hold the state of play, clicks.stet notices double clicks, and most of the other files are views.
+In site/src, rules/ has no vars or views, and pack.stet there is the place to start. rules/moves.stet has what's remembered of a move to take it back. The puzzles are in rules/puzzles.stet, each with the solution that "Show me" plays and the tests replay. The claims behind the proved rules are on `Session` and `Pack`, and on `use_lure`, `throw_is_as_foretold`, `Layout.admit_owners`, `arrange_names`, `paint_scene`, `paint_poster` and `sound.play`. paint/ draws on canvases. game.stet and aim.stet hold the state of play, clicks.stet notices double clicks, and most of the other files are views.
 
 It uses Stet's look, icons, dialogs, shortcuts and toasts, and its data table for the results. A refused move is explained in the line of advice and not in a toast, which would cover the park or its buttons during play. The list of dogs isn't a data table, since each row is one button and has to stay where it is. Nor is the list of owners to come, which is a line of words for each. There are no tooltips, because the buttons have their words on them wherever there's room. The next pick isn't a tooltip or a hover card, since those belong to an element and a dog on the canvas isn't one. The first screen has no tabs, so that the puzzles show beside the outings.

@@ -345,6 +345,8 @@ pub fn throw_is_as_foretold(before: Session, dog: Dog, spot: Point) -> ProofOnly
 
   pack = foretold else return proof_only(false)
   now = after.park.pack
+
+  // A dog that loses the ball picks by the same rule in both, and that leaves it only one choice.
   prove every other: Dog { pack.targets.get(other) == now.targets.get(other) } by {
     choice_is_unique(
       before.park.pack,
