@@ -1,15 +1,8 @@
-import ./grounds { Gate, point }
+import ./grounds { point }
 import ./puzzles { Puzzle }
-import ./samples { play_for, take_advice }
+import ./samples { Deed, perform, play_for, send_home }
 import ./session { NoTakeBack, Session }
 import ./tools { Tool }
-
-// Sends a dog home from where its owner is, and leaves the others where they stand.
-fn send_home(edit session: Session, dog: Dog) {
-  session.park.body(dog).spot = session.park.pack.wanted[dog].spot()
-  session.advance(0.0)
-  expect not session.park.pack.is_loose(dog)
-}
 
 // An outing in the park of "Two pairs", since only an outing's move can be taken back later.
 fn outing_of_two_pairs() -> Session {
@@ -140,23 +133,6 @@ test "a puzzle's last use can be taken back until the park runs, and not after" 
   play_for(edit late, 31)
   expect late.take_back() fails NoTakeBack.game_over
   expect late.is_stuck()
-}
-
-// The dogs are chosen by their places among those that are loose.
-type Deed = ball(u8, i8, i8) | toy(u8, u8) | whistle(u8) | advised | wait(tenths: u8)
-
-fn perform(edit session: Session, deed: Deed) {
-  if session.is_over() { return }
-  loose = session.park.pack.targets.keys()
-  (place, lure): (u8, Lure) = match deed {
-    :ball(chaser, x, y) => (chaser, :ball(point(F64(x), F64(y)) * 4.0))
-    :toy(chaser, holder) => (chaser, :toy(loose[holder % loose.size]))
-    :whistle(chaser) => (chaser, :whistle)
-    :advised => return take_advice(edit session)
-    :wait(tenths) => return session.play(F64(tenths % 80) / 10.0)
-  }
-
-  session.make_move(loose[place % loose.size], lure) catch _ {}
 }
 
 // Some good moves come first, so that dogs are on their way home.

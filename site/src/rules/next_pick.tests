@@ -2,8 +2,7 @@ import ./dogs { Dog }
 import ./grounds { is_in_sight, point }
 import ./outings { Outing }
 import ./pack { NextPick, Target }
-import ./puzzles { Puzzle }
-import ./samples { play_for, take_advice }
+import ./samples { each_puzzle, play_for, send_home, take_advice }
 import ./session { Session }
 
 fn pick_of(choice: Target, hidden: [Dog] = []) -> NextPick { NextPick { choice, hidden } }
@@ -28,13 +27,6 @@ test "a wanted dog that sees nobody will pick its owner, and then has no next pi
   expect session.next_pick(:tank) is none
   play_for(edit session, 2)
   expect session.park.pack.target_of(:luna) == :owner and session.next_pick(:luna) is none
-}
-
-// Sends a dog home from where its owner is, and leaves the others where they stand.
-fn send_home(edit session: Session, dog: Dog) {
-  session.park.body(dog).spot = session.park.pack.wanted[dog].spot()
-  session.advance(0.0)
-  expect not session.park.pack.is_loose(dog)
 }
 
 test "a dog whose owner will come as its target leaves is shown to pick them, and not its tail" {
@@ -104,7 +96,7 @@ fn expect_picks_come_true(session: Session) {
 }
 
 test "all through every puzzle, each next pick is the one that the dog really makes" {
-  var session = Session.of_puzzle(Puzzle.all[each(0..8)], is_shown: true)
+  var session = Session.of_puzzle(each_puzzle(), is_shown: true)
   while not session.is_over() {
     expect_picks_come_true(session)
     session.play(0.5)

@@ -1,7 +1,7 @@
 import ./chains { chain_from }
 import ./grounds { on_lawn }
 import ./pack { Refusal }
-import ./samples { play_for, take_advice }
+import ./samples { each_puzzle, play_for, take_advice }
 import ./session { Session }
 import ./tools { Tool }
 
@@ -76,7 +76,7 @@ test "a dog that goes home starts the 30 seconds again" {
 }
 
 test "Show me solves every puzzle at par, at any frame rate, and earns nothing" {
-  (puzzle, frame_rate) = (Puzzle.all[each(0..Puzzle.all.size)], each(4, 30, 50, 60, 75, 120, 144))
+  (puzzle, frame_rate) = (each_puzzle(), each(4, 30, 50, 60, 75, 120, 144))
   var session = Session.of_puzzle(puzzle, is_shown: true)
   expect session.make_move(puzzle.layout().dogs()[3], :whistle) fails Refusal.being_shown
   while not session.is_over() and session.park.seconds < 60.0 {
@@ -100,7 +100,7 @@ fn expect_solved_at_par(puzzle: Puzzle, delays: [F64], frame: F64) {
 }
 
 test "every puzzle is solved at par, whichever of its moves are half a second late" {
-  puzzle = Puzzle.all[each(0..Puzzle.all.size)]
+  puzzle = each_puzzle()
   expect_solved_at_par(puzzle, puzzle.layout().solution.map(_ => each(0.0, 0.5)), 0.02)
 }
 
@@ -113,7 +113,7 @@ test "every puzzle is solved at par with each move late by anything up to half a
 }
 
 test "in every puzzle each dog has one part, starts on the lawn, and ranks all the others" {
-  layout = Puzzle.all[each(0..8)].layout()
+  layout = each_puzzle().layout()
   expect Set.of(layout.dogs()).size == layout.cast.size
   for part in layout.cast {
     expect on_lawn(part.spot) == part.spot
@@ -134,14 +134,14 @@ expect Puzzle.all.map(opening_loops) == [2, 2, 2, 1, 2, 3, 1, 4]
 
 test "doing nothing for ten minutes brings no dog home, in any puzzle" {
   set_time_limit(120s)
-  var session = Session.of_puzzle(Puzzle.all[each(0..8)])
+  var session = Session.of_puzzle(each_puzzle())
   play_for(edit session, 600)
   expect session.reunions.is_empty() and not session.is_over()
 }
 
 test "obeying the outings' advice, quickly or slowly, solves only the first puzzle" {
   set_time_limit(120s)
-  (puzzle, steps_between) = (Puzzle.all[each(0..8)], each(1, 50, 150, 400))
+  (puzzle, steps_between) = (each_puzzle(), each(1, 50, 150, 400))
   var session = Session.of_puzzle(puzzle)
   for step in 0..6000 {
     if step % steps_between == 0 { take_advice(edit session) }

@@ -1,7 +1,7 @@
 import ./grounds { on_lawn, point }
 import ./pack { Refusal }
-import ./samples { park_of, play_for, take_advice }
-import ./tools { Lure, use_lure }
+import ./samples { Deed, park_of, perform, play_for, take_advice }
+import ./tools { use_lure }
 
 fn play_well(edit session: Session) {
   while not session.is_over() and session.park.seconds < 900.0 {
@@ -35,17 +35,7 @@ test "an owner waits for as long as it takes" {
   expect waiting.size == 1 and session.park.pack.wanted == waiting
 }
 
-type Blunder = ball(Dog, i8, i8) | toy(Dog, Dog) | whistle(Dog)
-
-fn commit_blunder(edit park: Park, blunder: Blunder) {
-  (dog, lure): (Dog, Lure) = match blunder {
-    :ball(chaser, x, y) => (chaser, :ball(point(F64(x), F64(y)) * 5.0))
-    :toy(chaser, holder) => (chaser, :toy(holder))
-    :whistle(chaser) => (chaser, :whistle)
-  }
-
-  if park.pack.refusal(dog, lure.target()) is none { use_lure(edit park, dog, lure) }
-}
+type Blunder = Deed where it is not :advised | :wait(_)
 
 fn expect_in_order(session: Session) {
   park = session.park
@@ -63,7 +53,7 @@ fn expect_in_order(session: Session) {
 fn expect_recovery(outing: Outing, seed: u16, blunders: [Blunder; 8]) {
   var session = Session(outing, seed)
   for blunder in blunders {
-    commit_blunder(edit session.park, blunder)
+    perform(edit session, blunder)
     play_for(edit session, 2)
     expect_in_order(session)
   }
@@ -82,7 +72,7 @@ test "whatever mess is made, the advice brings every dog home" (
 }
 
 test "a crowd of followers can't keep its leader from the ball" {
-  throw = Blunder.ball(:biscuit, 0, 0)
+  throw = Deed.ball(:biscuit, 0, 0)
   expect_recovery(:evening, 56784, [
     :toy(:olive, :ziggy),
     :whistle(:noodle),
