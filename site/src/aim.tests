@@ -1,6 +1,6 @@
 import test_tabs { BrowserTab, TestColor, css, wait }
 import ./player {
-  advice, chases, click_all, click_at, color_in_park, open_two_pairs, drag, has_arrow, open_paused,
+  advice, chases, click_all, click_at, color_in_park, drag, has_arrow, open_paused, open_puzzle,
   pixel_of, run_for, start_of,
 }
 import ./rules/grounds { Gate, Point, point }
@@ -169,7 +169,7 @@ test "while the ball is aimed, the dog that would lose it is counted and lit, wi
 }
 
 test "in a puzzle too, the dog that would lose the ball is said to follow, and does" {
-  tab = open_two_pairs()
+  tab = open_puzzle(:two_pairs)
   click_all(tab, ["Biscuit", "Throw to Cleo at Oak Gate", "Noodle"])
   expect advice(tab) == "Where should Noodle run? 1 dog will follow."
   click_at(tab, Gate.pond.spot())

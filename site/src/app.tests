@@ -1,6 +1,9 @@
 import test_tabs { css, open_blank_tab }
-import ./player { advice, chases, click_all, open_paused, open_two_pairs, pixel_of, point_at }
+import ./player {
+  advice, chases, click_all, expect_tools_fit, open_paused, open_puzzle, pixel_of, point_at,
+}
 import ./rules/grounds { fence_x, point }
+import ./two_pairs { biscuit }
 
 with test_tabs
 
@@ -29,7 +32,7 @@ test "each key does what the help says" {
 }
 
 test "the badge on the lawn says that it resumes, and the keys still work once it has" {
-  tab = open_two_pairs()
+  tab = open_puzzle(:two_pairs)
   expect tab.texts(css(".paused small")) == ["Paused"] and tab.texts(css(".paused b")) == ["Resume"]
 
   // The dogs' names keep out of this much of the corner.
@@ -46,8 +49,8 @@ test "the badge on the lawn says that it resumes, and the keys still work once i
 }
 
 test "a drag that ends on the badge throws the ball, and doesn't resume" {
-  tab = open_two_pairs()
-  point_at(tab, point(-300.0, -150.0))
+  tab = open_puzzle(:two_pairs)
+  point_at(tab, biscuit)
   tab.pointer_down()
   tab.point_at("Paused. Resume", 20.0, 15.0)
   tab.pointer_up()
@@ -77,19 +80,11 @@ test "on a phone held sideways, the lawn is over 400 pixels wide, beside the adv
 }
 
 test "at 320 pixels wide, each tool's label is clear of its edges, and Try again is at hand" {
-  tab = open_two_pairs()
+  tab = open_puzzle(:two_pairs)
   click_all(tab, ["Outings", "Play Round the fence"])
-  tab.resize(320, 568)
-  labels = tab.bounding_boxes(css(".tools b"))
-  for place, button in tab.bounding_boxes(css(".tools button")) {
-    label = labels[place]
-    expect label.x >= button.x + 6.0 and label.x + label.width <= button.x + button.width - 6.0
-    expect button.y + button.height <= 568.0
-  }
-
+  expect_tools_fit(tab, 320, 568)
   expect tab.bounding_boxes(css(".puzzle-bar button"))
     .all(it => it.y < 100.0 and it.x + it.width < 316.0)
-  expect not tab.overflows_horizontally(css("html"))
 }
 
 test "nothing that's clicked or pressed at random breaks the page" {

@@ -2,20 +2,16 @@
 import test_tabs { BrowserTab, css, wait }
 import ./player {
   chases, click_all, click_at, color_in_park, drag, has_tag_near, next_pick, open_paused,
-  open_two_pairs, point_at, run_for, start_of,
+  open_puzzle, point_at, run_for, start_of,
 }
 import ./rules/dogs { Dog }
 import ./rules/grounds { Gate, Point, point }
+import ./two_pairs { biscuit, mochi, noodle, pepper }
 
 with test_tabs
 
-const biscuit = point(-300.0, -150.0)
-const noodle = point(-300.0, 150.0)
-const mochi = point(300.0, 150.0)
-const pepper = point(300.0, -150.0)
-
 test "pointing at a dog or its row, focusing its row or picking it puts its next pick in words" {
-  tab = open_two_pairs()
+  tab = open_puzzle(:two_pairs)
   point_at(tab, point(0.0, -200.0))
   expect next_pick(tab) == "Point at a dog to see its next pick."
   point_at(tab, biscuit)
@@ -38,7 +34,7 @@ test "pointing at a dog or its row, focusing its row or picking it puts its next
 }
 
 test "a dog with the ball is shown to go back to its best friend, and does" {
-  tab = open_two_pairs()
+  tab = open_puzzle(:two_pairs)
   drag(tab, biscuit, point(0.0, -200.0))
   point_at(tab, biscuit)
   expect next_pick(tab) == "Biscuit's next pick is Noodle."
@@ -66,7 +62,7 @@ fn is_framed(tab: BrowserTab, spot: Point, picker: Dog) -> Bool {
 
 test "on the lawn the next pick is framed and a hidden favorite is crossed out, with no line to either" {
   set_time_limit(120s)
-  tab = open_two_pairs()
+  tab = open_puzzle(:two_pairs)
   expect not is_framed(tab, pepper, :biscuit)
     and color_in_park(tab, mochi + point(-9.0, 9.0)) != "#2f6b45"
   point_at(tab, biscuit)
@@ -80,7 +76,7 @@ test "on the lawn the next pick is framed and a hidden favorite is crossed out, 
 }
 
 test "a next pick that's the dog's owner is framed at their gate" {
-  tab = open_two_pairs()
+  tab = open_puzzle(:two_pairs)
   click_all(tab, ["Outings", "Play Hide and seek", "Show me", "Pause"])
   run_for(tab, 5s)
   tab.hover("Luna")
@@ -89,7 +85,7 @@ test "a next pick that's the dog's owner is framed at their gate" {
 }
 
 test "on a phone, the next pick stays on the screen when a row far down the page is focused" {
-  tab = open_two_pairs()
+  tab = open_puzzle(:two_pairs)
   tab.resize(320, 568)
   tab.focus("Biscuit")
   expect tab.bounding_box(css("#park")).y < 0.0
@@ -97,7 +93,7 @@ test "on a phone, the next pick stays on the screen when a row far down the page
 }
 
 test "a row that scrolls under a resting pointer doesn't take the next pick from the focused one" {
-  tab = open_two_pairs()
+  tab = open_puzzle(:two_pairs)
   click_all(tab, ["Outings", "Play Three rings"])
   tab.resize(320, 640)
   tab.hover("Squeaky toy")

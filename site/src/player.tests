@@ -24,16 +24,9 @@ pub fn open_paused() -> BrowserTab {
   tab
 }
 
-// Opens the first puzzle, which is paused.
-pub fn open_two_pairs(address: Str = "/") -> BrowserTab {
+// A puzzle opens paused.
+pub fn open_puzzle(puzzle: Puzzle, address: Str = "/") -> BrowserTab {
   tab = open_tab(address)
-  tab.set_frame_rate(5)
-  tab.click("Play Two pairs")
-  tab
-}
-
-pub fn open_puzzle(puzzle: Puzzle) -> BrowserTab {
-  tab = open_tab("/")
   tab.set_frame_rate(5)
   tab.click("Play {puzzle.title}")
   tab
@@ -58,6 +51,21 @@ pub fn chases(tab: BrowserTab) -> List<Text> { tab.texts(css(".chase")) }
 pub fn uses_left(tab: BrowserTab) -> List<Text> { tab.texts(css(".tools .left")) }
 
 pub fn count_of_moves(tab: BrowserTab) -> Text { tab.texts(css(".puzzle-bar small")).join("") }
+
+// Resizes the window, and expects each tool and "Take back" to be in view, with room for its label.
+pub fn expect_tools_fit(tab: BrowserTab, width: Int, height: Int) {
+  tab.resize(width, height)
+  expect not tab.overflows_horizontally(css("html"))
+  labels = tab.bounding_boxes(css(".tools b"))
+  expect labels.size == 4 and tab.texts(css(".tools b"))[3] == "Take back"
+  for place, button in tab.bounding_boxes(css(".tools button")) {
+    label = labels[place]
+    expect label.x >= button.x + 6.0 and label.x + label.width <= button.x + button.width - 6.0
+    expect label.height < 20.0 and button.width >= 44.0
+    expect button.y >= 0.0 and button.y + button.height <= F64(height)
+    expect button.x >= 0.0 and button.x + button.width <= F64(width)
+  }
+}
 
 // Makes the move that the line of advice asks for, if it asks for one.
 pub fn click_as_advised(tab: BrowserTab) {

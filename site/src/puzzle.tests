@@ -1,18 +1,15 @@
 // The puzzles, as they're played in the page.
 import test_tabs { BrowserTab, becomes_true, css, wait }
 import ./player {
-  advice, chases, click_all, click_at, color_in_park, count_of_moves, drag, open_puzzle,
-  open_two_pairs, pixel_of, run_for, uses_left,
+  advice, chases, click_all, click_at, color_in_park, count_of_moves, drag, open_puzzle, pixel_of,
+  run_for, uses_left,
 }
 import ./rules/dogs { Dog }
 import ./rules/grounds { Gate, Point, outing_bushes, point }
 import ./rules/puzzles { Puzzle }
+import ./two_pairs { biscuit, expect_as_opened, noodle, pepper }
 
 with test_tabs
-
-const biscuit = point(-300.0, -150.0)
-const noodle = point(-300.0, 150.0)
-const pepper = point(300.0, -150.0)
 
 // A bush is darker than the grass and the path, apart from its blossoms.
 fn has_bush_at(tab: BrowserTab, spot: Point) -> Bool {
@@ -23,32 +20,32 @@ fn has_bush_at(tab: BrowserTab, spot: Point) -> Bool {
   })
 }
 
-fn expect_opening(tab: BrowserTab) {
-  expect tab.is_visible("Paused") and tab.texts(css(".score")) == ["0 of 4 home"]
+// The scenery, the owners and the hint are as they open too, with nothing left of another game.
+fn expect_fresh_park(tab: BrowserTab) {
+  expect_as_opened(tab)
+  expect tab.texts(css(".score")) == ["0 of 4 home"]
   expect has_bush_at(tab, point(0.0, 55.0))
     and not outing_bushes.any(it => has_bush_at(tab, it.center))
-  expect chases(tab) == ["Pepper → Mochi", "Mochi → Pepper", "Noodle → Biscuit", "Biscuit → Noodle"]
   expect tab.texts(css(".gates li")) == ["Cleo wants Pepper Oak Gate", "Dev wants Mochi Ivy Gate"]
   expect color_in_park(tab, Gate.oak.spot()) == Dog.pepper.color
   expect tab.texts(css(".to-come li"))
     == ["Ben, for Noodle, at Pond Gate", "Ada, for Biscuit, at Mill Gate"]
-  expect uses_left(tab) == ["3 left", "1 left", "1 left"]
   expect advice(tab).starts_with("Pepper and Mochi are wanted")
 }
 
 test "a puzzle opens the same way at any address, and after Try again" {
   set_time_limit(120s)
-  tab = open_two_pairs(each("/", "/?park=7"))
-  expect_opening(tab)
+  tab = open_puzzle(:two_pairs, address: each("/", "/?park=7"))
+  expect_fresh_park(tab)
   drag(tab, biscuit, Gate.oak.spot())
   run_for(tab, 2s)
   expect tab.texts(css(".puzzle-bar p")) == ["Two pairs 1 move, par 4"]
   tab.click("Try again")
-  expect_opening(tab)
+  expect_fresh_park(tab)
 }
 
 test "a move that's refused or called off spends nothing, and a spent tool is refused" {
-  tab = open_two_pairs()
+  tab = open_puzzle(:two_pairs)
   click_at(tab, pepper)
   expect advice(tab).starts_with("Pepper has seen Cleo")
   tab.click("Squeaky toy")
@@ -70,7 +67,7 @@ test "a move that's refused or called off spends nothing, and a spent tool is re
 }
 
 test "a throw spends a ball however it's made, and no dog can be picked for a fourth" {
-  tab = open_two_pairs()
+  tab = open_puzzle(:two_pairs)
   drag(tab, biscuit, point(0.0, -200.0))
   click_all(tab, ["Noodle", "Throw to Cleo at Oak Gate", "Biscuit"])
   for key in ["left", "t"] { tab.press(key) }
@@ -93,7 +90,7 @@ test "a puzzle that has no toy says so, and doesn't say to try again" {
 }
 
 test "a puzzle whose toy is spent says that trying again brings it back" {
-  tab = open_two_pairs()
+  tab = open_puzzle(:two_pairs)
   click_all(tab, ["Squeaky toy", "Pepper", "Noodle", "Mochi"])
   expect advice(tab) == "You have no squeaky toy left. Try again to get your tools back."
 }
@@ -126,7 +123,7 @@ fn first_puzzle_after_reload(tab: BrowserTab) -> Text {
 
 test "four moves earn three stars, five earn two, and the best is kept beside the outings' bests" {
   set_time_limit(120s)
-  tab = open_two_pairs()
+  tab = open_puzzle(:two_pairs)
   tab.store(:local, "bests", `{"tips":{"morning":80}}`)
   solve_two_pairs(tab)
   expect tab.texts(css("dialog h2")) == ["Two pairs is solved ★★★"]
@@ -144,7 +141,7 @@ test "four moves earn three stars, five earn two, and the best is kept beside th
 
 test "a puzzle whose tools are spent ends unsolved after 30 seconds, with its drawing" {
   set_time_limit(120s)
-  tab = open_two_pairs()
+  tab = open_puzzle(:two_pairs)
   for _ in 0..3 { drag(tab, biscuit, point(-300.0, 0.0)) }
   click_all(tab, ["Whistle", "Noodle", "Squeaky toy", "Pepper", "Mochi", "Resume"])
   wait(29s)
@@ -157,12 +154,12 @@ test "a puzzle whose tools are spent ends unsolved after 30 seconds, with its dr
   wait(1s)
   expect tab.downloads().map(file => file.name) == ["who-is-chasing-whom-two-pairs.png"]
   tab.click(css("dialog button", text: "Try again"))
-  expect_opening(tab)
+  expect_fresh_park(tab)
   expect first_puzzle_after_reload(tab) == "Two pairs Par 4"
 }
 
 test "an outing after a puzzle has its four bushes, its advice and no ration" {
-  tab = open_two_pairs("/?park=7")
+  tab = open_puzzle(:two_pairs, address: "/?park=7")
   expect has_bush_at(tab, point(0.0, 55.0))
   click_all(tab, ["Whistle", "Noodle", "Outings", "Play Early morning"])
   wait(2.4s)
@@ -175,7 +172,7 @@ test "an outing after a puzzle has its four bushes, its advice and no ration" {
 
 test "Show me solves the puzzle at par, takes no moves from the player, and earns nothing" {
   set_time_limit(120s)
-  tab = open_two_pairs()
+  tab = open_puzzle(:two_pairs)
   click_all(tab, ["Whistle", "Noodle", "Show me", "Pause", "Squeaky toy"])
   drag(tab, biscuit, pepper)
   expect advice(tab).starts_with("You're watching a solution.")
@@ -198,5 +195,5 @@ test "Show me solves the puzzle at par, takes no moves from the player, and earn
 
 test "nothing that's clicked or pressed at random breaks a puzzle" {
   set_time_limit(120s)
-  open_two_pairs().run_random_steps(40)
+  open_puzzle(:two_pairs).run_random_steps(40)
 }

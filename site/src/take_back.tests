@@ -1,29 +1,18 @@
 // Taking back a move, as it's done in the page.
 import test_tabs { BrowserTab, becomes_true, css, wait }
 import ./player {
-  advice, chases, click_all, click_at, color_in_park, count_of_moves, drag, open_paused,
-  open_two_pairs, run_for, uses_left,
+  advice, chases, click_all, click_at, color_in_park, count_of_moves, drag, expect_tools_fit,
+  open_paused, open_puzzle, run_for, uses_left,
 }
 import ./rules/dogs { Dog }
 import ./rules/grounds { Gate, on_lawn, point }
 import ./rules/session { Session }
+import ./two_pairs { biscuit, expect_as_opened, noodle }
 
 with test_tabs
 
-const biscuit = point(-300.0, -150.0)
-const noodle = point(-300.0, 150.0)
-
-const opening: List<Text> = [
-  "Pepper → Mochi", "Mochi → Pepper", "Noodle → Biscuit", "Biscuit → Noodle",
-]
-
-fn expect_as_opened(tab: BrowserTab) {
-  expect chases(tab) == opening and uses_left(tab) == ["3 left", "1 left", "1 left"]
-  expect count_of_moves(tab) == "0 moves, par 4" and tab.is_visible("Paused")
-}
-
 test "a ball that was thrown by a slip is taken back, and then there's nothing more to take back" {
-  tab = open_two_pairs()
+  tab = open_puzzle(:two_pairs)
   for spot in [biscuit, noodle] { click_at(tab, spot) }
   expect chases(tab)[3] == "Biscuit → the ball" and uses_left(tab) == ["2 left", "1 left", "1 left"]
   tab.click("Take back")
@@ -35,7 +24,7 @@ test "a ball that was thrown by a slip is taken back, and then there's nothing m
 }
 
 test "the dog that lost the ball has it again, bound for where it was thrown" {
-  tab = open_two_pairs()
+  tab = open_puzzle(:two_pairs)
   drag(tab, biscuit, Gate.oak.spot())
   drag(tab, noodle, Gate.pond.spot())
 
@@ -56,7 +45,7 @@ test "the dog that lost the ball has it again, bound for where it was thrown" {
 }
 
 test "a refused move isn't the last move, and taking back calls off an aim" {
-  tab = open_two_pairs()
+  tab = open_puzzle(:two_pairs)
   click_all(tab, ["Whistle", "Noodle", "Ball", "Pepper"])
   expect advice(tab).starts_with("Pepper has seen Cleo")
   tab.click("Biscuit")
@@ -69,7 +58,7 @@ test "a refused move isn't the last move, and taking back calls off an aim" {
 }
 
 test "with nothing to take back, the line says so and an aim goes on" {
-  tab = open_two_pairs()
+  tab = open_puzzle(:two_pairs)
   tab.click("Biscuit")
   tab.press("u")
   expect advice(tab) == "There's nothing to take back, since you haven't made a move."
@@ -79,7 +68,7 @@ test "with nothing to take back, the line says so and an aim goes on" {
 
 test "a move that's taken back doesn't count against par" {
   set_time_limit(120s)
-  tab = open_two_pairs()
+  tab = open_puzzle(:two_pairs)
   click_all(tab, ["Whistle", "Biscuit", "Take back", "Squeaky toy", "Pepper", "Noodle"])
   click_all(tab, ["Ball", "Biscuit", "Throw to Cleo at Oak Gate", "Paused. Resume"])
   expect becomes_true(6s, () => tab.is_visible("Pepper is home"))
@@ -108,7 +97,7 @@ fn take_back_once_home(tab: BrowserTab, dog: Dog) {
 
 test "pressing U as each dog goes home gets no ball back, and no move off the count" {
   set_time_limit(120s)
-  tab = open_two_pairs()
+  tab = open_puzzle(:two_pairs)
   click_all(tab, ["Squeaky toy", "Pepper", "Noodle"])
   click_all(tab, ["Ball", "Biscuit", "Throw to Cleo at Oak Gate"])
   take_back_once_home(tab, :pepper)
@@ -141,7 +130,7 @@ fn whistle_run_and_take_back(tab: BrowserTab) {
 }
 
 test "a whistle that the park has run on is final in a puzzle, though no dog has gone home" {
-  tab = open_two_pairs()
+  tab = open_puzzle(:two_pairs)
   whistle_run_and_take_back(tab)
   expect chases(tab)[3] == "Biscuit → you" and uses_left(tab) == ["3 left", "1 left", "0 left"]
   expect count_of_moves(tab) == "1 move, par 4" and advice(tab) == is_final
@@ -155,7 +144,7 @@ test "in an outing, a whistle that the park has run on is still taken back" {
 
 test "there's nothing to take back after Try again, or during Show me" {
   set_time_limit(120s)
-  tab = open_two_pairs()
+  tab = open_puzzle(:two_pairs)
   click_all(tab, ["Whistle", "Noodle", "Try again"])
   tab.press("u")
   expect_as_opened(tab)
@@ -219,18 +208,8 @@ test "the help lists Take back and its key" {
 
 test "on a phone, Take back is in view, and every label has room in its button" {
   set_time_limit(120s)
-  tab = if each(true, false) { open_two_pairs() } else { open_paused() }
+  tab = if each(true, false) { open_puzzle(:two_pairs) } else { open_paused() }
   for (width, height) in [(320, 640), (844, 390), (430, 800), (560, 800)] {
-    tab.resize(width, height)
-    expect not tab.overflows_horizontally(css("html"))
-    labels = tab.bounding_boxes(css(".tools b"))
-    expect labels.size == 4 and tab.texts(css(".tools b"))[3] == "Take back"
-    for place, button in tab.bounding_boxes(css(".tools button")) {
-      label = labels[place]
-      expect label.x >= button.x + 6.0 and label.x + label.width <= button.x + button.width - 6.0
-      expect label.height < 20.0 and button.width >= 44.0
-      expect button.y >= 0.0 and button.y + button.height <= F64(height)
-      expect button.x >= 0.0 and button.x + button.width <= F64(width)
-    }
+    expect_tools_fit(tab, width, height)
   }
 }
