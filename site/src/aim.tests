@@ -176,6 +176,12 @@ test "in a puzzle too, the dog that would lose the ball is said to follow, and d
   expect chases(tab)[2..] == ["Noodle → the ball", "Biscuit → Noodle"]
 }
 
+test "the line names every wanted dog that would follow" {
+  tab = open_puzzle(:two_pairs)
+  click_all(tab, ["Squeaky toy", "Pepper", "Noodle", "Ball", "Biscuit"])
+  expect advice(tab) == "Where should Biscuit run? 3 dogs will follow, including Pepper and Mochi."
+}
+
 test "if the picked dog's owner comes while the ball is aimed, no dog is said to follow" {
   set_time_limit(120s)
   tab = open_paused()

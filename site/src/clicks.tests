@@ -3,7 +3,7 @@ import math { tau }
 import random { Rng }
 import test_tabs { BrowserTab, css, wait }
 import ./player {
-  advice, chases, click_all, click_at, count_of_moves, open_puzzle, pixel_of, point_at, uses_left,
+  advice, chases, click_all, click_at, count_of_moves, drag, open_paused, open_puzzle, pixel_of, point_at, uses_left,
 }
 import ./rules/grounds { Gate, Point, direction, point }
 import ./rules/puzzles { Puzzle }
@@ -83,6 +83,57 @@ test "a double click on a gate's row throws once, and the line doesn't say that 
   tab.double_click("Throw to Cleo at Oak Gate")
   expect count_of_moves(tab) == "1 move, par 4"
   expect advice(tab).starts_with("Pepper and Mochi are wanted")
+}
+
+test "a double click on a row tosses the toy once, and its second click picks that dog" {
+  tab = open_paused()
+  click_all(tab, ["Squeaky toy", "Biscuit"])
+  wait(1s)
+  tab.double_click("Mochi")
+  expect chases(tab)[0] == "Biscuit → Mochi"
+  expect advice(tab) == "Which dog should Mochi chase? 5 dogs will follow."
+  tab.press("u")
+  expect chases(tab)[0] == "Biscuit → Waffles"
+}
+
+test "a double click on a row picks its dog for the ball, and then calls the aim off" {
+  tab = open_puzzle(:two_pairs)
+  tab.double_click("Biscuit")
+  expect picked(tab) == []
+  expect_as_opened(tab)
+}
+
+test "a double click that spends the last whistle isn't told that there's none left" {
+  tab = open_puzzle(:two_pairs)
+  tab.click("Whistle")
+  tab.double_click("Biscuit")
+  expect uses_left(tab)[2] == "0 left" and advice(tab).starts_with("Pepper and Mochi are wanted")
+}
+
+fn beside_biscuit(units: F64) -> Point { biscuit + point(units, 0.0) }
+
+fn expect_thrown_or_called_off(tab: BrowserTab, is_thrown: Bool) {
+  expect picked(tab) == []
+  if not is_thrown { return expect_as_opened(tab) }
+  expect chases(tab)[3] == "Biscuit → the ball" and count_of_moves(tab) == "1 move, par 4"
+}
+
+test "a click near enough to pick the picked dog calls the aim off, and one further off throws" {
+  (units, is_thrown) = each((50.0, false), (70.0, true))
+  tab = open_puzzle(:two_pairs)
+  tab.resize(1280, 800)
+  click_at(tab, biscuit)
+  wait(1s)
+  click_at(tab, beside_biscuit(units))
+  expect_thrown_or_called_off(tab, is_thrown)
+}
+
+test "a drag throws the ball nearer than a click can, unless it ends at the dog's feet" {
+  (from, to, is_thrown) = each((0.0, 50.0, true), (40.0, 0.0, false))
+  tab = open_puzzle(:two_pairs)
+  tab.resize(1280, 800)
+  drag(tab, beside_biscuit(from), beside_biscuit(to))
+  expect_thrown_or_called_off(tab, is_thrown)
 }
 
 test "holding Enter on a dog's row is one whistle, and pressing it again is another" {

@@ -4,6 +4,7 @@ import test_tabs { BrowserTab, css, open_tab, wait }
 import ./paint/camera { Camera }
 import ./rules/dogs { Dog }
 import ./rules/grounds { Point, direction }
+import ./rules/outings { Outing }
 import ./rules/park { Park }
 import ./rules/puzzles { Puzzle }
 import ./rules/samples { take_advice }
@@ -15,11 +16,11 @@ pub const ring: List<Dog> = [:biscuit, :waffles, :pepper, :mochi, :noodle, :zigg
 
 pub fn start_of(dog: Dog) -> Point { Session(:morning, 7).park.body(dog).spot }
 
-// Opens that game, paused before any dog has moved.
-pub fn open_paused() -> BrowserTab {
+// Opens that game, or another outing of park 7, paused before any dog has moved.
+pub fn open_paused(outing: Outing = :morning) -> BrowserTab {
   tab = open_tab("/?park=7")
   tab.set_frame_rate(5)
-  tab.click("Play Early morning")
+  tab.click("Play {outing.title}")
   tab.click("Pause")
   tab
 }

@@ -139,6 +139,17 @@ test "four moves earn three stars, five earn two, and the best is kept beside th
   expect tab.texts(css(".best")) == ["★★★ Best $80", "Play", "Play"]
 }
 
+test "two moves over par earn one star" {
+  set_time_limit(120s)
+  tab = open_puzzle(:all_aboard)
+  click_all(tab, ["Whistle", "Olive", "Squeaky toy", "Bruno", "Ziggy"])
+  wait(1s)
+  click_all(tab, ["Bruno", "Fifi", "Ball", "Olive", "Throw to Edie at Pond Gate", "Resume"])
+  expect becomes_true(45s, () => tab.is_visible("Another puzzle"))
+  expect tab.texts(css("dialog h2")) == ["All aboard is solved ★☆☆"]
+  expect tab.texts(css(".verdict")) == ["6 of 6 home in 4 moves. Par is 2."]
+}
+
 test "a puzzle whose tools are spent ends unsolved after 30 seconds, with its drawing" {
   set_time_limit(120s)
   tab = open_puzzle(:two_pairs)
@@ -191,6 +202,17 @@ test "Show me solves the puzzle at par, takes no moves from the player, and earn
   click_all(tab, ["Whistle", "Noodle"])
   expect chases(tab)[2] == "Noodle → you"
   expect first_puzzle_after_reload(tab) == "Two pairs Par 4"
+}
+
+test "Show me tells of a toss of the toy, and of a whistle" {
+  (puzzle, sentence) = each(
+    (Puzzle.two_pairs, "Move 1 of 4: the toy sets Pepper on Noodle."),
+    (Puzzle.to_heel, "Move 1 of 3: the whistle brings Scout to heel."),
+  )
+  tab = open_puzzle(puzzle)
+  tab.click("Show me")
+  wait(1s)
+  expect advice(tab) == sentence
 }
 
 test "nothing that's clicked or pressed at random breaks a puzzle" {

@@ -1,8 +1,11 @@
-import test_tabs { becomes_true, css }
+import test_tabs { BrowserTab, becomes_true, css, wait }
 import ./player { advice, chases, click_all, drag, open_paused, run_for, start_of }
 import ./rules/grounds { Gate }
 
 with test_tabs
+
+// Who wants which dog at which gate, beginning with the owner who has waited longest.
+fn waiting(tab: BrowserTab) -> List<Text> { tab.texts(css(".gates button span:first-child")) }
 
 test "the list gives each dog's target and favorites" {
   tab = open_paused()
@@ -85,4 +88,30 @@ test "a dog that's set on a train whose ball is nearly gone needs a fresh throw,
   expect advice(tab) == "Pepper is on the way to Cleo at Bell Gate."
   tab.click("Resume")
   expect becomes_true(5s, () => tab.is_visible("Pepper is home"))
+}
+
+test "the owners of an evening rush come six seconds apart, as the park's number deals them" {
+  set_time_limit(120s)
+  tab = open_paused(outing: :evening)
+  owners: List<Text> = [
+    "Mina wants Pip Ivy Gate",
+    "Hana wants Fifi Mill Gate",
+    "Femi wants Waffles Rose Gate",
+  ]
+  for count, time in [1.5s, 1.5s, 6s, 6s] {
+    run_for(tab, time)
+    expect waiting(tab) == owners[..count]
+  }
+}
+
+test "two wanted dogs that are set on each other are said to need the toy" {
+  set_time_limit(120s)
+  tab = open_paused(outing: :noon)
+  run_for(tab, 10s)
+  expect waiting(tab) == ["Hana wants Fifi Ivy Gate", "June wants Olive Pond Gate"]
+  click_all(tab, ["Squeaky toy", "Fifi", "Olive"])
+  wait(1s)
+  click_all(tab, ["Olive", "Fifi"])
+  expect advice(tab)
+    == "Hana wants Fifi, who follows no dog that will fetch. With the toy, drag from Fifi to Noodle."
 }

@@ -142,6 +142,21 @@ test "in an outing, a whistle that the park has run on is still taken back" {
   expect chases(tab)[0] == "Biscuit → Waffles"
 }
 
+test "a move can't be taken back once its dog has gone home, and the line says so" {
+  set_time_limit(120s)
+  tab = open_paused()
+  tab.click("Resume")
+  expect becomes_true(3s, () => tab.is_visible("Cleo wants Pepper"))
+  click_all(tab, ["Pause", "Waffles", "Throw to Cleo at Bell Gate"])
+  click_all(tab, ["Squeaky toy", "Pepper", "Waffles", "Resume"])
+  expect becomes_true(15s, () => tab.is_visible("Pepper is home"))
+  tab.click("Pause")
+  before = chases(tab)
+  tab.press("u")
+  expect chases(tab) == before
+  expect advice(tab) == "Pepper has gone home, so that move can't be taken back."
+}
+
 test "there's nothing to take back after Try again, or during Show me" {
   set_time_limit(120s)
   tab = open_puzzle(:two_pairs)
