@@ -2,9 +2,8 @@
 import browser
 import math { pi }
 import ../rules/dogs { Dog }
-import ../rules/grounds { Gate, point }
+import ../rules/grounds { Gate, leash_reach, point }
 import ../rules/park { Park }
-import ../rules/session { leash_reach }
 import ../rules/tips { Reunion }
 import ./brush { Brush, ink, paper }
 import ./dog { Pose, paint_dog }

@@ -1,9 +1,9 @@
 // What the page suggests doing next.
 import ./chains { chain_from }
 import ./dogs { Dog }
-import ./grounds { Gate, distance }
+import ./grounds { Gate, distance, leash_reach }
 import ./park { Park }
-import ./session { Session, leash_reach }
+import ./session { Session }
 import ./tools { ball_seconds_left }
 
 // The end of a longer train than this may be left out of reach when it bunches up at a gate.

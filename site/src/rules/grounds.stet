@@ -20,6 +20,9 @@ pub table Gate | title: Str  | x: F64   | y: F64 {
   ivy          | "Ivy Gate"  | -fence_x | 0.0
 }
 
+// An owner can get a leash on a dog that's this near to the gate.
+pub const leash_reach = 110.0
+
 pub fn Gate.spot(self) -> Point { point(@x, @y) }
 
 pub fn Gate.outward(self) -> Point {

@@ -57,8 +57,7 @@ pub fn Layout.still_to_come(self, pack: Pack) -> List<Part> {
 
 // Lets in each owner whose turn it is. Nobody passes one who can't come yet.
 pub fn Layout.admit_owners(self, edit pack: Pack) {
-  claim pack.has_same_favorites(old pack) and identical(pack.targets, old pack.targets)
-  claim every dog, gate in old pack.wanted { pack.wanted.get(dog) == gate }
+  claim pack.has_only_gained_owners(old pack)
 
   // An owner who comes has room, and is at their own gate, and all those before them have come.
   claim pack.wanted.size <= max(old pack.wanted.size, @owners_at_once)

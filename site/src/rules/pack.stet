@@ -80,6 +80,13 @@ pub spec fn Pack.has_same_company(self, other: Pack) -> Bool {
     and every dog: Dog { @is_loose(dog) == other.is_loose(dog) }
 }
 
+// Whether nothing has changed since `before`, except that more owners may have come.
+pub spec fn Pack.has_only_gained_owners(self, before: Pack) -> Bool {
+  @has_same_favorites(before)
+    and identical(@targets, before.targets)
+    and every dog, gate in before.wanted { @wanted.get(dog) == gate }
+}
+
 pub fn Pack.target_of(self, dog: Dog) -> Target {
   @targets.get(dog) else panic("only a loose dog has a target")
 }
@@ -184,8 +191,7 @@ pub proof fn choice_outlasts_arrivals(
   leaving: Target,
   sight: Sight,
 ) {
-  require after.has_same_favorites(before) and identical(after.targets, before.targets)
-  require every other, gate in before.wanted { after.wanted.get(other) == gate }
+  require after.has_only_gained_owners(before)
   claim if before.is_best_choice(dog, choice, leaving, sight) {
     after.is_best_choice(dog, choice, leaving, sight)
       or (choice == Target.tail

@@ -1,9 +1,10 @@
 // One outing or puzzle from start to finish: the owners come to the gates, and take their dogs
 // home.
-import random { Rng }
+import random
+import ./arrivals { Arrivals, Lottery }
 import ./chains { chain_from }
 import ./dogs { Dog }
-import ./grounds { Gate, Point, distance }
+import ./grounds { Gate, Point, distance, leash_reach }
 import ./layout { StarCount }
 import ./moves { Move, undo, undoing_at_once_restores }
 import ./occasion { Occasion }
@@ -16,14 +17,6 @@ import ./puzzles { Puzzle }
 import ./sketch { Sketch }
 import ./tips { Reunion, coat_with }
 import ./tools { Lure, Tool, use_lure }
-
-// An owner can get a leash on a dog that's this near to the gate.
-pub const leash_reach = 110.0
-
-// These are in seconds.
-const first_arrival = 2.0
-const between_arrivals = 6.0
-const after_departure = 1.5
 
 // A puzzle whose tools are spent ends after this many seconds with no move and no dog going home.
 const patience = 30.0
@@ -40,13 +33,10 @@ type LastMove = unmade | made(Move, earlier_at: F64) | taken_back | final
 // Why there's no move to take back.
 pub type NoTakeBack = no_move | only_one | park_has_run | gone_home(Dog) | being_shown | game_over
 
-// `rng`, `next_arrival` and `last_gate` choose an outing's owners, and a puzzle never reads them.
 pub type Session {
   pub readonly occasion: Occasion,
   pub park: Park,
-  rng: Rng = random.new(0),
-  next_arrival: F64 = first_arrival,
-  last_gate: Gate? = none,
+  arrivals: Arrivals,
   pub arrived_at: Map<Dog, F64> = Map(),
   pub readonly reunions: List<Reunion> = [],
   pub readonly sketch: Sketch,
@@ -111,7 +101,8 @@ pub fn Session.new(outing: Outing, seed: Int) -> Session {
   var rng = random.new(seed), sketch = Sketch()
   park = Park(outing.deal(edit rng))
   sketch.record(park)
-  Session { occasion: :outing(outing, seed), park, rng, sketch }
+  arrivals = Arrivals.by_chance(Lottery(outing.owners_at_once, rng))
+  Session { occasion: :outing(outing, seed), park, arrivals, sketch }
 }
 
 pub fn Session.of_puzzle(puzzle: Puzzle, is_shown: Bool = false) -> Session {
@@ -143,13 +134,14 @@ pub fn Session.of_puzzle(puzzle: Puzzle, is_shown: Bool = false) -> Session {
   var session = Session {
     occasion: :puzzle(puzzle),
     park: Park(puzzle.layout().deal()),
+    arrivals: :in_turn(puzzle),
     sketch: Sketch(),
     is_shown,
   }
 
   session.sketch.record(session.park)
   spec alone = session.park.pack
-  session.bring_owners_in_turn(puzzle, before_opening)
+  session.bring_owners(before_opening)
   prove every dog, target in session.park.pack.targets {
     session.park.pack.is_best_choice(dog, target, :tail, session.park.sight())
       or (target == :tail
@@ -547,7 +539,7 @@ pub fn Session.advance(edit self, seconds: F64) {
   @leash_dogs()
 
   spec settled = @park.pack
-  @bring_owners()
+  @bring_owners(@park.seconds)
 
   prove every dog, chased in running.targets {
     if @park.pack.is_loose(dog) {
@@ -626,10 +618,7 @@ fn Session.leash_if_near(edit self, dog: Dog) {
   reunion = @reunion_of(dog, gate)
   if @park.pack.hand_over(dog, gate, @park.sight()) { @reunions.push(reunion) }
   proof order_is_ignored(old @park.pack, @park.pack, dog, @park.sight())
-
-  // The player is never left for long with nobody to serve.
-  soon = @park.seconds + after_departure
-  @next_arrival = if @park.pack.wanted.is_empty() { soon } else { max(@next_arrival, soon) }
+  @arrivals.note_departure(@park)
 }
 
 fn Session.reunion_of(self, dog: Dog, gate: Gate) -> Reunion {
@@ -644,55 +633,13 @@ fn Session.reunion_of(self, dog: Dog, gate: Gate) -> Reunion {
   }
 }
 
-fn Session.bring_owners(edit self) {
-  claim identical(@park, Park { ..old @park, pack: @park.pack })
-  claim @park.pack.has_same_favorites(old @park.pack)
-  claim identical(@park.pack.targets, old @park.pack.targets)
-  claim every dog, gate in old @park.pack.wanted { @park.pack.wanted.get(dog) == gate }
+// Those who come are said to have waited since `now`.
+fn Session.bring_owners(edit self, now: F64) {
+  waiting = @park.pack.wanted.size
+  @arrivals.admit_due(edit @park)
+  if @park.pack.wanted.size == waiting { return }
 
-  match @occasion {
-    :outing(outing, _) => {
-      has_room = @park.pack.wanted.size < outing.owners_at_once
-      if has_room and @park.seconds >= @next_arrival { @bring_owner() }
-    }
-    :puzzle(puzzle) => @bring_owners_in_turn(puzzle, @park.seconds)
-  }
-}
-
-fn Session.bring_owners_in_turn(edit self, puzzle: Puzzle, now: F64) {
-  claim identical(@park, Park { ..old @park, pack: @park.pack })
-  claim @park.pack.has_same_favorites(old @park.pack)
-  claim identical(@park.pack.targets, old @park.pack.targets)
-  claim every dog, gate in old @park.pack.wanted { @park.pack.wanted.get(dog) == gate }
-
-  puzzle.layout().admit_owners(edit @park.pack)
   for dog, _ in @park.pack.wanted {
     if not @arrived_at.has(dog) { @arrived_at[dog] = now }
-  }
-}
-
-// An outing's owner never uses the gate that the last one did, nor one that their dog is already
-// near.
-fn Session.bring_owner(edit self) {
-  claim identical(@park, Park { ..old @park, pack: @park.pack })
-  claim @park.pack.has_same_favorites(old @park.pack)
-  claim identical(@park.pack.targets, old @park.pack.targets)
-  claim every dog, gate in old @park.pack.wanted { @park.pack.wanted.get(dog) == gate }
-
-  var dogs = @park.pack.targets.keys(), gates = Gate.all.filter(gate => gate != @last_gate)
-  @rng.shuffle(edit dogs)
-  @rng.shuffle(edit gates)
-
-  // The dog that's leading a train is left to it, if another will do.
-  dogs.sort_by(dog => @park.pack.target_of(dog) is :ball | :keeper)
-  for dog in dogs {
-    for gate in gates {
-      is_far = distance(@park.body(dog).spot, gate.spot()) > 2.0 * leash_reach
-      if not is_far or not @park.pack.admit_owner(dog, gate) { continue }
-      @arrived_at[dog] = @park.seconds
-      @last_gate = gate
-      @next_arrival = @park.seconds + between_arrivals
-      return
-    }
   }
 }
