@@ -3,7 +3,8 @@ import math { tau }
 import random { Rng }
 import test_tabs { BrowserTab, css, wait }
 import ./player {
-  advice, chases, click_all, click_at, count_of_moves, drag, open_paused, open_puzzle, pixel_of, point_at, uses_left,
+  advice, chases, click_all, click_at, count_of_moves, drag, open_paused, open_puzzle, pixel_of,
+  point_at, uses_left,
 }
 import ./rules/grounds { Gate, Point, direction, point }
 import ./rules/puzzles { Puzzle }

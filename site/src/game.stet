@@ -132,7 +132,7 @@ fn advance(seconds: F64) {
   @session.play(seconds)
 
   if @is_demo { return }
-  for tool in @session.moves[moves..] { sound.play(sound_of(tool)) }
+  for move in @session.moves[moves..] { sound.play(sound_of(move.tool)) }
   if @session.arrived_at.size > arrivals { sound.play(:call) }
   if @session.reunions.size > reunions { sound.play(:chime) }
   if @session.park.puddles.size > heaps { sound.play(:splat) }

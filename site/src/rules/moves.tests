@@ -13,6 +13,8 @@ fn outing_of_two_pairs() -> Session {
   session
 }
 
+fn tools_used(session: Session) -> List<Tool> { session.moves.map(move => move.tool) }
+
 test "only the last move that was made is taken back, once, and its use comes back" {
   var session = Session.of_puzzle(:two_pairs)
   expect session.take_back() fails NoTakeBack.no_move
@@ -23,7 +25,8 @@ test "only the last move that was made is taken back, once, and its use comes ba
   expect session.take_back() fails NoTakeBack.only_one
   expect session.park.pack.targets.values()
     == [:dog(:noodle), :dog(:pepper), :dog(:biscuit), :dog(:noodle)]
-  expect Tool.all.map(tool => session.uses_left(tool)) == [3, 0, 1] and session.moves == [:toy]
+  expect Tool.all.map(tool => session.uses_left(tool)) == [3, 0, 1]
+  expect tools_used(session) == [:toy]
 }
 
 test "a dog gets the ball back where it was, whichever move took it, in the air or half chewed" {
@@ -115,7 +118,7 @@ test "nobody gets the ball back if the dog that lost it has gone home" {
   session.arrived_at[:noodle] = 0.0
   for dog in [Dog.pepper, Dog.noodle] { send_home(edit session, dog) }
   session.take_back()
-  expect session.park.pack.chaser_of(:ball) is none and session.moves == [:ball]
+  expect session.park.pack.chaser_of(:ball) is none and tools_used(session) == [:ball]
 }
 
 test "a puzzle's last use can be taken back until the park runs, and not after" {
@@ -200,7 +203,7 @@ test "taking a move back later changes only the targets that it changed, and win
   for dog, target in undone.park.pack.targets {
     former = before.park.pack.target_of(dog)
     is_given_again =
-      (former, moved.moves.last()) is (:ball, some(:ball)) | (:keeper, some(:whistle))
+      (former, tools_used(moved).last()) is (:ball, some(:ball)) | (:keeper, some(:whistle))
     if moved.park.pack.target_of(dog) == former and not is_given_again {
       expect target == later.park.pack.target_of(dog)
     } else if former is :dog(other) and not later.park.pack.is_loose(other) {

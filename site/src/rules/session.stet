@@ -27,8 +27,11 @@ const longest_step = 0.02
 // A puzzle's first owners came at this time, so they've finished walking in when it opens.
 const before_opening = -1.0
 
-// A move is kept with the time of the one before it. A puzzle's is final once the park has run.
-type LastMove = unmade | made(Move, earlier_at: F64) | taken_back | final
+// A move that stands: its tool, and the park's time when it was made.
+pub data Use { tool: Tool, at: F64 }
+
+// A puzzle's last move is final once the park has run.
+type LastMove = unmade | made(Move) | taken_back | final
 
 // Why there's no move to take back.
 pub type NoTakeBack = no_move | only_one | park_has_run | gone_home(Dog) | being_shown | game_over
@@ -40,9 +43,8 @@ pub type Session {
   pub arrived_at: Map<Dog, F64> = Map(),
   pub readonly reunions: List<Reunion> = [],
   pub readonly sketch: Sketch,
-  // The tool that each move was made with, leaving out those that were taken back.
-  pub readonly moves: List<Tool> = [],
-  moved_at: F64 = 0.0,
+  // Those that were taken back are left out.
+  pub readonly moves: List<Use> = [],
   last_move: LastMove = :unmade,
   // Whether a puzzle is playing its own solution, for "Show me".
   pub readonly is_shown: Bool = false,
@@ -50,10 +52,10 @@ pub type Session {
   // The moves that stand never use a tool more often than its ration allows.
   claim if @occasion is :puzzle(puzzle) {
     every tool: Tool {
-      @moves.count(used => used == tool) <= puzzle.layout().ration.allows(tool)
+      @moves.count(it => it.tool == tool) <= puzzle.layout().ration.allows(tool)
     }
   }
-  claim if @last_move is :made(move, _) { @moves.last() == move.lure.tool() }
+  claim if @last_move is :made(move) { @moves.last()?.tool == move.lure.tool() }
   // Only a move that's made becomes the last move, and only time makes it final.
   claim every method except [make_move, spend, take_back, play, advance, show_move_if_due] {
     identical(@last_move, old @last_move)
@@ -62,19 +64,19 @@ pub type Session {
   claim every method { @occasion == old @occasion and @is_shown == old @is_shown }
   claim every method except [take_back] {
     every tool: Tool {
-      @moves.count(used => used == tool) >= (old @moves).count(used => used == tool)
+      @moves.count(it => it.tool == tool) >= (old @moves).count(it => it.tool == tool)
     }
   }
   // A move that's final counts for good, against its tool's ration and against par.
   claim every method {
     settled = final_count(old @moves, old @last_move)
     final_count(@moves, @last_move) >= settled
-      and every at in 0..settled { @moves[at] == (old @moves)[at] }
+      and every at in 0..settled { identical(@moves[at], (old @moves)[at]) }
   }
 
 // How many of the moves, from the first, are past taking back.
-spec fn final_count(moves: [Tool], last: LastMove) -> Int {
-  if last is :made(_, _) { moves.size - 1 } else { moves.size }
+spec fn final_count(moves: [Use], last: LastMove) -> Int {
+  if last is :made(_) { moves.size - 1 } else { moves.size }
 }
 
 pub fn Session.new(outing: Outing, seed: Int) -> Session {
@@ -160,18 +162,23 @@ pub fn Session.puzzle(self) -> Puzzle? {
 // It's none in an outing, which has no ration.
 pub fn Session.uses_left(self, tool: Tool) -> Int? {
   puzzle = try @puzzle()
-  puzzle.layout().ration.allows(tool) - @moves.count(used => used == tool)
+  puzzle.layout().ration.allows(tool) - @moves.count(it => it.tool == tool)
 }
 
 // Why the player can't use the tool on any dog.
 pub fn Session.tool_refusal(self, tool: Tool) -> Refusal? {
   // A tool is called spent, which trying again would mend, exactly when the player has used it up.
   claim (result == Refusal.none_left(tool))
-    == (not @is_shown and @uses_left(tool) == 0 and @moves.count(used => used == tool) > 0)
+    == (not @is_shown and @uses_left(tool) == 0 and @moves.count(it => it.tool == tool) > 0)
 
   if @is_shown { return :being_shown }
   if @puzzle()?.layout().ration.allows(tool) == 0 { return :not_in_ration(tool) }
   if @uses_left(tool) == 0 { :none_left(tool) } else { none }
+}
+
+// Whether the moves are the `earlier` ones, and then one that's made now with this lure.
+spec fn Session.has_one_more_move(self, earlier: [Use], lure: Lure) -> Bool {
+  identical(@moves, earlier + [Use { tool: lure.tool(), at: @park.seconds }])
 }
 
 pub fn Session.make_move(edit self, dog: Dog, lure: Lure) {
@@ -180,17 +187,13 @@ pub fn Session.make_move(edit self, dog: Dog, lure: Lure) {
     == (not @is_shown
       and (old self).uses_left(lure.tool()) != 0
       and (old @park.pack).refusal(dog, lure.target()) is none)
-  claim if fails { identical(self, old self) } else { @moves == old @moves + [lure.tool()] }
+  claim if fails { identical(self, old self) } else { @has_one_more_move(old @moves, lure) }
   claim if succeeds { @park.pack.targets.get(dog) == lure.target() }
   claim if succeeds and lure is :ball(_) { is_left_by_throw(@park.pack, old @park, dog) }
 
   // It's now the last move, and what's remembered of it is what it really changed.
   claim if succeeds {
-    @last_move is :made(move, _) and move.dog == dog and move.led_from(old @park, @park)
-  }
-
-  claim if succeeds {
-    @last_move is :made(_, earlier_at) and identical(earlier_at, old @moved_at)
+    @last_move is :made(move) and move.dog == dog and move.led_from(old @park, @park)
   }
 
   claim @park.pack.targets.keys() == (old @park.pack.targets).keys()
@@ -203,70 +206,60 @@ pub fn Session.make_move(edit self, dog: Dog, lure: Lure) {
 pub fn Session.spend(edit self, dog: Dog, lure: Lure) {
   proved require @uses_left(lure.tool()) != 0
   claim use_lure.calls.size <= 1
-  claim if succeeds {
-    @last_move is :made(move, _) and move.is_latest_in(@park.pack)
-  }
+  claim if succeeds { @last_move is :made(move) and move.is_latest_in(@park.pack) }
 
-  claim if fails { identical(self, old self) } else { @moves == old @moves + [lure.tool()] }
+  claim if fails { identical(self, old self) } else { @has_one_more_move(old @moves, lure) }
 
   move = Move.about_to_be_made(@park, dog, lure) else fail Refusal.gone_home
   use_lure(edit @park, dog, lure)
-  @moves.push(lure.tool())
-  @last_move = :made(move, @moved_at)
-  @moved_at = @park.seconds
+  @moves.push(Use { tool: lure.tool(), at: @park.seconds })
+  @last_move = :made(move)
 }
 
 pub fn Session.take_back(edit self) {
   claim succeeds
     == (not @is_shown
       and not (old self).is_over()
-      and old @last_move is :made(move, _)
+      and old @last_move is :made(move)
       and (old @park.pack).is_loose(move.dog))
 
   // It goes back one move, and gives back that one use.
   claim if fails { identical(self, old self) } else { @last_move is :taken_back }
-  claim if succeeds and old @last_move is :made(move, _) {
-    @moves + [move.lure.tool()] == old @moves
+  claim if succeeds and old @last_move is :made(move) {
+    old @moves.last() is some(last)
+      and last.tool == move.lure.tool()
+      and identical(@moves + [last], old @moves)
   }
 
-  claim if succeeds and old @last_move is :made(move, earlier_at) {
-    move.has_dogs_put_back(old @park, @park)
-      and move.has_tools_put_back(old @park.kit, @park.kit)
-      and identical(@moved_at, earlier_at)
+  claim if succeeds and old @last_move is :made(move) {
+    move.has_dogs_put_back(old @park, @park) and move.has_tools_put_back(old @park.kit, @park.kit)
   }
 
   // It changes the targets of no dogs but those that the move changed.
   claim every dog: Dog {
     @park.pack.targets.get(dog) == (old @park.pack.targets).get(dog)
-      or (old @last_move is :made(move, _) and move.changed(dog))
+      or (old @last_move is :made(move) and move.changed(dog))
   }
 
   // No dog moves, comes or goes, and the clock, the owners, the tips and the drawing stay.
   claim @park.pack.has_same_company(old @park.pack)
   claim @park.pack.targets.keys() == (old @park.pack.targets).keys()
   claim identical(@park, Park { ..old @park, pack: @park.pack, kit: @park.kit })
-  claim identical(self, Session {
-    ..old self,
-    park: @park,
-    moves: @moves,
-    moved_at: @moved_at,
-    last_move: @last_move,
-  })
+  claim identical(self, Session { ..old self, park: @park, moves: @moves, last_move: @last_move })
 
   if @is_shown { fail NoTakeBack.being_shown }
   if @is_over() { fail NoTakeBack.game_over }
-  (move, earlier_at) = match @last_move {
+  move = match @last_move {
     :unmade => fail NoTakeBack.no_move
     :taken_back => fail NoTakeBack.only_one
     :final => fail NoTakeBack.park_has_run
-    :made(last, at) => (last, at)
+    :made(last) => last
   }
 
   if not @park.pack.is_loose(move.dog) { fail NoTakeBack.gone_home(move.dog) }
   undo(edit @park, move)
   _ = @moves.pop()
   @last_move = :taken_back
-  @moved_at = earlier_at
 }
 
 // Nothing calls this. Its claim is that any move can be taken back at once, and that all that the
@@ -280,7 +273,7 @@ pub fn slip_leaves_no_trace(before: Session, dog: Dog, lure: Lure) -> ProofOnly<
   prove not after.is_stuck()
   moved = copy after
   after.take_back()
-  if moved.last_move is :made(move, _) {
+  if moved.last_move is :made(move) {
     proof undoing_at_once_restores(move, before.park, moved.park, after.park)
   }
 
@@ -290,7 +283,7 @@ pub fn slip_leaves_no_trace(before: Session, dog: Dog, lure: Lure) -> ProofOnly<
       and now.targets.keys() == then.targets.keys()
       and now.has_same_company(then)
       and identical(after.park, Park { ..before.park, pack: now })
-      and after.moves == before.moves
+      and identical(after.moves, before.moves)
       and identical(after, Session {
         ..before,
         park: after.park,
@@ -365,7 +358,7 @@ pub fn Session.is_everyone_home(self) -> Bool { @park.pack.targets.is_empty() }
 // Whether a puzzle has ended unsolved: its tools are spent, and nothing has come of them for too
 // long.
 pub fn Session.is_stuck(self) -> Bool {
-  quiet_since = max(@moved_at, @reunions.last()?.at else 0.0)
+  quiet_since = max(@moves.last()?.at else 0.0, @reunions.last()?.at else 0.0)
   not @is_everyone_home()
     and @park.seconds - quiet_since >= patience
     and Tool.all.all(tool => @uses_left(tool) == 0)
@@ -386,10 +379,10 @@ pub fn Session.puzzle_stars(self) -> StarCount? {
 // Plays one frame. The park stops when a puzzle is stuck, so no dog strays home after the end.
 pub fn Session.play(edit self, seconds: F64) {
   // Time alone spends nothing.
-  claim @is_shown or (@moves == old @moves and use_lure never called)
+  claim @is_shown or (identical(@moves, old @moves) and use_lure never called)
   claim @is_shown
     or identical(@last_move, old @last_move)
-    or (@occasion is :puzzle(_) and old @last_move is :made(_, _) and @last_move is :final)
+    or (@occasion is :puzzle(_) and old @last_move is :made(_) and @last_move is :final)
 
   steps = (seconds / longest_step).ceil().to_int_clamped(0)
   for _ in 0..steps {
@@ -519,10 +512,10 @@ pub fn Session.advance(edit self, seconds: F64) {
   // In a puzzle, every move that the park has run on is final. An outing's last move never is.
   claim if @occasion is :puzzle(_) { final_count(@moves, @last_move) == @moves.size }
   claim identical(@last_move, old @last_move)
-    or (@occasion is :puzzle(_) and old @last_move is :made(_, _) and @last_move is :final)
+    or (@occasion is :puzzle(_) and old @last_move is :made(_) and @last_move is :final)
 
   // Time alone gives no other dog what taking back the last move would have to return.
-  claim if @last_move is :made(move, _) and move.is_latest_in(old @park.pack) {
+  claim if @last_move is :made(move) and move.is_latest_in(old @park.pack) {
     move.is_latest_in(@park.pack)
   }
 
@@ -532,7 +525,7 @@ pub fn Session.advance(edit self, seconds: F64) {
     if (old @park.pack).is_loose(dog) and @park.is_on_feet(dog) { @sketch.reaches(dog, body.spot) }
   }
 
-  if @occasion is :puzzle(_) and @last_move is :made(_, _) { @last_move = :final }
+  if @occasion is :puzzle(_) and @last_move is :made(_) { @last_move = :final }
   @park.advance(seconds)
   spec running = @park.pack
   @sketch.record(@park)
