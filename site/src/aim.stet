@@ -4,6 +4,7 @@ import ./clicks
 import ./game
 import ./rules/chains { followers }
 import ./rules/dogs { Dog }
+import ./rules/forecasts { pack_after_throw }
 import ./rules/grounds { Gate, Point, distance, on_lawn }
 import ./rules/tools { Lure, Tool }
 import ./words
@@ -55,7 +56,7 @@ pub live train = followers_of_spotlit() else []
 fn followers_of_spotlit() -> List<Dog>? {
   dog = try @spotlit
   pack = if @is_aiming_ball {
-    try game.session.pack_after_throw(dog)
+    try pack_after_throw(game.session.park, dog)
   } else {
     game.session.park.pack
   }

@@ -8,6 +8,7 @@ import ./keys
 import ./paint/arrow { paint_arrowhead, paint_shaft }
 import ./paint/scene { paint_scene }
 import ./roster { Roster }
+import ./rules/forecasts { next_pick, pack_after_throw }
 import ./rules/moves { undo }
 import ./rules/pack { Pack }
 import ./rules/session { Session }
@@ -19,17 +20,17 @@ import ./toolbar { Coach, NextPickLine, Toolbar }
 
 with Speaker = BrowserSpeaker {}
 
-// No handler or task goes round the functions whose claims hold the rules. Session.next_pick and
-// Session.pack_after_throw only try things on a copy, and can't change the session.
+// No handler or task goes round the functions whose claims hold the rules. The two forecasts only
+// try things on a copy, and can't change the session.
 claim never uses Session.advance except [Session.play]
 claim never uses Session.spend except [Session.make_move, Session.play]
-claim never uses use_lure except [Session.spend, Session.pack_after_throw]
+claim never uses use_lure except [Session.spend, pack_after_throw]
 claim never uses Pack.redirect except [use_lure]
 claim never uses undo except [Session.take_back]
 claim never uses Pack.put_back except [undo]
 claim never uses Pack.withdraw except [Session.new, Session.of_puzzle, Session.advance, use_lure]
-claim never uses Pack.admit_owner except [Session.of_puzzle, Session.advance, Session.next_pick]
-claim never uses Pack.hand_over except [Session.advance, Session.next_pick]
+claim never uses Pack.admit_owner except [Session.of_puzzle, Session.advance, next_pick]
+claim never uses Pack.hand_over except [Session.advance, next_pick]
 claim never uses paint_shaft except [paint_scene]
 claim never uses paint_arrowhead except [paint_scene]
 claim never uses Speaker.play except [sound.play]

@@ -10,6 +10,7 @@ import ./paint/scene { paint_scene }
 import ./paint/scenery { paint_scenery }
 import ./rules/advice { advice_for }
 import ./rules/dogs { Dog }
+import ./rules/forecasts { next_pick }
 import ./rules/grounds { Bush, Gate, Point, on_lawn, point }
 import ./rules/pack { NextPick }
 import ./toolbar
@@ -86,7 +87,7 @@ fn featured_dogs() -> List<Dog> {
 
 fn outlook() -> (Dog, NextPick)? {
   dog = try aim.spotlit
-  (dog, try game.session.next_pick(dog))
+  (dog, try next_pick(game.session, dog))
 }
 
 // The throw that a newcomer is being shown.

@@ -1,5 +1,6 @@
 // How the page puts the state of the park into words.
 import ./rules/dogs { Dog }
+import ./rules/forecasts
 import ./rules/pack { Pack, Refusal, Target }
 import ./rules/puzzles { Puzzle }
 import ./rules/session { NoTakeBack, Session }
@@ -26,7 +27,7 @@ pub fn likes(pack: Pack, dog: Dog) -> Text {
 }
 
 pub fn next_pick(session: Session, dog: Dog) -> Text {
-  pick = session.next_pick(dog)
+  pick = forecasts.next_pick(session, dog)
     else return "{dog.title} is after {chosen(dog, session.park.pack.target_of(dog))}, and has no next pick."
 
   sentence = "{dog.title}'s next pick is {chosen(dog, pick.choice)}."

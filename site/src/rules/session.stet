@@ -4,13 +4,14 @@ import random
 import ./arrivals { Arrivals, Lottery }
 import ./chains { chain_from }
 import ./dogs { Dog }
+import ./forecasts { is_left_by_throw, pack_after_throw }
 import ./grounds { Gate, Point, distance, leash_reach }
 import ./layout { StarCount }
 import ./moves { Move, undo, undoing_at_once_restores }
 import ./occasion { Occasion }
 import ./outings { Outing }
 import ./pack {
-  NextPick, Pack, Refusal, Target, choice_is_unique, choice_outlasts_arrivals, order_is_ignored,
+  Pack, Refusal, Target, choice_is_unique, choice_outlasts_arrivals, order_is_ignored,
 }
 import ./park { Park }
 import ./puzzles { Puzzle }
@@ -293,36 +294,12 @@ pub fn slip_leaves_no_trace(before: Session, dog: Dog, lure: Lure) -> ProofOnly<
   )
 }
 
-// Who would be chasing whom if the ball were thrown for `dog` now, or none if it won't fetch.
-pub fn Session.pack_after_throw(self, dog: Dog) -> Pack? {
-  claim (result is none) == (@park.pack.refusal(dog, :ball) is not none)
-  claim if result is some(pack) { is_left_by_throw(pack, @park, dog) }
-
-  var afterward = copy @park
-  use_lure(edit afterward, dog, :ball(@park.kit.ball_landing)) catch _ { return none }
-  afterward.pack
-}
-
-// Whether `dog` is after the ball, any other that had it has picked again, and the rest carry on.
-spec fn is_left_by_throw(pack: Pack, before: Park, dog: Dog) -> Bool {
-  every other: Dog {
-    (former, now) = (before.pack.targets.get(other), pack.targets.get(other))
-    if other == dog {
-      now == Target.ball
-    } else if former == Target.ball {
-      before.pack.is_best_choice(other, now, :ball, before.sight())
-    } else {
-      now == former
-    }
-  }
-}
-
 // Nothing calls this either. Its claim is that a throw's followers are counted in the very pack
 // that there is once it's made, wherever the ball lands, and in none if the dog refuses it.
 pub fn throw_is_as_foretold(before: Session, dog: Dog, spot: Point) -> ProofOnly<Bool> {
   claim succeeds and result
 
-  foretold = before.pack_after_throw(dog)
+  foretold = pack_after_throw(before.park, dog)
   var after = copy before
   after.make_move(dog, :ball(spot)) catch _ {
     return proof_only(foretold is none or before.tool_refusal(:ball) is not none)
@@ -407,33 +384,6 @@ pub fn Session.queue(self) -> List<Dog> {
   }
 
   dogs.filter(dog => @park.pack.wanted.has(dog)).sorted_by(dog => @arrived_at[dog])
-}
-
-pub fn Session.next_pick(self, dog: Dog) -> NextPick? {
-  // It's the pack's answer, from where the dogs stand now, but for one case in a puzzle.
-  spec plain = @park.pack.next_pick(dog, @park.sight())
-  claim result == plain
-    or (@occasion is :puzzle(_)
-      and plain is some(pick)
-      and pick.choice == :tail
-      and result == NextPick { choice: :owner, hidden: pick.hidden })
-
-  var pick = try @park.pack.next_pick(dog, @park.sight())
-  if pick.choice == :tail and @is_owner_next_after_target(dog) { pick.choice = :owner }
-  pick
-}
-
-// In a puzzle, an owner may come at the very moment that their dog's target goes home. A dog that
-// sees no favorite then runs straight to them, and never gets to chase its tail.
-fn Session.is_owner_next_after_target(self, dog: Dog) -> Bool {
-  :puzzle(puzzle) = @occasion else return false
-  :dog(leaving) = @park.pack.target_of(dog) else return false
-  gate = @park.pack.wanted.get(leaving) else return false
-
-  var afterward = copy @park.pack
-  _ = afterward.hand_over(leaving, gate, @park.sight())
-  puzzle.layout().admit_owners(edit afterward)
-  afterward.wanted.has(dog)
 }
 
 spec fn Session.is_within_reach(self, dog: Dog, gate: Gate) -> Bool {

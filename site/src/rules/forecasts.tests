@@ -1,21 +1,18 @@
-import ./dogs { Dog }
 import ./grounds { is_in_sight, point }
 import ./outings { Outing }
-import ./pack { NextPick, Target }
 import ./samples { each_puzzle, play_for, send_home, take_advice }
-import ./session { Session }
 
 fn pick_of(choice: Target, hidden: [Dog] = []) -> NextPick { NextPick { choice, hidden } }
 
 test "the next picks in Two pairs pass over the favorites behind the bush, and come true" {
   var session = Session.of_puzzle(:two_pairs)
-  expect session.next_pick(:biscuit) == pick_of(:dog(:pepper), hidden: [:mochi])
-  expect session.next_pick(:pepper) == pick_of(:dog(:biscuit), hidden: [:noodle])
-  expect session.next_pick(:noodle) == pick_of(:dog(:mochi))
-  expect session.next_pick(:mochi) == pick_of(:dog(:noodle))
+  expect next_pick(session, :biscuit) == pick_of(:dog(:pepper), hidden: [:mochi])
+  expect next_pick(session, :pepper) == pick_of(:dog(:biscuit), hidden: [:noodle])
+  expect next_pick(session, :noodle) == pick_of(:dog(:mochi))
+  expect next_pick(session, :mochi) == pick_of(:dog(:noodle))
 
   session.make_move(:biscuit, :ball(point(0.0, -200.0)))
-  expect session.next_pick(:biscuit) == pick_of(:dog(:noodle))
+  expect next_pick(session, :biscuit) == pick_of(:dog(:noodle))
   session.make_move(:noodle, :ball(point(0.0, 200.0)))
   expect session.park.pack.target_of(:biscuit) == :dog(:noodle)
 }
@@ -23,16 +20,16 @@ test "the next picks in Two pairs pass over the favorites behind the bush, and c
 test "a wanted dog that sees nobody will pick its owner, and then has no next pick" {
   var session = Session.of_puzzle(:hide_and_seek, is_shown: true)
   play_for(edit session, 5)
-  expect session.next_pick(:luna) == pick_of(:owner, hidden: [:pip, :rufus])
-  expect session.next_pick(:tank) is none
+  expect next_pick(session, :luna) == pick_of(:owner, hidden: [:pip, :rufus])
+  expect next_pick(session, :tank) is none
   play_for(edit session, 2)
-  expect session.park.pack.target_of(:luna) == :owner and session.next_pick(:luna) is none
+  expect session.park.pack.target_of(:luna) == :owner and next_pick(session, :luna) is none
 }
 
 test "a dog whose owner will come as its target leaves is shown to pick them, and not its tail" {
   var session = Session.of_puzzle(:two_pairs)
   for dog in [Dog.pepper, Dog.mochi] { send_home(edit session, dog) }
-  expect session.queue() == [:noodle] and session.next_pick(:biscuit) == pick_of(:owner)
+  expect session.queue() == [:noodle] and next_pick(session, :biscuit) == pick_of(:owner)
   send_home(edit session, :noodle)
   session.advance(0.02)
   expect session.park.pack.target_of(:biscuit) == :owner and session.park.body(:biscuit).speed > 0.0
@@ -48,10 +45,10 @@ test "in an outing the last owner comes later, so that dog is shown to pick its 
   leaving = session.queue()[0]
   last = session.park.pack.targets.keys().filter(dog => dog != leaving)[0]
   session.make_move(last, :toy(leaving))
-  expect session.next_pick(last) == pick_of(:tail)
+  expect next_pick(session, last) == pick_of(:tail)
   send_home(edit session, leaving)
   play_for(edit session, 1)
-  expect session.park.pack.target_of(last) == :tail and session.next_pick(last) is none
+  expect session.park.pack.target_of(last) == :tail and next_pick(session, last) is none
 }
 
 // The favorites above `choice` that are staying and behind a bush.
@@ -76,7 +73,7 @@ fn expect_picks_come_true(session: Session) {
   for _ in 0..12 { now.advance(0.0) }
 
   for dog, target in now.park.pack.targets {
-    pick = now.next_pick(dog) else continue
+    pick = next_pick(now, dog) else continue
     expect pick.hidden == hidden_above(now, dog, pick.choice)
 
     var after = copy now
