@@ -1,6 +1,6 @@
 // The move that the player is making. They pick a dog, and then say where the ball or the toy goes,
 // either by one drag or by two clicks.
-import ./clicks
+import ./clicks { Press }
 import ./game
 import ./rules/chains { followers }
 import ./rules/dogs { Dog }
@@ -15,14 +15,23 @@ const underfoot = 18.0
 // How far one press of an arrow key moves the ball's mark.
 const steering_step = 30.0
 
-// `dog` is the one that a click there would pick.
-data Press { pointer_id: Int, pixel: Point, dog: Dog?, made_the_pick: Bool, is_repeat: Bool }
+// A press on the lawn that hasn't been let go. `dog` is the one that a click there would pick, and
+// `was_aiming` says whether a dog had been picked before it.
+data Hold { pointer_id: Int, press: Press, dog: Dog?, was_aiming: Bool }
+
+// What a click asks for. `send_to` has the spot where the picked dog's ball or toy should go.
+type Request =
+  | pick(Dog)
+  | whistle(Dog)
+  | toss(chaser: Dog, holder: Dog)
+  | throw_to(Gate)
+  | send_to(Point)
 
 pub var tool = Tool.ball
 pub var notice: Text? = none
 var picked: Dog? = none
 var pointer: Point? = none
-var press: Press? = none
+var hold: Hold? = none
 
 // The rows of the list that have the pointer and the focus.
 var pointed_row: Dog? = none
@@ -99,33 +108,57 @@ pub fn take_up(new_tool: Tool) {
 
 pub fn cancel() {
   @picked = none
-  @press = none
+  @hold = none
   @steered = none
   @notice = none
 }
 
-// The second click of a double click may pick a dog or call an aim off, but makes no move.
-pub fn choose_dog(dog: Dog, is_repeat: Bool) {
-  if @leader == dog { return cancel() }
-  is_move = @tool == :whistle or (@tool == :toy and @leader is not none)
-  if is_repeat and is_move { return }
-  if game.session.tool_refusal(@tool) is some(reason) { return refuse(words.refusal(dog, reason)) }
-  @notice = none
-  match @tool {
-    :whistle => make_move(dog, :whistle)
-    :toy => if @leader is some(leader) { make_move(leader, :toy(dog)) } else { @picked = dog }
-    :ball => {
-      if game.session.park.pack.refusal(dog, :ball) is some(reason) {
-        refuse(words.refusal(dog, reason))
-      } else {
-        @picked = dog
-      }
-    }
+pub fn click_dog(dog: Dog, is_repeat: Bool) {
+  request: Request = match (@tool, @leader) {
+    (:whistle, _) => :whistle(dog)
+    (:toy, some(chaser)) => :toss(chaser, dog)
+    else => :pick(dog)
+  }
+
+  click(request, dog, is_repeat)
+}
+
+pub fn click_gate(gate: Gate, is_repeat: Bool) { click(:throw_to(gate), none, is_repeat) }
+
+// Every click on the lawn or in the lists comes through here. `clicked` is the dog that it's on.
+fn click(request: Request, clicked: Dog?, is_repeat: Bool) {
+  // A click on the dog that's already picked calls the aim off.
+  if clicked is some(dog) and @leader == dog { return cancel() }
+
+  // The second click of a double click may pick a dog, but makes no move.
+  if is_repeat and request is not :pick(_) { return }
+
+  match request {
+    :pick(dog) => pick(dog)
+    :whistle(dog) => whistle_for(dog)
+    :toss(chaser, holder) => make_move(chaser, :toy(holder))
+    :throw_to(gate) => throw_to(gate)
+    :send_to(spot) => send_to(spot)
   }
 }
 
-pub fn choose_gate(gate: Gate, is_repeat: Bool) {
-  if is_repeat { return }
+fn pick(dog: Dog) {
+  if game.session.tool_refusal(@tool) is some(reason) { return refuse(words.refusal(dog, reason)) }
+  if @tool == :ball and game.session.park.pack.refusal(dog, :ball) is some(reason) {
+    return refuse(words.refusal(dog, reason))
+  }
+
+  @notice = none
+  @picked = dog
+}
+
+// Like any tool that can't be used, it's refused before the game hears of a move.
+fn whistle_for(dog: Dog) {
+  if game.session.tool_refusal(@tool) is some(reason) { return refuse(words.refusal(dog, reason)) }
+  make_move(dog, :whistle)
+}
+
+fn throw_to(gate: Gate) {
   if @tool == :ball and @leader is some(dog) { return make_move(dog, :ball(gate.spot())) }
   refuse("To throw to a gate, take the ball and pick a dog first.")
 }
@@ -145,7 +178,7 @@ pub fn throw_to_mark() {
   refuse("To throw by the keys, take the ball, pick a dog and aim with the arrow keys first.")
 }
 
-fn choose_spot(spot: Point) {
+fn send_to(spot: Point) {
   dog = @leader else return
   if distance(spot, game.session.park.body(dog).spot) < underfoot {
     cancel()
@@ -183,22 +216,22 @@ action explain(sentence: Text) {
 }
 
 // Only the first finger that's down counts.
-fn is_stray(pointer_id: Int) -> Bool { @press is some(held) and held.pointer_id != pointer_id }
+fn is_stray(pointer_id: Int) -> Bool { @hold is some(held) and held.pointer_id != pointer_id }
 
 pub fn press_at(event: PointerEvent, spot: Point) {
   if is_stray(event.id) { return }
-  held = Press {
+  held = Hold {
     pointer_id: event.id,
-    pixel: clicks.position_of(event),
+    press: Press(event),
     dog: game.session.park.dog_near(spot),
-    made_the_pick: @leader is none,
-    is_repeat: clicks.begins_repeat(event),
+    was_aiming: @leader is not none,
   }
 
-  if held.made_the_pick and held.dog is some(dog) { choose_dog(dog, held.is_repeat) }
+  // With no dog picked, a press counts as a click at once, so that a drag can go on from it.
+  if not held.was_aiming and held.dog is some(dog) { click_dog(dog, held.press.is_repeat) }
   @pointer = spot
   @is_focus_newer = false
-  @press = held
+  @hold = held
 }
 
 pub fn move_to(pointer_id: Int, spot: Point?) {
@@ -211,9 +244,7 @@ pub fn move_to(pointer_id: Int, spot: Point?) {
 
 pub fn release_at(event: PointerEvent, spot: Point) {
   if is_stray(event.id) { return }
-  held = @press.take() else return
-  if not clicks.is_click(held.pixel, clicks.position_of(event)) { return choose_spot(spot) }
-  if held.made_the_pick { return }
-  if held.dog is some(dog) and @leader == dog { return cancel() }
-  if not held.is_repeat { choose_spot(spot) }
+  held = @hold.take() else return
+  if not held.press.is_click(clicks.position_of(event)) { return send_to(spot) }
+  if held.was_aiming { click(:send_to(spot), held.dog, held.press.is_repeat) }
 }

@@ -35,7 +35,7 @@ view Gates() {
         <button
           class="plain"
           aria-label="Throw to {dog.owner} at {gate.title}"
-          on.click={aim.choose_gate(gate, clicks.is_repeat(event))}
+          on.click={aim.click_gate(gate, clicks.is_repeat(event))}
         >
           <span><b>"{dog.owner} wants {dog.title}"</b><small>{gate.title}</small></span>
           if game.session.puzzle() is none {
@@ -81,7 +81,7 @@ view DogRow(dog: Dog) {
       aria-describedby="about-{dog.name} next-pick"
       aria-pressed={aim.leader == dog}
       disabled={@target is none}
-      on.click={aim.choose_dog(dog, clicks.is_repeat(event))}
+      on.click={aim.click_dog(dog, clicks.is_repeat(event))}
       on.focus={aim.focus_row(dog)}
       on.blur={aim.focus_row(none)}
     >
