@@ -2,18 +2,19 @@
 import browser
 import ./aim
 import ./game
+import ./paint/attention { Attention, Spotlight }
 import ./paint/brush { Brush, camera_of, fit_to_screen }
 import ./paint/camera { Camera }
 import ./paint/guides { paint_example, paint_throw }
-import ./paint/names { Attention, Name, paint_names }
+import ./paint/names { Name, paint_names }
 import ./paint/scene { paint_scene }
 import ./paint/scenery { paint_scenery }
 import ./rules/advice { advice_for }
 import ./rules/dogs { Dog }
 import ./rules/forecasts { next_pick }
 import ./rules/grounds { Bush, Gate, Point, on_lawn, point }
-import ./rules/pack { NextPick }
 import ./toolbar
+import ./words
 
 pub view Stage() {
   <canvas id="scenery" aria-hidden="true" on.mount={await keep_scenery(element)}></canvas>
@@ -64,13 +65,8 @@ fn keep_scene(canvas: HTMLCanvasElement) {
   loop {
     _ = fit_to_screen(canvas)
     if Brush.on(canvas) is some(brush) {
-      attention = Attention {
-        featured: featured_dogs(),
-        example: example().map(throw => throw.0),
-        outlook: outlook(),
-      }
-
-      paint_scene(brush, game.session, aim.spotlit, aim.train, attention)
+      attention = current_attention()
+      paint_scene(brush, game.session, attention)
       paint_aim(brush)
       names = paint_names(brush, game.session.park, attention, names)
     }
@@ -79,15 +75,18 @@ fn keep_scene(canvas: HTMLCanvasElement) {
   }
 }
 
-fn featured_dogs() -> List<Dog> {
-  if game.is_demo { return [] }
-  [aim.spotlit, aim.pointed].filter_map(dog => dog)
-    + Dog.all.filter(dog => toolbar.sentence.contains(dog.title))
-}
-
-fn outlook() -> (Dog, NextPick)? {
-  dog = try aim.spotlit
-  (dog, try next_pick(game.session, dog))
+fn current_attention() -> Attention {
+  Attention {
+    spotlight: aim.spotlit.map(dog => Spotlight {
+      dog,
+      followers: aim.train,
+      next_pick: next_pick(game.session, dog),
+    }),
+    pointed: aim.pointed,
+    // The demo has no line under it.
+    named: if game.is_demo { [] } else { words.dogs_named_in(toolbar.sentence) },
+    example: example().map(throw => throw.0),
+  }
 }
 
 // The throw that a newcomer is being shown.

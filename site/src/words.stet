@@ -8,6 +8,13 @@ import ./rules/tools { Tool }
 
 const likes_shown = 3
 
+// A player who reads a dog's name in the line under the park has to be able to find that dog. The
+// line may be advice, an aim, a refusal or a puzzle's hint, which is free text, so only its own
+// words can say whom it names.
+pub fn dogs_named_in(sentence: Str) -> List<Dog> {
+  Dog.all.filter(dog => sentence.contains(dog.title))
+}
+
 pub fn target(dog: Dog, chased: Target) -> Str {
   match chased {
     :dog(other) => other.title

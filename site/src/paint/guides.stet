@@ -2,19 +2,19 @@
 // targets.
 import browser
 import math { tau }
-import ../rules/dogs { Dog }
 import ../rules/grounds { Point, point }
-import ../rules/pack { NextPick }
 import ../rules/park { Park }
 import ../rules/tools { Tool }
+import ./attention { Spotlight }
 import ./brush { Brush, ink }
 import ./props { paint_tool }
 import ./signs { owner_spot }
 
 // Rings a dog, and lights the grass under each one that would follow it.
-pub fn paint_spotlight(brush: Brush, park: Park, dog: Dog, train: [Dog]) {
+pub fn paint_spotlight(brush: Brush, park: Park, spotlight: Spotlight) {
+  dog = spotlight.dog
   brush.pen.global_composite_operation = :destination_over
-  for lit in train + [dog] {
+  for lit in spotlight.followers + [dog] {
     brush.dot(park.body(lit).spot, 28.0, "rgb(255 255 255 / 0.55)")
   }
 
@@ -26,7 +26,9 @@ pub fn paint_spotlight(brush: Brush, park: Park, dog: Dog, train: [Dog]) {
 
 // Frames a dog's next pick, and crosses out the higher favorites that it can't see. No line joins
 // them to the dog, so none of it can be taken for an arrow.
-pub fn paint_next_pick(brush: Brush, park: Park, dog: Dog, pick: NextPick) {
+pub fn paint_next_pick(brush: Brush, park: Park, spotlight: Spotlight) {
+  dog = spotlight.dog
+  pick = spotlight.next_pick else return
   for other in pick.hidden {
     brush.upright_at(park.body(other).spot, () => {
       strokes = [-1.0, 1.0].map(side => [-11.0, 11.0].map(end => point(end, end * side)))

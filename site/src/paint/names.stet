@@ -4,10 +4,10 @@ import browser
 import ../rules/arrows { arrows_in }
 import ../rules/dogs { Dog }
 import ../rules/grounds { Gate, Point, point }
-import ../rules/pack { NextPick }
 import ../rules/park { Park }
 import ../words
 import ./arrow { head_reach, shaft_of }
+import ./attention { Attention }
 import ./brush { Brush, ink, paper }
 import ./camera { Camera }
 import ./clutter { Clutter, Need, Room, dog_half }
@@ -17,15 +17,6 @@ import ./scenery { sign_for }
 import ./signs { owner_spot, paused_corner }
 
 const border = 2.0
-
-// `featured` has the dogs that are picked, pointed at or named in the advice, in that order.
-// `example` is the one that a newcomer is being shown how to drag, and `outlook` has the dog
-// whose next pick is shown.
-pub data Attention {
-  featured: List<Dog> = [],
-  example: Dog? = none,
-  outlook: (Dog, NextPick)? = none,
-}
 
 table Style | size: F64 | color: Str | background: Str | need: Need {
   plain     | 10.5      | ink        | paper           | :if_room
@@ -43,18 +34,19 @@ fn wordings(park: Park, attention: Attention, dog: Dog) -> List<(Text, Style)> {
   name: (Text, Style) = if park.pack.wanted.has(dog) {
     ("{dog.title}!", :wanted)
   } else {
-    (dog.title, if attention.featured.has(dog) { :featured } else { :plain })
+    (dog.title, if attention.features(dog) { :featured } else { :plain })
   }
 
-  if outlook_wording(attention, dog) is some(label) { return [label, name] }
+  if next_pick_wording(attention, dog) is some(label) { return [label, name] }
   if dog == attention.example { [("Drag {dog.title} like this", :example), name] } else { [name] }
 }
 
-fn outlook_wording(attention: Attention, dog: Dog) -> (Text, Style)? {
-  (picker, pick) = try attention.outlook
+fn next_pick_wording(attention: Attention, dog: Dog) -> (Text, Style)? {
+  spotlight = try attention.spotlight
+  pick = try spotlight.next_pick
   if pick.choice == :dog(dog) { return ("Next: {dog.title}", :next) }
   if pick.hidden.has(dog) { return ("Hidden: {dog.title}", :hidden) }
-  if dog != picker or pick.choice is :dog(_) { return none }
+  if dog != spotlight.dog or pick.choice is :dog(_) { return none }
   ("{dog.title}, next: {words.target(dog, pick.choice)}", :next)
 }
 
@@ -82,8 +74,8 @@ pub fn arrange_names(
   by_turn = park.pack.targets.keys().sorted_by(
     dog => (
       dog != attention.example,
-      attention.featured.find(dog) else Dog.all.size,
-      outlook_wording(attention, dog)?.1 != Style.next,
+      attention.rank_of(dog) else Dog.all.size,
+      next_pick_wording(attention, dog)?.1 != Style.next,
       not park.pack.wanted.has(dog),
       Int(dog),
     )

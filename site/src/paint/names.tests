@@ -31,7 +31,7 @@ fn expect_readable(park: Park, attention: Attention) {
   for (width, height) in screens {
     camera = Camera { width, height }
     names = names_on(camera, park, attention)
-    expect attention.featured.all(
+    expect attention.named.all(
       dog => names.any(name => name.dog == dog and name.text.contains(dog.title))
     )
     for name in names {
@@ -62,23 +62,20 @@ test "in any crowd the names that are asked for show, and none covers a name or 
   if throws { take_advice(edit session) }
   session.play(F64(tenths) / 10.0)
   loose = session.park.pack.targets.keys()
-  featured = choices.map(choice => loose[choice % loose.size])
-  expect_readable(session.park, Attention { featured, example: featured[3] })
+  named = choices.map(choice => loose[choice % loose.size])
+  expect_readable(session.park, Attention { named, example: named[3] })
 }
 
 test "Pepper's and Ziggy's names both show in the evening rush of park 42" {
   var session = Session(:evening, 42)
   session.play(18.0)
-  expect_readable(session.park, Attention { featured: [:pepper, :ziggy], example: :ziggy })
+  expect_readable(session.park, Attention { named: [:pepper, :ziggy], example: :ziggy })
 }
 
 test "the example's long label finds room beside a heap on the smallest screen" {
   var session = Session(:evening, 0)
   for seconds in [3.0, 23.9] { session.play(seconds) }
-  expect_readable(session.park, Attention {
-    featured: [:pepper, :luna, :rufus, :pip],
-    example: :pip,
-  })
+  expect_readable(session.park, Attention { named: [:pepper, :luna, :rufus, :pip], example: :pip })
 }
 
 test "the example's dog keeps its name when the arrows leave no room for the longer label" {
@@ -87,7 +84,7 @@ test "the example's dog keeps its name when the arrows leave no room for the lon
   take_advice(edit session)
   session.play(16.8)
   for dog in session.park.pack.targets.keys() {
-    expect_readable(session.park, Attention { featured: [dog], example: dog })
+    expect_readable(session.park, Attention { named: [dog], example: dog })
   }
 }
 

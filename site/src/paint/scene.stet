@@ -6,23 +6,17 @@ import ../rules/park { Park }
 import ../rules/session { Session }
 import ../rules/sketch { Sketch }
 import ./arrow { paint_arrowhead, paint_shaft }
+import ./attention { Attention }
 import ./brush { Brush }
 import ./dog { Pose, paint_dog, paint_shadow }
 import ./guides { paint_next_pick, paint_spotlight }
-import ./names { Attention }
 import ./mud { paint_puddle, paint_scuffle }
 import ./people { paint_goodbye, paint_keeper, paint_keeper_head, paint_owner, paint_reach }
 import ./props { paint_tools_in_use }
 
 const drying_seconds = 40.0
 
-pub fn paint_scene(
-  brush: Brush,
-  session: Session,
-  spotlit: Dog?,
-  train: [Dog],
-  attention: Attention,
-) {
+pub fn paint_scene(brush: Brush, session: Session, attention: Attention) {
   // Every arrow that's painted is a true one, and every loose dog has both a shaft and a head.
   claim before paint_shaft(_, arrow) { arrow.is_true_in(session.park) }
   claim before paint_arrowhead(_, arrow) { arrow.is_true_in(session.park) }
@@ -39,7 +33,7 @@ pub fn paint_scene(
 
   // A dog that the player is looking for is never buried under another.
   back_to_front = park.pack.targets.keys()
-    .sorted_by(dog => (attention.featured.has(dog), brush.camera.turn(park.body(dog).spot).y))
+    .sorted_by(dog => (attention.features(dog), brush.camera.turn(park.body(dog).spot).y))
 
   brush.clear()
   for dog in back_to_front { paint_trail(brush, session.sketch, dog) }
@@ -48,7 +42,7 @@ pub fn paint_scene(
   for arrow in arrows { paint_shaft(brush, arrow) }
   paint_keeper(brush, park)
   for dog in back_to_front { paint_loose_dog(brush, park, dog) }
-  if spotlit is some(dog) { paint_spotlight(brush, park, dog, train) }
+  if attention.spotlight is some(spotlight) { paint_spotlight(brush, park, spotlight) }
 
   // The ball passes behind every face.
   paint_tools_in_use(brush, park)
@@ -58,7 +52,7 @@ pub fn paint_scene(
     paint_goodbye(brush, reunion, park.seconds, session.puzzle() is none)
   }
 
-  if attention.outlook is some((dog, pick)) { paint_next_pick(brush, park, dog, pick) }
+  if attention.spotlight is some(spotlight) { paint_next_pick(brush, park, spotlight) }
   for arrow in arrows { paint_arrowhead(brush, arrow) }
 }
 
