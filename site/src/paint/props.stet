@@ -51,21 +51,21 @@ fn paint_whistle(brush: Brush) {
 pub fn paint_tools_in_use(brush: Brush, park: Park) {
   kit = park.kit
   if park.pack.chaser_of(:ball) is not none {
-    if kit.ball_spent > 0.0 { paint_timer(brush, kit.ball_landing, 17.0, kit.ball_spent) }
+    if kit.ball.spent > 0.0 { paint_timer(brush, kit.ball.landing, 17.0, kit.ball.spent) }
 
-    paint_flight(brush, :ball, kit.ball, kit.ball_landing)
+    paint_flight(brush, :ball, kit.ball.flight, kit.ball.landing)
   }
 
-  if kit.toy_holder is some(holder) and park.pack.is_loose(holder) {
+  if kit.toy.holder is some(holder) and park.pack.is_loose(holder) {
     body = park.body(holder)
     brush.faded(
-      toy_seconds - kit.toy.age,
-      () => paint_flight(brush, :toy, kit.toy, body.spot + body.heading * 26.0),
+      toy_seconds - kit.toy.flight.age,
+      () => paint_flight(brush, :toy, kit.toy.flight, body.spot + body.heading * 26.0),
     )
   }
 
   if park.pack.chaser_of(:keeper) is not none {
-    paint_timer(brush, park.keeper_spot(), 30.0, kit.whistle_spent)
+    paint_timer(brush, park.keeper_spot(), 30.0, kit.whistle.spent)
   }
 }
 

@@ -38,7 +38,7 @@ pub fn advice_for(session: Session) -> Advice {
 fn advice_about(park: Park, dog: Dog) -> Advice {
   (pack, gate) = (park.pack, park.pack.wanted[dog])
   chain = chain_from(pack, dog)
-  spare_reach = leash_reach - distance(park.kit.ball_landing, gate.spot())
+  spare_reach = leash_reach - distance(park.kit.ball.landing, gate.spot())
   nearest = chain.ahead[..min(chain.ahead.size, longest_sure_train)]
   is_in_tow = chain.end == :ball and spare_reach > 0.0 and nearest.size == chain.ahead.size
   is_coming = is_in_tow and can_arrive_in_time(park, dog, gate)

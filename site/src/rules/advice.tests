@@ -108,7 +108,7 @@ fn after_late_hitch(outing: Outing, seed: Int, place: Int, tenths: Int) -> Sessi
 
 // It plays the throw out to see how long it lasts, with no dog going home or leaving your heel.
 fn seconds_to_spare(take park: Park, dog: Dog) -> F64 {
-  park.kit.whistle_spent = 0.0
+  park.kit.whistle.spent = 0.0
   needed = (distance(park.body(dog).spot, park.pack.wanted[dog].spot()) - leash_reach) / dog.speed
   start = park.seconds
   while park.pack.chaser_of(:ball) is not none { park.advance(0.02) }
@@ -129,19 +129,19 @@ test "a dog is said to be coming only if it could get there while the ball lasts
     expect spare >= 0.0
   } else {
     // A dog that has yet to catch the ball takes a little longer than it would in a straight run.
-    expect spare < (if session.park.kit.ball_spent > 0.0 { 0.05 } else { 1.5 })
+    expect spare < (if session.park.kit.ball.spent > 0.0 { 0.05 } else { 1.5 })
   }
 }
 
 test "a throw that won't last is advised again before an owner who has waited longer is served" {
   var session = loop_of_three([(:noodle, :ivy), (:biscuit, :oak)])
   use_lure(edit session.park, :pepper, :ball(Gate.oak.spot()))
-  session.park.body(:pepper).spot = session.park.kit.ball_landing
-  session.park.kit.ball.age = 1.0
+  session.park.body(:pepper).spot = session.park.kit.ball.landing
+  session.park.kit.ball.flight.age = 1.0
 
   // Biscuit has 195 to run, which takes 1.57 seconds, and a whole chew before two dogs takes 4.
-  session.park.kit.ball_spent = 0.6
+  session.park.kit.ball.spent = 0.6
   expect advice_for(session) == :on_the_way(:biscuit, :oak)
-  session.park.kit.ball_spent = 0.62
+  session.park.kit.ball.spent = 0.62
   expect advice_for(session) == :throw_again(:biscuit, :oak, :pepper)
 }

@@ -10,7 +10,7 @@ pub data Arrow { dog: Dog, target: Target, from: Point, to: Point }
 pub spec fn Arrow.is_true_in(self, park: Park) -> Bool {
   ends_at_target = match @target {
     :dog(other) => identical(@to, park.body(other).spot)
-    :ball => identical(@to, park.kit.ball_spot())
+    :ball => identical(@to, park.kit.ball.spot())
     :keeper => identical(@to, park.keeper_spot())
     :owner => park.pack.wanted.get(@dog) is some(gate) and identical(@to, gate.spot())
     :tail => identical(@to, @from)

@@ -39,7 +39,7 @@ pub fn pack_after_throw(park: Park, dog: Dog) -> Pack? {
   claim if result is some(pack) { is_left_by_throw(pack, park, dog) }
 
   var afterward = copy park
-  use_lure(edit afterward, dog, :ball(park.kit.ball_landing)) catch _ { return none }
+  use_lure(edit afterward, dog, :ball(park.kit.ball.landing)) catch _ { return none }
   afterward.pack
 }
 

@@ -79,8 +79,8 @@ fn expect_picks_come_true(session: Session) {
     var after = copy now
     match target {
       :dog(other) if now.park.pack.wanted.has(other) => send_home(edit after, other)
-      :ball => after.park.kit.ball_spent = 1.0
-      :keeper => after.park.kit.whistle_spent = 1.0
+      :ball => after.park.kit.ball.spent = 1.0
+      :keeper => after.park.kit.whistle.spent = 1.0
       else => continue
     }
 

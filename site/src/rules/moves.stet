@@ -78,14 +78,10 @@ pub spec fn Move.has_dogs_put_back(self, before: Park, after: Park) -> Bool {
 
 // Whether each tool that the move disturbed is as it was before the move, and the rest have run on.
 pub spec fn Move.has_tools_put_back(self, before: Kit, after: Kit) -> Bool {
-  for_ball = if @disturbed(:ball) { @kit } else { before }
-  for_whistle = if @disturbed(:keeper) { @kit } else { before }
-  for_toy = if @lure is :toy(_) { @kit } else { before }
   identical(after, Kit {
-    ..for_ball,
-    whistle_spent: for_whistle.whistle_spent,
-    toy: for_toy.toy,
-    toy_holder: for_toy.toy_holder,
+    ball: if @disturbed(:ball) { @kit.ball } else { before.ball },
+    toy: if @lure is :toy(_) { @kit.toy } else { before.toy },
+    whistle: if @disturbed(:keeper) { @kit.whistle } else { before.whistle },
   })
 }
 
@@ -110,18 +106,7 @@ pub fn undo(edit park: Park, move: Move) {
   }
 
   // A tool that the move had nothing to do with runs on, since some other dog may be after it.
-  if move.lure is :ball(_) or move.chased == :ball {
-    park.kit.ball = move.kit.ball
-    park.kit.ball_landing = move.kit.ball_landing
-    park.kit.ball_spent = move.kit.ball_spent
-  }
-
-  if move.lure is :whistle or move.chased == :keeper {
-    park.kit.whistle_spent = move.kit.whistle_spent
-  }
-
-  if move.lure is :toy(_) {
-    park.kit.toy = move.kit.toy
-    park.kit.toy_holder = move.kit.toy_holder
-  }
+  if move.lure is :ball(_) or move.chased == :ball { park.kit.ball = move.kit.ball }
+  if move.lure is :toy(_) { park.kit.toy = move.kit.toy }
+  if move.lure is :whistle or move.chased == :keeper { park.kit.whistle = move.kit.whistle }
 }

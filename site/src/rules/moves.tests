@@ -44,8 +44,8 @@ test "a dog gets the ball back where it was, whichever move took it, in the air 
   play_for(edit session, each(1, 12))
   session.take_back()
   expect session.park.pack.chaser_of(:ball) == Dog.biscuit
-  expect session.park.goal_of(:biscuit) == before.ball_spot()
-  expect session.park.kit.ball_spent == before.ball_spent
+  expect session.park.goal_of(:biscuit) == before.ball.spot()
+  expect session.park.kit.ball.spent == before.ball.spent
 }
 
 test "a move that takes a dog from heel to another dog's ball is taken back for both" {
@@ -71,7 +71,7 @@ test "the ball and the whistle aren't wound back for dogs that the move left alo
   play_for(edit session, 2)
   before = copy session.park.kit
   session.take_back()
-  expect Kit { ..session.park.kit, toy: before.toy, toy_holder: before.toy_holder } == before
+  expect Kit { ..session.park.kit, toy: before.toy } == before
 }
 
 test "a dog whose old target has gone home picks the highest favorite that it can see" {

@@ -110,7 +110,7 @@ pub fn Park.goal_of(self, dog: Dog) -> Point {
 
   match @pack.target_of(dog) {
     :dog(other) => @body(other).spot
-    :ball => @kit.ball_spot()
+    :ball => @kit.ball.spot()
     :keeper => @keeper_spot()
     :owner => (@pack.wanted.get(dog) else panic("the owner is at a gate")).spot()
     :tail => @body(dog).spot
@@ -182,7 +182,7 @@ fn Park.shove_on(self, dog: Dog) -> Point {
   var shove = grounds.point(0.0, 0.0)
   if @pack.target_of(dog) is not :dog(_) { return shove }
 
-  is_huddling = @kit.ball_spent > 0.0 and chain_from(@pack, dog).end == :ball
+  is_huddling = @kit.ball.spent > 0.0 and chain_from(@pack, dog).end == :ball
   room = if is_huddling { huddling_room } else { elbow_room }
   here = @body(dog).spot
   for other, _ in @pack.targets {

@@ -141,7 +141,7 @@ test "a dog whose two favorites go home in one step picks its third, even if it 
 
   if each(false, true) {
     use_lure(edit session.park, :biscuit, :ball(point(-300.0, 0.0)))
-    session.park.kit.ball_spent = 1.0
+    session.park.kit.ball.spent = 1.0
   }
 
   session.advance(0.02)

@@ -42,21 +42,20 @@ pub data Flight { from: Point = point(0.0, 0.0), age: F64 = 0.0 }
 
 pub fn Flight.progress(self) -> F64 { min(@age / flight_seconds, 1.0) }
 
-// The last use of each tool. Only the pack says whether a dog is still after it. The ball and
-// the whistle are used up as `ball_spent` and `whistle_spent` go from 0 to 1.
-pub data Kit {
-  ball: Flight = Flight {},
-  ball_landing: Point = point(0.0, 0.0),
-  ball_spent: F64 = 0.0,
-  toy: Flight = Flight {},
-  toy_holder: Dog? = none,
-  whistle_spent: F64 = 0.0,
-}
+// The ball and the whistle are used up as `spent` goes from 0 to 1.
+pub data Ball { flight: Flight = Flight {}, landing: Point = point(0.0, 0.0), spent: F64 = 0.0 }
+pub data Whistle { spent: F64 = 0.0 }
 
-pub fn Kit.ball_spot(self) -> Point { @ball.from.mix(@ball_landing, @ball.progress()) }
+// The toy is only a picture, of a toss to `holder`.
+pub data Toy { flight: Flight = Flight {}, holder: Dog? = none }
+
+// The last use of each tool. Only the pack says whether a dog is still after it.
+pub data Kit { ball: Ball = Ball {}, toy: Toy = Toy {}, whistle: Whistle = Whistle {} }
+
+pub fn Ball.spot(self) -> Point { @flight.from.mix(@landing, @flight.progress()) }
 
 pub spec fn Kit.is_used_up(self, target: Target) -> Bool {
-  (target == :ball and @ball_spent >= 1.0) or (target == :keeper and @whistle_spent >= 1.0)
+  (target == :ball and @ball.spent >= 1.0) or (target == :keeper and @whistle.spent >= 1.0)
 }
 
 pub fn use_lure(edit park: Park, dog: Dog, lure: Lure) {
@@ -89,14 +88,9 @@ pub fn use_lure(edit park: Park, dog: Dog, lure: Lure) {
   claim if succeeds { not park.kit.is_used_up(lure.target()) }
 
   // One tool never moves or uses up another, which some other dog may be after.
-  claim lure is :ball(_)
-    or (identical(park.kit.ball, old park.kit.ball)
-      and identical(park.kit.ball_landing, old park.kit.ball_landing)
-      and identical(park.kit.ball_spent, old park.kit.ball_spent))
-  claim lure is :toy(_)
-    or (identical(park.kit.toy, old park.kit.toy)
-      and park.kit.toy_holder == old park.kit.toy_holder)
-  claim lure is :whistle or identical(park.kit.whistle_spent, old park.kit.whistle_spent)
+  claim lure is :ball(_) or identical(park.kit.ball, old park.kit.ball)
+  claim lure is :toy(_) or identical(park.kit.toy, old park.kit.toy)
+  claim lure is :whistle or identical(park.kit.whistle, old park.kit.whistle)
 
   // No move sends a dog or an owner away.
   claim park.pack.has_same_company(old park.pack)
@@ -106,19 +100,19 @@ pub fn use_lure(edit park: Park, dog: Dog, lure: Lure) {
   park.pack.redirect(dog, lure.target())
 
   flight = Flight { from: park.keeper_spot() }
-  park.kit = match lure {
-    :ball(spot) => Kit { ..park.kit, ball: flight, ball_landing: on_lawn(spot), ball_spent: 0.0 }
-    :toy(holder) => Kit { ..park.kit, toy: flight, toy_holder: holder }
-    :whistle => Kit { ..park.kit, whistle_spent: 0.0 }
+  match lure {
+    :ball(spot) => park.kit.ball = Ball { flight, landing: on_lawn(spot) }
+    :toy(holder) => park.kit.toy = Toy { flight, holder }
+    :whistle => park.kit.whistle = Whistle {}
   }
 }
 
 // How long the ball will last if `dog`, who is after it, runs straight to where it lands. None of
 // it is used up until it has landed and been caught.
 pub fn ball_seconds_left(park: Park, dog: Dog) -> F64 {
-  to_land = (1.0 - park.kit.ball.progress()) * flight_seconds
-  to_catch = (distance(park.body(dog).spot, park.kit.ball_landing) - catching_distance) / dog.speed
-  to_chew = (1.0 - park.kit.ball_spent) * chewing_seconds(followers(park.pack, dog).size)
+  to_land = (1.0 - park.kit.ball.flight.progress()) * flight_seconds
+  to_catch = (distance(park.body(dog).spot, park.kit.ball.landing) - catching_distance) / dog.speed
+  to_chew = (1.0 - park.kit.ball.spent) * chewing_seconds(followers(park.pack, dog).size)
   max(to_land, to_catch) + to_chew
 }
 
@@ -133,20 +127,20 @@ pub fn advance(edit park: Park, seconds: F64) {
     }
   }
 
-  park.kit.ball.age += seconds
-  park.kit.toy.age += seconds
+  park.kit.ball.flight.age += seconds
+  park.kit.toy.flight.age += seconds
 
   if park.pack.chaser_of(:ball) is some(dog) {
-    is_near = distance(park.body(dog).spot, park.kit.ball_spot()) < catching_distance
-    if is_near and park.kit.ball.progress() == 1.0 {
-      park.kit.ball_spent += seconds / chewing_seconds(followers(park.pack, dog).size)
+    is_near = distance(park.body(dog).spot, park.kit.ball.spot()) < catching_distance
+    if is_near and park.kit.ball.flight.progress() == 1.0 {
+      park.kit.ball.spent += seconds / chewing_seconds(followers(park.pack, dog).size)
     }
 
-    if park.kit.ball_spent >= 1.0 { park.pack.withdraw(:ball, park.sight()) }
+    if park.kit.ball.spent >= 1.0 { park.pack.withdraw(:ball, park.sight()) }
   }
 
   if park.pack.chaser_of(:keeper) is not none {
-    park.kit.whistle_spent += seconds / heeling_seconds
-    if park.kit.whistle_spent >= 1.0 { park.pack.withdraw(:keeper, park.sight()) }
+    park.kit.whistle.spent += seconds / heeling_seconds
+    if park.kit.whistle.spent >= 1.0 { park.pack.withdraw(:keeper, park.sight()) }
   }
 }

@@ -70,7 +70,8 @@ test "however a lure leaves, its dog passes over a best friend who is behind a b
   if is_taken_away {
     use_lure(edit park, :pepper, lure)
   } else {
-    park.kit = Kit { ..park.kit, ball_spent: 1.0, whistle_spent: 1.0 }
+    park.kit.ball.spent = 1.0
+    park.kit.whistle.spent = 1.0
     park.advance(0.02)
   }
 
