@@ -6,6 +6,8 @@ import ./rules/chains { followers }
 import ./rules/dogs { Dog }
 import ./rules/forecasts { pack_after_throw }
 import ./rules/grounds { Gate, Point, distance, on_lawn }
+import ./rules/pack { Refusal }
+import ./rules/session { ToolRefusal }
 import ./rules/tools { Lure, Tool }
 import ./words
 
@@ -143,7 +145,7 @@ fn click(request: Request, clicked: Dog?, is_repeat: Bool) {
 }
 
 fn pick(dog: Dog) {
-  if game.session.tool_refusal(@tool) is some(reason) { return refuse(words.refusal(dog, reason)) }
+  if game.session.tool_refusal(@tool) is some(reason) { return refuse(words.tool_refusal(reason)) }
   if @tool == :ball and game.session.park.pack.refusal(dog, :ball) is some(reason) {
     return refuse(words.refusal(dog, reason))
   }
@@ -154,13 +156,13 @@ fn pick(dog: Dog) {
 
 // Like any tool that can't be used, it's refused before the game hears of a move.
 fn whistle_for(dog: Dog) {
-  if game.session.tool_refusal(@tool) is some(reason) { return refuse(words.refusal(dog, reason)) }
+  if game.session.tool_refusal(@tool) is some(reason) { return refuse(words.tool_refusal(reason)) }
   make_move(dog, :whistle)
 }
 
 fn throw_to(gate: Gate) {
   if @tool == :ball and @leader is some(dog) { return make_move(dog, :ball(gate.spot())) }
-  refuse("To throw to a gate, take the ball and pick a dog first.")
+  refuse(words.no_dog_for_gate)
 }
 
 // `way` is a direction in the park.
@@ -175,7 +177,7 @@ pub fn throw_to_mark() {
     return make_move(dog, :ball(mark))
   }
 
-  refuse("To throw by the keys, take the ball, pick a dog and aim with the arrow keys first.")
+  refuse(words.no_mark_to_throw_to)
 }
 
 fn send_to(spot: Point) {
@@ -187,13 +189,18 @@ fn send_to(spot: Point) {
   } else if game.session.park.dog_near(spot, except: dog) is some(holder) {
     make_move(dog, :toy(holder))
   } else {
-    refuse("The toy has to go to another dog: the one that {dog.title} should chase.")
+    refuse(words.no_holder_for_toy(dog))
   }
 }
 
 fn make_move(dog: Dog, lure: Lure) {
   cancel()
-  game.use_lure(dog, lure) catch reason { refuse(words.refusal(dog, reason)) }
+  game.use_lure(dog, lure) catch failure {
+    match failure {
+      Refusal(reason) => refuse(words.refusal(dog, reason))
+      ToolRefusal(reason) => refuse(words.tool_refusal(reason))
+    }
+  }
 }
 
 // If there's nothing to take back, nothing changes, so an aim goes on.

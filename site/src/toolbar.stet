@@ -17,7 +17,7 @@ pub live sentence = if aim.notice is some(notice) {
 } else if game.session.puzzle() is some(puzzle) {
   words.hint(game.session, puzzle)
 } else {
-  advice_for(game.session).sentence()
+  words.advice(advice_for(game.session))
 }
 
 pub view NextPickLine() {

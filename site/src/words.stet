@@ -1,9 +1,10 @@
 // How the page puts the state of the park into words.
+import ./rules/advice { Advice }
 import ./rules/dogs { Dog }
 import ./rules/forecasts
 import ./rules/pack { Pack, Refusal, Target }
 import ./rules/puzzles { Puzzle }
-import ./rules/session { NoTakeBack, Session }
+import ./rules/session { NoTakeBack, Session, ToolRefusal }
 import ./rules/tools { Tool }
 
 const likes_shown = 3
@@ -53,13 +54,27 @@ fn chosen(dog: Dog, choice: Target) -> Text {
 pub fn refusal(dog: Dog, reason: Refusal) -> Text {
   match reason {
     :knows_the_trick => "{dog.title} has seen {dog.owner}, and won't fall for that. Lure a dog that {dog.title} is following."
+    :gone_home => "That dog has gone home."
+    :chasing_itself | :not_a_lure => "{dog.title} can't be sent after that."
+  }
+}
+
+pub fn tool_refusal(reason: ToolRefusal) -> Text {
+  match reason {
     :not_in_ration(tool) => "This puzzle has no {tool.title.lower_ascii()}."
     :none_left(tool) =>
       "You have no {tool.title.lower_ascii()} left. Try again to get your tools back."
     :being_shown => "You're watching a solution. Try again to make your own moves."
-    :gone_home => "That dog has gone home."
-    :chasing_itself | :not_a_lure => "{dog.title} can't be sent after that."
   }
+}
+
+pub const no_dog_for_gate = "To throw to a gate, take the ball and pick a dog first."
+
+pub const no_mark_to_throw_to =
+  "To throw by the keys, take the ball, pick a dog and aim with the arrow keys first."
+
+pub fn no_holder_for_toy(dog: Dog) -> Text {
+  "The toy has to go to another dog: the one that {dog.title} should chase."
 }
 
 pub fn no_take_back(reason: NoTakeBack) -> Text {
@@ -88,6 +103,19 @@ pub fn aiming(pack: Pack, dog: Dog, tool: Tool, train: [Dog]) -> Text {
   wanted = train.filter(other => pack.wanted.has(other)).map(other => other.title)
   including = if wanted.is_empty() { "" } else { ", including {wanted.join(" and ")}" }
   "{question} {train.size.with_noun("dog", "dogs")} will follow{including}."
+}
+
+pub fn advice(suggestion: Advice) -> Text {
+  match suggestion {
+    :wait => "Nothing needs you just now. Enjoy the walk."
+    :open_loop =>
+      "Nobody is waiting, but a loop will end in the mud. Whistle for one of its dogs to open it."
+    :on_the_way(dog, gate) => "{dog.title} is on the way to {dog.owner} at {gate.title}."
+    :may_stop_short(dog, gate) => "{dog.title} is coming, but may stop short of {dog.owner}. To be sure, throw the ball nearer to {gate.title}."
+    :throw_ball(dog, gate, leader) => "{dog.owner} wants {dog.title}, whose arrows lead to {leader.title}. With the ball, drag from {leader.title} to {gate.title}."
+    :throw_again(dog, gate, leader) => "{dog.owner} wants {dog.title}, but this throw won't last. With the ball, drag from {leader.title} to {gate.title}."
+    :toss_toy(dog, leader) => "{dog.owner} wants {dog.title}, who follows no dog that will fetch. With the toy, drag from {dog.title} to {leader.title}."
+  }
 }
 
 // While a solution is being shown, this tells of its latest move instead.

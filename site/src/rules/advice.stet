@@ -60,16 +60,3 @@ fn can_arrive_in_time(park: Park, dog: Dog, gate: Gate) -> Bool {
   run = distance(park.body(dog).spot, gate.spot()) - leash_reach
   run / dog.speed <= ball_seconds_left(park, fetcher)
 }
-
-pub fn Advice.sentence(self) -> Text {
-  match self {
-    :wait => "Nothing needs you just now. Enjoy the walk."
-    :open_loop =>
-      "Nobody is waiting, but a loop will end in the mud. Whistle for one of its dogs to open it."
-    :on_the_way(dog, gate) => "{dog.title} is on the way to {dog.owner} at {gate.title}."
-    :may_stop_short(dog, gate) => "{dog.title} is coming, but may stop short of {dog.owner}. To be sure, throw the ball nearer to {gate.title}."
-    :throw_ball(dog, gate, leader) => "{dog.owner} wants {dog.title}, whose arrows lead to {leader.title}. With the ball, drag from {leader.title} to {gate.title}."
-    :throw_again(dog, gate, leader) => "{dog.owner} wants {dog.title}, but this throw won't last. With the ball, drag from {leader.title} to {gate.title}."
-    :toss_toy(dog, leader) => "{dog.owner} wants {dog.title}, who follows no dog that will fetch. With the toy, drag from {dog.title} to {leader.title}."
-  }
-}

@@ -1,3 +1,4 @@
+import ../words
 import ./grounds { point }
 import ./samples { park_of }
 import ./tools { use_lure }
@@ -62,7 +63,7 @@ fn play_out_throw(edit session: Session) {
 test "a dog whose train will stop outside its owner's half circle isn't said to be on the way" {
   var session = after_first_owner(:morning, 7)
   use_lure(edit session.park, :waffles, :ball(point(-230.0, 180.0)))
-  sentence = advice_for(session).sentence()
+  sentence = words.advice(advice_for(session))
   play_out_throw(edit session)
   expect session.park.pack.is_loose(:pepper)
   expect sentence

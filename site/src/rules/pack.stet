@@ -2,7 +2,6 @@
 // nothing of positions, so its callers say who can see whom.
 import ./dogs { Dog }
 import ./grounds { Gate }
-import ./tools { Tool }
 
 // The keeper is the player. A dog's `owner` and `tail` are always its own.
 pub type Target = dog(Dog) | ball | keeper | owner | tail
@@ -354,15 +353,7 @@ pub fn Pack.withdraw(edit self, lure: Target, sight: Sight) {
   @targets = @targets_without(lure, sight)
 }
 
-// The last three are a puzzle's reasons, and not the pack's.
-pub type Refusal =
-  | gone_home
-  | chasing_itself
-  | knows_the_trick
-  | not_a_lure
-  | not_in_ration(Tool)
-  | none_left(Tool)
-  | being_shown
+pub type Refusal = gone_home | chasing_itself | knows_the_trick | not_a_lure
 
 // Why the player can't give `dog` this target. A dog that has seen its owner knows what the ball
 // and the whistle are for.

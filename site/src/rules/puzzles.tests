@@ -2,7 +2,7 @@ import ./chains { chain_from }
 import ./grounds { on_lawn }
 import ./pack { Refusal }
 import ./samples { each_puzzle, play_for, take_advice }
-import ./session { Session }
+import ./session { Session, ToolRefusal }
 import ./tools { Tool }
 
 fn uses_left(session: Session) -> List<Int?> { Tool.all.map(tool => session.uses_left(tool)) }
@@ -36,7 +36,7 @@ test "a move spends one use, a refused one spends none, and a spent tool is refu
   expect session.make_move(:pepper, :toy(:pepper)) fails Refusal.chasing_itself
   expect uses_left(session) == [3, 1, 1]
   session.make_move(:noodle, :whistle)
-  expect session.make_move(:biscuit, :whistle) fails Refusal.none_left(:whistle)
+  expect session.make_move(:biscuit, :whistle) fails ToolRefusal.none_left(:whistle)
   expect uses_left(session) == [3, 1, 0] and session.park.pack.chaser_of(:keeper) == Dog.noodle
   expect uses_left(Session(:morning, 7)) == [none, none, none]
 }
@@ -78,7 +78,7 @@ test "a dog that goes home starts the 30 seconds again" {
 test "Show me solves every puzzle at par, at any frame rate, and earns nothing" {
   (puzzle, frame_rate) = (each_puzzle(), each(4, 30, 50, 60, 75, 120, 144))
   var session = Session.of_puzzle(puzzle, is_shown: true)
-  expect session.make_move(puzzle.layout().dogs()[3], :whistle) fails Refusal.being_shown
+  expect session.make_move(puzzle.layout().dogs()[3], :whistle) fails ToolRefusal.being_shown
   while not session.is_over() and session.park.seconds < 60.0 {
     session.play(1.0 / F64(frame_rate))
   }

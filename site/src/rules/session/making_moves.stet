@@ -4,6 +4,9 @@ part of session
 // A move that stands: its tool, and the park's time when it was made.
 pub data Use { tool: Tool, at: F64 }
 
+// A puzzle's reasons to refuse a tool. A dog's own reasons are the pack's Refusal.
+pub type ToolRefusal = not_in_ration(Tool) | none_left(Tool) | being_shown
+
 // It's none in an outing, which has no ration.
 pub fn Session.uses_left(self, tool: Tool) -> Int? {
   puzzle = try @puzzle()
@@ -11,9 +14,9 @@ pub fn Session.uses_left(self, tool: Tool) -> Int? {
 }
 
 // Why the player can't use the tool on any dog.
-pub fn Session.tool_refusal(self, tool: Tool) -> Refusal? {
+pub fn Session.tool_refusal(self, tool: Tool) -> ToolRefusal? {
   // A tool is called spent, which trying again would mend, exactly when the player has used it up.
-  claim (result == Refusal.none_left(tool))
+  claim (result == ToolRefusal.none_left(tool))
     == (not @is_shown and @uses_left(tool) == 0 and @moves.count(it => it.tool == tool) > 0)
 
   if @is_shown { return :being_shown }
