@@ -2,7 +2,7 @@
 // either by one drag or by two clicks.
 import ./clicks { Press }
 import ./game
-import ./rules/chains { followers }
+import ./rules/chains
 import ./rules/dogs { Dog }
 import ./rules/forecasts { pack_after_throw }
 import ./rules/grounds { Gate, Point, distance, on_lawn }
@@ -62,7 +62,7 @@ pub live spotlit: Dog? = if @leader is not none {
 }
 
 // The dogs that would follow it. The line counts these, and the lawn lights them.
-pub live train = followers_of_spotlit() else []
+pub live followers = followers_of_spotlit() else []
 
 fn followers_of_spotlit() -> List<Dog>? {
   dog = try @spotlit
@@ -72,7 +72,7 @@ fn followers_of_spotlit() -> List<Dog>? {
     game.session.park.pack
   }
 
-  followers(pack, dog)
+  chains.followers(pack, dog)
 }
 
 fn if_loose(dog: Dog?) -> Dog? {
@@ -195,7 +195,7 @@ fn send_to(spot: Point) {
 
 fn make_move(dog: Dog, lure: Lure) {
   cancel()
-  game.use_lure(dog, lure) catch failure {
+  game.make_move(dog, lure) catch failure {
     match failure {
       Refusal(reason) => refuse(words.refusal(dog, reason))
       ToolRefusal(reason) => refuse(words.tool_refusal(reason))

@@ -94,7 +94,7 @@ pub fn close_sheet() {
   }
 }
 
-pub fn use_lure(dog: Dog, lure: Lure) {
+pub fn make_move(dog: Dog, lure: Lure) {
   @last_active_at = @session.park.seconds
   @session.make_move(dog, lure)
   if lure is :ball(_) { @has_thrown = true }
@@ -150,7 +150,7 @@ task finish {
   run while @session.is_over() and not @is_demo
 
   match @session.occasion {
-    :outing(outing, _) => records.submit(outing, @session.total_tips())
+    :outing(outing, _) => records.submit_tips(outing, @session.total_tips())
     :puzzle(puzzle) => if @session.puzzle_stars() is some(earned) {
       records.submit_stars(puzzle, earned)
     }

@@ -7,7 +7,7 @@ import ./roster { Portrait }
 import ./rules/dogs { Dog }
 import ./rules/outings { Outing }
 import ./rules/puzzles { Puzzle }
-import ./rules/tips { stars_for }
+import ./rules/tips { stars_for_tips }
 import ./toolbar { ToolPicture }
 
 pub view Menu() {
@@ -61,9 +61,9 @@ view OutingButton(outing: Outing) {
         "{outing.dog_count} dogs, {outing.owners_at_once.with_noun("owner", "owners")} at a time"
       </small>
     </span>
-    if records.best_for(outing) is some(total) {
+    if records.best_tips_for(outing) is some(total) {
       <span class="best">
-        <Stars count={stars_for(total, outing.dog_count)}/><small>"Best ${total}"</small>
+        <Stars count={stars_for_tips(total, outing.dog_count)}/><small>"Best ${total}"</small>
       </span>
     } else {
       <span class="best">"Play"</span>
@@ -76,7 +76,7 @@ view PuzzleButton(puzzle: Puzzle) {
     <b>{puzzle.title}</b>
     <small>
       "Par {puzzle.layout().par} "
-      if records.stars_for(puzzle) is some(count) { <Stars count={count}/> }
+      if records.best_stars_for(puzzle) is some(count) { <Stars count={count}/> }
     </small>
   </button>
 }

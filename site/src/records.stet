@@ -11,9 +11,9 @@ Bests is Json
 
 live bests = storage.slot("bests", Bests {})
 
-pub fn best_for(outing: Outing) -> Int? { @bests.value.tips.get(outing.name) }
+pub fn best_tips_for(outing: Outing) -> Int? { @bests.value.tips.get(outing.name) }
 
-pub fn submit(outing: Outing, total: Int) {
+pub fn submit_tips(outing: Outing, total: Int) {
   @bests.change(it => it.tips[outing.name] = max(it.tips.get(outing.name) else 0, total))
 }
 
@@ -24,7 +24,7 @@ BestStars is Json
 
 live best_stars = storage.slot("stars", BestStars {})
 
-pub fn stars_for(puzzle: Puzzle) -> StarCount? { @best_stars.value.stars.get(puzzle.name) }
+pub fn best_stars_for(puzzle: Puzzle) -> StarCount? { @best_stars.value.stars.get(puzzle.name) }
 
 pub fn submit_stars(puzzle: Puzzle, earned: StarCount) {
   @best_stars.change(

@@ -6,16 +6,16 @@ import ./drawing { Drawing, SaveButton }
 import ./game
 import ./rules/outings { Outing }
 import ./rules/puzzles { Puzzle }
-import ./rules/tips { Reunion, star_totals, stars_for }
+import ./rules/tips { Reunion, star_totals, stars_for_tips }
 import ./words
 
-data Receipt { dog: Text, train: Int, waited: Int, coat: Text, tip: Int }
+data Receipt { dog: Text, dogs_ahead: Int, waited: Int, coat: Text, tip: Int }
 Receipt is fields.Fields
 
 fn receipt_for(reunion: Reunion) -> Receipt {
   Receipt {
     dog: reunion.dog.title,
-    train: reunion.train,
+    dogs_ahead: reunion.dogs_ahead,
     waited: reunion.waited,
     coat: reunion.coat.name,
     tip: reunion.tip(),
@@ -30,7 +30,7 @@ pub view Results(outing: Outing) {
       <Drawing/>
       <div>
         <h2 tabindex="-1" autofocus>
-          "Everyone is home " <Stars count={stars_for(@total, outing.dog_count)}/>
+          "Everyone is home " <Stars count={stars_for_tips(@total, outing.dog_count)}/>
         </h2>
         <p class="verdict">
           "You made ${@total} in tips."
@@ -75,7 +75,7 @@ pub view PuzzleResults(puzzle: Puzzle) {
 view Receipts() {
   live columns = [
     data_table.column("dog", "Dog", sortable: false, width: 64),
-    data_table.column("train", "Ahead", sortable: false, width: 66, numeric: true),
+    data_table.column("dogs_ahead", "Ahead", sortable: false, width: 66, numeric: true),
     data_table.column("waited", "Wait", sortable: false, width: 54, numeric: true),
     data_table.column("coat", "Coat", sortable: false, width: 72),
     data_table.column("tip", "Tip", sortable: false, width: 48, numeric: true),

@@ -79,7 +79,7 @@ fn current_attention() -> Attention {
   Attention {
     spotlight: aim.spotlit.map(dog => Spotlight {
       dog,
-      followers: aim.train,
+      followers: aim.followers,
       next_pick: next_pick(game.session, dog),
     }),
     pointed: aim.pointed,

@@ -13,7 +13,7 @@ import ./words
 pub live sentence = if aim.notice is some(notice) {
   notice
 } else if aim.leader is some(dog) {
-  words.aiming(game.session.park.pack, dog, aim.tool, aim.train)
+  words.aiming(game.session.park.pack, dog, aim.tool, aim.followers)
 } else if game.session.puzzle() is some(puzzle) {
   words.hint(game.session, puzzle)
 } else {

@@ -88,7 +88,7 @@ pub fn no_take_back(reason: NoTakeBack) -> Text {
   }
 }
 
-pub fn aiming(pack: Pack, dog: Dog, tool: Tool, train: [Dog]) -> Text {
+pub fn aiming(pack: Pack, dog: Dog, tool: Tool, followers: [Dog]) -> Text {
   // Its owner may have come since it was picked.
   if tool == :ball and pack.refusal(dog, :ball) is some(reason) { return refusal(dog, reason) }
 
@@ -98,11 +98,11 @@ pub fn aiming(pack: Pack, dog: Dog, tool: Tool, train: [Dog]) -> Text {
     "Where should {dog.title} run?"
   }
 
-  if train.is_empty() { return "{question} No dog will follow." }
+  if followers.is_empty() { return "{question} No dog will follow." }
 
-  wanted = train.filter(other => pack.wanted.has(other)).map(other => other.title)
+  wanted = followers.filter(other => pack.wanted.has(other)).map(other => other.title)
   including = if wanted.is_empty() { "" } else { ", including {wanted.join(" and ")}" }
-  "{question} {train.size.with_noun("dog", "dogs")} will follow{including}."
+  "{question} {followers.size.with_noun("dog", "dogs")} will follow{including}."
 }
 
 pub fn advice(suggestion: Advice) -> Text {

@@ -45,7 +45,7 @@ pub fn Layout.deal(self) -> Deal {
 pub type StarCount = Int where 1 <= it <= 3
 
 // What it earns to bring every dog home in this many moves.
-pub fn Layout.stars_for(self, moves: Size) -> StarCount {
+pub fn Layout.stars_for_moves(self, moves: Size) -> StarCount {
   if moves <= @par { 3 } else if moves == @par + 1 { 2 } else { 1 }
 }
 

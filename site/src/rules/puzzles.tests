@@ -28,7 +28,7 @@ test "Two pairs earns three stars in four moves, and two in five" {
   expect session.is_over() and not session.is_stuck() and session.puzzle_stars() == stars
 }
 
-expect [0, 4, 5, 6, 9].map(moves => Int(two_pairs.stars_for(moves))) == [3, 3, 2, 1, 1]
+expect [0, 4, 5, 6, 9].map(moves => Int(two_pairs.stars_for_moves(moves))) == [3, 3, 2, 1, 1]
 
 test "a move spends one use, a refused one spends none, and a spent tool is refused" {
   var session = Session.of_puzzle(:two_pairs)

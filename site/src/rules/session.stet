@@ -165,7 +165,8 @@ pub fn Session.puzzle_stars(self) -> StarCount? {
     == (@occasion is :puzzle(_) and not @is_shown and @park.pack.targets.size == 0)
 
   puzzle = try @puzzle()
-  if @is_everyone_home() and not @is_shown { puzzle.layout().stars_for(@moves.size) } else { none }
+  if @is_shown or not @is_everyone_home() { return none }
+  puzzle.layout().stars_for_moves(@moves.size)
 }
 
 pub fn Session.total_tips(self) -> Int { @reunions.sum(reunion => reunion.tip()) }

@@ -22,7 +22,7 @@ test "an owner lets two strangers run up, and takes the third dog of the train" 
   use_lure(edit session.park, :biscuit, :ball(Gate.oak.spot()))
   play_for(edit session, 4)
   expect session.park.pack.targets.keys() == [:biscuit, :noodle]
-  expect session.reunions.map(it => (it.dog, it.gate, it.train, it.coat))
+  expect session.reunions.map(it => (it.dog, it.gate, it.dogs_ahead, it.coat))
     == [(:pepper, :oak, 2, :spotless)]
   expect session.total_tips() == 1 + 2 + 5 + 3
 }
@@ -107,7 +107,7 @@ test "a dog that a loop carries past its owner earns nothing for a train" {
   expect session.park.pack.admit_owner(:biscuit, :oak)
   session.arrived_at[:biscuit] = 0.0
   play_for(edit session, 1)
-  expect session.reunions.map(it => (it.dog, it.train)) == [(:biscuit, 0)]
+  expect session.reunions.map(it => (it.dog, it.dogs_ahead)) == [(:biscuit, 0)]
 }
 
 test "when a dog goes home, its chaser passes over a favorite who is behind a bush" {

@@ -28,15 +28,15 @@ pub table tip_for_wait(seconds: Int) -> Int {
   else    => 0
 }
 
-// `at` is the park's time, `waited` is in whole seconds, and `train` is how many dogs were ahead of
-// this one in a train that the player was leading.
-pub data Reunion { key dog: Dog, gate: Gate, at: F64, waited: Int, coat: Coat, train: Size }
+// `at` is the park's time, `waited` is in whole seconds, and `dogs_ahead` counts those that were
+// ahead of this one in a train that the player was leading.
+pub data Reunion { key dog: Dog, gate: Gate, at: F64, waited: Int, coat: Coat, dogs_ahead: Size }
 
 pub fn Reunion.tip(self) -> Int {
   // Bringing a dog home always pays, however it went.
   claim result >= 1
 
-  1 + @train + @coat.tip + tip_for_wait(@waited)
+  1 + @dogs_ahead + @coat.tip + tip_for_wait(@waited)
 }
 
 // What the tips would come to if every dog came home at once, spotless, and behind all the others.
@@ -47,6 +47,6 @@ pub fn star_totals(dog_count: Int) -> [Int; 3] {
   [0, perfect_total(dog_count) * 55 / 100, perfect_total(dog_count) * 80 / 100]
 }
 
-pub fn stars_for(total: Int, dog_count: Int) -> Size {
+pub fn stars_for_tips(total: Int, dog_count: Int) -> Size {
   star_totals(dog_count).count(needed => total >= needed)
 }

@@ -1,5 +1,5 @@
-fn tip_of(waited: Int, mud: F64, train: Size) -> Int {
-  Reunion { dog: :pip, gate: :oak, at: 0.0, waited, coat: coat_with(mud), train }.tip()
+fn tip_of(waited: Int, mud: F64, dogs_ahead: Size) -> Int {
+  Reunion { dog: :pip, gate: :oak, at: 0.0, waited, coat: coat_with(mud), dogs_ahead }.tip()
 }
 
 test "a tip is a dollar, with more for speed, a clean coat and each dog ahead" {
@@ -11,4 +11,4 @@ test "a tip is a dollar, with more for speed, a clean coat and each dog ahead" {
 }
 
 // Six dogs can earn $81 at most.
-expect [6, 43, 44, 63, 64, 81].map(total => stars_for(total, 6)) == [1, 1, 2, 2, 3, 3]
+expect [6, 43, 44, 63, 64, 81].map(total => stars_for_tips(total, 6)) == [1, 1, 2, 2, 3, 3]

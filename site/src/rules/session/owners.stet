@@ -131,6 +131,6 @@ fn Session.reunion_of(self, dog: Dog, gate: Gate) -> Reunion {
     at: @park.seconds,
     waited: @wait_for(dog).to_int_clamped(),
     coat: coat_with(@park.body(dog).mud),
-    train: if chain.is_led() { chain.ahead.size } else { 0 },
+    dogs_ahead: if chain.is_led() { chain.ahead.size } else { 0 },
   }
 }
