@@ -90,6 +90,9 @@ pub fn arrange_names(
     for (text, style) in wordings(park, attention, dog) {
       half = measure(text, style.size) + point(border, border)
       room = clutter.room_for(anchor, half, style.need, last_slot) else continue
+
+      // Every earlier name is in the clutter, which the room is clear of.
+      prove every name in names { not name.room.patch.overlaps(room.patch) }
       clutter.solid.push(room.patch)
       names.push(Name { dog, text, style, room })
       break

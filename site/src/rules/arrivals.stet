@@ -25,9 +25,6 @@ pub fn Lottery.new(owners_at_once: Size, take rng: Rng) -> Lottery {
 
 // Lets in whoever is due.
 pub fn Arrivals.admit_due(edit self, edit park: Park) {
-  claim identical(park, Park { ..old park, pack: park.pack })
-  claim park.pack.has_only_gained_owners(old park.pack)
-
   match edit self {
     :by_chance(lottery) => if lottery.is_due(park) { lottery.draw_owner(edit park) }
     :in_turn(puzzle) => puzzle.layout().admit_owners(edit park.pack)

@@ -18,6 +18,9 @@ pub fn Session.queue(self) -> List<Dog> {
 
 // Those who come are said to have waited since `now`.
 fn Session.bring_owners(edit self, now: F64) {
+  claim identical(@park, Park { ..old @park, pack: @park.pack })
+  claim @park.pack.has_only_gained_owners(old @park.pack)
+
   waiting = @park.pack.wanted.size
   @arrivals.admit_due(edit @park)
   if @park.pack.wanted.size == waiting { return }
