@@ -154,7 +154,7 @@ fn pick(dog: Dog) {
   @picked = dog
 }
 
-// Like any tool that can't be used, it's refused before the game hears of a move.
+// A whistle that can't be used is refused here, so that trying it doesn't put off the idle pause.
 fn whistle_for(dog: Dog) {
   if game.session.tool_refusal(@tool) is some(reason) { return refuse(words.tool_refusal(reason)) }
   make_move(dog, :whistle)
